@@ -1,0 +1,108 @@
+// The titles and descriptions that prophecies go by, and the ledger of those that were bestowed.
+import ./cast { Figure }
+import ./house { Room }
+
+pub table Weekday | title: Str {
+  monday          | "Monday"
+  tuesday         | "Tuesday"
+  wednesday       | "Wednesday"
+  thursday        | "Thursday"
+  friday          | "Friday"
+  saturday        | "Saturday"
+  sunday          | "Sunday"
+}
+
+// `words` is how a prophecy puts it, and `label` is how the household does.
+pub table Mark | words: Str                | label: Str {
+  golden       | "a golden one"            | "Golden"
+  master       | "the master of the house" | "Master of the House"
+  admiral      | "an admiral"              | "Admiral"
+  youngest     | "the youngest"            | "The youngest"
+  crowned      | "a crowned head"          | "Crowned"
+  pale         | "a pale one"              | "Pale"
+  foreign      | "foreign soil"            | "Foreign soil"
+  fallen       | "one who has fallen"      | "Fallen"
+  departed     | "the departed"            | "Departed"
+  mourner      | "one who mourns"          | "In mourning"
+  last_of_line | "the last of the line"    | "Last of the line"
+  eldest       | "the eldest"              | "The eldest"
+  house        | "the House of Thrupp"     | "House of Thrupp"
+}
+
+pub type Bearer = figure(Figure) | room(Room)
+
+// What was true before you came, and why.
+pub table birthright(bearer: Bearer, mark: Mark) -> Str? {
+  :figure(:lord)        | :master       => "it says so on the deeds"
+  :figure(:lady)        | :pale         => "she has not seen the sun since her wedding"
+  :figure(:heir)        | :golden       => "look at those curls"
+  :figure(:heir)        | :youngest     => "he is six and three quarters"
+  :figure(:heir)        | :last_of_line => "there are no more Thrupps after him"
+  :figure(:uncle)       | :admiral      => "retired, at the Navy's request"
+  :figure(:uncle)       | :fallen       => "he fell at Cádiz, off a gangplank"
+  :figure(:dowager)     | :crowned      => "she sleeps in that tiara"
+  :figure(:dowager)     | :eldest       => "she admits to ninety"
+  :figure(:dowager)     | :mourner      => "forty years a widow, and loving it"
+  :figure(:ghost)       | :departed     => "since 1603, though he has not gone far"
+  :figure(:candle)      | :pale         => "best white wax"
+  :figure(:cornerstone) | :house        => "the whole place rests on it"
+  :room(:garden)        | :foreign      => "strictly speaking, it is in Wales"
+  _                     | _             => none
+}
+
+pub data Bestowal { bearer: Bearer, mark: Mark, weekday: Weekday }
+
+// Other files can't write `entries`, and nothing here removes one.
+pub type Ledger { pub readonly entries: List<Bestowal> }
+
+pub fn Ledger.new() -> Ledger { Ledger { entries: [] } }
+
+pub fn Ledger.is_true(self, bearer: Bearer, mark: Mark) -> Bool {
+  birthright(bearer, mark) is not none
+    or @entries.any(entry => entry.bearer == bearer and entry.mark == mark)
+}
+
+// The day on which a mark was bestowed, or none if it wasn't.
+pub fn Ledger.date_of(self, bearer: Bearer, mark: Mark) -> Weekday? {
+  @entries.first_where(entry => entry.bearer == bearer and entry.mark == mark)?.weekday
+}
+
+pub fn Ledger.marks_of(self, bearer: Bearer) -> List<Mark> {
+  Mark.all.filter(mark => @is_true(bearer, mark))
+}
+
+// Whatever was true in `earlier` is still true in `later`.
+pub spec fn keeps_all(later: Ledger, earlier: Ledger) -> Bool {
+  every bearer: Bearer {
+    every mark: Mark {
+      if earlier.is_true(bearer, mark) { later.is_true(bearer, mark) }
+    }
+  }
+}
+
+pub fn Ledger.bestow(edit self, bearer: Bearer, mark: Mark, weekday: Weekday) {
+  claim @is_true(bearer, mark)
+  claim keeps_all(self, old self)
+
+  // Nothing else becomes true.
+  claim every other: Bearer {
+    every other_mark: Mark {
+      if @is_true(other, other_mark) {
+        (old self).is_true(other, other_mark) or (other == bearer and other_mark == mark)
+      }
+    }
+  }
+
+  if not @is_true(bearer, mark) { @entries.push(Bestowal { bearer, mark, weekday }) }
+}
+
+test "a title is added to what its bearer already was, and keeps its first date" {
+  var ledger = Ledger()
+  ledger.bestow(:figure(:candle), :master, :wednesday)
+  ledger.bestow(:figure(:candle), :master, :saturday)
+  expect ledger.marks_of(:figure(:candle)) == [:master, :pale]
+  expect ledger.date_of(:figure(:candle), :master) == :wednesday
+  expect ledger.date_of(:figure(:candle), :pale) is none
+  expect ledger.is_true(:figure(:lord), :master)
+  expect not ledger.is_true(:figure(:cat), :master)
+}

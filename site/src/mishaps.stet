@@ -1,0 +1,62 @@
+// What can befall each figure, and where.
+import ./cast { Figure }
+import ./house { Room }
+
+pub table Deed | words: Str {
+  fall         | "fall face down"
+  sink         | "sink beneath the waves"
+  behead       | "be struck off at a blow"
+  carry_out    | "be carried out feet first"
+  expire       | "breathe its last"
+  trample      | "be trampled underfoot"
+  cut          | "be put to the knife"
+  snatch       | "be carried off untimely"
+  burn         | "be wreathed in flame"
+  collapse     | "come to utter ruin"
+  bury         | "be laid in the earth"
+  ascend       | "be raised on high"
+}
+
+// Fate has to show a mishap's omens, at a step each, before the mishap itself can happen.
+pub table Mishap        | subject: Figure | deed: Deed | room: Room | omens: Int | is_grim: Bool {
+  heir_falls            | :heir           | :fall      | :hall      | 1          | true
+  toast_falls           | :toast          | :fall      | :dining    | 1          | false
+  uncle_sinks           | :uncle          | :sink      | :garden    | 1          | true
+  duck_sinks            | :duck           | :sink      | :bathroom  | 1          | false
+  biscuit_sinks         | :biscuit        | :sink      | :dining    | 2          | false
+  dowager_beheaded      | :dowager        | :behead    | :landing   | 2          | true
+  egg_topped            | :egg            | :behead    | :dining    | 1          | false
+  rose_deadheaded       | :rose           | :behead    | :garden    | 0          | false
+  lord_carried_out      | :lord           | :carry_out | :hall      | 3          | true
+  cat_carried_out       | :cat            | :carry_out | :kitchen   | 1          | false
+  goose_carried_out     | :goose          | :carry_out | :bathroom  | 1          | false
+  lady_expires          | :lady           | :expire    | :garden    | 2          | true
+  candle_expires        | :candle         | :expire    | :nursery   | 1          | false
+  souffle_expires       | :souffle        | :expire    | :dining    | 0          | false
+  concertina_expires    | :concertina     | :expire    | :attic     | 0          | false
+  uncle_trampled        | :uncle          | :trample   | :garden    | 3          | true
+  duck_trodden          | :duck           | :trample   | :nursery   | 1          | false
+  biscuit_trodden       | :biscuit        | :trample   | :dining    | 1          | false
+  uncle_cut             | :uncle          | :cut       | :bathroom  | 2          | true
+  toast_cut             | :toast          | :cut       | :nursery   | 1          | false
+  heir_snatched         | :heir           | :snatch    | :attic     | 2          | true
+  sock_snatched         | :sock           | :snatch    | :garden    | 1          | false
+  dowager_burns         | :dowager        | :burn      | :hall      | 2          | true
+  lord_burns            | :lord           | :burn      | :attic     | 2          | true
+  cat_burns             | :cat            | :burn      | :kitchen   | 2          | true
+  goose_burns           | :goose          | :burn      | :kitchen   | 2          | true
+  pudding_burns         | :pudding        | :burn      | :dining    | 1          | false
+  house_collapses       | :cornerstone    | :collapse  | :garden    | 3          | true
+  cards_fall_in_nursery | :cards          | :collapse  | :nursery   | 1          | false
+  cards_fall_at_table   | :cards          | :collapse  | :dining    | 1          | false
+  uncle_buried          | :uncle          | :bury      | :kitchen   | 3          | true
+  duck_buried           | :duck           | :bury      | :garden    | 1          | false
+  biscuit_buried        | :biscuit        | :bury      | :garden    | 1          | false
+  uncle_ascends         | :uncle          | :ascend    | :bathroom  | 3          | true
+  toast_raised          | :toast          | :ascend    | :dining    | 2          | false
+}
+
+// Nothing that happens to one of the family is ever passed off as harmless.
+claim every mishap: Mishap {
+  if mishap.subject.kind == :family { mishap.is_grim }
+}

@@ -1,0 +1,30 @@
+fn matches(prophecy: Prophecy, mishap: Mishap, witness: Figure?, ledger: Ledger) -> Bool {
+  Match.of(prophecy, Event { mishap, witness }, ledger) is not none
+}
+
+test "the golden one may be the heir, or toast, but not bread" {
+  var ledger = Ledger()
+  expect matches(:golden_one, :heir_falls, :lord, ledger)
+  expect not matches(:golden_one, :toast_falls, :lord, ledger)
+  ledger.bestow(:figure(:toast), :golden, :monday)
+  expect matches(:golden_one, :toast_falls, :lord, ledger)
+}
+
+test "one unanswered phrase spoils a match" {
+  var ledger = Ledger()
+  ledger.bestow(:figure(:duck), :admiral, :tuesday)
+  expect not matches(:admiral_trampled, :duck_trodden, :heir, ledger)
+  ledger.bestow(:room(:nursery), :foreign, :thursday)
+  expect matches(:admiral_trampled, :duck_trodden, :heir, ledger)
+  expect not matches(:admiral_trampled, :duck_sinks, :heir, ledger)
+  expect not matches(:admiral_trampled, :duck_trodden, :lord, ledger)
+  expect not matches(:admiral_trampled, :duck_trodden, none, ledger)
+}
+
+test "nobody is the witness of their own mishap" {
+  var ledger = Ledger()
+  ledger.bestow(:figure(:egg), :crowned, :wednesday)
+  ledger.bestow(:figure(:egg), :master, :wednesday)
+  expect not matches(:crowned_head, :egg_topped, :egg, ledger)
+  expect matches(:crowned_head, :egg_topped, :lord, ledger)
+}
