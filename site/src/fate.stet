@@ -1,0 +1,190 @@
+// How fate reads a prophecy, which reading it favors, and the step that it takes next.
+import ./cast { Figure }
+import ./house { Room, distance, toward }
+import ./marks { Ledger }
+import ./mishaps { Mishap }
+import ./prophecy { Event, Prophecy }
+
+// All that fate goes by.
+pub data Household {
+  rooms: Map<Figure, Room>,
+  ledger: Ledger,
+  pending: List<Prophecy>,
+  // A mishap is listed here once for each of its omens that has been seen.
+  omens_seen: List<Mishap> = [],
+  // A mishap happens at most once a day.
+  spent: List<Mishap> = [],
+}
+
+// One way to take a prophecy.
+pub data Reading { prophecy: Prophecy, event: Event }
+
+pub fn Reading.is_grim(self) -> Bool { @event.mishap.is_grim }
+
+// Whether a reading fits its prophecy, and everyone that it needs is at home.
+pub fn Household.allows(self, reading: Reading) -> Bool {
+  event = reading.event
+  has_witness = match event.witness {
+    some(witness) => reading.prophecy.witness is not none and @rooms.has(witness)
+    none => true
+  }
+
+  has_witness
+    and @pending.has(reading.prophecy)
+    and @rooms.has(event.mishap.subject)
+    and not @spent.has(event.mishap)
+    and event.fits(reading.prophecy, @ledger)
+}
+
+pub fn Household.readings(self) -> List<Reading> {
+  claim every reading in result { @allows(reading) }
+  claim every reading: Reading {
+    if @allows(reading) { result.has(reading) }
+  }
+
+  var found = List<Reading>()
+  for done, prophecy in @pending {
+    invariant every reading in found { @allows(reading) }
+    invariant every reading: Reading {
+      if @allows(reading) and @pending[..done].has(reading.prophecy) { found.has(reading) }
+    }
+
+    found.append(@readings_of(prophecy))
+  }
+
+  found
+}
+
+fn Household.readings_of(self, prophecy: Prophecy) -> List<Reading> {
+  claim every reading in result { @allows(reading) and reading.prophecy == prophecy }
+  claim every reading: Reading {
+    if @allows(reading) and reading.prophecy == prophecy { result.has(reading) }
+  }
+
+  var found = List<Reading>()
+  for done, mishap in Mishap.all {
+    invariant every reading in found { @allows(reading) and reading.prophecy == prophecy }
+    invariant every reading: Reading {
+      if @allows(reading) and reading.prophecy == prophecy and Int(reading.event.mishap) < done {
+        found.has(reading)
+      }
+    }
+
+    if mishap.deed == prophecy.deed { found.append(@readings_by(prophecy, mishap)) }
+  }
+
+  found
+}
+
+// The readings of a prophecy by one mishap, which differ only in their witness.
+fn Household.readings_by(self, prophecy: Prophecy, mishap: Mishap) -> List<Reading> {
+  claim every reading in result { @allows(reading) and reading.prophecy == prophecy }
+  claim every reading: Reading {
+    if @allows(reading) and reading.prophecy == prophecy and reading.event.mishap == mishap {
+      result.has(reading)
+    }
+  }
+
+  var found = List<Reading>()
+  unseen = Reading { prophecy, event: Event { mishap, witness: none } }
+  if @allows(unseen) { found.push(unseen) }
+  for witness, _ in @rooms {
+    invariant every reading in found { @allows(reading) and reading.prophecy == prophecy }
+    invariant if @allows(unseen) { found.has(unseen) }
+    invariant every other: Figure {
+      spec earlier = Reading { prophecy, event: Event { mishap, witness: other } }
+      if @allows(earlier) and not _rest.has(other) { found.has(earlier) }
+    }
+
+    seen = Reading { prophecy, event: Event { mishap, witness } }
+    if @allows(seen) { found.push(seen) }
+  }
+
+  found
+}
+
+// The doors between a figure and a room.
+pub fn Household.doors(self, figure: Figure?, room: Room) -> Int {
+  claim 0 <= result <= 4
+
+  if figure is some(someone) and @rooms.get(someone) is some(here) {
+    distance(here, room)
+  } else {
+    0
+  }
+}
+
+pub fn Household.omens_left(self, mishap: Mishap) -> Int {
+  max(0, mishap.omens - @omens_seen.count(seen => seen == mishap))
+}
+
+// There's a step for each door, one for each omen, and one for the mishap itself.
+pub fn Household.steps(self, event: Event) -> Int {
+  claim result >= 1
+
+  room = event.mishap.room
+  @doors(event.mishap.subject, room) + @doors(event.witness, room) + @omens_left(event.mishap) + 1
+}
+
+// Lower is nearer. Fate has its tastes, so of two readings that are as near, the grim one wins.
+pub fn Household.rank(self, reading: Reading) -> Int {
+  2 * @steps(reading.event) + if reading.is_grim() { 0 } else { 1 }
+}
+
+pub fn Household.favored(self) -> Reading? {
+  claim (result is none) == every reading: Reading { not @allows(reading) }
+  claim if result is some(chosen) {
+    @allows(chosen) and every other: Reading {
+      if @allows(other) {
+        @steps(chosen.event) <= @steps(other.event)
+          and if other.is_grim() and not chosen.is_grim() {
+            @steps(chosen.event) < @steps(other.event)
+          }
+      }
+    }
+  }
+
+  @readings().min_by(reading => @rank(reading))
+}
+
+// The nearest grim reading of one prophecy, or its nearest harmless one.
+pub fn Household.nearest(self, prophecy: Prophecy, is_grim: Bool) -> Reading? {
+  @readings_of(prophecy)
+    .filter(reading => reading.is_grim() == is_grim)
+    .min_by(reading => @rank(reading))
+}
+
+// `number` counts a mishap's omens from 0.
+pub type Step = walk(figure: Figure, to: Room) | omen(number: Int) | strike
+
+// Fate fetches the subject, then the witness, then shows the omens. All that changes the household.
+// The last step, the mishap itself, is left to the caller.
+pub fn Household.pursue(edit self, event: Event) -> Step {
+  require event.witness != some(event.mishap.subject)
+  claim (result == :strike) == (old @steps(event) == 1)
+  claim if result == :strike {
+    identical(self, old self)
+  } else {
+    @steps(event) == old @steps(event) - 1
+  }
+
+  claim @ledger == old @ledger and @pending == old @pending and @spent == old @spent
+
+  mishap = event.mishap
+  if @fetch(mishap.subject, mishap.room) is some(step) { return step }
+  if event.witness is some(witness) and @fetch(witness, mishap.room) is some(step) { return step }
+
+  left = @omens_left(mishap)
+  if left == 0 { return :strike }
+  @omens_seen.push(mishap)
+  :omen(mishap.omens - left)
+}
+
+// Brings a figure one door nearer to a room, unless it's there already.
+fn Household.fetch(edit self, figure: Figure, room: Room) -> Step? {
+  here = try @rooms.get(figure)
+  if here == room { return none }
+  next = toward(here, room)
+  @rooms[figure] = next
+  :walk(figure, next)
+}

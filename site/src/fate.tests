@@ -1,0 +1,40 @@
+const stairs = Event { mishap: :heir_falls, witness: :lord }
+const table_edge = Event { mishap: :toast_falls, witness: :lord }
+
+fn breakfast(heir: Room, lord: Room, toast: Room) -> Household {
+  var rooms = Map<Figure, Room>(), ledger = Ledger()
+  rooms[:heir] = heir
+  rooms[:lord] = lord
+  rooms[:toast] = toast
+  ledger.bestow(:figure(:toast), :golden, :monday)
+  Household { rooms, ledger, pending: [:golden_one] }
+}
+
+test "a reading needs a step for each door, each omen and the mishap" {
+  household = breakfast(:nursery, :bathroom, :kitchen)
+  expect household.steps(stairs) == 2 + 2 + 1 + 1
+  expect household.steps(table_edge) == 2 + 3 + 1 + 1
+}
+
+test "fate favors the nearer reading, and the grim one in a tie" {
+  expect breakfast(:nursery, :bathroom, :kitchen).favored()?.event == stairs
+  expect breakfast(:nursery, :bathroom, :dining).favored()?.event == table_edge
+  expect breakfast(:landing, :bathroom, :dining).favored()?.event == stairs
+}
+
+test "fate fetches the subject, then the witness, then shows the omen" {
+  var household = breakfast(:nursery, :dining, :kitchen)
+  expect household.pursue(stairs) == :walk(:heir, :landing)
+  expect household.pursue(stairs) == :walk(:heir, :hall)
+  expect household.pursue(stairs) == :walk(:lord, :hall)
+  expect household.pursue(stairs) == :omen(0)
+  expect household.pursue(stairs) == :strike
+}
+
+test "a reading is ruled out if its mishap has happened or its witness is away" {
+  var household = breakfast(:attic, :dining, :dining)
+  household.spent.push(:toast_falls)
+  expect household.readings().map(reading => reading.event) == [stairs]
+  _ = household.rooms.swap_remove(:lord)
+  expect household.favored() is none
+}
