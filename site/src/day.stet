@@ -1,0 +1,186 @@
+// One day's play: you make a move, and fate answers with a step.
+import ./cast { Figure }
+import ./fate { Household, Reading, Step }
+import ./house { Room }
+import ./marks { Bearer, Ledger, Mark, Weekday, keeps_all }
+import ./mishaps { Mishap }
+import ./prophecy { Match, Prophecy }
+import ./week { Chore, legacy_of, morning_of }
+
+pub type Move = send(Figure, Room) | chore(Chore) | honor(Bearer) | wait
+pub type Outcome = unsettled | saved | doomed
+
+// What fate did after a move, and the reading that it was following.
+pub data Answer { reading: Reading, step: Step }
+
+pub type Day {
+  pub readonly weekday: Weekday,
+  pub readonly prophecies: List<Prophecy>,
+  pub readonly household: Household,
+  pub readonly matches: List<Match>,
+  pub readonly errands_left: Size,
+  // Today's title, until it has been bestowed.
+  pub readonly honor: Mark?,
+}
+  // A prophecy stays pending until there's a Match to show for it.
+  claim every prophecy in @prophecies {
+    @household.pending.has(prophecy) or @matches.any(found => found.prophecy == prophecy)
+  }
+
+pub fn Day.new(weekday: Weekday, ledger: Ledger) -> Day {
+  claim result.household.ledger == ledger and result.weekday == weekday
+
+  morning = morning_of(weekday)
+  kept = morning.keepsakes.filter(
+    ((figure, _)) => ledger.entries.any(entry => entry.bearer == :figure(figure))
+  )
+  rooms = Map.of(morning.rooms + kept, placed => placed)
+  Day {
+    weekday,
+    prophecies: morning.prophecies,
+    household: Household { rooms, ledger, pending: morning.prophecies },
+    matches: [],
+    errands_left: morning.errands,
+    honor: morning.honor,
+  }
+}
+
+pub fn Day.outcome(self) -> Outcome {
+  // The day is only won if every prophecy has its match, and nobody was hurt.
+  claim (result == :saved)
+    == (@household.pending.is_empty() and @matches.all(found => not found.event.mishap.is_grim))
+  claim if result == :saved {
+    every prophecy in @prophecies { @matches.any(found => found.prophecy == prophecy) }
+  }
+
+  if @matches.any(found => found.event.mishap.is_grim) { return :doomed }
+  if @household.pending.is_empty() { :saved } else { :unsettled }
+}
+
+pub fn Day.match_for(self, prophecy: Prophecy) -> Match? {
+  @matches.first_where(found => found.prophecy == prophecy)
+}
+
+pub fn Day.is_stubborn(self, figure: Figure) -> Bool { morning_of(@weekday).stubborn.has(figure) }
+
+pub fn Day.permits(self, move: Move) -> Bool {
+  if @outcome() != :unsettled { return false }
+  if move != :wait and @errands_left == 0 { return false }
+  match move {
+    :send(figure, room) =>
+      @household.rooms.get(figure) is some(here) and here != room and not @is_stubborn(figure)
+    :chore(chore) => morning_of(@weekday).chores.has(chore)
+      and not @household.ledger.is_true(:figure(chore.figure), chore.mark)
+    :honor(bearer) => @honor is some(mark) and @can_bear(bearer, mark)
+    :wait => true
+  }
+}
+
+// Only a room can be foreign soil, and the family has titles enough.
+fn Day.can_bear(self, bearer: Bearer, mark: Mark) -> Bool {
+  is_suitable = match bearer {
+    :room(_) => mark == :foreign
+    :figure(figure) => mark != :foreign and figure.kind != :family and @household.rooms.has(figure)
+  }
+
+  is_suitable and not @household.ledger.is_true(bearer, mark)
+}
+
+// Makes a move and gives fate its step. If the move isn't permitted, nothing happens.
+pub fn Day.play(edit self, move: Move) -> Answer? {
+  claim keeps_all(@household.ledger, old @household.ledger)
+  claim (result is none) == not old @permits(move)
+  claim if result is none { identical(self, old self) }
+  claim @weekday == old @weekday
+
+  if not @permits(move) { return none }
+  @arrange(move)
+  @give_fate_a_step()
+}
+
+// The day as it stands after a move, before fate has answered.
+pub fn Day.arranged(self, move: Move) -> Day? {
+  if not @permits(move) { return none }
+  var day = self
+  day.arrange(move)
+  day
+}
+
+fn Day.arrange(edit self, move: Move) {
+  require @permits(move)
+  claim keeps_all(@household.ledger, old @household.ledger)
+  claim @weekday == old @weekday and @matches == old @matches
+  claim if move is :chore(chore) { @household.ledger.is_true(:figure(chore.figure), chore.mark) }
+  claim if move is :honor(bearer) and old @honor is some(mark) {
+    @household.ledger.is_true(bearer, mark)
+  }
+
+  match move {
+    :send(figure, room) => @household.rooms[figure] = room
+    :chore(chore) => {
+      @household.rooms[chore.figure] = chore.room
+      @household.ledger.bestow(:figure(chore.figure), chore.mark, @weekday)
+    }
+    :honor(bearer) => if @honor.take() is some(mark) {
+      @household.ledger.bestow(bearer, mark, @weekday)
+    }
+    :wait => return
+  }
+
+  @errands_left -= 1
+}
+
+fn Day.give_fate_a_step(edit self) -> Answer {
+  claim keeps_all(@household.ledger, old @household.ledger)
+  claim @weekday == old @weekday
+  claim old @household.favored() == result.reading
+  claim if result.step != :strike { @household.pending == old @household.pending }
+
+  reading = @household.favored() else panic("every prophecy has a grim reading")
+  step = @household.pursue(reading.event)
+  if step == :strike { @strike(reading.event.mishap) }
+  Answer { reading, step }
+}
+
+// A mishap discharges every prophecy that it matches, as seen by those who are in the room.
+fn Day.strike(edit self, mishap: Mishap) {
+  claim keeps_all(@household.ledger, old @household.ledger)
+  claim @weekday == old @weekday
+
+  scene = copy @household
+  for reading in scene.readings() {
+    invariant keeps_all(@household.ledger, old @household.ledger) and @weekday == old @weekday
+
+    is_here = reading.event.mishap == mishap and scene.steps(reading.event) == 1
+    if is_here and @household.pending.has(reading.prophecy) {
+      @discharge(
+        Match.of(reading.prophecy, reading.event, scene.ledger) else panic("a reading fits")
+      )
+    }
+  }
+
+  @household.spent.push(mishap)
+}
+
+fn Day.discharge(edit self, take found: Match) {
+  claim keeps_all(@household.ledger, old @household.ledger)
+  claim @weekday == old @weekday
+
+  if legacy_left_by(found) is some((figure, mark)) {
+    @household.ledger.bestow(:figure(figure), mark, @weekday)
+  }
+
+  @household.pending.retain(prophecy => prophecy != found.prophecy)
+  @matches.push(found)
+}
+
+// The description that a harmless event leaves behind, if it's new, and who is left with it.
+pub fn legacy_left_by(found: Match) -> (Figure, Mark)? {
+  if found.event.mishap.is_grim { return none }
+  (figure, mark) = match try legacy_of(found.prophecy) {
+    :on_subject(mark) => (found.event.mishap.subject, mark)
+    :on_witness(mark) => (try found.event.witness, mark)
+  }
+
+  if found.ledger.is_true(:figure(figure), mark) { none } else { (figure, mark) }
+}

@@ -1,0 +1,57 @@
+import ./prophecy { Event }
+
+fn played(take day: Day, moves: [Move]) -> Day {
+  for move in moves { expect day.play(move) is not none }
+  day
+}
+
+fn monday_after(moves: [Move]) -> Day { played(Day(:monday, Ledger()), moves) }
+
+test "left alone, the heir falls down the stairs in six steps" {
+  expect monday_after(List.filled(5, Move.wait)).outcome() == :unsettled
+  day = monday_after(List.filled(6, Move.wait))
+  expect day.outcome() == :doomed
+  expect day.match_for(:golden_one)?.event == Event { mishap: :heir_falls, witness: :lord }
+  expect not day.permits(:wait)
+}
+
+test "toast at the table saves him, and is fallen ever after" {
+  day = monday_after([:chore(:toast_bread), :send(:toast, :dining), :send(:lord, :dining), :wait])
+  expect day.outcome() == :saved
+  expect day.errands_left == 1
+  expect day.match_for(:golden_one)?.event == Event { mishap: :toast_falls, witness: :lord }
+  expect day.household.ledger.marks_of(:figure(:toast)) == [:golden, :fallen]
+}
+
+test "bread that was never toasted saves nobody" {
+  day = monday_after([:send(:toast, :dining), :send(:lord, :dining), :wait, :wait, :wait])
+  expect day.outcome() == :doomed
+}
+
+test "a move is refused if it's idle, impossible or one too many" {
+  day = monday_after([:chore(:toast_bread)])
+  expect not day.permits(:chore(:toast_bread))
+  expect not day.permits(:chore(:crown_egg))
+  expect not day.permits(:send(:toast, :kitchen))
+  expect not day.permits(:send(:cat, :hall))
+  expect not day.permits(:send(:duck, :hall))
+  expect not day.permits(:honor(:figure(:goose)))
+
+  tired = played(day, [:send(:heir, :garden), :send(:lord, :garden), :send(:heir, :attic)])
+  expect not tired.permits(:send(:goose, :hall)) and tired.permits(:wait)
+}
+
+test "the day's title goes to one animal or thing" {
+  day = Day(:tuesday, Ledger())
+  expect day.permits(:honor(:figure(:goose)))
+  expect not day.permits(:honor(:figure(:heir))) and not day.permits(:honor(:room(:hall)))
+  expect not played(day, [:honor(:figure(:duck))]).permits(:honor(:figure(:goose)))
+}
+
+test "every prophecy has a grim reading, whatever you've bestowed" (weekday: Weekday) {
+  day = Day(weekday, Ledger())
+  for prophecy in day.prophecies {
+    expect day.household.nearest(prophecy, true) is not none
+    expect day.household.nearest(prophecy, false) is none
+  }
+}

@@ -1,0 +1,130 @@
+// The seven mornings: what is foretold, who is where, and what you have to work with.
+import ./cast { Figure }
+import ./house { Room }
+import ./marks { Mark, Weekday }
+import ./prophecy { Prophecy }
+
+// A chore takes a thing to a room, and makes a description true of it.
+pub table Chore    | figure: Figure | room: Room | mark: Mark    | order: Str {
+  toast_bread      | :toast         | :kitchen   | :golden       | "Have it toasted"
+  crown_egg        | :egg           | :nursery   | :crowned      | "Cut it a paper crown"
+  crown_rose       | :rose          | :nursery   | :crowned      | "Cut it a paper crown"
+  sugar_souffle    | :souffle       | :kitchen   | :pale         | "Dust it with sugar"
+  flour_concertina | :concertina    | :kitchen   | :pale         | "Spill flour on it"
+  peg_sock         | :sock          | :garden    | :last_of_line | "Peg it last on the washing line"
+  date_pudding     | :pudding       | :kitchen   | :eldest       | "Backdate its label"
+}
+
+pub data Morning {
+  prophecies: List<Prophecy>,
+  errands: Size,
+  rooms: List<(Figure, Room)>,
+  // These are only in the house if you've bestowed something on them.
+  keepsakes: List<(Figure, Room)> = [],
+  // These won't run errands, though fate can move them.
+  stubborn: List<Figure> = [],
+  chores: List<Chore> = [],
+  // The one title that you may bestow today.
+  honor: Mark? = none,
+}
+
+pub fn morning_of(weekday: Weekday) -> Morning { mornings[Int(weekday)] }
+
+const mornings: List<Morning> = [monday, tuesday, wednesday, thursday, friday, saturday, sunday]
+
+const monday = Morning {
+  prophecies: [:golden_one],
+  errands: 4,
+  rooms: [
+    (:lord, :bathroom), (:heir, :nursery), (:dowager, :attic), (:toast, :kitchen), (:cat, :kitchen),
+    (:goose, :garden),
+  ],
+  stubborn: [:dowager, :cat],
+  chores: [:toast_bread],
+}
+
+const tuesday = Morning {
+  prophecies: [:admiral_sinks],
+  errands: 3,
+  rooms: [
+    (:uncle, :kitchen), (:heir, :hall), (:lady, :bathroom), (:duck, :attic), (:biscuit, :nursery),
+    (:cat, :dining), (:goose, :garden),
+  ],
+  stubborn: [:uncle, :cat],
+  honor: :admiral,
+}
+
+const wednesday = Morning {
+  prophecies: [:crowned_head, :feet_first],
+  errands: 5,
+  rooms: [
+    (:lord, :attic), (:dowager, :garden), (:egg, :kitchen), (:rose, :hall), (:cat, :nursery),
+    (:goose, :dining),
+  ],
+  stubborn: [:lord, :dowager],
+  chores: [:crown_egg, :crown_rose],
+  honor: :master,
+}
+
+const thursday = Morning {
+  prophecies: [:pale_one, :admiral_trampled],
+  errands: 4,
+  rooms: [
+    (:lady, :landing), (:uncle, :dining), (:heir, :kitchen), (:candle, :hall), (:souffle, :kitchen),
+    (:concertina, :attic),
+  ],
+  keepsakes: [(:duck, :bathroom), (:biscuit, :nursery)],
+  stubborn: [:lady, :uncle],
+  chores: [:sugar_souffle, :flour_concertina],
+  honor: :foreign,
+}
+
+const friday = Morning {
+  prophecies: [:the_knife, :last_of_line],
+  errands: 4,
+  rooms: [
+    (:uncle, :hall), (:heir, :dining), (:dowager, :nursery), (:ghost, :attic), (:toast, :kitchen),
+    (:sock, :bathroom),
+  ],
+  keepsakes: [(:cat, :kitchen), (:goose, :dining)],
+  stubborn: [:dowager, :ghost, :uncle],
+  chores: [:peg_sock],
+}
+
+const saturday = Morning {
+  prophecies: [:eldest_burns, :master_burns],
+  errands: 5,
+  rooms: [
+    (:lord, :garden), (:dowager, :attic), (:heir, :bathroom), (:pudding, :attic), (:cat, :nursery),
+    (:goose, :bathroom),
+  ],
+  keepsakes: [(:egg, :landing), (:rose, :landing)],
+  stubborn: [:dowager, :lord],
+  chores: [:date_pudding],
+  honor: :master,
+}
+
+const sunday = Morning {
+  prophecies: [:ruin, :admiral_buried, :raised_up],
+  errands: 6,
+  rooms: [
+    (:lord, :bathroom), (:uncle, :attic), (:dowager, :nursery), (:cornerstone, :garden),
+    (:cards, :hall), (:toast, :kitchen),
+  ],
+  keepsakes: [
+    (:cat, :kitchen), (:goose, :dining), (:duck, :bathroom), (:biscuit, :nursery), (:egg, :landing),
+    (:rose, :landing), (:pudding, :dining),
+  ],
+  stubborn: [:cornerstone, :dowager, :uncle],
+  honor: :house,
+}
+
+// A prophecy leaves its own description on someone, which later prophecies can then use.
+pub type Legacy = on_subject(Mark) | on_witness(Mark)
+
+pub table legacy_of(prophecy: Prophecy) -> Legacy? {
+  :golden_one         => :on_subject(:fallen)
+  :feet_first         => :on_subject(:departed)
+  :the_knife or :ruin => :on_witness(:mourner)
+  else                => none
+}
