@@ -23,18 +23,18 @@ pub table Mishap        | subject: Figure | deed: Deed | room: Room | omens: Int
   toast_falls           | :toast          | :fall      | :dining    | 1          | false
   uncle_sinks           | :uncle          | :sink      | :garden    | 1          | true
   duck_sinks            | :duck           | :sink      | :bathroom  | 1          | false
-  biscuit_sinks         | :biscuit        | :sink      | :dining    | 2          | false
+  biscuit_sinks         | :biscuit        | :sink      | :dining    | 1          | false
   dowager_beheaded      | :dowager        | :behead    | :landing   | 2          | true
   egg_topped            | :egg            | :behead    | :dining    | 1          | false
   rose_deadheaded       | :rose           | :behead    | :garden    | 0          | false
-  lord_carried_out      | :lord           | :carry_out | :hall      | 3          | true
+  lord_carried_out      | :lord           | :carry_out | :hall      | 2          | true
   cat_carried_out       | :cat            | :carry_out | :kitchen   | 1          | false
   goose_carried_out     | :goose          | :carry_out | :bathroom  | 1          | false
   lady_expires          | :lady           | :expire    | :garden    | 2          | true
   candle_expires        | :candle         | :expire    | :nursery   | 1          | false
   souffle_expires       | :souffle        | :expire    | :dining    | 0          | false
   concertina_expires    | :concertina     | :expire    | :attic     | 0          | false
-  uncle_trampled        | :uncle          | :trample   | :garden    | 3          | true
+  uncle_trampled        | :uncle          | :trample   | :garden    | 2          | true
   duck_trodden          | :duck           | :trample   | :nursery   | 1          | false
   biscuit_trodden       | :biscuit        | :trample   | :dining    | 1          | false
   uncle_cut             | :uncle          | :cut       | :bathroom  | 2          | true
@@ -49,11 +49,11 @@ pub table Mishap        | subject: Figure | deed: Deed | room: Room | omens: Int
   house_collapses       | :cornerstone    | :collapse  | :garden    | 3          | true
   cards_fall_in_nursery | :cards          | :collapse  | :nursery   | 1          | false
   cards_fall_at_table   | :cards          | :collapse  | :dining    | 1          | false
-  uncle_buried          | :uncle          | :bury      | :kitchen   | 3          | true
+  uncle_buried          | :uncle          | :bury      | :kitchen   | 2          | true
   duck_buried           | :duck           | :bury      | :garden    | 1          | false
   biscuit_buried        | :biscuit        | :bury      | :garden    | 1          | false
-  uncle_ascends         | :uncle          | :ascend    | :bathroom  | 3          | true
-  toast_raised          | :toast          | :ascend    | :dining    | 2          | false
+  uncle_ascends         | :uncle          | :ascend    | :bathroom  | 2          | true
+  toast_raised          | :toast          | :ascend    | :dining    | 1          | false
 }
 
 // Nothing that happens to one of the family is ever passed off as harmless.

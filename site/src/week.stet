@@ -47,8 +47,8 @@ const tuesday = Morning {
   prophecies: [:admiral_sinks],
   errands: 3,
   rooms: [
-    (:uncle, :kitchen), (:heir, :hall), (:lady, :bathroom), (:duck, :attic), (:biscuit, :nursery),
-    (:cat, :dining), (:goose, :garden),
+    (:uncle, :dining), (:heir, :kitchen), (:lady, :bathroom), (:duck, :attic), (:biscuit, :nursery),
+    (:cat, :landing), (:goose, :garden),
   ],
   stubborn: [:uncle, :cat],
   honor: :admiral,
@@ -58,8 +58,8 @@ const wednesday = Morning {
   prophecies: [:crowned_head, :feet_first],
   errands: 5,
   rooms: [
-    (:lord, :attic), (:dowager, :garden), (:egg, :kitchen), (:rose, :hall), (:cat, :nursery),
-    (:goose, :dining),
+    (:lord, :attic), (:dowager, :kitchen), (:egg, :dining), (:rose, :hall), (:cat, :nursery),
+    (:goose, :garden),
   ],
   stubborn: [:lord, :dowager],
   chores: [:crown_egg, :crown_rose],
@@ -68,9 +68,9 @@ const wednesday = Morning {
 
 const thursday = Morning {
   prophecies: [:pale_one, :admiral_trampled],
-  errands: 4,
+  errands: 5,
   rooms: [
-    (:lady, :landing), (:uncle, :dining), (:heir, :kitchen), (:candle, :hall), (:souffle, :kitchen),
+    (:lady, :dining), (:uncle, :hall), (:heir, :garden), (:candle, :landing), (:souffle, :kitchen),
     (:concertina, :attic),
   ],
   keepsakes: [(:duck, :bathroom), (:biscuit, :nursery)],
@@ -83,10 +83,10 @@ const friday = Morning {
   prophecies: [:the_knife, :last_of_line],
   errands: 4,
   rooms: [
-    (:uncle, :hall), (:heir, :dining), (:dowager, :nursery), (:ghost, :attic), (:toast, :kitchen),
+    (:uncle, :landing), (:heir, :dining), (:dowager, :attic), (:ghost, :attic), (:toast, :kitchen),
     (:sock, :bathroom),
   ],
-  keepsakes: [(:cat, :kitchen), (:goose, :dining)],
+  keepsakes: [(:cat, :bathroom), (:goose, :garden)],
   stubborn: [:dowager, :ghost, :uncle],
   chores: [:peg_sock],
 }
@@ -108,11 +108,11 @@ const sunday = Morning {
   prophecies: [:ruin, :admiral_buried, :raised_up],
   errands: 6,
   rooms: [
-    (:lord, :bathroom), (:uncle, :attic), (:dowager, :nursery), (:cornerstone, :garden),
+    (:lord, :attic), (:uncle, :landing), (:dowager, :kitchen), (:cornerstone, :garden),
     (:cards, :hall), (:toast, :kitchen),
   ],
   keepsakes: [
-    (:cat, :kitchen), (:goose, :dining), (:duck, :bathroom), (:biscuit, :nursery), (:egg, :landing),
+    (:cat, :nursery), (:goose, :garden), (:duck, :bathroom), (:biscuit, :nursery), (:egg, :landing),
     (:rose, :landing), (:pudding, :dining),
   ],
   stubborn: [:cornerstone, :dowager, :uncle],
