@@ -1,4 +1,5 @@
 // One day's play: you make a move, and fate answers with a step.
+import json { Json }
 import ./cast { Figure }
 import ./fate { Household, Reading, Step }
 import ./house { Room }
@@ -8,6 +9,7 @@ import ./prophecy { Match, Prophecy }
 import ./week { Chore, legacy_of, morning_of }
 
 pub type Move = send(Figure, Room) | chore(Chore) | honor(Bearer) | wait
+pub Move is Json
 pub type Outcome = unsettled | saved | doomed
 
 // What fate did after a move, and the reading that it was following.

@@ -1,14 +1,15 @@
 // The rooms of Nether Fretting, and the doors between them.
+import json { Json }
 
-pub table Room | title: Str    | inward: Room? {
-  kitchen      | "Kitchen"     | :hall
-  hall         | "Hall"        | none
-  dining       | "Dining Room" | :hall
-  garden       | "Garden"      | :dining
-  nursery      | "Nursery"     | :landing
-  landing      | "Landing"     | :hall
-  bathroom     | "Bathroom"    | :landing
-  attic        | "Attic"       | :landing
+pub table Room is Json | title: Str    | inward: Room? {
+  kitchen              | "Kitchen"     | :hall
+  hall                 | "Hall"        | none
+  dining               | "Dining Room" | :hall
+  garden               | "Garden"      | :dining
+  nursery              | "Nursery"     | :landing
+  landing              | "Landing"     | :hall
+  bathroom             | "Bathroom"    | :landing
+  attic                | "Attic"       | :landing
 }
 
 // A flight of stairs counts as a door.

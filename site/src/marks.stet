@@ -1,4 +1,5 @@
 // The titles and descriptions that prophecies go by, and the ledger of those that were bestowed.
+import json { Json }
 import ./cast { Figure }
 import ./house { Room }
 
@@ -30,6 +31,7 @@ pub table Mark | words: Str                | label: Str {
 }
 
 pub type Bearer = figure(Figure) | room(Room)
+pub Bearer is Json
 
 // What was true before you came, and why.
 pub table birthright(bearer: Bearer, mark: Mark) -> Str? {

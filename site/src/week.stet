@@ -1,18 +1,19 @@
 // The seven mornings: what is foretold, who is where, and what you have to work with.
+import json { Json }
 import ./cast { Figure }
 import ./house { Room }
 import ./marks { Mark, Weekday }
 import ./prophecy { Prophecy }
 
 // A chore takes a thing to a room, and makes a description true of it.
-pub table Chore    | figure: Figure | room: Room | mark: Mark    | order: Str {
-  toast_bread      | :toast         | :kitchen   | :golden       | "Have it toasted"
-  crown_egg        | :egg           | :nursery   | :crowned      | "Cut it a paper crown"
-  crown_rose       | :rose          | :nursery   | :crowned      | "Cut it a paper crown"
-  sugar_souffle    | :souffle       | :kitchen   | :pale         | "Dust it with sugar"
-  flour_concertina | :concertina    | :kitchen   | :pale         | "Spill flour on it"
-  peg_sock         | :sock          | :garden    | :last_of_line | "Peg it last on the washing line"
-  date_pudding     | :pudding       | :kitchen   | :eldest       | "Backdate its label"
+pub table Chore is Json | figure: Figure | room: Room | mark: Mark    | order: Str {
+  toast_bread           | :toast         | :kitchen   | :golden       | "Have it toasted"
+  crown_egg             | :egg           | :nursery   | :crowned      | "Cut it a paper crown"
+  crown_rose            | :rose          | :nursery   | :crowned      | "Cut it a paper crown"
+  sugar_souffle         | :souffle       | :kitchen   | :pale         | "Dust it with sugar"
+  flour_concertina      | :concertina    | :kitchen   | :pale         | "Spill flour on it"
+  peg_sock              | :sock          | :garden    | :last_of_line | "Peg it last on the washing line"
+  date_pudding          | :pudding       | :kitchen   | :eldest       | "Backdate its label"
 }
 
 pub data Morning {
