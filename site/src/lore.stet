@@ -1,0 +1,170 @@
+// What the household, the omens and the chronicler have to say.
+import ./cast { Figure }
+import ./marks { Mark, Weekday }
+import ./mishaps { Mishap }
+
+// What a mishap comes to in plain words, after its subject's name.
+pub table gist(mishap: Mishap) -> Str {
+  :heir_falls            => "pitches down the great stairs"
+  :toast_falls           => "slides off the table, butter side down"
+  :uncle_sinks           => "goes down in the lily pond"
+  :duck_sinks            => "is swamped in the bath"
+  :biscuit_sinks         => "is dunked too long in the tea"
+  :dowager_beheaded      => "stands under the ancestral axe"
+  :egg_topped            => "is topped with a spoon"
+  :rose_deadheaded       => "is deadheaded"
+  :lord_carried_out      => "leaves by the front door, in a box"
+  :cat_carried_out       => "is hauled out of the cream jug"
+  :goose_carried_out     => "is evicted from the bath"
+  :lady_expires          => "takes a fatal chill"
+  :candle_expires        => "is blown out"
+  :souffle_expires       => "sighs and goes flat"
+  :concertina_expires    => "is sat on"
+  :uncle_trampled        => "meets a stampede of Welsh sheep"
+  :duck_trodden          => "is stepped on, with a squeak"
+  :biscuit_trodden       => "is ground into the carpet"
+  :uncle_cut             => "is shaved by a barber with hiccups"
+  :toast_cut             => "is cut into soldiers"
+  :heir_snatched         => "is taken from the skylight by an eagle"
+  :sock_snatched         => "is stolen by a magpie"
+  :dowager_burns         => "leans over ninety birthday candles"
+  :lord_burns            => "lights his pipe among the fireworks"
+  :cat_burns             => "naps in the bread oven"
+  :goose_burns           => "is mistaken for dinner"
+  :pudding_burns         => "is lit with brandy"
+  :house_collapses       => "gives way, and the house follows"
+  :cards_fall_in_nursery => "is sneezed on"
+  :cards_fall_at_table   => "is jogged by the gravy boat"
+  :uncle_buried          => "finds the old well under the flagstones"
+  :duck_buried           => "is planted with the tulips"
+  :biscuit_buried        => "is put by for winter by a squirrel"
+  :uncle_ascends         => "is in the bath when the boiler bursts"
+  :toast_raised          => "is raised, to the family's health"
+}
+
+pub table omens_of(mishap: Mishap) -> List<Str> {
+  :heir_falls            => ["A stair rod works loose."]
+  :toast_falls           => ["A plate is set a little too near the edge."]
+  :uncle_sinks           => ["The punt begins to take water."]
+  :duck_sinks            => ["Somebody leaves the hot tap running."]
+  :biscuit_sinks         => ["The tea is poured, very hot."]
+  :dowager_beheaded      => ["A nail shifts in the plaster.", "The axe tilts, thoughtfully."]
+  :egg_topped            => ["A spoon is polished."]
+  :lord_carried_out      => ["His Lordship's left arm tingles.", "The undertaker happens to be passing."]
+  :cat_carried_out       => ["The cream is left uncovered."]
+  :goose_carried_out     => ["The housemaid rolls up her sleeves."]
+  :lady_expires          => ["It begins to rain, as it does in Wales.", "Her Ladyship gives a small cough."]
+  :candle_expires        => ["A draft finds the keyhole."]
+  :uncle_trampled        => ["A gate swings open.", "There is a distant, purposeful bleating."]
+  :duck_trodden          => ["Heavy slippers approach."]
+  :biscuit_trodden       => ["The butler takes one step backward."]
+  :uncle_cut             => ["A razor is stropped.", "The barber gulps his ginger beer."]
+  :toast_cut             => ["The butter knife is sent for."]
+  :heir_snatched         => ["The skylight blows open.", "A wide shadow crosses the roof."]
+  :sock_snatched         => ["One magpie lands, for sorrow."]
+  :dowager_burns         => ["A very large cake is wheeled in.", "The ninetieth candle is lit."]
+  :lord_burns            => ["A crate marked ROCKETS falls open.", "His Lordship pats his pockets for a match."]
+  :cat_burns             => ["The oven door is left ajar.", "Cook goes for kindling."]
+  :goose_burns           => ["Cook mislays her spectacles.", "Sage and onion are chopped."]
+  :pudding_burns         => ["The brandy is warmed."]
+  :house_collapses       => ["A crack appears.", "The mice leave, with luggage.", "The chimneys lean west."]
+  :cards_fall_in_nursery => ["Somebody shakes out a dusty blanket."]
+  :cards_fall_at_table   => ["Somebody asks for the gravy."]
+  :uncle_buried          => ["A flagstone rings hollow.", "A flagstone rocks."]
+  :duck_buried           => ["The gardener fetches his trowel."]
+  :biscuit_buried        => ["A squirrel looks both ways."]
+  :uncle_ascends         => ["The pipes begin to knock.", "A rivet pings across the room."]
+  :toast_raised          => ["A glass is tapped with a fork."]
+  else                   => []
+}
+
+// The chronicler's account of a harmless mishap. A grim one is only ever told in plain words.
+pub table eulogy(mishap: Mishap) -> Str? {
+  :toast_falls           => "Golden it was, and in the flower of its morning. It turned once in the air and met the carpet with its buttered face, and the carpet was never the same."
+  :duck_sinks            => "The waters rose, and were soapy. The Admiral kept to the post, smiling as ever, until the flannel closed overhead."
+  :biscuit_sinks         => "Twice the Admiral ventured into the scalding deep, and twice returned. Of the third voyage only half came home."
+  :egg_topped            => "It had reigned four minutes, and was soft at heart. The blow was clean. There was salt, but no tears."
+  :rose_deadheaded       => "It bowed its crown to the shears without a word, and was borne in state to the compost."
+  :cat_carried_out       => "By the hind legs was the Master taken from the place of cream, and borne over the threshold, and the lamentation was heard in three parishes."
+  :goose_carried_out     => "Four servants bore the Master out, feet foremost, and not one of the four was afterward unbitten."
+  :candle_expires        => "Pale and slender, it wasted far from home. One thread of smoke went up to heaven, and the rest was wax."
+  :souffle_expires       => "It rose too high, and in a strange land. With one long sigh it gave up the ghost, and was eaten anyway."
+  :concertina_expires    => "White as a shroud and far from its people, it uttered one last chord, which was not a known chord."
+  :duck_trodden          => "On the fields of France the Admiral went down beneath the heel of a giant, and the last word spoken was “eep.”"
+  :biscuit_trodden       => "There is some corner of a foreign carpet that is for ever ginger."
+  :toast_cut             => "Not content that it had fallen, they came at it with steel. But from its body sprang five soldiers, and the line held."
+  :sock_snatched         => "It was the last of its line, and had outlived its only brother. Black wings bore it westward, and none has since been found to match it."
+  :pudding_burns         => "Full of years and raisins, it was given to the blue fire. It did not cry out. Some had seconds."
+  :cards_fall_in_nursery => "Four stories it stood, and held kings and queens. Then came a great wind out of a small nose, and not one card was left upon another."
+  :cards_fall_at_table   => "Great was that House, and great the fall of it. Kings lay with knaves in the gravy, and none could tell them apart."
+  :duck_buried           => "The Admiral was laid to rest six inches deep, with full honors and a little bone meal, and is expected up in April."
+  :biscuit_buried        => "What remained of the Admiral was interred by night in an unmarked grave, which the squirrel has already forgotten."
+  :toast_raised          => "And that which had fallen on the Monday was lifted up, cold, in pieces and somewhat furred with carpet. And all the people stood."
+  else                   => none
+}
+
+// How a mark came to be true of someone who wasn't born to it.
+pub table provenance(mark: Mark) -> Str {
+  :golden       => "you had it toasted"
+  :master       => "you signed over the deeds"
+  :admiral      => "you gave it a commission"
+  :crowned      => "you cut it a paper crown"
+  :pale         => "you had it dusted white"
+  :foreign      => "you ceded it to France"
+  :fallen       => "it fell at breakfast"
+  :departed     => "it was carried out feet first"
+  :mourner      => "it saw a terrible thing"
+  :last_of_line => "you pegged it there"
+  :eldest       => "you backdated it to 1750"
+  :house        => "you had the name made over to it"
+  :youngest     => "you said so"
+}
+
+// Why a figure won't run an errand today.
+pub table refusal(figure: Figure) -> Str {
+  :lord    => "He is behind the newspaper, and is not taking instructions."
+  :lady    => "She has one of her heads, and is not to be spoken to."
+  :uncle   => "He outranks you."
+  :dowager => "She has never been sent anywhere in her life."
+  :ghost   => "He cannot hear you over the chains."
+  :cat     => "It is a cat."
+  else     => "It will not be moved."
+}
+
+pub table heading(weekday: Weekday) -> Str {
+  :monday    => "The Golden One"
+  :tuesday   => "For Those in Peril"
+  :wednesday => "A Change of Management"
+  :thursday  => "Some Corner of a Foreign Field"
+  :friday    => "The Mourning After"
+  :saturday  => "One Pudding, Two Dooms"
+  :sunday    => "The Fall of the House of Thrupp"
+}
+
+pub table briefing(weekday: Weekday) -> Str {
+  :monday    => "You are the steward of Nether Fretting. Fate doesn't care who the golden one is, so long as every word comes true. It could be little Edmund. It could be toast."
+  :tuesday   => "Uncle Horatio has been eyeing the punt. Luckily, you keep the family seal, and the Navy never checks who is commissioned with it."
+  :wednesday => "Two prophecies came with the milk, and both name the master of the house. Nothing in the deeds says that there can be only one."
+  :thursday  => "The Garden has always been in Wales, which has never mattered until now. You may cede one room to France, and it will have to do for both prophecies."
+  :friday    => "The seal is away being cleaned. You will have to make do with what this week has already made of everyone."
+  :saturday  => "There are two fires foretold, and a pudding only burns once. Remember, too, whom else you have made master of the house."
+  :sunday    => "Fate has been reading the chronicle, and is not amused. Everything that you have done this week is about to be used in evidence."
+}
+
+// Nanny's first hint, which gives the idea but not the moves.
+pub table nudge(weekday: Weekday) -> Str {
+  :monday    => "Toast the bread, dear, and get it to the Dining Room along with his Lordship."
+  :tuesday   => "Anything that can sink will do for an admiral. Just see that Edmund is there to watch."
+  :wednesday => "An animal can be carried out feet first and be none the worse. And eggs and roses have heads."
+  :thursday  => "See where your Admiral might be trodden on. Then find something pale that could expire in the same room."
+  :friday    => "The toast has fallen, and your new master has departed. Whoever sees the knife will be in mourning after."
+  :saturday  => "The pudding must be eldest and master both, with both witnesses in the room before it's lit. Don't let it get there too soon."
+  :sunday    => "A house of cards is a house. Bury your Admiral, bring down the cards in France, and raise a toast."
+}
+
+test "there are words for every omen, and a eulogy for every harmless mishap" {
+  for mishap in Mishap.all {
+    expect omens_of(mishap).size == mishap.omens
+    expect (eulogy(mishap) is none) == mishap.is_grim
+  }
+}

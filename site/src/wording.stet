@@ -1,0 +1,111 @@
+// Turns the rules' values into English.
+import ./cast { Figure }
+import ./day { Answer, legacy_left_by }
+import ./fate { Household }
+import ./house { Room }
+import ./lore { gist, omens_of, provenance }
+import ./marks { Bearer, Ledger, Mark, birthright }
+import ./mishaps { Mishap }
+import ./prophecy { Event, Match, Phrase, Prophecy }
+
+pub fn capitalized(text: Str) -> Text {
+  first = text.first_bytes(1)
+  first.upper_ascii() + text[first.size..]
+}
+
+pub fn name_of(figure: Figure, ledger: Ledger) -> Str {
+  if figure == :toast and not ledger.is_true(:figure(:toast), :golden) {
+    "the bread"
+  } else {
+    figure.title
+  }
+}
+
+pub fn bearer_name(bearer: Bearer, ledger: Ledger) -> Text {
+  match bearer {
+    :figure(figure) => name_of(figure, ledger)
+    :room(room) => "the {room.title}"
+  }
+}
+
+pub fn whereabouts(room: Room) -> Text {
+  if room == :landing { "on the Landing" } else { "in the {room.title}" }
+}
+
+pub fn words_of(phrase: Phrase) -> Text {
+  match phrase {
+    :subject(mark) => capitalized(mark.words)
+    :deed(deed) => "shall {deed.words}"
+    :place(mark) => "on {mark.words}"
+    :witness(mark) => "before {mark.words}"
+  }
+}
+
+pub fn recital(prophecy: Prophecy) -> Text {
+  prophecy.phrases().map(phrase => words_of(phrase)).join(" ") + "."
+}
+
+// Why a mark is true of its bearer.
+pub fn reason(bearer: Bearer, mark: Mark, ledger: Ledger) -> Text {
+  match ledger.date_of(bearer, mark) {
+    some(weekday) => "{provenance(mark)} on {weekday.title}"
+    none => birthright(bearer, mark) else panic("a mark is either bestowed or a birthright")
+  }
+}
+
+pub fn describe_mishap(mishap: Mishap, ledger: Ledger) -> Text {
+  "{capitalized(name_of(mishap.subject, ledger))} {gist(mishap)}"
+}
+
+pub fn describe_event(event: Event, ledger: Ledger) -> Text {
+  seen = event.witness.map(witness => ", before {name_of(witness, ledger)}") else ""
+  "{describe_mishap(event.mishap, ledger)}, {whereabouts(event.mishap.room)}{seen}."
+}
+
+// The sum that comes to an event's steps, such as "2 doors for Edmund + 1 omen + the deed".
+pub fn reckoning(event: Event, household: Household) -> Text {
+  var terms = List<Text>()
+  for walker in [some(event.mishap.subject), event.witness] {
+    doors = household.doors(walker, event.mishap.room)
+    if doors > 0 and walker is some(figure) {
+      terms.push("{doors.with_noun("door", "doors")} for {name_of(figure, household.ledger)}")
+    }
+  }
+
+  omens = household.omens_left(event.mishap)
+  if omens > 0 { terms.push(omens.with_noun("omen", "omens")) }
+  if terms.is_empty() { "only the deed is left" } else { terms.join(" + ") + " + the deed" }
+}
+
+pub fn describe_answer(answer: Answer, ledger: Ledger) -> Text {
+  mishap = answer.reading.event.mishap
+  match answer.step {
+    :walk(figure, room) => "Fate draws {name_of(figure, ledger)} to the {room.title}."
+    :omen(number) => "An omen {whereabouts(mishap.room)}: {omens_of(mishap)[number]}"
+    :strike => "{describe_mishap(mishap, ledger)}."
+  }
+}
+
+// One phrase of a prophecy, what answered it, and why that counts.
+pub data Gloss { key words: Text, answer: Text, why: Text }
+
+pub fn glosses(found: Match) -> List<Gloss> {
+  mishap = found.event.mishap
+  found.prophecy.phrases().map(phrase => {
+    words = words_of(phrase)
+    bearer = found.event.bearer_of(phrase) else panic("every phrase of a match is answered")
+    match phrase {
+      :deed(_) => Gloss { words, answer: gist(mishap), why: whereabouts(mishap.room) }
+      :subject(mark) | :place(mark) | :witness(mark) => Gloss {
+        words,
+        answer: bearer_name(bearer, found.ledger),
+        why: reason(bearer, mark, found.ledger),
+      }
+    }
+  })
+}
+
+pub fn describe_legacy(found: Match) -> Text? {
+  (figure, mark) = try legacy_left_by(found)
+  "Henceforth {name_of(figure, found.ledger)} is “{mark.words}.”"
+}

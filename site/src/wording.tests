@@ -1,0 +1,29 @@
+import ./day { Day }
+
+expect recital(:golden_one) == "A golden one shall fall face down before the master of the house."
+expect recital(:pale_one) == "A pale one shall breathe its last on foreign soil."
+
+test "the reckoning spells out each step that's left" {
+  var day = Day(:monday, Ledger())
+  stairs = Event { mishap: :heir_falls, witness: :lord }
+  expect reckoning(stairs, day.household)
+    == "2 doors for Edmund + 2 doors for Lord Thrupp + 1 omen + the deed"
+  for _ in 0..3 { _ = day.play(:wait) }
+  expect reckoning(stairs, day.household) == "1 door for Lord Thrupp + 1 omen + the deed"
+  for _ in 0..2 { _ = day.play(:wait) }
+  expect reckoning(stairs, day.household) == "only the deed is left"
+}
+
+test "a match is glossed phrase by phrase" {
+  var ledger = Ledger()
+  ledger.bestow(:figure(:duck), :admiral, :tuesday)
+  ledger.bestow(:room(:nursery), :foreign, :thursday)
+  found = Match.of(:admiral_trampled, Event { mishap: :duck_trodden, witness: :heir }, ledger)
+    else panic("it fits")
+  expect glosses(found).map(gloss => "{gloss.words} = {gloss.answer} ({gloss.why})") == [
+    "An admiral = the toy duck (you gave it a commission on Tuesday)",
+    "shall be trampled underfoot = is stepped on, with a squeak (in the Nursery)",
+    "on foreign soil = the Nursery (you ceded it to France on Thursday)",
+    "before the youngest = Edmund (he is six and three quarters)",
+  ]
+}
