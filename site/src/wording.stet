@@ -21,6 +21,22 @@ pub fn name_of(figure: Figure, ledger: Ledger) -> Str {
   }
 }
 
+// A name that fits under a figure's feet.
+pub fn short_name(figure: Figure, ledger: Ledger) -> Text {
+  match figure {
+    :lord => "Lord T."
+    :lady => "Lady T."
+    :uncle => "Horatio"
+    :cards => "cards"
+    :cornerstone => "stone"
+    else => if figure.kind == :thing {
+      name_of(figure, ledger).cut_last(' ').1 else figure.title
+    } else {
+      figure.title.strip_prefix("the ") else figure.title
+    }
+  }
+}
+
 pub fn bearer_name(bearer: Bearer, ledger: Ledger) -> Text {
   match bearer {
     :figure(figure) => name_of(figure, ledger)

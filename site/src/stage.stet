@@ -1,0 +1,67 @@
+// The house, with everyone in it.
+import ./art/scenery { Furniture, Grounds, Walls }
+import ./art/sprite { Sprite }
+import ./fate { Household }
+import ./floor_plan { Stand, area_of, board_height, stands }
+import ./house { Room }
+import ./marks { Ledger }
+import ./wording { capitalized, name_of, short_name, whereabouts }
+
+pub view Stage(household: Household) {
+  <svg
+    id="house"
+    viewBox="0 0 {floor_plan.width} {floor_plan.height}"
+    role="group"
+    aria-label="The house"
+  >
+    <Grounds/>
+    for room in Room.all { <RoomView room={room} ledger={household.ledger}/> }
+    <Walls/>
+    for stand in stands(household.rooms) { <FigureView stand={stand} ledger={household.ledger}/> }
+  </svg>
+}
+
+view RoomView(room: Room, ledger: Ledger) {
+  area = area_of(room)
+
+  <g class="room" data-room={room.name} transform="translate({area.left} {area.top})">
+    <rect class="wallpaper" width={area.width} height={area.height}/>
+    if room != :garden {
+      <rect width={area.width} height={area.height} fill="url(#stripes)"/>
+    }
+    <Furniture room={room}/>
+    <rect class="boards" y={area.height - board_height} width={area.width} height={board_height}/>
+    <text class="room-name" x="12" y="21">
+      {room.title}
+      if ledger.is_true(:room(room), :foreign) {
+        <tspan class="country">
+          if room == :garden { " · Wales" } else { " · France" }
+        </tspan>
+      }
+    </text>
+    if ledger.date_of(:room(room), :foreign) is not none {
+      <g class="hat" transform="translate({area.width - 48} 12)">
+        <rect width="12" height="24" fill="#3f63d0"/>
+        <rect x="12" width="12" height="24" fill="#fff"/>
+        <rect x="24" width="12" height="24" fill="#e04848"/>
+      </g>
+    }
+  </g>
+}
+
+view FigureView(stand: Stand, ledger: Ledger) {
+  figure = stand.figure
+
+  <g
+    class="figure"
+    data-figure={figure.name}
+    role="img"
+    aria-label="{capitalized(name_of(figure, ledger))}, {whereabouts(stand.room)}"
+    style.translate="{stand.feet.x}px {stand.feet.y}px"
+  >
+    <Sprite figure={figure} ledger={ledger}/>
+    <text class="figure-name" class.crowded={stand.elbow_room < 56} y="16">
+      {short_name(figure, ledger)}
+    </text>
+  </g>
+}
