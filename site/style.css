@@ -24,19 +24,11 @@
 
 body { background: var(--night); }
 
-.game {
-  min-height: 100dvh;
-  padding: 0 1.25rem 1rem;
-  background: var(--night);
-  color: var(--cream);
-}
-
-.masthead h1 { font-size: 1.55rem; font-style: italic; font-weight: 400; color: var(--gold); }
-
-.scene {
-  border-radius: 10px 10px 0 0;
-  overflow: hidden;
-  background: linear-gradient(#2b2347, #6b4a72 38%, #d98f7c 66%);
+.parchment {
+  border-radius: 4px;
+  background: var(--parchment);
+  box-shadow: inset 0 0 2.2rem #b4863a38;
+  color: var(--ink);
 }
 
 /* Figures are drawn in the house, the tray and the chronicle, so their styles are shared. */

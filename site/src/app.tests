@@ -5,3 +5,21 @@ test "Monday opens with everyone in their rooms" with test_tabs {
   expect tab.texts(css(".figure-name")) == ["Lord T.", "Edmund", "Dowager", "bread", "cat", "goose"]
   expect tab.attribute(css("[data-figure=heir]"), "aria-label") == "Edmund, in the Nursery"
 }
+
+test "the thread and the scroll follow the grim reading as fate takes its steps" with test_tabs {
+  tab = open_tab("/")
+  expect tab.texts(css(".phrases dt"))
+    == ["A golden one", "shall fall face down", "before the master of the house"]
+  expect tab.texts(css(".suspects")) == ["Edmund", "Edmund, the bread", "Lord Thrupp"]
+  expect tab.texts(css(".grim.favored .event"))
+    == ["Edmund pitches down the great stairs, in the Hall, before Lord Thrupp."]
+  expect tab.attribute(css(".thread.grim"), "data-room") == "hall"
+  expect tab.texts(css(".knot text")) == ["6"]
+  expect tab.count(css("[data-from=heir] .pin")) == 2 and tab.count(css(".omen")) == 1
+
+  tab.click("Wait a step")
+  expect tab.attribute(css("[data-figure=heir]"), "aria-label") == "Edmund, on the Landing"
+  expect tab.texts(css(".knot text")) == ["5"] and tab.texts(css(".grim .steps")) == ["5"]
+  expect tab.count(css("[data-from=heir] .pin")) == 1
+    and tab.count(css("[data-from=lord] .pin")) == 2
+}

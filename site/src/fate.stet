@@ -1,9 +1,9 @@
 // How fate reads a prophecy, which reading it favors, and the step that it takes next.
 import ./cast { Figure }
 import ./house { Room, distance, toward }
-import ./marks { Ledger }
+import ./marks { Bearer, Ledger }
 import ./mishaps { Mishap }
-import ./prophecy { Event, Prophecy }
+import ./prophecy { Event, Phrase, Prophecy }
 
 // All that fate goes by.
 pub data Household {
@@ -147,11 +147,50 @@ pub fn Household.favored(self) -> Reading? {
   @readings().min_by(reading => @rank(reading))
 }
 
-// The nearest grim reading of one prophecy, or its nearest harmless one.
-pub fn Household.nearest(self, prophecy: Prophecy, is_grim: Bool) -> Reading? {
-  @readings_of(prophecy)
-    .filter(reading => reading.is_grim() == is_grim)
-    .min_by(reading => @rank(reading))
+// The nearest grim reading, or the nearest harmless one, of one prophecy or else of all.
+pub fn Household.nearest(self, prophecy: Prophecy?, is_grim: Bool) -> Reading? {
+  claim if result is some(chosen) { @allows(chosen) and chosen.is_grim() == is_grim }
+  claim every other: Reading {
+    if @allows(other)
+        and other.is_grim() == is_grim
+        and (prophecy is none or prophecy == other.prophecy) {
+      result is some(chosen) and @steps(chosen.event) <= @steps(other.event)
+    }
+  }
+
+  @readings()
+    .filter(
+      reading => reading.is_grim() == is_grim and (prophecy is none or prophecy == reading.prophecy)
+    )
+    .min_by(reading => @steps(reading.event))
+}
+
+// The nearest grim reading and then the nearest harmless one, as far as there are any.
+pub fn Household.rivals(self, prophecy: Prophecy?) -> List<Reading> {
+  [true, false].filter_map(is_grim => @nearest(prophecy, is_grim))
+}
+
+// Everyone and everything in the house that could answer a phrase, taken by itself.
+pub fn Household.suspects(self, phrase: Phrase) -> List<Bearer> {
+  figures = match phrase {
+    :place(mark) =>
+      return Room.all.map(room => Bearer.room(room)).filter(room => @ledger.is_true(room, mark))
+    :subject(mark) | :witness(mark) =>
+      @rooms.keys().filter(figure => @ledger.is_true(:figure(figure), mark))
+    :deed(deed) =>
+      @rooms.keys().filter(figure => @prospects(figure).any(mishap => mishap.deed == deed))
+  }
+
+  figures.map(figure => Bearer.figure(figure))
+}
+
+// What could yet befall a figure, under a prophecy that's pending.
+pub fn Household.prospects(self, figure: Figure) -> List<Mishap> {
+  Mishap.all.filter(mishap => {
+    mishap.subject == figure
+      and not @spent.has(mishap)
+      and @pending.any(prophecy => prophecy.deed == mishap.deed)
+  })
 }
 
 // `number` counts a mishap's omens from 0.

@@ -1,13 +1,17 @@
 // The house, with everyone in it.
 import ./art/scenery { Furniture, Grounds, Walls }
 import ./art/sprite { Sprite }
-import ./fate { Household }
+import ./game
+import ./thread { thread_of }
+import ./thread_view { ThreadView }
 import ./floor_plan { Stand, area_of, board_height, stands }
 import ./house { Room }
 import ./marks { Ledger }
 import ./wording { capitalized, name_of, short_name, whereabouts }
 
-pub view Stage(household: Household) {
+pub view Stage() {
+  household = game.day.household
+
   <svg
     id="house"
     viewBox="0 0 {floor_plan.width} {floor_plan.height}"
@@ -17,6 +21,9 @@ pub view Stage(household: Household) {
     <Grounds/>
     for room in Room.all { <RoomView room={room} ledger={household.ledger}/> }
     <Walls/>
+    for thread in game.drawn_readings.map(reading => thread_of(reading, household)) {
+      <ThreadView thread={thread}/>
+    }
     for stand in stands(household.rooms) { <FigureView stand={stand} ledger={household.ledger}/> }
   </svg>
 }

@@ -1,0 +1,40 @@
+.game {
+  /* The house is as wide as it can be while the tray below it still fits in the window. */
+  --board-width: clamp(34rem, (100dvh - 17rem) * 1000 / 620, 70rem);
+  max-width: calc(var(--board-width) + 31rem);
+  min-height: 100dvh;
+  margin-inline: auto;
+  padding: 0 1.25rem 0.75rem;
+  background: var(--night);
+  color: var(--cream);
+}
+
+.masthead { display: flex; flex-wrap: wrap; align-items: center; gap: 0.25rem 1.5rem; min-height: 3.4rem; }
+.masthead h1 { margin: 0; color: var(--gold); font-size: 1.6rem; font-style: italic; font-weight: 400; }
+
+main {
+  display: grid;
+  grid-template: "board dateline" auto "board scrolls" 1fr / minmax(0, var(--board-width)) minmax(23rem, 1fr);
+  gap: 0.6rem 1.25rem;
+  align-items: start;
+}
+
+.board { grid-area: board; position: sticky; top: 0.5rem; }
+.dateline { grid-area: dateline; }
+.scrolls { grid-area: scrolls; display: grid; gap: 0.6rem; }
+
+.dateline h2 { margin: 0 0 0.2rem; font-size: 1.25rem; font-weight: 400; line-height: 1.2; }
+.dateline h2 span { color: var(--gold); }
+.dateline p { margin: 0; color: var(--dim); font-size: 0.95rem; line-height: 1.3; }
+
+.scene {
+  overflow: hidden;
+  border-radius: 10px 10px 0 0;
+  background: linear-gradient(#2b2347, #6b4a72 38%, #d98f7c 66%);
+}
+
+@media (width < 56rem) {
+  .game { padding-inline: 0.5rem; }
+  main { grid-template: "dateline" "scrolls" "board" / minmax(0, 1fr); }
+  .board { position: static; }
+}

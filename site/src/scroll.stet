@@ -1,0 +1,81 @@
+// A prophecy on its parchment: who might answer each phrase, and how fate is reading it.
+import ./fate { Household, Reading }
+import ./game
+import ./prophecy { Match, Prophecy }
+import ./wording { bearer_name, describe_event, glosses, recital, reckoning, words_of }
+
+pub view Scroll(prophecy: Prophecy) {
+  found = game.day.match_for(prophecy)
+
+  <article class="scroll parchment" data-prophecy={prophecy.name} aria-label={recital(prophecy)}>
+    if found is some(proof) {
+      <p class="stamp" class.grim={proof.event.mishap.is_grim}>
+        if proof.event.mishap.is_grim { "Fulfilled, alas" } else { "Discharged" }
+      </p>
+      <Glosses found={proof}/>
+    } else {
+      <Pending prophecy={prophecy} household={game.day.household}/>
+    }
+  </article>
+}
+
+view Pending(prophecy: Prophecy, household: Household) {
+  <div
+    class="pending"
+    tabindex="0"
+    on.pointerenter={game.trace_prophecy(prophecy)}
+    on.pointerleave={game.trace_prophecy(none)}
+    on.focus={game.trace_prophecy(prophecy)}
+    on.blur={game.trace_prophecy(none)}
+  >
+    <dl class="phrases">
+      for index, phrase in prophecy.phrases() key index {
+        <dt>{words_of(phrase)}</dt>
+        <dd class="suspects">
+          {household.suspects(phrase)
+            .map(bearer => bearer_name(bearer, household.ledger))
+            .join(", ")}
+        </dd>
+      }
+    </dl>
+    if game.day.outcome() == :unsettled {
+      for reading in household.rivals(prophecy) key reading.is_grim() {
+        <ReadingRow reading={reading} household={household}/>
+      }
+      if household.nearest(prophecy, false) is none {
+        <div class="reading absent">
+          <span class="steps" aria-hidden="true">"?"</span>
+          <p>"No harmless event fits every phrase yet."</p>
+        </div>
+      }
+    }
+  </div>
+}
+
+view ReadingRow(reading: Reading, household: Household) {
+  is_favored = household.favored() == reading
+
+  <div class="reading" class.grim={reading.is_grim()} class.favored={is_favored}>
+    <span class="steps" aria-hidden="true">"{household.steps(reading.event)}"</span>
+    <p>
+      <span class="sr-only">
+        "{if reading.is_grim() { "Grim" } else { "Harmless" }}, in {household.steps(reading.event).with_noun("step", "steps")}: "
+      </span>
+      <span class="event">{describe_event(reading.event, household.ledger)}</span>
+      <small>
+        if is_favored { <strong>"Fate favors this: "</strong> }
+        {reckoning(reading.event, household)}
+      </small>
+    </p>
+  </div>
+}
+
+// Each phrase beside what answered it.
+pub view Glosses(found: Match) {
+  <dl class="phrases glosses">
+    for gloss in glosses(found) {
+      <dt>{gloss.words}</dt>
+      <dd><b>{gloss.answer}</b>" "<small>{gloss.why}</small></dd>
+    }
+  </dl>
+}

@@ -1,0 +1,37 @@
+import ./thread { Thread }
+
+pub view ThreadView(thread: Thread) {
+  knot = thread.knot
+
+  <g
+    class="thread"
+    class.grim={thread.is_grim}
+    class.favored={thread.is_favored}
+    data-room={thread.room.name}
+  >
+    for strand in thread.strands {
+      path = strand.path_to(knot)
+
+      // A new path is a new element, so that it's drawn afresh.
+      <g key={path} class="strand" class.witness={strand.is_witness} data-from={strand.figure.name}>
+        <path class="casing" d={path} pathLength="1"/>
+        <path class="yarn" d={path} pathLength="1"/>
+        for index, pin in strand.pins key index {
+          <circle class="pin" cx={pin.x} cy={pin.y} r="5.5"/>
+        }
+      </g>
+    }
+    <g class="knot" style.translate="{knot.x}px {knot.y}px">
+      for omen in 0..thread.omens {
+        x = (32 + 22 * omen) * if thread.is_grim { -1 } else { 1 }
+        <g class="omen" transform="translate({x} 0)">
+          <path d="M-10 0Q0-12 10 0Q0 12-10 0z"/>
+          <circle r="3"/>
+        </g>
+      }
+      <circle class="pulse" r="18"/>
+      <circle class="wax" r="18"/>
+      <text y="7">"{thread.steps}"</text>
+    </g>
+  </g>
+}
