@@ -35,6 +35,7 @@ body { background: var(--night); }
 .sprite { stroke: #1a1320; stroke-width: 1.8; stroke-linejoin: round; stroke-linecap: round; }
 .sprite .dot { fill: #1a1320; stroke: none; }
 .sprite .tag { fill: #1a1320; stroke: none; font-size: 10px; font-weight: 700; text-anchor: middle; }
+.portrait { width: 100%; height: auto; border-radius: 10px; background: #453a5e; }
 .hovering { animation: hover 2.4s ease-in-out infinite alternate; }
 .hat { animation: don 0.5s cubic-bezier(0.3, 1.5, 0.6, 1); }
 

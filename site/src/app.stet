@@ -2,11 +2,12 @@ import ./game
 import ./lore { briefing, heading }
 import ./scroll { Scroll }
 import ./stage { Stage }
+import ./tray { Tray }
 
 view Page() {
   weekday = game.day.weekday
 
-  <div class="game dark">
+  <div class="game dark" on.keydown.escape={game.hold(none)}>
     <header class="masthead"><h1>"Let the Toast Fall"</h1></header>
     <main>
       <header class="dateline">
@@ -15,9 +16,7 @@ view Page() {
       </header>
       <div class="board">
         <div class="scene"><Stage/></div>
-        <button disabled={not game.day.permits(:wait)} on.click={game.make(:wait)}>
-          "Wait a step"
-        </button>
+        <Tray/>
       </div>
       <section class="scrolls" aria-label="Prophecies">
         for prophecy in game.day.prophecies { <Scroll prophecy={prophecy}/> }

@@ -1,25 +1,113 @@
 // The page's state. The week itself is one saved Saga, and the rest is how it's being shown.
 import storage
+import ./cast { Figure }
 import ./day { Day, Move }
-import ./fate { Reading }
+import ./house { Room }
+import ./marks { Weekday }
 import ./prophecy { Prophecy }
 import ./saga { Saga }
 
-live saved = storage.slot("week", Saga())
+// Long enough to see one move finish before the next begins.
+const beat = 700ms
+
+live saved = storage.slot("week", Saga(), on.outside_change: clear_the_table())
 
 pub live saga = @saved.value
-pub live day = @saga.today.day
+
+// For a beat after an errand, the day is shown as it stood before fate answered. The answer has
+// already been saved, so nothing depends on the beat's running its course.
+pub var interlude: Day? = none
+pub live day = @interlude else @saga.today.day
+
+// The figure that has been picked up.
+pub var held: Figure? = none
+
+// The move that the pointer or the focus is on, and what would come of it.
+var intent: Move? = none
+pub live forecast = if @intent is some(move) { @saga.today.day.arranged(move) } else { none }
 
 // The prophecy that the pointer or the focus is on.
 var traced: Prophecy? = none
 
 // The nearest grim reading and the nearest harmless one: of the traced prophecy, or else of all.
 pub live drawn_readings = if @day.outcome() == :unsettled {
-  @day.household.rivals(@traced)
+  @day.household.rivals(
+    if @traced is some(prophecy) and @day.household.pending.has(prophecy) { @traced } else { none }
+  )
 } else {
   []
 }
 
+pub fn permits(move: Move) -> Bool { @saga.today.day.permits(move) }
+
 pub fn trace_prophecy(prophecy: Prophecy?) { @traced = prophecy }
 
-pub fn make(move: Move) { _ = @saved.change(it => it.play(move)) }
+pub fn consider(move: Move?) { @intent = move }
+
+pub fn hold(figure: Figure?) {
+  let_fate_run.stop()
+  @held = figure
+  @intent = none
+}
+
+// Sends whoever is held to a room, or just puts them down if they can't go.
+pub fn send_to(room: Room) {
+  if @held is some(figure) { make(:send(figure, room)) }
+  hold(none)
+}
+
+pub fn make(move: Move) {
+  let_fate_run.stop()
+  _ = take_turn(move)
+}
+
+// Returns true if the move was made and nothing came to pass.
+fn take_turn(move: Move) -> Bool {
+  arranged = @saga.today.day.arranged(move)
+  answer = @saved.change(it => it.play(move)) else return false
+  @held = none
+  @intent = none
+  if move == :wait { end_interlude() } else { linger_on(arranged) }
+  answer.step != :strike
+}
+
+action linger_on(arranged: Day?) {
+  restart if running
+
+  @interlude = arranged
+  await sleep(beat)
+  @interlude = none
+}
+
+fn end_interlude() {
+  linger_on.stop()
+  @interlude = none
+}
+
+// Waits, step after step, until something comes to pass or you step in.
+pub action let_fate_run() {
+  skip if running
+
+  while take_turn(:wait) { await sleep(beat) }
+}
+
+pub fn take_back() {
+  clear_the_table()
+  @saved.change(it => it.take_back())
+}
+
+pub fn return_to(weekday: Weekday) {
+  clear_the_table()
+  @saved.change(it => it.return_to(weekday))
+}
+
+pub fn go_to_bed() {
+  clear_the_table()
+  _ = @saved.change(it => it.sleep())
+}
+
+fn clear_the_table() {
+  end_interlude()
+  hold(none)
+  @traced = none
+}

@@ -37,3 +37,14 @@
 }
 
 .figure-name.crowded { font-size: 11px; }
+
+.figure { cursor: pointer; outline: none; }
+.halo { fill: #fff; fill-opacity: 0; stroke: none; transition: fill-opacity 0.15s; }
+.figure:hover .halo { fill-opacity: 0.12; }
+.figure.held .halo { fill-opacity: 0.22; }
+.figure.held .halo, .figure:focus-visible .halo { stroke: var(--cream); stroke-width: 2; }
+
+.welcome { fill: #fff; fill-opacity: 0; stroke: none; }
+.room.open { cursor: pointer; }
+.room.open .welcome { stroke: #f3e6c855; stroke-width: 2; stroke-dasharray: 7 7; }
+.room.open:hover .welcome { fill-opacity: 0.12; stroke: var(--cream); }

@@ -1,6 +1,7 @@
 // The house, with everyone in it.
 import ./art/scenery { Furniture, Grounds, Walls }
-import ./art/sprite { Sprite }
+import ./art/sprite { Sprite, stature }
+import ./day { Move }
 import ./game
 import ./thread { thread_of }
 import ./thread_view { ThreadView }
@@ -31,12 +32,31 @@ pub view Stage() {
 view RoomView(room: Room, ledger: Ledger) {
   area = area_of(room)
 
-  <g class="room" data-room={room.name} transform="translate({area.left} {area.top})">
+  errand = game.held.map(figure => Move.send(figure, room))
+
+  <g
+    class="room"
+    role="presentation"
+    class.open={errand is some(move) and game.permits(move)}
+    data-room={room.name}
+    transform="translate({area.left} {area.top})"
+    on.click={game.send_to(room)}
+    on.pointerenter={game.consider(errand)}
+    on.pointerleave={game.consider(none)}
+  >
     <rect class="wallpaper" width={area.width} height={area.height}/>
     if room != :garden {
       <rect width={area.width} height={area.height} fill="url(#stripes)"/>
     }
     <Furniture room={room}/>
+    <rect
+      class="welcome"
+      x="8"
+      y="8"
+      width={area.width - 16}
+      height={area.height - board_height - 12}
+      rx="6"
+    />
     <rect class="boards" y={area.height - board_height} width={area.width} height={board_height}/>
     <text class="room-name" x="12" y="21">
       {room.title}
@@ -58,14 +78,28 @@ view RoomView(room: Room, ledger: Ledger) {
 
 view FigureView(stand: Stand, ledger: Ledger) {
   figure = stand.figure
+  is_held = game.held == figure
+  reach = min(stand.elbow_room, 68)
+  tall = stature(figure) + 20
+
+  fn toggle() {
+    game.hold(if game.held == stand.figure { none } else { stand.figure })
+  }
 
   <g
     class="figure"
     data-figure={figure.name}
-    role="img"
+    class.held={is_held}
+    role="button"
+    tabindex="0"
+    aria-pressed={is_held}
     aria-label="{capitalized(name_of(figure, ledger))}, {whereabouts(stand.room)}"
     style.translate="{stand.feet.x}px {stand.feet.y}px"
+    on.click={toggle()}
+    on.keydown.enter={toggle()}
+    on.keydown.space.prevent={toggle()}
   >
+    <rect class="halo" x={-reach / 2} y={-tall} width={reach} height={tall + board_height} rx="10"/>
     <Sprite figure={figure} ledger={ledger}/>
     <text class="figure-name" class.crowded={stand.elbow_room < 56} y="16">
       {short_name(figure, ledger)}

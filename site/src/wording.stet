@@ -1,6 +1,6 @@
 // Turns the rules' values into English.
 import ./cast { Figure }
-import ./day { Answer, legacy_left_by }
+import ./day { Answer, Day, legacy_left_by }
 import ./fate { Household }
 import ./house { Room }
 import ./lore { gist, omens_of, provenance }
@@ -124,4 +124,30 @@ pub fn glosses(found: Match) -> List<Gloss> {
 pub fn describe_legacy(found: Match) -> Text? {
   (figure, mark) = try legacy_left_by(found)
   "Henceforth {name_of(figure, found.ledger)} is “{mark.words}.”"
+}
+
+// How the nearest readings would stand after a move, before fate's step.
+pub fn describe_forecast(household: Household) -> Text {
+  counts = household.rivals(none).map(reading => {
+    "{if reading.is_grim() { "grim" } else { "harmless" }} in {household.steps(reading.event)}"
+  })
+
+  is_grim = household.favored()?.is_grim() else true
+  "That would make it {counts.join(", ")}. Fate would follow the {if is_grim { "red" } else { "gold" }} thread."
+}
+
+// What to try next, for someone with nothing in hand.
+pub fn guidance(day: Day) -> Str {
+  household = day.household
+  if household.favored()?.is_grim() == false {
+    "Fate is following your gold thread. Let it run, unless there's more to arrange first."
+  } else if day.errands_left == 0 {
+    "Your errands are spent, and fate is on the red thread. Take one back, or watch."
+  } else if household.nearest(none, false) is not none {
+    "Fate follows the thread with fewer steps, and the red one in a tie. Send someone to another room to make the gold shorter, or the red longer."
+  } else if day.weekday == :monday {
+    "The red thread is how fate means to do it. Offer it something else: begin by picking up the bread, in the Kitchen."
+  } else {
+    "Pick up anyone or anything, to see what's true of them and what can be done about it."
+  }
 }

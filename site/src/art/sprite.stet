@@ -91,3 +91,15 @@ view Hat(mark: Mark) {
     else => {}
   }
 }
+
+// A figure by itself, scaled to fill a small square.
+pub view Portrait(figure: Figure, ledger: Ledger) {
+  hats = ledger.entries
+    .filter(entry => entry.bearer == :figure(figure))
+    .sum(entry => hat_height(entry.mark))
+  size = max(stature(figure) + hats, 50) + 22
+
+  <svg class="portrait" viewBox="{-size / 2} {7 - size} {size} {size}" aria-hidden="true">
+    <Sprite figure={figure} ledger={ledger}/>
+  </svg>
+}

@@ -1,0 +1,48 @@
+// Steps that several files of page tests share.
+import json
+import test_tabs { BrowserTab, css, open_blank_tab, wait }
+import ./day { Move }
+
+// One winning way through each day of the week, with a duck for admiral and a cat for master.
+pub const winning_days: List<List<Move>> = [
+  [:chore(:toast_bread), :send(:toast, :dining), :send(:lord, :dining), :wait],
+  [:honor(:figure(:duck)), :send(:heir, :bathroom), :wait, :wait, :wait],
+  [
+    :honor(:figure(:cat)), :wait, :send(:cat, :kitchen), :chore(:crown_egg), :send(:egg, :dining),
+    :wait, :wait,
+  ],
+  [:honor(:room(:nursery)), :wait, :wait, :send(:heir, :nursery), :wait, :wait, :wait],
+  [:send(:cat, :nursery), :wait, :wait, :wait, :chore(:peg_sock), :send(:cat, :garden), :wait],
+  [
+    :chore(:date_pudding), :send(:heir, :dining), :wait, :honor(:figure(:pudding)),
+    :send(:egg, :dining),
+  ],
+  [
+    :honor(:figure(:cards)), :wait, :wait, :wait, :send(:toast, :dining), :wait, :wait, :wait,
+    :send(:duck, :garden), :wait, :wait,
+  ],
+]
+
+// Opens the page with some days won, and some moves made on the next.
+pub fn open_after(days_won: Int, moves: List<Move> = []) -> BrowserTab {
+  tab = open_blank_tab()
+  tab.store(:local, "week", json.encode(winning_days[..days_won] + [moves]))
+  tab.visit("/")
+  tab
+}
+
+pub fn pick_up(tab: BrowserTab, figure: Str) { tab.click(css("[data-figure={figure}]")) }
+
+// Gives a figure an order, and waits for fate's answer to be shown.
+pub fn order(tab: BrowserTab, figure: Str, button: Str) {
+  pick_up(tab, figure)
+  tab.click(button)
+  wait(1s)
+}
+
+pub fn whereabouts_of(tab: BrowserTab, figure: Str) -> Text? {
+  tab.attribute(css("[data-figure={figure}]"), "aria-label")
+}
+
+// The numbers on the knots of the red thread and the gold one.
+pub fn knots(tab: BrowserTab) -> List<Text> { tab.texts(css(".knot text")) }
