@@ -45,3 +45,11 @@ body { background: var(--night); }
 @media (prefers-reduced-motion: reduce) {
   * { animation: none !important; transition: none !important; }
 }
+
+/* A dialog is a leaf of parchment, which brings its own padding. */
+dialog { width: min(36rem, 100vw - 1rem); max-width: none; max-height: calc(100dvh - 1.5rem); padding: 0; border: 0; }
+dialog::backdrop { background: #0c0812b8; }
+:root:has(:modal) { overflow: hidden; }
+
+button:not(.primary, .ghost, .plain) { background: #40355a; color: var(--cream); }
+button:not(.primary, .plain):enabled:hover { background: #54477a; }

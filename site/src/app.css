@@ -14,7 +14,7 @@
 
 main {
   display: grid;
-  grid-template: "board dateline" auto "board scrolls" 1fr / minmax(0, var(--board-width)) minmax(23rem, 1fr);
+  grid-template: "board dateline" auto "board scrolls" 1fr / minmax(0, var(--board-width)) minmax(min(27rem, 38vw), 1fr);
   gap: 0.6rem 1.25rem;
   align-items: start;
 }

@@ -3,6 +3,7 @@ import ./lore { briefing, heading }
 import ./scroll { Scroll }
 import ./stage { Stage }
 import ./tray { Tray }
+import ./verdict { Verdict }
 
 view Page() {
   weekday = game.day.weekday
@@ -22,5 +23,6 @@ view Page() {
         for prophecy in game.day.prophecies { <Scroll prophecy={prophecy}/> }
       </section>
     </main>
+    if game.verdict is some(mishap) { <Verdict mishap={mishap}/> }
   </div>
 }

@@ -4,6 +4,7 @@ import ./cast { Figure }
 import ./day { Day, Move }
 import ./house { Room }
 import ./marks { Weekday }
+import ./mishaps { Mishap }
 import ./prophecy { Prophecy }
 import ./saga { Saga }
 
@@ -18,6 +19,10 @@ pub live saga = @saved.value
 // already been saved, so nothing depends on the beat's running its course.
 pub var interlude: Day? = none
 pub live day = @interlude else @saga.today.day
+
+// What has just come to pass. No move can be made until it has been shown and dismissed.
+var unacknowledged: Mishap? = none
+pub live verdict = if @interlude is none { @unacknowledged } else { none }
 
 // The figure that has been picked up.
 pub var held: Figure? = none
@@ -63,12 +68,14 @@ pub fn make(move: Move) {
 
 // Returns true if the move was made and nothing came to pass.
 fn take_turn(move: Move) -> Bool {
+  if @unacknowledged is not none { return false }
   arranged = @saga.today.day.arranged(move)
   answer = @saved.change(it => it.play(move)) else return false
   @held = none
   @intent = none
   if move == :wait { end_interlude() } else { linger_on(arranged) }
-  answer.step != :strike
+  if answer.step == :strike { @unacknowledged = answer.reading.event.mishap }
+  @unacknowledged is none
 }
 
 action linger_on(arranged: Day?) {
@@ -91,6 +98,8 @@ pub action let_fate_run() {
   while take_turn(:wait) { await sleep(beat) }
 }
 
+pub fn dismiss_verdict() { @unacknowledged = none }
+
 pub fn take_back() {
   clear_the_table()
   @saved.change(it => it.take_back())
@@ -109,5 +118,6 @@ pub fn go_to_bed() {
 fn clear_the_table() {
   end_interlude()
   hold(none)
+  dismiss_verdict()
   @traced = none
 }

@@ -3,7 +3,7 @@
 
 .phrases {
   display: grid;
-  grid-template-columns: auto minmax(7rem, 1fr);
+  grid-template-columns: auto minmax(6rem, 1fr);
   gap: 0.1rem 0.8rem;
   align-items: baseline;
   margin: 0 0 0.25rem;
@@ -13,7 +13,7 @@
 .phrases dd { margin: 0; line-height: 1.2; }
 .suspects { color: var(--faded-ink); font-size: 0.82rem; text-align: end; }
 
-.glosses { gap: 0.3rem 0.9rem; margin: 0; text-align: start; }
+.glosses { grid-template-columns: 1fr 1.15fr; gap: 0.3rem 0.9rem; margin: 0; text-align: start; }
 .glosses dt { font-size: 1rem; }
 .glosses dd { padding-inline-start: 1.2rem; font-size: 0.92rem; }
 .glosses dd::before { content: "✓" / ""; float: inline-start; margin-inline-start: -1.2rem; color: var(--gold-ink); }

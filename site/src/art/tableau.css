@@ -1,0 +1,30 @@
+.tableau { display: block; width: 100%; border: 3px double #c79a35; border-radius: 8px; background: #2f4f5c; }
+.tableau.grim { border-color: var(--grim-ink); background: #4a1820; }
+
+.rays { fill: #ffe9a81a; animation: turn 60s linear infinite; }
+.grim .rays { fill: #0000002e; }
+.ground { fill: #1b141f; }
+.waves { fill: #5fa8d3dd; }
+.flames { fill: #74b8ffcc; animation: flicker 0.35s ease-in-out infinite alternate; }
+.grim .flames { fill: #ff9a3dcc; }
+
+/* Each deed is a pose. The subject starts upright and is animated into it. */
+.subject { animation: upright 1.3s 0.5s cubic-bezier(0.6, 0, 0.5, 1.15) backwards; }
+[data-deed=fall] .subject { transform: translate(22px, -15px) rotate(-96deg); }
+[data-deed=sink] .subject { transform: translateY(20px) rotate(24deg); }
+[data-deed=behead] .subject { transform: translate(-6px, -4px) rotate(-38deg); }
+[data-deed=carry_out] .subject { transform: translate(26px, -42px) rotate(-100deg); }
+[data-deed=expire] .subject { transform: scale(1.12, 0.62) skewX(-10deg); opacity: 0.8; }
+[data-deed=trample] .subject { transform: scale(1.5, 0.32); }
+[data-deed=cut] .subject { transform: skewX(-24deg) scaleY(0.9); }
+[data-deed=snatch] .subject { transform: translate(-34px, -34px) rotate(-32deg) scale(0.8); }
+[data-deed=collapse] .subject { transform: scale(1.35, 0.35) skewX(38deg); }
+[data-deed=bury] .subject { transform: translateY(26px); }
+[data-deed=ascend] .subject { transform: translateY(-26px); }
+
+.witness { animation: start 0.35s 1.6s ease-out; }
+
+@keyframes upright { from { transform: none; opacity: 1; } }
+@keyframes start { 50% { translate: 0 -14px; } }
+@keyframes flicker { to { transform: scale(1.06, 1.12) skewX(4deg); } }
+@keyframes turn { to { rotate: 1turn; } }

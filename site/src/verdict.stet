@@ -1,0 +1,61 @@
+// What has just come to pass, matched against the prophecy phrase by phrase.
+import widgets/dialog
+import ./art/tableau { Tableau }
+import ./game
+import ./lore { eulogy }
+import ./mishaps { Mishap }
+import ./scroll { Glosses }
+import ./wording { describe_legacy, describe_mishap }
+
+pub view Verdict(mishap: Mishap) {
+  day = game.day
+  matches = day.matches.filter(found => found.event.mishap == mishap)
+  title = if mishap.is_grim {
+    "Fate has its way"
+  } else if matches.size > 1 {
+    "Two prophecies at a stroke"
+  } else {
+    "The prophecy is discharged"
+  }
+
+  <dialog.AlertDialog aria-label={title} class="verdict" on.close={game.dismiss_verdict()}>
+    <div class="leaf parchment" class.grim={mishap.is_grim}>
+      <h2>{title}</h2>
+      <Tableau matches={matches}/>
+      <p class="account">
+        {
+          eulogy(mishap)
+            else "{describe_mishap(mishap, day.household.ledger)}. The blinds are drawn at Nether Fretting."
+        }
+      </p>
+      for found in matches key found.prophecy {
+        <div class="proof">
+          <Glosses found={found}/>
+          if describe_legacy(found) is some(legacy) { <p class="legacy">{legacy}</p> }
+        </div>
+      }
+      <footer><Choices/></footer>
+    </div>
+  </dialog.AlertDialog>
+}
+
+view Choices() {
+  day = game.day
+
+  match day.outcome() {
+    :doomed => {
+      <button on.click={game.take_back()}>"Take back the last errand"</button>
+      <button class="primary" autofocus on.click={game.return_to(day.weekday)}>
+        "Begin {day.weekday.title} again"
+      </button>
+    }
+    :unsettled => <button class="primary" autofocus on.click={game.dismiss_verdict()}>
+      "{day.household.pending.size.with_noun("prophecy", "prophecies")} to go"
+    </button>
+    :saved => if game.saga.tomorrow() is some(weekday) {
+      <button class="primary" autofocus on.click={game.go_to_bed()}>"On to {weekday.title}"</button>
+    } else {
+      <button class="primary" autofocus on.click={game.dismiss_verdict()}>"Close"</button>
+    }
+  }
+}
