@@ -47,9 +47,10 @@ body { background: var(--night); }
 }
 
 /* A dialog is a leaf of parchment, which brings its own padding. */
-dialog { width: min(36rem, 100vw - 1rem); max-width: none; max-height: calc(100dvh - 1.5rem); padding: 0; border: 0; }
+dialog:not(.confirm) { width: min(36rem, 100vw - 1rem); max-width: none; max-height: calc(100dvh - 1.5rem); padding: 0; border: 0; }
+dialog.wide { width: min(50rem, 100vw - 1rem); }
 dialog::backdrop { background: #0c0812b8; }
 :root:has(:modal) { overflow: hidden; }
 
-button:not(.primary, .ghost, .plain) { background: #40355a; color: var(--cream); }
-button:not(.primary, .plain):enabled:hover { background: #54477a; }
+button:not(.primary, .danger, .ghost, .plain) { background: #40355a; color: var(--cream); }
+button:not(.primary, .danger, .plain):enabled:hover { background: #54477a; }

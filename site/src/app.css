@@ -9,9 +9,6 @@
   color: var(--cream);
 }
 
-.masthead { display: flex; flex-wrap: wrap; align-items: center; gap: 0.25rem 1.5rem; min-height: 3.4rem; }
-.masthead h1 { margin: 0; color: var(--gold); font-size: 1.6rem; font-style: italic; font-weight: 400; }
-
 main {
   display: grid;
   grid-template: "board dateline" auto "board scrolls" 1fr / minmax(0, var(--board-width)) minmax(min(27rem, 38vw), 1fr);

@@ -1,4 +1,7 @@
+import widgets/dialog
+import ./chronicle
 import ./game
+import ./masthead { Masthead }
 import ./lore { briefing, heading }
 import ./scroll { Scroll }
 import ./stage { Stage }
@@ -9,7 +12,7 @@ view Page() {
   weekday = game.day.weekday
 
   <div class="game dark" on.keydown.escape={game.hold(none)}>
-    <header class="masthead"><h1>"Let the Toast Fall"</h1></header>
+    <Masthead/>
     <main>
       <header class="dateline">
         <h2><span>"{weekday.title}: "</span>{heading(weekday)}</h2>
@@ -23,6 +26,8 @@ view Page() {
         for prophecy in game.day.prophecies { <Scroll prophecy={prophecy}/> }
       </section>
     </main>
+    if chronicle.is_open { <chronicle.Chronicle/> }
+    <dialog.ConfirmDialog/>
     if game.verdict is some(mishap) { <Verdict mishap={mishap}/> }
   </div>
 }

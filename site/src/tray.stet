@@ -1,6 +1,7 @@
 // Below the house: what fate just did, what's in your hand, and the controls for time.
 import icons { Icon }
 import ./art/sprite { Portrait }
+import ./chronicle
 import ./game
 import ./hand { Hand, Order }
 import ./house { Room }
@@ -93,6 +94,7 @@ view Evening() {
       <p>
         "Thirteen prophecies have come true to the letter, and the Thrupps have had a quiet week."
       </p>
+      <button class="primary" on.click={chronicle.open()}>"Read the chronicle"</button>
     }
   </div>
 }

@@ -2,14 +2,15 @@
 import widgets/dialog
 import ./art/tableau { Tableau }
 import ./game
-import ./lore { eulogy }
+import ./annals { passage_of }
+import ./chronicle
 import ./mishaps { Mishap }
 import ./scroll { Glosses }
-import ./wording { describe_legacy, describe_mishap }
+import ./wording { describe_legacy }
 
 pub view Verdict(mishap: Mishap) {
-  day = game.day
-  matches = day.matches.filter(found => found.event.mishap == mishap)
+  passage = passage_of(mishap, game.day)
+  matches = passage.matches
   title = if mishap.is_grim {
     "Fate has its way"
   } else if matches.size > 1 {
@@ -22,12 +23,7 @@ pub view Verdict(mishap: Mishap) {
     <div class="leaf parchment" class.grim={mishap.is_grim}>
       <h2>{title}</h2>
       <Tableau matches={matches}/>
-      <p class="account">
-        {
-          eulogy(mishap)
-            else "{describe_mishap(mishap, day.household.ledger)}. The blinds are drawn at Nether Fretting."
-        }
-      </p>
+      <p class="account">{passage.account()}</p>
       for found in matches key found.prophecy {
         <div class="proof">
           <Glosses found={found}/>
@@ -55,7 +51,7 @@ view Choices() {
     :saved => if game.saga.tomorrow() is some(weekday) {
       <button class="primary" autofocus on.click={game.go_to_bed()}>"On to {weekday.title}"</button>
     } else {
-      <button class="primary" autofocus on.click={game.dismiss_verdict()}>"Close"</button>
+      <button class="primary" autofocus on.click={chronicle.open()}>"Read the chronicle"</button>
     }
   }
 }

@@ -1,0 +1,79 @@
+// The chronicle's text, written from the turns that were really played.
+import ./day { Day, Move }
+import ./lore { eulogy, heading }
+import ./mishaps { Mishap }
+import ./prophecy { Match }
+import ./saga { Chapter, Saga }
+import ./week { Chore, morning_of }
+import ./wording { bearer_name, describe_mishap, name_of, recital }
+
+pub const title = "The Chronicle of the House of Thrupp"
+
+pub const epilogue = "Thus in seven days were thirteen dooms pronounced upon the House of Thrupp, and all thirteen came to pass, to the letter. And the family, being asked, said that it had been rather a dull week."
+
+// One mishap, and every prophecy that it fulfilled.
+pub data Passage { key mishap: Mishap, matches: List<Match> }
+
+pub fn passage_of(mishap: Mishap, day: Day) -> Passage {
+  Passage { mishap, matches: day.matches.filter(found => found.event.mishap == mishap) }
+}
+
+pub fn passages(chapter: Chapter) -> List<Passage> {
+  chapter.day.household.spent.map(mishap => passage_of(mishap, chapter.day))
+}
+
+pub fn Passage.foretelling(self) -> Text {
+  "It was foretold: " + @matches.map(found => "“{recital(found.prophecy)}”").join(" And also: ")
+}
+
+pub fn Passage.account(self) -> Text {
+  eulogy(@mishap)
+    else "{describe_mishap(@mishap, @matches[0].ledger)}. The blinds are drawn at Nether Fretting."
+}
+
+table solemnized(chore: Chore) -> Str {
+  :toast_bread      => "the bread was put to the fire, and came forth golden"
+  :crown_egg        => "the egg was anointed, and crowned with paper"
+  :crown_rose       => "the rose was anointed, and crowned with paper"
+  :sugar_souffle    => "a great whiteness of sugar descended on the soufflé"
+  :flour_concertina => "the concertina was visited with flour"
+  :peg_sock         => "the sock was set at the uttermost end of the line"
+  :date_pudding     => "the pudding was found to be ancient of days"
+}
+
+fn record_of(move: Move, chapter: Chapter) -> Text? {
+  ledger = chapter.day.household.ledger
+  match move {
+    :send(figure, room) => "{name_of(figure, ledger)} was {if figure.kind == :family { "summoned" } else { "borne" }} unto the {room.title}"
+    :chore(chore) => solemnized(chore)
+    :honor(:room(room)) => "the {room.title} was ceded to France in perpetuity"
+    :honor(bearer) => "{bearer_name(bearer, ledger)} was raised to the dignity of {(try morning_of(chapter.day.weekday).honor).label}"
+    :wait => none
+  }
+}
+
+// The day's errands, in order.
+pub fn stewardship(chapter: Chapter) -> Text {
+  records = chapter.turns.filter_map(turn => record_of(turn.move, chapter))
+  if records.is_empty() { return "The steward did nothing, and did it gravely." }
+  "On that day, by the steward's hand, {records.join("; and ")}."
+}
+
+// The days on which something has come to pass.
+pub fn recorded(saga: Saga) -> List<Chapter> {
+  saga.chapters().filter(chapter => not chapter.day.matches.is_empty())
+}
+
+pub fn as_plain_text(saga: Saga) -> Text {
+  var paragraphs: List<Text> = [title]
+  for chapter in recorded(saga) {
+    paragraphs.push("{chapter.day.weekday.title}: {heading(chapter.day.weekday)}")
+    paragraphs.push(stewardship(chapter))
+    for passage in passages(chapter) {
+      paragraphs.push("{passage.foretelling()} {passage.account()}")
+    }
+  }
+
+  if saga.is_complete() { paragraphs.push(epilogue) }
+  paragraphs.join("\n\n")
+}

@@ -1,0 +1,96 @@
+// The family chronicle, to read, copy or turn back through.
+import icons { Icon }
+import widgets/dialog
+import ./annals { Passage, as_plain_text, passages, recorded, stewardship }
+import ./art/tableau { Tableau }
+import ./game
+import ./lore { heading }
+import ./marks { Weekday }
+import ./saga { Chapter }
+import ./scroll { Glosses }
+
+pub var is_open = false
+
+pub fn open() {
+  game.hold(none)
+  game.dismiss_verdict()
+  @is_open = true
+}
+
+// Asks first, since the days that follow are lost.
+pub action turn_back_to(weekday: Weekday) {
+  skip if running
+
+  detail = "Everything since that morning will be torn out of the chronicle, titles and all."
+  if await dialog.confirm(
+    "Return to {weekday.title} morning?",
+    detail: detail,
+    accept: "Tear out the pages",
+    is_destructive: true,
+  ) {
+    @is_open = false
+    game.return_to(weekday)
+  }
+}
+
+pub view Chronicle() {
+  var notice = ""
+
+  action copy_text() {
+    skip if running
+
+    @notice = if await Clipboard.write(as_plain_text(game.saga)) {
+      "Copied."
+    } else {
+      "This browser wouldn't copy it."
+    }
+  }
+
+  chapters = recorded(game.saga)
+
+  <dialog.Dialog aria-label="The chronicle" class="wide" on.close={@is_open = false}>
+    <div class="book parchment" tabindex="-1" autofocus>
+      <h2>{annals.title}</h2>
+      if chapters.is_empty() {
+        <p class="blank">
+          "The first page is blank. The chronicler has sharpened his pen, and is watching the stairs."
+        </p>
+      }
+      for chapter in chapters key chapter.day.weekday { <ChapterView chapter={chapter}/> }
+      if game.saga.is_complete() { <p class="epilogue">{annals.epilogue}</p> }
+    </div>
+    <footer>
+      <span role="status">{@notice}</span>
+      <button disabled={chapters.is_empty()} on.click={copy_text()}>
+        <Icon name={icons.clipboard_copy}/>"Copy the text"
+      </button>
+      <button class="primary" on.click={@is_open = false}>"Close"</button>
+    </footer>
+  </dialog.Dialog>
+}
+
+view ChapterView(chapter: Chapter) {
+  weekday = chapter.day.weekday
+
+  <section>
+    <h3><small>{weekday.title}</small>" "{heading(weekday)}</h3>
+    <p class="stewardship">{stewardship(chapter)}</p>
+    for passage in passages(chapter) { <PassageView passage={passage}/> }
+    <button class="plain return" on.click={turn_back_to(weekday)}>
+      "Return to {weekday.title} morning"
+    </button>
+  </section>
+}
+
+view PassageView(passage: Passage) {
+  <div class="passage">
+    <Tableau matches={passage.matches}/>
+    <div>
+      <p><em>{passage.foretelling()}</em>" "{passage.account()}</p>
+      <details>
+        <summary>"How it matched"</summary>
+        for found in passage.matches key found.prophecy { <Glosses found={found}/> }
+      </details>
+    </div>
+  </div>
+}

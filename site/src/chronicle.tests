@@ -1,0 +1,51 @@
+import test_tabs { css, open_tab }
+import ./helpers { knots, open_after, winning_days }
+
+with test_tabs
+
+test "the chronicle begins blank" {
+  tab = open_tab("/")
+  tab.click("Chronicle")
+  expect tab.count(css(".blank")) == 1 and tab.is_disabled("Copy the text")
+}
+
+test "it records your own errands and what came of them, in order" {
+  tab = open_after(3)
+  tab.click("Chronicle")
+  expect tab.texts(css(".stewardship")) == [
+    "On that day, by the steward's hand, the bread was put to the fire, and came forth golden; and the toast was borne unto the Dining Room; and Lord Thrupp was summoned unto the Dining Room.",
+    "On that day, by the steward's hand, the toy duck was raised to the dignity of Admiral; and Edmund was summoned unto the Bathroom.",
+    "On that day, by the steward's hand, the cat was raised to the dignity of Master of the House; and the cat was borne unto the Kitchen; and the egg was anointed, and crowned with paper; and the boiled egg was borne unto the Dining Room.",
+  ]
+  expect tab.texts(css(".passage em"))[2..] == [
+    "It was foretold: “The master of the house shall be carried out feet first.”",
+    "It was foretold: “A crowned head shall be struck off at a blow before the master of the house.”",
+  ]
+  expect tab.count(css(".epilogue")) == 0
+}
+
+test "a finished week has all thirteen prophecies and an epilogue, and can be copied" {
+  tab = open_after(6, moves: winning_days[6])
+  tab.click("Read the chronicle")
+  expect tab.count(css(".passage")) == 12
+  expect tab.count(css(".epilogue")) == 1
+  tab.click("Copy the text")
+  paragraphs = (tab.copied() else "").split_text("\n\n").list()
+  expect paragraphs[1] == "Monday: The Golden One"
+  expect paragraphs.sum(paragraph => paragraph.words().list().count(word => word == "shall")) == 13
+  expect paragraphs.last() == annals.epilogue
+  expect tab.is_visible("Copied.")
+}
+
+test "returning to an earlier morning asks first, and takes later titles with it" {
+  tab = open_after(3)
+  expect tab.is_disabled("Replay Friday")
+  tab.click("Replay Tuesday")
+  tab.click("Cancel")
+  expect tab.texts(css("[aria-current]")) == ["Thu"]
+  tab.click("Chronicle")
+  tab.click("Return to Tuesday morning")
+  tab.click("Tear out the pages")
+  expect tab.texts(css("[aria-current]")) == ["Tue"] and tab.count(css("dialog")) == 0
+  expect tab.count(css("[data-mark=admiral]")) == 0 and knots(tab) == ["6"]
+}
