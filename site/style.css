@@ -54,3 +54,4 @@ dialog::backdrop { background: #0c0812b8; }
 
 button:not(.primary, .danger, .ghost, .plain) { background: #40355a; color: var(--cream); }
 button:not(.primary, .danger, .plain):enabled:hover { background: #54477a; }
+.floating-panel { border: 1px solid var(--edge); background: #2f2640; color: var(--cream); }

@@ -5,6 +5,7 @@ import ./chronicle
 import ./game
 import ./hand { Hand, Order }
 import ./house { Room }
+import ./nanny { AskNanny }
 import ./week { morning_of }
 import ./wording { capitalized, describe_answer, describe_forecast, guidance, name_of }
 
@@ -112,6 +113,7 @@ view Controls() {
       </span>
       <span class="count">"{left.with_noun("errand", "errands")} left"</span>
     </p>
+    <AskNanny/>
     <button class="ghost" disabled={game.saga.today.turns.is_empty()} on.click={game.take_back()}>
       <Icon name={icons.undo_2}/>"Take back"
     </button>

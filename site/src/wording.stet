@@ -1,6 +1,6 @@
 // Turns the rules' values into English.
 import ./cast { Figure }
-import ./day { Answer, Day, legacy_left_by }
+import ./day { Answer, Day, Move, legacy_left_by }
 import ./fate { Household }
 import ./house { Room }
 import ./lore { gist, omens_of, provenance }
@@ -149,5 +149,16 @@ pub fn guidance(day: Day) -> Str {
     "The red thread is how fate means to do it. Offer it something else: begin by picking up the bread, in the Kitchen."
   } else {
     "Pick up anyone or anything, to see what's true of them and what can be done about it."
+  }
+}
+
+pub fn describe_advice(move: Move, day: Day) -> Text {
+  ledger = day.household.ledger
+  match move {
+    :send(figure, room) => "Send {name_of(figure, ledger)} to the {room.title}."
+    :chore(chore) => "Take {name_of(chore.figure, ledger)}. {chore.order}."
+    :honor(:room(room)) => "Cede the {room.title} to France."
+    :honor(bearer) => "Name {bearer_name(bearer, ledger)} {day.honor?.label else panic("there's a title to bestow")}."
+    :wait => "Sit on your hands, and let fate take a step."
   }
 }

@@ -1,0 +1,31 @@
+import test_tabs { css, open_tab, wait }
+import ./helpers { open_after }
+
+with test_tabs
+
+test "Nanny says so when the title has been wasted, and has a move once it's taken back" {
+  tab = open_after(1, moves: [:honor(:figure(:goose))])
+  tab.click("Ask Nanny")
+  expect tab.count(css(".next")) == 0
+  tab.click("But what exactly?")
+  expect tab.texts(css(".next"))
+    == ["“I can't see a way from here, dear. I should take something back.”"]
+  tab.click("Take back an errand")
+  expect tab.texts(css(".next")) == ["“Name the toy duck Admiral.”"]
+}
+
+test "doing just as Nanny says saves the whole week" {
+  set_time_limit(3m)
+  tab = open_tab("/")
+  for _ in 0..90 {
+    if tab.count(css("dialog")) == 0 {
+      for button in ["Ask Nanny", "But what exactly?", "Yes, Nanny"] { tab.click(button) }
+      wait(1s)
+    } else if tab.count(css(".epilogue")) == 0 {
+      expect tab.texts(css("dialog h2")) != ["Fate has its way"]
+      tab.click(css("dialog .primary"))
+    }
+  }
+
+  expect tab.count(css(".epilogue")) == 1
+}
