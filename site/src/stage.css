@@ -38,7 +38,8 @@
 
 .figure-name.crowded { font-size: 11px; }
 
-.figure { cursor: pointer; outline: none; }
+.figure { cursor: grab; outline: none; touch-action: none; }
+.figure.dragged { cursor: grabbing; transition: none; }
 .halo { fill: #fff; fill-opacity: 0; stroke: none; transition: fill-opacity 0.15s; }
 .figure:hover .halo { fill-opacity: 0.12; }
 .figure.held .halo { fill-opacity: 0.22; }
@@ -47,4 +48,4 @@
 .welcome { fill: #fff; fill-opacity: 0; stroke: none; }
 .room.open { cursor: pointer; }
 .room.open .welcome { stroke: #f3e6c855; stroke-width: 2; stroke-dasharray: 7 7; }
-.room.open:hover .welcome { fill-opacity: 0.12; stroke: var(--cream); }
+.room.open:is(:hover, .targeted) .welcome { fill-opacity: 0.12; stroke: var(--cream); }

@@ -2,10 +2,11 @@
 import ./art/scenery { Furniture, Grounds, Walls }
 import ./art/sprite { Sprite, stature }
 import ./day { Move }
+import ./drag
 import ./game
 import ./thread { thread_of }
 import ./thread_view { ThreadView }
-import ./floor_plan { Stand, area_of, board_height, stands }
+import ./floor_plan { Point, Stand, area_of, board_height, stands }
 import ./house { Room }
 import ./marks { Ledger }
 import ./wording { capitalized, name_of, short_name, whereabouts }
@@ -38,6 +39,7 @@ view RoomView(room: Room, ledger: Ledger) {
     class="room"
     role="presentation"
     class.open={errand is some(move) and game.permits(move)}
+    class.targeted={drag.target == room}
     data-room={room.name}
     transform="translate({area.left} {area.top})"
     on.click={game.send_to(room)}
@@ -79,6 +81,14 @@ view RoomView(room: Room, ledger: Ledger) {
 view FigureView(stand: Stand, ledger: Ledger) {
   figure = stand.figure
   is_held = game.held == figure
+  dragged_to = if is_held and not game.day.is_stubborn(figure) {
+    drag.position_of(figure)
+  } else {
+    none
+  }
+
+  feet =
+    dragged_to.map(point => Point { ..point, y: point.y + stature(figure) / 2 }) else stand.feet
   reach = min(stand.elbow_room, 68)
   tall = stature(figure) + 20
 
@@ -90,12 +100,17 @@ view FigureView(stand: Stand, ledger: Ledger) {
     class="figure"
     data-figure={figure.name}
     class.held={is_held}
+    class.dragged={dragged_to is not none}
     role="button"
     tabindex="0"
     aria-pressed={is_held}
     aria-label="{capitalized(name_of(figure, ledger))}, {whereabouts(stand.room)}"
-    style.translate="{stand.feet.x}px {stand.feet.y}px"
-    on.click={toggle()}
+    style.translate="{feet.x}px {feet.y}px"
+    on.pointerdown={drag.begin(figure, event)}
+    on.pointermove={drag.follow(event)}
+    on.pointerup={drag.drop(event)}
+    on.pointercancel={drag.cancel()}
+    on.click={if not drag.swallows_click() { toggle() }}
     on.keydown.enter={toggle()}
     on.keydown.space.prevent={toggle()}
   >

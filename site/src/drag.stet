@@ -1,0 +1,66 @@
+// Dragging a figure to a room. A press that hardly moves is left to be a click.
+import page
+import ./cast { Figure }
+import ./day { Move }
+import ./floor_plan { Point, room_at }
+import ./game
+import ./house { Room }
+
+// In screen pixels.
+const slack = 8.0
+
+data Press { figure: Figure, pointer: Int, x: F64, y: F64 }
+
+var press: Press? = none
+
+// Where the pressed figure has been dragged to. It's kept after the drop, until the click that
+// follows has been ignored.
+var point: Point? = none
+
+pub live target = if @press is none { none } else { room_under(@point) }
+
+fn room_under(spot: Point?) -> Room? { room_at(try spot) }
+
+pub fn position_of(figure: Figure) -> Point? {
+  if @press?.figure == figure { @point } else { none }
+}
+
+pub fn begin(figure: Figure, event: PointerEvent) {
+  if event.button != 0 { return }
+  @press = Press { figure, pointer: event.id, x: event.client_x, y: event.client_y }
+  @point = none
+}
+
+pub fn follow(event: PointerEvent) {
+  start = @press else return
+  if start.pointer != event.id { return }
+  if @point is none {
+    if (event.client_x - start.x).abs() + (event.client_y - start.y).abs() < slack { return }
+    game.hold(start.figure)
+  }
+
+  house = page.rect("#house") else return
+  scale = F64(floor_plan.width) / house.width
+  @point = Point {
+    x: ((event.client_x - house.x) * scale).to_int_clamped(-1, floor_plan.width),
+    y: ((event.client_y - house.y) * scale).to_int_clamped(-1, floor_plan.height),
+  }
+
+  game.consider(@target.map(room => Move.send(start.figure, room)))
+}
+
+// If the figure can't go where it's dropped, it stays in hand, where the tray says why.
+pub fn drop(event: PointerEvent) {
+  start = @press else return
+  if start.pointer != event.id { return }
+  if game.held == start.figure and @target is some(room) { game.make(:send(start.figure, room)) }
+  cancel()
+}
+
+pub fn cancel() {
+  @press = none
+  game.consider(none)
+}
+
+// Whether the click that has just come is only the end of a drag.
+pub fn swallows_click() -> Bool { @point.take() is not none }

@@ -1,0 +1,46 @@
+import test_tabs { BrowserTab, css, open_tab, wait }
+import ./helpers { knots, pick_up, whereabouts_of }
+
+with test_tabs
+
+// Presses on Edmund, and moves to the top of a room without letting go.
+fn lift_heir(tab: BrowserTab, room: Str) {
+  tab.point_at(css("[data-figure=heir]"), 30, 40)
+  tab.pointer_down()
+  tab.point_at(css(".room[data-room={room}] .wallpaper"), 100, 40)
+}
+
+test "dragging someone to a room forecasts the errand, and dropping sends them" {
+  tab = open_tab("/")
+  lift_heir(tab, "garden")
+  expect tab.texts(css(".ticker"))
+    == ["That would make it grim in 6. Fate would follow the red thread."]
+  tab.pointer_up()
+  wait(1s)
+  expect whereabouts_of(tab, "heir") == "Edmund, in the Dining Room"
+  expect tab.is_visible("3 errands left") and tab.count(css(".hand")) == 0
+
+  pick_up(tab, "lord")
+  expect tab.texts(css(".hand h3")) == ["Lord Thrupp"]
+}
+
+test "a drag that ends outside the house, or is escaped, sends nobody" {
+  tab = open_tab("/")
+  lift_heir(tab, "garden")
+  tab.point_at(css(".dateline"), 20, 20)
+  tab.pointer_up()
+  wait(1s)
+  lift_heir(tab, "garden")
+  tab.press("escape")
+  tab.pointer_up()
+  wait(1s)
+  expect whereabouts_of(tab, "heir") == "Edmund, in the Nursery"
+  expect tab.is_visible("4 errands left") and knots(tab) == ["6"]
+}
+
+test "the keyboard can pick someone up and send them" {
+  tab = open_tab("/")
+  tab.press_in("Edmund, in the Nursery", "enter")
+  tab.press_in("Send to the Attic", "enter")
+  expect whereabouts_of(tab, "heir") == "Edmund, in the Attic"
+}
