@@ -22,6 +22,9 @@
   --gold-ink: #7a5500;
 }
 
+/* The look's grays are warm, so its surfaces are brought into line with the night. */
+.game { --popover: #2f2640; --card: var(--panel); --muted: #40355a; --accent: #40355a; --border: var(--edge); }
+
 body { background: var(--night); }
 
 .parchment {
@@ -54,4 +57,3 @@ dialog::backdrop { background: #0c0812b8; }
 
 button:not(.primary, .danger, .ghost, .plain) { background: #40355a; color: var(--cream); }
 button:not(.primary, .danger, .plain):enabled:hover { background: #54477a; }
-.floating-panel { border: 1px solid var(--edge); background: #2f2640; color: var(--cream); }

@@ -24,6 +24,10 @@ main {
 .dateline h2 span { color: var(--gold); }
 .dateline p { margin: 0; color: var(--dim); font-size: 0.95rem; line-height: 1.3; }
 
+/* On a phone the scrolls are below the fold, so the prophecies' words are repeated above the house. */
+.recitals { display: none; gap: 0.25rem; margin-top: 0.5rem; padding: 0.5rem 0.7rem; font-size: 1.05rem; font-style: italic; line-height: 1.2; }
+.done { color: var(--faded-ink); text-decoration: line-through; }
+
 .scene {
   overflow: hidden;
   border-radius: 10px 10px 0 0;
@@ -32,6 +36,7 @@ main {
 
 @media (width < 56rem) {
   .game { padding-inline: 0.5rem; }
-  main { grid-template: "dateline" "scrolls" "board" / minmax(0, 1fr); }
+  main { grid-template: "dateline" "board" "scrolls" / minmax(0, 1fr); }
   .board { position: static; }
+  .recitals { display: grid; }
 }

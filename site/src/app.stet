@@ -1,12 +1,14 @@
 import widgets/dialog
 import ./chronicle
 import ./game
+import ./margin { Bestowals, Primer }
 import ./masthead { Masthead }
 import ./lore { briefing, heading }
 import ./scroll { Scroll }
 import ./stage { Stage }
 import ./tray { Tray }
 import ./verdict { Verdict }
+import ./wording { recital }
 
 view Page() {
   weekday = game.day.weekday
@@ -17,14 +19,21 @@ view Page() {
       <header class="dateline">
         <h2><span>"{weekday.title}: "</span>{heading(weekday)}</h2>
         <p>{briefing(weekday)}</p>
+        <div class="recitals parchment" aria-hidden="true">
+          for prophecy in game.day.prophecies {
+            <q class.done={game.day.match_for(prophecy) is not none}>{recital(prophecy)}</q>
+          }
+        </div>
       </header>
       <div class="board">
         <div class="scene"><Stage/></div>
         <Tray/>
       </div>
-      <section class="scrolls" aria-label="Prophecies">
+      <div class="scrolls">
         for prophecy in game.day.prophecies { <Scroll prophecy={prophecy}/> }
-      </section>
+        <Bestowals/>
+        <Primer/>
+      </div>
     </main>
     if chronicle.is_open { <chronicle.Chronicle/> }
     <dialog.ConfirmDialog/>

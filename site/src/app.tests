@@ -1,4 +1,5 @@
 import test_tabs { css, open_tab }
+import ./helpers { knots, open_after }
 
 test "Monday opens with everyone in their rooms" with test_tabs {
   tab = open_tab("/")
@@ -10,7 +11,7 @@ test "the thread and the scroll follow the grim reading as fate takes its steps"
   tab = open_tab("/")
   expect tab.texts(css(".phrases dt"))
     == ["A golden one", "shall fall face down", "before the master of the house"]
-  expect tab.texts(css(".suspects")) == ["Edmund", "Edmund, the bread", "Lord Thrupp"]
+  expect tab.texts(css(".suspects")) == ["Edmund", "Edmund, bread", "Lord T."]
   expect tab.texts(css(".grim.favored .event"))
     == ["Edmund pitches down the great stairs, in the Hall, before Lord Thrupp."]
   expect tab.attribute(css(".thread.grim"), "data-room") == "hall"
@@ -22,4 +23,44 @@ test "the thread and the scroll follow the grim reading as fate takes its steps"
   expect tab.texts(css(".knot text")) == ["5"] and tab.texts(css(".grim .steps")) == ["5"]
   expect tab.count(css("[data-from=heir] .pin")) == 1
     and tab.count(css("[data-from=lord] .pin")) == 2
+}
+
+test "the margin lists all that you've made true, and nothing else" with test_tabs {
+  expect open_tab("/").count(css(".bestowals li")) == 0
+  expect open_after(5).texts(css(".bestowals li")) == [
+    "The toast: Golden · Fallen",
+    "The toy duck: Admiral",
+    "The cat: Master of the House · Departed · In mourning",
+    "The boiled egg: Crowned",
+    "The Nursery: Foreign soil",
+    "The sock: Last of the line",
+  ]
+}
+
+test "pointing at a prophecy draws its own threads" with test_tabs {
+  tab = open_after(6, moves: [:honor(:figure(:cards))])
+  expect knots(tab) == ["5", "3"]
+  tab.hover(css("[data-prophecy=admiral_buried] .pending"))
+  expect knots(tab) == ["5", "9"]
+  expect tab.attribute(css(".thread.grim"), "data-room") == "kitchen"
+  expect tab.count(css(".thread.favored")) == 0
+}
+
+test "the busiest day fits a phone" with test_tabs {
+  tab = open_after(6)
+  tab.resize(360, 740)
+  expect not tab.overflows_horizontally(css("html"))
+  tab.click("Pick up the house of cards")
+  expect tab.is_visible("Name it House of Thrupp")
+  expect not tab.overflows_horizontally(css("html"))
+}
+
+test "a saved week that can't be read starts afresh" with test_tabs {
+  tab = open_after(0, moves: [:send(:cat, :attic)])
+  expect knots(tab) == ["6"] and tab.is_visible("4 errands left")
+}
+
+test "nothing that you click breaks the page" with test_tabs {
+  set_time_limit(2m)
+  open_after(each(0, 3, 6)).run_random_steps(60)
 }

@@ -3,25 +3,25 @@ import json { Json }
 
 pub type Kind = family | animal | thing
 
-pub table Figure is Json | title: Str           | kind: Kind {
-  lord                   | "Lord Thrupp"        | :family
-  lady                   | "Lady Thrupp"        | :family
-  heir                   | "Edmund"             | :family
-  uncle                  | "Uncle Horatio"      | :family
-  dowager                | "the Dowager"        | :family
-  ghost                  | "Sir Hugo"           | :family
-  cat                    | "the cat"            | :animal
-  goose                  | "the goose"          | :animal
-  toast                  | "the toast"          | :thing
-  duck                   | "the toy duck"       | :thing
-  biscuit                | "the biscuit"        | :thing
-  egg                    | "the boiled egg"     | :thing
-  rose                   | "the rose"           | :thing
-  candle                 | "the candle"         | :thing
-  souffle                | "the soufflé"        | :thing
-  concertina             | "the concertina"     | :thing
-  sock                   | "the sock"           | :thing
-  pudding                | "the plum pudding"   | :thing
-  cards                  | "the house of cards" | :thing
-  cornerstone            | "the cornerstone"    | :thing
+pub table Figure is Json | title: Str           | caption: Str | kind: Kind {
+  lord                   | "Lord Thrupp"        | "Lord T."    | :family
+  lady                   | "Lady Thrupp"        | "Lady T."    | :family
+  heir                   | "Edmund"             | "Edmund"     | :family
+  uncle                  | "Uncle Horatio"      | "Horatio"    | :family
+  dowager                | "the Dowager"        | "Dowager"    | :family
+  ghost                  | "Sir Hugo"           | "Sir Hugo"   | :family
+  cat                    | "the cat"            | "cat"        | :animal
+  goose                  | "the goose"          | "goose"      | :animal
+  toast                  | "the toast"          | "toast"      | :thing
+  duck                   | "the toy duck"       | "duck"       | :thing
+  biscuit                | "the biscuit"        | "biscuit"    | :thing
+  egg                    | "the boiled egg"     | "egg"        | :thing
+  rose                   | "the rose"           | "rose"       | :thing
+  candle                 | "the candle"         | "candle"     | :thing
+  souffle                | "the soufflé"        | "soufflé"    | :thing
+  concertina             | "the concertina"     | "concertina" | :thing
+  sock                   | "the sock"           | "sock"       | :thing
+  pudding                | "the plum pudding"   | "pudding"    | :thing
+  cards                  | "the house of cards" | "cards"      | :thing
+  cornerstone            | "the cornerstone"    | "stone"      | :thing
 }

@@ -113,11 +113,11 @@ pub table provenance(mark: Mark) -> Str {
   :foreign      => "you ceded it to France"
   :fallen       => "it fell at breakfast"
   :departed     => "it was carried out feet first"
-  :mourner      => "it saw a terrible thing"
+  :mourner      => "ever since the tragedy"
   :last_of_line => "you pegged it there"
   :eldest       => "you backdated it to 1750"
   :house        => "you had the name made over to it"
-  :youngest     => "you said so"
+  else => "you said so"
 }
 
 // Why a figure won't run an errand today.

@@ -2,7 +2,7 @@
 import ./fate { Household, Reading }
 import ./game
 import ./prophecy { Match, Prophecy }
-import ./wording { bearer_name, describe_event, glosses, recital, reckoning, words_of }
+import ./wording { caption, describe_event, glosses, recital, reckoning, words_of }
 
 pub view Scroll(prophecy: Prophecy) {
   found = game.day.match_for(prophecy)
@@ -32,9 +32,7 @@ view Pending(prophecy: Prophecy, household: Household) {
       for index, phrase in prophecy.phrases() key index {
         <dt>{words_of(phrase)}</dt>
         <dd class="suspects">
-          {household.suspects(phrase)
-            .map(bearer => bearer_name(bearer, household.ledger))
-            .join(", ")}
+          {household.suspects(phrase).map(bearer => caption(bearer, household.ledger)).join(", ")}
         </dd>
       }
     </dl>

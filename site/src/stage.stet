@@ -9,7 +9,7 @@ import ./thread_view { ThreadView }
 import ./floor_plan { Point, Stand, area_of, board_height, stands }
 import ./house { Room }
 import ./marks { Ledger }
-import ./wording { capitalized, name_of, short_name, whereabouts }
+import ./wording { capitalized, caption, name_of, whereabouts }
 
 pub view Stage() {
   household = game.day.household
@@ -117,7 +117,7 @@ view FigureView(stand: Stand, ledger: Ledger) {
     <rect class="halo" x={-reach / 2} y={-tall} width={reach} height={tall + board_height} rx="10"/>
     <Sprite figure={figure} ledger={ledger}/>
     <text class="figure-name" class.crowded={stand.elbow_room < 56} y="16">
-      {short_name(figure, ledger)}
+      {caption(:figure(figure), ledger)}
     </text>
   </g>
 }

@@ -1,4 +1,4 @@
-.tray { border: 1px solid var(--edge); border-top: 0; border-radius: 0 0 10px 10px; background: var(--panel); }
+.tray { container-type: inline-size; border: 1px solid var(--edge); border-top: 0; border-radius: 0 0 10px 10px; background: var(--panel); }
 
 .ticker {
   margin: 0;
@@ -35,8 +35,12 @@
   .cast { display: flex; }
 }
 
-@media (width < 36rem) {
-  .ticker { min-height: 3.3rem; align-content: center; line-height: 1.25; }
+@container (width < 46rem) {
   .errands { flex-basis: 100%; justify-content: center; }
-  .controls button { flex: 1 1 40%; }
+  .controls :global(button) { flex: auto; }
+}
+
+@container (width < 33rem) {
+  .ticker { min-height: 3.3rem; align-content: center; line-height: 1.25; }
+  .controls :global(button) { flex-basis: 40%; }
 }

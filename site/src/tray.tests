@@ -7,7 +7,7 @@ test "toasting the bread offers a gold thread, which fate follows once it's the 
   tab = open_tab("/")
   order(tab, "toast", "Have it toasted, in the Kitchen")
   expect knots(tab) == ["5", "7"]
-  expect tab.texts(css(".suspects"))[0] == "Edmund, the toast"
+  expect tab.texts(css(".suspects"))[0] == "Edmund, toast"
   expect tab.texts(css(".ticker")) == ["Fate draws Edmund to the Landing."]
 
   // This makes it five steps each, and the tie goes to the grim reading.
@@ -96,7 +96,7 @@ test "a title from an earlier day is still true, and says where it came from" {
   expect tab.count(css("[data-figure=biscuit]")) == 0
   tab.press("escape")
   tab.click("Cede the Nursery")
-  expect tab.texts(css("[data-prophecy=pale_one] .suspects"))[2] == "the Garden, the Nursery"
+  expect tab.texts(css("[data-prophecy=pale_one] .suspects"))[2] == "Garden, Nursery"
 }
 
 test "two tabs play the same week, and a reload keeps it" {

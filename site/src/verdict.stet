@@ -40,7 +40,9 @@ view Choices() {
 
   match day.outcome() {
     :doomed => {
-      <button on.click={game.take_back()}>"Take back the last errand"</button>
+      if game.saga.today.moves().any(move => move != :wait) {
+        <button on.click={game.take_back()}>"Take back the last errand"</button>
+      }
       <button class="primary" autofocus on.click={game.return_to(day.weekday)}>
         "Begin {day.weekday.title} again"
       </button>

@@ -13,27 +13,19 @@ pub fn capitalized(text: Str) -> Text {
   first.upper_ascii() + text[first.size..]
 }
 
-pub fn name_of(figure: Figure, ledger: Ledger) -> Str {
-  if figure == :toast and not ledger.is_true(:figure(:toast), :golden) {
-    "the bread"
-  } else {
-    figure.title
-  }
+fn is_bread(figure: Figure, ledger: Ledger) -> Bool {
+  figure == :toast and not ledger.is_true(:figure(:toast), :golden)
 }
 
-// A name that fits under a figure's feet.
-pub fn short_name(figure: Figure, ledger: Ledger) -> Text {
-  match figure {
-    :lord => "Lord T."
-    :lady => "Lady T."
-    :uncle => "Horatio"
-    :cards => "cards"
-    :cornerstone => "stone"
-    else => if figure.kind == :thing {
-      name_of(figure, ledger).cut_last(' ').1 else figure.title
-    } else {
-      figure.title.strip_prefix("the ") else figure.title
-    }
+pub fn name_of(figure: Figure, ledger: Ledger) -> Str {
+  if is_bread(figure, ledger) { "the bread" } else { figure.title }
+}
+
+// A name that's short enough to go under a figure's feet.
+pub fn caption(bearer: Bearer, ledger: Ledger) -> Str {
+  match bearer {
+    :room(room) => room.title
+    :figure(figure) => if is_bread(figure, ledger) { "bread" } else { figure.caption }
   }
 }
 

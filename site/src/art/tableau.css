@@ -11,6 +11,7 @@
 /* Each deed is a pose. The subject starts upright and is animated into it. */
 .subject { animation: upright 1.3s 0.5s cubic-bezier(0.6, 0, 0.5, 1.15) backwards; }
 [data-deed=fall] .subject { transform: translate(22px, -15px) rotate(-96deg); }
+[data-deed=fall][data-subject=toast] .subject { transform: translateY(-15px) scale(1.2, -0.3); animation-name: tumble; }
 [data-deed=sink] .subject { transform: translateY(20px) rotate(24deg); }
 [data-deed=behead] .subject { transform: translate(-6px, -4px) rotate(-38deg); }
 [data-deed=carry_out] .subject { transform: translate(26px, -42px) rotate(-100deg); }
@@ -22,9 +23,12 @@
 [data-deed=bury] .subject { transform: translateY(26px); }
 [data-deed=ascend] .subject { transform: translateY(-26px); }
 
+:not([data-deed=burn]) > g > .subject :global(.plate), [data-deed=expire] :global(.flame) { display: none; }
+
 .witness { animation: start 0.35s 1.6s ease-out; }
 
 @keyframes upright { from { transform: none; opacity: 1; } }
+@keyframes tumble { from { transform: translateY(-42px) scale(1, 1); } }
 @keyframes start { 50% { translate: 0 -14px; } }
 @keyframes flicker { to { transform: scale(1.06, 1.12) skewX(4deg); } }
 @keyframes turn { to { rotate: 1turn; } }

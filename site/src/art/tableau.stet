@@ -12,6 +12,7 @@ pub view Tableau(matches: [Match]) {
     class="tableau"
     class.grim={mishap.is_grim}
     data-deed={mishap.deed.name}
+    data-subject={mishap.subject.name}
     viewBox="-170 -150 340 170"
     aria-hidden="true"
   >

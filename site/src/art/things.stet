@@ -1,7 +1,7 @@
 // The things about the house. Each is drawn resting at the origin.
 
 view Plate() {
-  <path d="M-24-6h48q-4 6-12 6h-24q-8 0-12-6z" fill="#dfe9f2"/>
+  <path class="plate" d="M-24-6h48q-4 6-12 6h-24q-8 0-12-6z" fill="#dfe9f2"/>
 }
 
 pub view Toast(is_toasted: Bool) {
@@ -49,10 +49,10 @@ pub view Rose() {
 }
 
 pub view Candle() {
-  <circle cy="-50" r="14" fill="#ffd98033" stroke="none"/>
+  <circle class="flame" cy="-50" r="14" fill="#ffd98033" stroke="none"/>
   <path d="M-6-6v-35h12v35z" fill="#fffdf5"/>
   <path d="M-17-7h34q-4 7-10 7H-7q-6 0-10-7zM15-7q10-10 9 0q-2 5-10 3" fill="#d9ab4a"/>
-  <path d="M0-42q-9-6 0-18q9 12 0 18z" fill="#ffb938" stroke="none"/>
+  <path class="flame" d="M0-42q-9-6 0-18q9 12 0 18z" fill="#ffb938" stroke="none"/>
 }
 
 pub view Souffle(is_pale: Bool) {
