@@ -64,3 +64,11 @@ test "nothing that you click breaks the page" with test_tabs {
   set_time_limit(2m)
   open_after(each(0, 3, 6)).run_random_steps(60)
 }
+
+test "the sound stays off once it's muted" with test_tabs {
+  tab = open_tab("/")
+  tab.click("Mute")
+  tab.reload()
+  tab.click("Unmute")
+  expect tab.is_visible("Mute")
+}

@@ -7,6 +7,7 @@ import ./marks { Weekday }
 import ./mishaps { Mishap }
 import ./prophecy { Prophecy }
 import ./saga { Saga }
+import ./sound
 
 // Long enough to see one move finish before the next begins.
 const beat = 700ms
@@ -73,7 +74,15 @@ fn take_turn(move: Move) -> Bool {
   answer = @saved.change(it => it.play(move)) else return false
   @held = none
   @intent = none
-  if move == :wait { end_interlude() } else { linger_on(arranged) }
+  if move == :wait {
+    end_interlude()
+    sound.announce(answer, 0s)
+  } else {
+    linger_on(arranged)
+    sound.ring_bell()
+    sound.announce(answer, beat)
+  }
+
   if answer.step == :strike { @unacknowledged = answer.reading.event.mishap }
   @unacknowledged is none
 }

@@ -117,7 +117,7 @@ pub table provenance(mark: Mark) -> Str {
   :last_of_line => "you pegged it there"
   :eldest       => "you backdated it to 1750"
   :house        => "you had the name made over to it"
-  else => "you said so"
+  else          => "you said so"
 }
 
 // Why a figure won't run an errand today.

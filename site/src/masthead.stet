@@ -3,6 +3,7 @@ import icons { Icon }
 import ./chronicle
 import ./game
 import ./marks { Weekday }
+import ./sound
 
 pub view Masthead() {
   <header class="masthead">
@@ -11,6 +12,13 @@ pub view Masthead() {
       for weekday in Weekday.all { <DayButton weekday={weekday}/> }
     </nav>
     <div class="tools">
+      <button
+        class="ghost icon"
+        aria-label={if sound.is_on { "Mute" } else { "Unmute" }}
+        on.click={sound.toggle()}
+      >
+        <Icon name={if sound.is_on { icons.volume_2 } else { icons.volume_x }}/>
+      </button>
       <button class="ghost" on.click={chronicle.open()}>
         <Icon name={icons.book_open}/>"Chronicle"
       </button>
