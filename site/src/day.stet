@@ -5,7 +5,7 @@ import ./fate { Household, Reading, Step }
 import ./house { Room }
 import ./marks { Bearer, Ledger, Mark, Weekday, keeps_all }
 import ./mishaps { Mishap }
-import ./prophecy { Match, Prophecy }
+import ./prophecy { Event, Match, Prophecy }
 import ./week { Chore, legacy_of, morning_of }
 
 pub type Move = send(Figure, Room) | chore(Chore) | honor(Bearer) | wait
@@ -93,6 +93,19 @@ pub fn Day.play(edit self, move: Move) -> Answer? {
   claim keeps_all(@household.ledger, old @household.ledger)
   claim (result is none) == not old @permits(move)
   claim if result is none { identical(self, old self) }
+
+  // Fate chooses afresh, from the household as your move has left it.
+  claim if result is some(answer) { old @arranged(move)?.household.favored() == answer.reading }
+
+  // What the move bestows is true from then on.
+  claim if result is not none and move is :chore(chore) {
+    @household.ledger.is_true(:figure(chore.figure), chore.mark)
+  }
+
+  claim if result is not none and move is :honor(bearer) and old @honor is some(mark) {
+    @household.ledger.is_true(bearer, mark)
+  }
+
   claim @weekday == old @weekday
 
   if not @permits(move) { return none }
@@ -136,7 +149,12 @@ fn Day.give_fate_a_step(edit self) -> Answer {
   claim keeps_all(@household.ledger, old @household.ledger)
   claim @weekday == old @weekday
   claim old @household.favored() == result.reading
-  claim if result.step != :strike { @household.pending == old @household.pending }
+  claim (result.step == :strike) == (old @household.steps(result.reading.event) == 1)
+  claim if result.step == :strike {
+    not @household.pending.has(result.reading.prophecy)
+  } else {
+    @household.pending == old @household.pending and @matches == old @matches
+  }
 
   reading = @household.favored() else panic("every prophecy has a grim reading")
   step = @household.pursue(reading.event)
@@ -148,10 +166,27 @@ fn Day.give_fate_a_step(edit self) -> Answer {
 fn Day.strike(edit self, mishap: Mishap) {
   claim keeps_all(@household.ledger, old @household.ledger)
   claim @weekday == old @weekday
+  claim every found in @matches {
+    old @matches.has(found) or is_of_scene(found, mishap, old @household)
+  }
+
+  claim every reading: Reading {
+    if old @household.allows(reading) and is_at_hand(reading.event, mishap, old @household) {
+      not @household.pending.has(reading.prophecy)
+    }
+  }
 
   scene = copy @household
-  for reading in scene.readings() {
+  readings = scene.readings()
+  for done, reading in readings {
     invariant keeps_all(@household.ledger, old @household.ledger) and @weekday == old @weekday
+    invariant every found in @matches {
+      old @matches.has(found) or is_of_scene(found, mishap, scene)
+    }
+
+    invariant every earlier in readings[..done] {
+      if is_at_hand(earlier.event, mishap, scene) { not @household.pending.has(earlier.prophecy) }
+    }
 
     is_here = reading.event.mishap == mishap and scene.steps(reading.event) == 1
     if is_here and @household.pending.has(reading.prophecy) {
@@ -162,6 +197,19 @@ fn Day.strike(edit self, mishap: Mishap) {
   }
 
   @household.spent.push(mishap)
+}
+
+// The event is of this mishap, and its subject and its witness are both in the mishap's room.
+spec fn is_at_hand(event: Event, mishap: Mishap, scene: Household) -> Bool {
+  event.mishap == mishap
+    and scene.omens_left(mishap) == 0
+    and scene.rooms.get(mishap.subject) == mishap.room
+    and if event.witness is some(witness) { scene.rooms.get(witness) == mishap.room }
+}
+
+// The match is of what really happened, and goes by what was true at the time.
+spec fn is_of_scene(found: Match, mishap: Mishap, scene: Household) -> Bool {
+  is_at_hand(found.event, mishap, scene) and found.ledger == scene.ledger
 }
 
 fn Day.discharge(edit self, take found: Match) {

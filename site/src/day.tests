@@ -55,3 +55,35 @@ test "every prophecy has a grim reading, whatever you've bestowed" (weekday: Wee
     expect day.household.nearest(prophecy, false) is none
   }
 }
+
+fn permitted_moves(day: Day) -> List<Move> {
+  var moves: List<Move> = [:wait]
+  moves += Chore.all.map(chore => Move.chore(chore))
+  moves += Room.all.map(room => Move.honor(:room(room)))
+  for figure in Figure.all {
+    moves.push(:honor(:figure(figure)))
+    moves += Room.all.map(room => Move.send(figure, room))
+  }
+
+  moves.filter(move => day.permits(move))
+}
+
+test "after any errands, the favored count is never too hopeful and the day ends" (
+  weekday: Weekday,
+  picks: List<u8>,
+) {
+  var day = Day(weekday, Ledger())
+  for pick in picks {
+    moves = permitted_moves(day)
+    if not moves.is_empty() { _ = day.play(moves[Int(pick) % moves.size]) }
+  }
+
+  while day.outcome() == :unsettled {
+    reading = day.household.favored() else panic("fate always has a reading")
+    expect day.household.rivals(none).has(reading)
+    var steps = 1
+    promised = day.household.steps(reading.event)
+    while day.play(:wait)?.step != :strike { steps += 1 }
+    expect steps <= promised
+  }
+}
