@@ -43,14 +43,7 @@ pub fn Household.readings(self) -> List<Reading> {
   }
 
   var found = List<Reading>()
-  for done, prophecy in @pending {
-    invariant every reading in found { @allows(reading) }
-    invariant every reading: Reading {
-      if @allows(reading) and @pending[..done].has(reading.prophecy) { found.has(reading) }
-    }
-
-    found.append(@readings_of(prophecy))
-  }
+  for prophecy in @pending { found.append(@readings_of(prophecy)) }
 
   found
 }
@@ -63,7 +56,6 @@ fn Household.readings_of(self, prophecy: Prophecy) -> List<Reading> {
 
   var found = List<Reading>()
   for done, mishap in Mishap.all {
-    invariant every reading in found { @allows(reading) and reading.prophecy == prophecy }
     invariant every reading: Reading {
       if @allows(reading) and reading.prophecy == prophecy and Int(reading.event.mishap) < done {
         found.has(reading)
@@ -89,8 +81,6 @@ fn Household.readings_by(self, prophecy: Prophecy, mishap: Mishap) -> List<Readi
   unseen = Reading { prophecy, event: Event { mishap, witness: none } }
   if @allows(unseen) { found.push(unseen) }
   for witness, _ in @rooms {
-    invariant every reading in found { @allows(reading) and reading.prophecy == prophecy }
-    invariant if @allows(unseen) { found.has(unseen) }
     invariant every other: Figure {
       spec earlier = Reading { prophecy, event: Event { mishap, witness: other } }
       if @allows(earlier) and not _rest.has(other) { found.has(earlier) }
