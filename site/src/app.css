@@ -1,6 +1,8 @@
 .game {
-  /* The house is as wide as it can be while the tray below it still fits in the window. */
-  --board-width: clamp(34rem, (100dvh - 17rem) * 1000 / 620, 70rem);
+  /* The house is as wide as it can be while the tray below it still fits in the window. In a short
+     window the tray keeps its width, and the house gets more sky on either side. */
+  --house-width: clamp(32rem, (100dvh - 17.5rem) * 1000 / 620, 70rem);
+  --board-width: max(49rem, var(--house-width));
   max-width: calc(var(--board-width) + 31rem);
   min-height: 100dvh;
   margin-inline: auto;
@@ -35,7 +37,7 @@ main {
 }
 
 @media (width < 56rem) {
-  .game { padding-inline: 0.5rem; }
+  .game { --house-width: 100%; max-width: none; padding-inline: 0.5rem; }
   main { grid-template: "dateline" "board" "scrolls" / minmax(0, 1fr); }
   .board { position: static; }
   .recitals { display: grid; }

@@ -1,9 +1,9 @@
 import widgets/dialog
 import ./chronicle
 import ./game
+import ./lore { briefing, heading }
 import ./margin { Bestowals, Primer }
 import ./masthead { Masthead }
-import ./lore { briefing, heading }
 import ./scroll { Scroll }
 import ./stage { Stage }
 import ./tray { Tray }

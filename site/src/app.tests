@@ -72,3 +72,11 @@ test "the sound stays off once it's muted" with test_tabs {
   tab.click("Unmute")
   expect tab.is_visible("Mute")
 }
+
+test "the controls are in view on a small laptop" with test_tabs {
+  tab = open_after(2)
+  tab.resize(1366, 660)
+  tab.click(css("[data-figure=egg]"))
+  controls = tab.bounding_box(css(".controls"))
+  expect controls.y + controls.height <= 660.0
+}

@@ -13,7 +13,7 @@ pub table gist(mishap: Mishap) -> Str {
   :dowager_beheaded      => "stands under the ancestral axe"
   :egg_topped            => "is topped with a spoon"
   :rose_deadheaded       => "is deadheaded"
-  :lord_carried_out      => "leaves by the front door, in a box"
+  :lord_carried_out      => "is fitted for a long box"
   :cat_carried_out       => "is hauled out of the cream jug"
   :goose_carried_out     => "is evicted from the bath"
   :lady_expires          => "takes a fatal chill"

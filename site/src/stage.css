@@ -1,6 +1,8 @@
 #house {
   display: block;
-  width: 100%;
+  width: min(100%, var(--house-width));
+  margin-inline: auto;
+  overflow: visible;
   user-select: none;
   -webkit-user-select: none;
 }
@@ -15,6 +17,7 @@
 [data-room=bathroom] { --wall: #3b6265; }
 [data-room=attic] { --wall: #4d4240; }
 [data-room=garden] .wallpaper { fill-opacity: 0.55; }
+[data-room=garden] .stripes { display: none; }
 
 .boards { fill: #271c1f; }
 [data-room=garden] .boards { fill: #1d2e22; }

@@ -1,14 +1,14 @@
 // The house, with everyone in it.
-import ./art/scenery { Furniture, Grounds, Walls }
+import ./art/scenery { Furniture, Grounds, Tricolor, Walls }
 import ./art/sprite { Sprite, stature }
 import ./day { Move }
 import ./drag
-import ./game
-import ./thread { thread_of }
-import ./thread_view { ThreadView }
 import ./floor_plan { Point, Stand, area_of, board_height, stands }
+import ./game
 import ./house { Room }
 import ./marks { Ledger }
+import ./thread { thread_of }
+import ./thread_view { ThreadView }
 import ./wording { capitalized, caption, name_of, whereabouts }
 
 pub view Stage() {
@@ -32,7 +32,6 @@ pub view Stage() {
 
 view RoomView(room: Room, ledger: Ledger) {
   area = area_of(room)
-
   errand = game.held.map(figure => Move.send(figure, room))
 
   <g
@@ -47,9 +46,7 @@ view RoomView(room: Room, ledger: Ledger) {
     on.pointerleave={game.consider(none)}
   >
     <rect class="wallpaper" width={area.width} height={area.height}/>
-    if room != :garden {
-      <rect width={area.width} height={area.height} fill="url(#stripes)"/>
-    }
+    <rect class="stripes" width={area.width} height={area.height} fill="url(#stripes)"/>
     <Furniture room={room}/>
     <rect
       class="welcome"
@@ -69,11 +66,7 @@ view RoomView(room: Room, ledger: Ledger) {
       }
     </text>
     if ledger.date_of(:room(room), :foreign) is not none {
-      <g class="hat" transform="translate({area.width - 48} 12)">
-        <rect width="12" height="24" fill="#3f63d0"/>
-        <rect x="12" width="12" height="24" fill="#fff"/>
-        <rect x="24" width="12" height="24" fill="#e04848"/>
-      </g>
+      <g transform="translate({area.width - 48} 12)"><Tricolor/></g>
     }
   </g>
 }

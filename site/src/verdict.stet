@@ -1,9 +1,9 @@
 // What has just come to pass, matched against the prophecy phrase by phrase.
 import widgets/dialog
-import ./art/tableau { Tableau }
-import ./game
 import ./annals { passage_of }
+import ./art/tableau { Tableau }
 import ./chronicle
+import ./game
 import ./mishaps { Mishap }
 import ./scroll { Glosses }
 import ./wording { describe_legacy }

@@ -20,8 +20,14 @@ pub view Grounds() {
   <path class="cloud" d="M770 208q10-22 36-14q16-22 42-4q28-6 34 18z" fill="#b9849a"/>
   <path class="cloud late" d="M800 86q12-20 34-12q18-20 42-2q26-6 34 14z" fill="#6a5585"/>
   <path class="cloud late" d="M14 74q10-18 30-10q16-18 38-2q22-4 28 12z" fill="#5a4a78"/>
-  <path d="M760 400q50-84 110-46q60-62 130-26v292H760z" fill="#6d5477"/>
-  <path d="M0 380l30 20v220H0zM760 440q80-70 150-34q50-16 90-4v218H760z" fill="#3f4a5a"/>
+  <path
+    d="M-300 350q90-60 170-10q80-40 160 10v270h-330zM760 400q50-84 110-46q60-62 130-26q150-50 300 30v262H760z"
+    fill="#6d5477"
+  />
+  <path
+    d="M-300 430q170-70 330-20v210h-330zM760 440q80-70 150-34q50-16 90-4q150-20 300 30v188H760z"
+    fill="#3f4a5a"
+  />
   <path d="M132 130V58h40v60zM620 118V58h40v72z" fill="#5a3438"/>
   <path
     d="M126 50h52v10h-52zM614 50h52v10h-52zM138 34h11v16h-11zM156 38h11v12h-11zM634 34h12v16h-12z"
@@ -45,7 +51,7 @@ pub view Grounds() {
   />
   <path d="M520 34q-9-12 2-17q2-9 10-6l8 3l-7 3q2 13-7 17l-16 2z" fill="#141019"/>
   <rect x="18" y="226" width="756" height="394" fill="#141019"/>
-  <rect y="608" width="1000" height="12" fill="#141019"/>
+  <rect x="-300" y="608" width="1600" height="20" fill="#141019"/>
 }
 
 // The walls between rooms stop short of the floor, to leave a doorway.
@@ -150,5 +156,13 @@ pub view Furniture(room: Room) {
         />
       }
     }
+  </g>
+}
+
+pub view Tricolor() {
+  <g class="hat">
+    <rect width="12" height="24" fill="#3f63d0"/>
+    <rect x="12" width="12" height="24" fill="#fff"/>
+    <rect x="24" width="12" height="24" fill="#e04848"/>
   </g>
 }

@@ -4,6 +4,7 @@
 .rays { fill: #ffe9a81a; animation: turn 60s linear infinite; }
 .grim .rays { fill: #0000002e; }
 .ground { fill: #1b141f; }
+.splat { fill: #fff2a8; animation: splat 0.2s 1.6s backwards; }
 .waves { fill: #5fa8d3dd; }
 .flames { fill: #74b8ffcc; animation: flicker 0.35s ease-in-out infinite alternate; }
 .grim .flames { fill: #ff9a3dcc; }
@@ -23,12 +24,15 @@
 [data-deed=bury] .subject { transform: translateY(26px); }
 [data-deed=ascend] .subject { transform: translateY(-26px); }
 
-:not([data-deed=burn]) > g > .subject :global(.plate), [data-deed=expire] :global(.flame) { display: none; }
+:not([data-deed=burn]) > g > .subject :global(.plate),
+[data-deed=fall] :global(.butter),
+[data-deed=expire] :global(.flame) { display: none; }
 
 .witness { animation: start 0.35s 1.6s ease-out; }
 
 @keyframes upright { from { transform: none; opacity: 1; } }
 @keyframes tumble { from { transform: translateY(-42px) scale(1, 1); } }
+@keyframes splat { from { scale: 0; } }
 @keyframes start { 50% { translate: 0 -14px; } }
 @keyframes flicker { to { transform: scale(1.06, 1.12) skewX(4deg); } }
 @keyframes turn { to { rotate: 1turn; } }

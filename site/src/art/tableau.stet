@@ -28,6 +28,9 @@ pub view Tableau(matches: [Match]) {
           d="M-26 0q-16-26-2-50q2 12 9 14q-6-30 14-52q-1 22 11 30q4-10 13-15q-3 18 8 34q9 18-1 39z"
         />
       }
+      if mishap == :toast_falls {
+        <path class="splat" d="M-40 0q6-7 14-4l-9-9q10 0 15 9h40q5-9 15-10l-8 10q8-2 13 4z"/>
+      }
       <g class="subject"><Sprite figure={mishap.subject} ledger={first.ledger}/></g>
     </g>
     if mishap.deed == :sink {

@@ -16,7 +16,7 @@ pub view Toast(is_toasted: Bool) {
     stroke="none"
   />
   if is_toasted {
-    <path d="M-6-32l11-2l2 10l-11 2z" fill="#fff2a8" stroke-width="1"/>
+    <path class="butter" d="M-6-32l11-2l2 10l-11 2z" fill="#fff2a8" stroke-width="1"/>
   }
 }
 
