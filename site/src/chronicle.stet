@@ -21,6 +21,7 @@ pub fn open() {
 pub action turn_back_to(weekday: Weekday) {
   skip if running
 
+  game.hold(none)
   detail = "Everything since that morning will be torn out of the chronicle, titles and all."
   if await dialog.confirm(
     "Return to {weekday.title} morning?",

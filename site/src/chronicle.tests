@@ -1,4 +1,4 @@
-import test_tabs { css, open_tab }
+import test_tabs { css, open_tab, wait }
 import ./helpers { knots, open_after, winning_days }
 
 with test_tabs
@@ -48,4 +48,13 @@ test "returning to an earlier morning asks first, and takes later titles with it
   tab.click("Tear out the pages")
   expect tab.texts(css("[aria-current]")) == ["Tue"] and tab.count(css("dialog")) == 0
   expect tab.count(css("[data-mark=admiral]")) == 0 and knots(tab) == ["6"]
+}
+
+test "fate doesn't run on behind the question" {
+  tab = open_tab("/")
+  tab.click("Let fate run")
+  tab.click("Replay Monday")
+  wait(10s)
+  tab.click("Cancel")
+  expect knots(tab) == ["5"]
 }
