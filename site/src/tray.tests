@@ -110,3 +110,25 @@ test "two tabs play the same week, and a reload keeps it" {
   first.reload()
   expect knots(first) == ["6"] and knots(second) == ["6"]
 }
+
+test "the bells, the ticker's color and the guidance follow the play" {
+  tab = open_after(0, moves: [:chore(:toast_bread)])
+  expect tab.count(css(".rung")) == 1 and tab.count(css(".answer.grim")) == 1
+  expect tab.has_text(css(".guidance"), "make the gold shorter")
+
+  order(tab, "toast", "Send to the Dining Room")
+  order(tab, "lord", "Send to the Dining Room")
+  expect tab.count(css(".rung")) == 3 and tab.count(css(".answer.grim")) == 0
+  expect tab.has_text(css(".guidance"), "Fate is following your gold thread.")
+}
+
+test "omens are told in order, and each takes an eye off the thread" {
+  tab = open_after(4, moves: [:wait])
+  expect tab.count(css(".grim .omen")) == 2
+  tab.click("Wait a step")
+  expect tab.texts(css(".ticker")) == ["An omen in the Bathroom: A razor is stropped."]
+  expect tab.count(css(".grim .omen")) == 1
+  tab.click("Wait a step")
+  expect tab.texts(css(".ticker")) == ["An omen in the Bathroom: The barber gulps his ginger beer."]
+  expect tab.count(css(".grim .omen")) == 0
+}

@@ -63,6 +63,9 @@ test "one pudding discharges two prophecies, if both witnesses are there" {
   tab = open_after(5, moves: winning_days[5][..4])
   order(tab, "egg", "Send to the Dining Room")
   expect tab.texts(css("dialog h2")) == ["Two prophecies at a stroke"]
+  expect tab.count(css(".tableau .subject [data-mark=eldest]")) == 1
+  expect tab.count(css(".tableau .witness")) == 2
+  expect tab.count(css(".tableau .witness [data-mark=crowned]")) == 1
   expect tab.texts(css("dialog dd b")) == [
     "the plum pudding", "is lit with brandy", "Edmund", "the plum pudding", "is lit with brandy",
     "the boiled egg",
