@@ -1,4 +1,5 @@
 import ./prophecy { Event }
+import ./samples { all_moves }
 
 fn played(take day: Day, moves: [Move]) -> Day {
   for move in moves { expect day.play(move) is not none }
@@ -56,25 +57,13 @@ test "every prophecy has a grim reading, whatever you've bestowed" (weekday: Wee
   }
 }
 
-fn permitted_moves(day: Day) -> List<Move> {
-  var moves: List<Move> = [:wait]
-  moves += Chore.all.map(chore => Move.chore(chore))
-  moves += Room.all.map(room => Move.honor(:room(room)))
-  for figure in Figure.all {
-    moves.push(:honor(:figure(figure)))
-    moves += Room.all.map(room => Move.send(figure, room))
-  }
-
-  moves.filter(move => day.permits(move))
-}
-
 test "after any errands, the favored count is never too hopeful and the day ends" (
   weekday: Weekday,
   picks: List<u8>,
 ) {
   var day = Day(weekday, Ledger())
   for pick in picks {
-    moves = permitted_moves(day)
+    moves = all_moves().filter(move => day.permits(move))
     if not moves.is_empty() { _ = day.play(moves[Int(pick) % moves.size]) }
   }
 
