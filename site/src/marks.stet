@@ -56,8 +56,18 @@ pub data Bestowal { bearer: Bearer, mark: Mark, weekday: Weekday }
 
 // Other files can't write `entries`, and nothing here removes one.
 pub type Ledger { pub readonly entries: List<Bestowal> }
+  claim every method { keeps_all(self, old self) }
 
-pub fn Ledger.new() -> Ledger { Ledger { entries: [] } }
+pub fn Ledger.new() -> Ledger {
+  // At first, only birthrights are true. With `bestow`'s claims, this settles all of `is_true`.
+  claim every bearer: Bearer {
+    every mark: Mark {
+      result.is_true(bearer, mark) == (birthright(bearer, mark) is not none)
+    }
+  }
+
+  Ledger { entries: [] }
+}
 
 pub fn Ledger.is_true(self, bearer: Bearer, mark: Mark) -> Bool {
   birthright(bearer, mark) is not none
@@ -70,6 +80,8 @@ pub fn Ledger.date_of(self, bearer: Bearer, mark: Mark) -> Weekday? {
 }
 
 pub fn Ledger.marks_of(self, bearer: Bearer) -> List<Mark> {
+  claim every mark: Mark { result.has(mark) == @is_true(bearer, mark) }
+
   Mark.all.filter(mark => @is_true(bearer, mark))
 }
 
@@ -84,7 +96,6 @@ pub spec fn keeps_all(later: Ledger, earlier: Ledger) -> Bool {
 
 pub fn Ledger.bestow(edit self, bearer: Bearer, mark: Mark, weekday: Weekday) {
   claim @is_true(bearer, mark)
-  claim keeps_all(self, old self)
 
   // Nothing else becomes true.
   claim every other: Bearer {

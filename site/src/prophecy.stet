@@ -23,6 +23,15 @@ pub type Phrase = subject(Mark) | deed(Deed) | place(Mark) | witness(Mark)
 
 // The page prints a prophecy from these, so its words can't differ from what is judged.
 pub fn Prophecy.phrases(self) -> List<Phrase> {
+  claim every phrase: Phrase {
+    result.has(phrase) == match phrase {
+      :subject(mark) => mark == @subject
+      :deed(deed) => deed == @deed
+      :place(mark) => @place == mark
+      :witness(mark) => @witness == mark
+    }
+  }
+
   var phrases: List<Phrase> = [:subject(@subject), :deed(@deed)]
   if @place is some(mark) { phrases.push(:place(mark)) }
   if @witness is some(mark) { phrases.push(:witness(mark)) }
@@ -32,8 +41,30 @@ pub fn Prophecy.phrases(self) -> List<Phrase> {
 // One mishap, and whoever is counted as seeing it.
 pub data Event { mishap: Mishap, witness: Figure? }
 
+// What it takes to fulfill a prophecy. This is the rule that the code below is held to, so it calls
+// none of that code.
+pub spec fn fulfills(event: Event, prophecy: Prophecy, ledger: Ledger) -> Bool {
+  mishap = event.mishap
+  is_in_place = if prophecy.place is some(mark) { ledger.is_true(:room(mishap.room), mark) }
+  is_seen = if prophecy.witness is some(mark) {
+    event.witness is some(witness)
+      and witness != mishap.subject
+      and ledger.is_true(:figure(witness), mark)
+  }
+
+  ledger.is_true(:figure(mishap.subject), prophecy.subject)
+    and mishap.deed == prophecy.deed
+    and is_in_place
+    and is_seen
+}
+
 // Nobody is a witness to their own mishap.
 pub fn Event.answers(self, phrase: Phrase, ledger: Ledger) -> Bool {
+  // Whoever is shown beside a description really bears it.
+  claim if result and phrase is :subject(mark) | :place(mark) | :witness(mark) {
+    @bearer_of(phrase) is some(bearer) and ledger.is_true(bearer, mark)
+  }
+
   match phrase {
     :subject(mark) => ledger.is_true(:figure(@mishap.subject), mark)
     :deed(deed) => @mishap.deed == deed
@@ -46,6 +77,7 @@ pub fn Event.answers(self, phrase: Phrase, ledger: Ledger) -> Bool {
 
 // Fate asks this very often, so it doesn't build the list of phrases.
 pub fn Event.fits(self, prophecy: Prophecy, ledger: Ledger) -> Bool {
+  claim result == fulfills(self, prophecy, ledger)
   claim result == prophecy.phrases().all(phrase => @answers(phrase, ledger))
 
   if not @answers(:deed(prophecy.deed), ledger) { return false }
@@ -57,6 +89,10 @@ pub fn Event.fits(self, prophecy: Prophecy, ledger: Ledger) -> Bool {
 
 // Who or what plays the part that a phrase describes.
 pub fn Event.bearer_of(self, phrase: Phrase) -> Bearer? {
+  claim if phrase is :subject(_) | :deed(_) { result == Bearer.figure(@mishap.subject) }
+  claim if phrase is :place(_) { result == Bearer.room(@mishap.room) }
+  claim if phrase is :witness(_) { result == @witness.map(witness => Bearer.figure(witness)) }
+
   match phrase {
     :subject(_) | :deed(_) => :figure(@mishap.subject)
     :place(_) => :room(@mishap.room)
@@ -72,11 +108,12 @@ pub type Match {
   pub readonly ledger: Ledger,
 }
   claim every phrase in @prophecy.phrases() { @event.answers(phrase, @ledger) }
+  claim fulfills(@event, @prophecy, @ledger)
 
 pub fn Match.of(prophecy: Prophecy, event: Event, ledger: Ledger) -> Match? {
-  claim (result is not none) == event.fits(prophecy, ledger)
+  claim (result is not none) == fulfills(event, prophecy, ledger)
   claim if result is some(found) {
-    found.prophecy == prophecy and found.event == event and found.ledger == ledger
+    found.prophecy == prophecy and found.event == event and identical(found.ledger, ledger)
   }
 
   if event.fits(prophecy, ledger) { Match { prophecy, event, ledger } } else { none }
