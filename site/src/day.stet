@@ -1,7 +1,7 @@
 // One day's play: you make a move, and fate answers with a step.
 import json { Json }
 import ./cast { Figure }
-import ./fate { Household, Reading, Step }
+import ./fate { Household, Reading, Step, is_at_hand, is_open, steps_needed }
 import ./house { Room }
 import ./marks { Bearer, Ledger, Mark, Weekday, keeps_all }
 import ./mishaps { Mishap }
@@ -149,7 +149,7 @@ fn Day.give_fate_a_step(edit self) -> Answer {
   claim keeps_all(@household.ledger, old @household.ledger)
   claim @weekday == old @weekday
   claim old @household.favored() == result.reading
-  claim (result.step == :strike) == (old @household.steps(result.reading.event) == 1)
+  claim (result.step == :strike) == (steps_needed(result.reading.event, old @household) == 1)
   claim if result.step == :strike {
     not @household.pending.has(result.reading.prophecy)
   } else {
@@ -171,7 +171,9 @@ fn Day.strike(edit self, mishap: Mishap) {
   }
 
   claim every reading: Reading {
-    if old @household.allows(reading) and is_at_hand(reading.event, mishap, old @household) {
+    if is_open(reading, old @household)
+        and reading.event.mishap == mishap
+        and is_at_hand(reading.event, old @household) {
       not @household.pending.has(reading.prophecy)
     }
   }
@@ -185,7 +187,9 @@ fn Day.strike(edit self, mishap: Mishap) {
     }
 
     invariant every earlier in readings[..done] {
-      if is_at_hand(earlier.event, mishap, scene) { not @household.pending.has(earlier.prophecy) }
+      if earlier.event.mishap == mishap and is_at_hand(earlier.event, scene) {
+        not @household.pending.has(earlier.prophecy)
+      }
     }
 
     is_here = reading.event.mishap == mishap and scene.steps(reading.event) == 1
@@ -199,17 +203,9 @@ fn Day.strike(edit self, mishap: Mishap) {
   @household.spent.push(mishap)
 }
 
-// The event is of this mishap, and its subject and its witness are both in the mishap's room.
-spec fn is_at_hand(event: Event, mishap: Mishap, scene: Household) -> Bool {
-  event.mishap == mishap
-    and scene.omens_left(mishap) == 0
-    and scene.rooms.get(mishap.subject) == mishap.room
-    and if event.witness is some(witness) { scene.rooms.get(witness) == mishap.room }
-}
-
 // The match is of what really happened, and goes by what was true at the time.
 spec fn is_of_scene(found: Match, mishap: Mishap, scene: Household) -> Bool {
-  is_at_hand(found.event, mishap, scene) and found.ledger == scene.ledger
+  found.event.mishap == mishap and is_at_hand(found.event, scene) and found.ledger == scene.ledger
 }
 
 fn Day.discharge(edit self, take found: Match) {

@@ -3,7 +3,7 @@ import ./cast { Figure }
 import ./house { Room, distance, toward }
 import ./marks { Bearer, Ledger }
 import ./mishaps { Mishap }
-import ./prophecy { Event, Phrase, Prophecy }
+import ./prophecy { Event, Phrase, Prophecy, fulfills }
 
 // All that fate goes by.
 pub data Household {
@@ -21,8 +21,48 @@ pub data Reading { prophecy: Prophecy, event: Event }
 
 pub fn Reading.is_grim(self) -> Bool { @event.mishap.is_grim }
 
+// The readings that fate may choose from. This and `steps_needed` are the rule that the code below
+// is held to, so they call none of that code.
+pub spec fn is_open(reading: Reading, household: Household) -> Bool {
+  event = reading.event
+  household.pending.has(reading.prophecy)
+    and fulfills(event, reading.prophecy, household.ledger)
+    and (event.witness is none) == (reading.prophecy.witness is none)
+    and not household.spent.has(event.mishap)
+    and household.rooms.has(event.mishap.subject)
+    and if event.witness is some(witness) { household.rooms.has(witness) }
+}
+
+// A step for each door that the subject and the witness must pass, one for each omen that hasn't
+// been seen, and one for the deed.
+pub spec fn steps_needed(event: Event, household: Household) -> Int {
+  mishap = event.mishap
+  seen = min(household.omens_seen.count(omen => omen == mishap), mishap.omens)
+  for_subject = doors_between(mishap.subject, mishap.room, household)
+  for_witness = match event.witness {
+    some(witness) => doors_between(witness, mishap.room, household)
+    none => 0
+  }
+
+  for_subject + for_witness + (mishap.omens - seen) + 1
+}
+
+spec fn doors_between(figure: Figure, room: Room, household: Household) -> Int {
+  distance(household.rooms.get(figure) else room, room)
+}
+
+// The subject and the witness are both in the mishap's room, and all of its omens have been seen.
+pub spec fn is_at_hand(event: Event, household: Household) -> Bool {
+  mishap = event.mishap
+  household.rooms.get(mishap.subject) == mishap.room
+    and household.omens_seen.count(omen => omen == mishap) >= mishap.omens
+    and if event.witness is some(witness) { household.rooms.get(witness) == mishap.room }
+}
+
 // Whether a reading fits its prophecy, and everyone that it needs is at home.
 pub fn Household.allows(self, reading: Reading) -> Bool {
+  claim result == is_open(reading, self)
+
   event = reading.event
   has_witness = match event.witness {
     some(witness) => reading.prophecy.witness is not none and @rooms.has(witness)
@@ -110,6 +150,7 @@ pub fn Household.omens_left(self, mishap: Mishap) -> Int {
 
 // There's a step for each door, one for each omen, and one for the mishap itself.
 pub fn Household.steps(self, event: Event) -> Int {
+  claim result == steps_needed(event, self)
   claim result >= 1
 
   room = event.mishap.room
@@ -122,13 +163,13 @@ pub fn Household.rank(self, reading: Reading) -> Int {
 }
 
 pub fn Household.favored(self) -> Reading? {
-  claim (result is none) == every reading: Reading { not @allows(reading) }
+  claim (result is none) == every reading: Reading { not is_open(reading, self) }
   claim if result is some(chosen) {
-    @allows(chosen) and every other: Reading {
-      if @allows(other) {
-        @steps(chosen.event) <= @steps(other.event)
-          and if other.is_grim() and not chosen.is_grim() {
-            @steps(chosen.event) < @steps(other.event)
+    is_open(chosen, self) and every other: Reading {
+      if is_open(other, self) {
+        steps_needed(chosen.event, self) <= steps_needed(other.event, self)
+          and if other.event.mishap.is_grim and not chosen.event.mishap.is_grim {
+            steps_needed(chosen.event, self) < steps_needed(other.event, self)
           }
       }
     }
@@ -139,12 +180,13 @@ pub fn Household.favored(self) -> Reading? {
 
 // The nearest grim reading, or the nearest harmless one, of one prophecy or else of all.
 pub fn Household.nearest(self, prophecy: Prophecy?, is_grim: Bool) -> Reading? {
-  claim if result is some(chosen) { @allows(chosen) and chosen.is_grim() == is_grim }
+  claim if result is some(chosen) {
+    is_open(chosen, self) and is_sought(chosen, prophecy, is_grim)
+  }
+
   claim every other: Reading {
-    if @allows(other)
-        and other.is_grim() == is_grim
-        and (prophecy is none or prophecy == other.prophecy) {
-      result is some(chosen) and @steps(chosen.event) <= @steps(other.event)
+    if is_open(other, self) and is_sought(other, prophecy, is_grim) {
+      result is some(chosen) and steps_needed(chosen.event, self) <= steps_needed(other.event, self)
     }
   }
 
@@ -153,6 +195,10 @@ pub fn Household.nearest(self, prophecy: Prophecy?, is_grim: Bool) -> Reading? {
       reading => reading.is_grim() == is_grim and (prophecy is none or prophecy == reading.prophecy)
     )
     .min_by(reading => @steps(reading.event))
+}
+
+spec fn is_sought(reading: Reading, prophecy: Prophecy?, is_grim: Bool) -> Bool {
+  reading.event.mishap.is_grim == is_grim and if prophecy is some(only) { reading.prophecy == only }
 }
 
 // The nearest grim reading and then the nearest harmless one, as far as there are any.
@@ -186,18 +232,49 @@ pub fn Household.prospects(self, figure: Figure) -> List<Mishap> {
 // `number` counts a mishap's omens from 0.
 pub type Step = walk(figure: Figure, to: Room) | omen(number: Int) | strike
 
+// Fate has come one step nearer to an event, and has done nothing else. Either one of the event's
+// figures has passed through one door, or its next omen has been seen.
+pub spec fn is_one_step(before: Household, event: Event, step: Step, after: Household) -> Bool {
+  is_as_told = match step {
+    :walk(figure, to) => (figure == event.mishap.subject or event.witness == figure)
+      and before.rooms.get(figure) is some(from)
+      and from.adjoins(to)
+      and after.rooms.get(figure) == to
+      and after.omens_seen == before.omens_seen
+    :omen(number) => number == before.omens_seen.count(omen => omen == event.mishap)
+      and number < event.mishap.omens
+      and after.omens_seen == before.omens_seen + [event.mishap]
+    :strike => false
+  }
+
+  is_as_told
+    and steps_needed(event, after) == steps_needed(event, before) - 1
+    and after.ledger == before.ledger
+    and after.pending == before.pending
+    and after.spent == before.spent
+    and every figure: Figure {
+      (step is :walk(walker, _) and walker == figure)
+        or after.rooms.get(figure) == before.rooms.get(figure)
+    }
+}
+
 // Fate fetches the subject, then the witness, then shows the omens. All that changes the household.
 // The last step, the mishap itself, is left to the caller.
 pub fn Household.pursue(edit self, event: Event) -> Step {
   require event.witness != some(event.mishap.subject)
-  claim (result == :strike) == (old @steps(event) == 1)
+  claim (result == :strike) == (steps_needed(event, old self) == 1)
   claim if result == :strike {
     identical(self, old self)
   } else {
-    @steps(event) == old @steps(event) - 1
+    is_one_step(old self, event, result, self)
   }
 
-  claim @ledger == old @ledger and @pending == old @pending and @spent == old @spent
+  // No step brings any event more than one nearer, so none can happen sooner than its count says.
+  claim every other: Event {
+    if other.witness != some(other.mishap.subject) {
+      steps_needed(other, self) >= steps_needed(other, old self) - 1
+    }
+  }
 
   mishap = event.mishap
   if @fetch(mishap.subject, mishap.room) is some(step) { return step }
