@@ -38,7 +38,7 @@ Only tested:
 
 ## Where the brief was silent
 
-- A tie goes to the grim reading.
+- A tie goes to the grim reading. Between two grim ones, or two harmless ones, it goes to the prophecy that's higher on the page. Within one prophecy it goes to the mishap that comes first in mishaps.stet, and then to the witness who comes first in cast.stet. The threads, and the witness named in a match, go by the same order.
 - With several prophecies pending, fate takes one step on the nearest reading of any of them.
 - Nobody is the witness of their own mishap, and a mishap happens at most once a day.
 - A title doesn't displace its first holder, so there can be several masters of the house.

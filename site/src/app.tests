@@ -80,3 +80,19 @@ test "the controls are in view on a small laptop" with test_tabs {
   controls = tab.bounding_box(css(".controls"))
   expect controls.y + controls.height <= 660.0
 }
+
+test "when Sunday opens with two grim readings at 5, fate follows the one that's drawn"
+    with test_tabs {
+  tab = open_after(6)
+  expect tab.texts(css(".grim .steps")) == ["5", "5", "6"]
+  expect tab.count(css("[data-prophecy=ruin] .favored")) == 1
+  for steps in reverse 1..=5 {
+    expect tab.count(css(".reading.favored")) == 1
+    expect tab.attribute(css(".thread.grim.favored"), "data-room") == "garden"
+    expect tab.texts(css(".grim .knot text")) == ["{steps}"]
+    tab.click("Wait a step")
+  }
+
+  expect tab.texts(css("dialog dd b"))
+    == ["the cornerstone", "gives way, and the house follows", "the Garden", "the plum pudding"]
+}

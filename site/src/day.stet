@@ -179,7 +179,7 @@ fn Day.strike(edit self, mishap: Mishap) {
   }
 
   scene = copy @household
-  readings = scene.readings()
+  readings = scene.readings().sorted_by(reading => scene.rank(reading))
   for done, reading in readings {
     invariant keeps_all(@household.ledger, old @household.ledger) and @weekday == old @weekday
     invariant every found in @matches {

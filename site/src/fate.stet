@@ -157,12 +157,37 @@ pub fn Household.steps(self, event: Event) -> Int {
   @doors(event.mishap.subject, room) + @doors(event.witness, room) + @omens_left(event.mishap) + 1
 }
 
-// Lower is nearer. Fate has its tastes, so of two readings that are as near, the grim one wins.
-pub fn Household.rank(self, reading: Reading) -> Int {
-  2 * @steps(reading.event) + if reading.is_grim() { 0 } else { 1 }
+// Fate prefers the reading that needs fewer steps, and in a tie, the grim one. After that it goes
+// by the tables: the earlier prophecy, then the earlier mishap, and then the earlier witness.
+pub spec fn is_preferred(one: Reading, other: Reading, household: Household) -> Bool {
+  (steps, other_steps) = (steps_needed(one.event, household), steps_needed(other.event, household))
+  (mishap, other_mishap) = (one.event.mishap, other.event.mishap)
+  if steps != other_steps { return steps < other_steps }
+  if mishap.is_grim != other_mishap.is_grim { return mishap.is_grim }
+  if one.prophecy != other.prophecy { return Int(one.prophecy) < Int(other.prophecy) }
+  if mishap != other_mishap { return Int(mishap) < Int(other_mishap) }
+  one.event.witness is some(witness)
+    and other.event.witness is some(other_witness)
+    and Int(witness) < Int(other_witness)
+}
+
+// Only one reading can be preferred to all the rest, so this leaves fate no say.
+pub spec fn is_fates_choice(chosen: Reading, household: Household) -> Bool {
+  is_open(chosen, household) and every other: Reading {
+    if is_open(other, household) and other != chosen { is_preferred(chosen, other, household) }
+  }
+}
+
+// Fate, the threads and the choice of a witness all take the lowest, and no two readings have the
+// same rank. So they can't break a tie in different ways.
+pub fn Household.rank(self, reading: Reading) -> (Int, Bool, Int, Int, Int) {
+  event = reading.event
+  witness = event.witness.map(figure => Int(figure)) else -1
+  (@steps(event), not reading.is_grim(), Int(reading.prophecy), Int(event.mishap), witness)
 }
 
 pub fn Household.favored(self) -> Reading? {
+  claim if result is some(chosen) { is_fates_choice(chosen, self) }
   claim (result is none) == every reading: Reading { not is_open(reading, self) }
   claim if result is some(chosen) {
     is_open(chosen, self) and every other: Reading {
@@ -186,7 +211,7 @@ pub fn Household.nearest(self, prophecy: Prophecy?, is_grim: Bool) -> Reading? {
 
   claim every other: Reading {
     if is_open(other, self) and is_sought(other, prophecy, is_grim) {
-      result is some(chosen) and steps_needed(chosen.event, self) <= steps_needed(other.event, self)
+      result is some(chosen) and (chosen == other or is_preferred(chosen, other, self))
     }
   }
 
@@ -194,7 +219,7 @@ pub fn Household.nearest(self, prophecy: Prophecy?, is_grim: Bool) -> Reading? {
     .filter(
       reading => reading.is_grim() == is_grim and (prophecy is none or prophecy == reading.prophecy)
     )
-    .min_by(reading => @steps(reading.event))
+    .min_by(reading => @rank(reading))
 }
 
 spec fn is_sought(reading: Reading, prophecy: Prophecy?, is_grim: Bool) -> Bool {
@@ -203,6 +228,18 @@ spec fn is_sought(reading: Reading, prophecy: Prophecy?, is_grim: Bool) -> Bool 
 
 // The nearest grim reading and then the nearest harmless one, as far as there are any.
 pub fn Household.rivals(self, prophecy: Prophecy?) -> List<Reading> {
+  claim every reading in result { @nearest(prophecy, reading.is_grim()) == reading }
+  claim every is_grim: Bool {
+    if @nearest(prophecy, is_grim) is some(reading) { result.has(reading) }
+  }
+
+  // The reading that fate would follow is one of them, unless another prophecy was asked for.
+  claim every chosen: Reading {
+    if is_fates_choice(chosen, self) and (prophecy is none or prophecy == chosen.prophecy) {
+      result.has(chosen)
+    }
+  }
+
   [true, false].filter_map(is_grim => @nearest(prophecy, is_grim))
 }
 

@@ -38,3 +38,36 @@ test "a reading is ruled out if its mishap has happened or its witness is away" 
   _ = household.rooms.swap_remove(:lord)
   expect household.favored() is none
 }
+
+test "of two grim readings that are as near, the earlier prophecy's wins" {
+  var rooms = Map<Figure, Room>()
+  rooms[:uncle] = :dining
+  rooms[:heir] = :garden
+  rooms[:lord] = :hall
+  household = Household { rooms, ledger: Ledger(), pending: [:feet_first, :admiral_sinks] }
+  expect household.readings().map(reading => household.steps(reading.event)) == [3, 3]
+  expect household.favored()?.prophecy == :admiral_sinks
+  expect household.nearest(none, true)?.prophecy == :admiral_sinks
+  expect household.nearest(:feet_first, true)?.prophecy == :feet_first
+}
+
+test "of two harmless readings that are as near, the earlier mishap wins" {
+  var rooms = Map<Figure, Room>(), ledger = Ledger()
+  rooms[:cards] = :landing
+  rooms[:lord] = :hall
+  ledger.bestow(:figure(:cards), :house, :sunday)
+  for room in [Room.dining, :nursery] { ledger.bestow(:room(room), :foreign, :thursday) }
+  household = Household { rooms, ledger, pending: [:ruin] }
+  expect household.readings().map(reading => household.steps(reading.event)) == [5, 5]
+  expect household.favored()?.event.mishap == :cards_fall_in_nursery
+  expect household.rivals(none).map(reading => reading.event.mishap) == [:cards_fall_in_nursery]
+}
+
+test "of two witnesses that are as near, the one who comes first in the cast wins" {
+  var rooms = Map<Figure, Room>(), ledger = Ledger()
+  for figure in [Figure.cat, :lord, :heir] { rooms[figure] = :attic }
+  ledger.bestow(:figure(:cat), :master, :wednesday)
+  household = Household { rooms, ledger, pending: [:golden_one] }
+  expect household.favored()?.event == stairs
+  expect household.rivals(none).map(reading => reading.event) == [stairs]
+}

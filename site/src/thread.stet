@@ -1,7 +1,7 @@
 // A reading drawn as a thread. It runs from each figure that it needs to the scene of the mishap,
 // and is pinned at every door on the way, so that its steps can be counted.
 import ./cast { Figure }
-import ./fate { Household, Reading }
+import ./fate { Household, Reading, is_fates_choice, steps_needed }
 import ./floor_plan { Point, area_of, stands }
 import ./house { Room, route }
 
@@ -18,6 +18,10 @@ pub data Thread {
 }
 
 pub fn thread_of(reading: Reading, household: Household) -> Thread {
+  claim result.is_favored == is_fates_choice(reading, household)
+  claim result.steps == steps_needed(reading.event, household)
+  claim result.room == reading.event.mishap.room and result.is_grim == reading.event.mishap.is_grim
+
   event = reading.event
   is_grim = reading.is_grim()
   area = area_of(event.mishap.room)

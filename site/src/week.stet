@@ -31,6 +31,11 @@ pub data Morning {
 
 pub fn morning_of(weekday: Weekday) -> Morning { mornings[Int(weekday)] }
 
+// So the earlier prophecy, which wins a tie, is also the higher one on the page.
+test "the week has each prophecy once, in the order of their table" {
+  expect mornings.flat_map(morning => morning.prophecies) == Prophecy.all
+}
+
 const mornings: List<Morning> = [monday, tuesday, wednesday, thursday, friday, saturday, sunday]
 
 const monday = Morning {
