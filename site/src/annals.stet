@@ -15,10 +15,18 @@ pub const epilogue = "Thus in seven days were thirteen dooms pronounced upon the
 pub data Passage { key mishap: Mishap, matches: List<Match> }
 
 pub fn passage_of(mishap: Mishap, day: Day) -> Passage {
+  claim every found: Match {
+    result.matches.has(found) == (day.matches.has(found) and found.event.mishap == mishap)
+  }
+
   Passage { mishap, matches: day.matches.filter(found => found.event.mishap == mishap) }
 }
 
 pub fn passages(chapter: Chapter) -> List<Passage> {
+  // No match is left out, and there's no passage without one.
+  claim every found in chapter.day.matches { result.any(passage => passage.matches.has(found)) }
+  claim every passage in result { not passage.matches.is_empty() }
+
   chapter.day.household.spent.map(mishap => passage_of(mishap, chapter.day))
 }
 

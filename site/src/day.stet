@@ -24,13 +24,24 @@ pub type Day {
   // Today's title, until it has been bestowed.
   pub readonly honor: Mark?,
 }
-  // A prophecy stays pending until there's a Match to show for it.
-  claim every prophecy in @prophecies {
-    @household.pending.has(prophecy) or @matches.any(found => found.prophecy == prophecy)
+  claim @prophecies == morning_of(@weekday).prophecies
+  // Each of the morning's prophecies is pending until there's a Match to show for it, and no
+  // longer.
+  claim every prophecy: Prophecy {
+    @household.pending.has(prophecy)
+      == (@prophecies.has(prophecy) and not @matches.any(found => found.prophecy == prophecy))
   }
+  claim every found in @matches { @prophecies.has(found.prophecy) }
+  claim every later in 0..@matches.size {
+    every earlier in 0..later { @matches[earlier].prophecy != @matches[later].prophecy }
+  }
+  // The chronicle goes by the mishaps that have happened, so it misses no match.
+  claim every found in @matches { @household.spent.has(found.event.mishap) }
+  claim every mishap in @household.spent { @matches.any(found => found.event.mishap == mishap) }
 
 pub fn Day.new(weekday: Weekday, ledger: Ledger) -> Day {
   claim result.household.ledger == ledger and result.weekday == weekday
+  claim result.matches.is_empty() and result.outcome() == :unsettled
 
   morning = morning_of(weekday)
   kept = morning.keepsakes.filter(
@@ -51,15 +62,22 @@ pub fn Day.outcome(self) -> Outcome {
   // The day is only won if every prophecy has its match, and nobody was hurt.
   claim (result == :saved)
     == (@household.pending.is_empty() and @matches.all(found => not found.event.mishap.is_grim))
-  claim if result == :saved {
-    every prophecy in @prophecies { @matches.any(found => found.prophecy == prophecy) }
+  claim (result == :saved) == every prophecy in morning_of(@weekday).prophecies {
+    @matches.any(found => found.prophecy == prophecy and not found.event.mishap.is_grim)
   }
+
+  claim (result == :doomed) == @household.spent.any(mishap => mishap.is_grim)
 
   if @matches.any(found => found.event.mishap.is_grim) { return :doomed }
   if @household.pending.is_empty() { :saved } else { :unsettled }
 }
 
 pub fn Day.match_for(self, prophecy: Prophecy) -> Match? {
+  claim if result is some(found) { @matches.has(found) and found.prophecy == prophecy }
+  claim every found in @matches {
+    if found.prophecy == prophecy { result == found }
+  }
+
   @matches.first_where(found => found.prophecy == prophecy)
 }
 
@@ -164,6 +182,12 @@ fn Day.give_fate_a_step(edit self) -> Answer {
 
 // A mishap discharges every prophecy that it matches, as seen by those who are in the room.
 fn Day.strike(edit self, mishap: Mishap) {
+  proved require any reading: Reading {
+    is_open(reading, @household)
+      and reading.event.mishap == mishap
+      and is_at_hand(reading.event, @household)
+  }
+
   claim keeps_all(@household.ledger, old @household.ledger)
   claim @weekday == old @weekday
   claim every found in @matches {
@@ -186,6 +210,11 @@ fn Day.strike(edit self, mishap: Mishap) {
       old @matches.has(found) or is_of_scene(found, mishap, scene)
     }
 
+    invariant every prophecy: Prophecy {
+      @household.pending.has(prophecy)
+        == (@prophecies.has(prophecy) and not @matches.any(found => found.prophecy == prophecy))
+    }
+
     invariant every earlier in readings[..done] {
       if earlier.event.mishap == mishap and is_at_hand(earlier.event, scene) {
         not @household.pending.has(earlier.prophecy)
@@ -194,9 +223,9 @@ fn Day.strike(edit self, mishap: Mishap) {
 
     is_here = reading.event.mishap == mishap and scene.steps(reading.event) == 1
     if is_here and @household.pending.has(reading.prophecy) {
-      @discharge(
-        Match.of(reading.prophecy, reading.event, scene.ledger) else panic("a reading fits")
-      )
+      found = Match.of(reading.prophecy, reading.event, scene.ledger) else panic("a reading fits")
+      discharge(edit @household, found, @weekday)
+      @matches.push(found)
     }
   }
 
@@ -208,16 +237,24 @@ spec fn is_of_scene(found: Match, mishap: Mishap, scene: Household) -> Bool {
   found.event.mishap == mishap and is_at_hand(found.event, scene) and found.ledger == scene.ledger
 }
 
-fn Day.discharge(edit self, take found: Match) {
-  claim keeps_all(@household.ledger, old @household.ledger)
-  claim @weekday == old @weekday
+fn discharge(edit household: Household, found: Match, weekday: Weekday) {
+  claim keeps_all(household.ledger, old household.ledger)
+  claim identical(household, Household {
+    ..old household,
+    ledger: household.ledger,
+    pending: household.pending,
+  })
 
-  if legacy_left_by(found) is some((figure, mark)) {
-    @household.ledger.bestow(:figure(figure), mark, @weekday)
+  claim every prophecy: Prophecy {
+    household.pending.has(prophecy)
+      == (old household.pending.has(prophecy) and prophecy != found.prophecy)
   }
 
-  @household.pending.retain(prophecy => prophecy != found.prophecy)
-  @matches.push(found)
+  if legacy_left_by(found) is some((figure, mark)) {
+    household.ledger.bestow(:figure(figure), mark, weekday)
+  }
+
+  household.pending.retain(prophecy => prophecy != found.prophecy)
 }
 
 // The description that a harmless event leaves behind, if it's new, and who is left with it.
