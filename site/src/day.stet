@@ -1,11 +1,12 @@
 // One day's play: you make a move, and fate answers with a step.
 import json { Json }
 import ./cast { Figure }
-import ./fate { Household, Reading, Step, is_at_hand, is_open, steps_needed }
+import ./fate { Household, Reading, Step, is_at_hand, is_fates_choice, is_open, is_preferred }
 import ./house { Room }
 import ./marks { Bearer, Ledger, Mark, Weekday, keeps_all }
 import ./mishaps { Mishap }
 import ./prophecy { Event, Match, Prophecy }
+import ./turn { comes_to_pass, is_fates_answer, is_of_scene, is_turn, is_your_move }
 import ./week { Chore, legacy_of, morning_of }
 
 pub type Move = send(Figure, Room) | chore(Chore) | honor(Bearer) | wait
@@ -38,6 +39,9 @@ pub type Day {
   // The chronicle goes by the mishaps that have happened, so it misses no match.
   claim every found in @matches { @household.spent.has(found.event.mishap) }
   claim every mishap in @household.spent { @matches.any(found => found.event.mishap == mishap) }
+  claim every method {
+    @weekday == old @weekday and keeps_all(@household.ledger, old @household.ledger)
+  }
 
 pub fn Day.new(weekday: Weekday, ledger: Ledger) -> Day {
   claim result.household.ledger == ledger and result.weekday == weekday
@@ -84,6 +88,10 @@ pub fn Day.match_for(self, prophecy: Prophecy) -> Match? {
 pub fn Day.is_stubborn(self, figure: Figure) -> Bool { morning_of(@weekday).stubborn.has(figure) }
 
 pub fn Day.permits(self, move: Move) -> Bool {
+  // You can always wait until the day is settled, and can do nothing after.
+  claim if move == :wait { result == (@outcome() == :unsettled) }
+  claim if move != :wait and result { @outcome() == :unsettled and @errands_left > 0 }
+
   if @outcome() != :unsettled { return false }
   if move != :wait and @errands_left == 0 { return false }
   match move {
@@ -108,12 +116,17 @@ fn Day.can_bear(self, bearer: Bearer, mark: Mark) -> Bool {
 
 // Makes a move and gives fate its step. If the move isn't permitted, nothing happens.
 pub fn Day.play(edit self, move: Move) -> Answer? {
-  claim keeps_all(@household.ledger, old @household.ledger)
   claim (result is none) == not old @permits(move)
-  claim if result is none { identical(self, old self) }
+  claim if result is some(answer) {
+    is_turn(old self, move, answer, self)
+  } else {
+    identical(self, old self)
+  }
 
-  // Fate chooses afresh, from the household as your move has left it.
-  claim if result is some(answer) { old @arranged(move)?.household.favored() == answer.reading }
+  // Fate follows one of the threads that are drawn for the household as your move left it.
+  claim if result is some(answer) {
+    old @arranged(move) is some(between) and between.household.rivals(none).has(answer.reading)
+  }
 
   // What the move bestows is true from then on.
   claim if result is not none and move is :chore(chore) {
@@ -124,8 +137,6 @@ pub fn Day.play(edit self, move: Move) -> Answer? {
     @household.ledger.is_true(bearer, mark)
   }
 
-  claim @weekday == old @weekday
-
   if not @permits(move) { return none }
   @arrange(move)
   @give_fate_a_step()
@@ -133,6 +144,9 @@ pub fn Day.play(edit self, move: Move) -> Answer? {
 
 // The day as it stands after a move, before fate has answered.
 pub fn Day.arranged(self, move: Move) -> Day? {
+  claim (result is none) == not @permits(move)
+  claim if result is some(after) { is_your_move(self, move, after) }
+
   if not @permits(move) { return none }
   var day = self
   day.arrange(move)
@@ -141,12 +155,8 @@ pub fn Day.arranged(self, move: Move) -> Day? {
 
 fn Day.arrange(edit self, move: Move) {
   require @permits(move)
-  claim keeps_all(@household.ledger, old @household.ledger)
-  claim @weekday == old @weekday and @matches == old @matches
-  claim if move is :chore(chore) { @household.ledger.is_true(:figure(chore.figure), chore.mark) }
-  claim if move is :honor(bearer) and old @honor is some(mark) {
-    @household.ledger.is_true(bearer, mark)
-  }
+  claim is_your_move(old self, move, self)
+  claim if move == :wait { identical(self, old self) }
 
   match move {
     :send(figure, room) => @household.rooms[figure] = room
@@ -164,47 +174,39 @@ fn Day.arrange(edit self, move: Move) {
 }
 
 fn Day.give_fate_a_step(edit self) -> Answer {
-  claim keeps_all(@household.ledger, old @household.ledger)
-  claim @weekday == old @weekday
-  claim old @household.favored() == result.reading
-  claim (result.step == :strike) == (steps_needed(result.reading.event, old @household) == 1)
-  claim if result.step == :strike {
-    not @household.pending.has(result.reading.prophecy)
-  } else {
-    @household.pending == old @household.pending and @matches == old @matches
-  }
+  claim is_fates_answer(old self, result, self)
 
   reading = @household.favored() else panic("every prophecy has a grim reading")
   step = @household.pursue(reading.event)
-  if step == :strike { @strike(reading.event.mishap) }
+  if step == :strike { @strike(reading) }
   Answer { reading, step }
 }
 
 // A mishap discharges every prophecy that it matches, as seen by those who are in the room.
-fn Day.strike(edit self, mishap: Mishap) {
-  proved require any reading: Reading {
-    is_open(reading, @household)
-      and reading.event.mishap == mishap
-      and is_at_hand(reading.event, @household)
-  }
+fn Day.strike(edit self, chosen: Reading) {
+  proved require is_fates_choice(chosen, @household) and is_at_hand(chosen.event, @household)
+  claim comes_to_pass(old self, chosen, self)
+  claim @errands_left == old @errands_left and @honor == old @honor
 
-  claim keeps_all(@household.ledger, old @household.ledger)
-  claim @weekday == old @weekday
-  claim every found in @matches {
-    old @matches.has(found) or is_of_scene(found, mishap, old @household)
-  }
-
-  claim every reading: Reading {
-    if is_open(reading, old @household)
-        and reading.event.mishap == mishap
-        and is_at_hand(reading.event, old @household) {
-      not @household.pending.has(reading.prophecy)
-    }
-  }
-
+  mishap = chosen.event.mishap
   scene = copy @household
   readings = scene.readings().sorted_by(reading => scene.rank(reading))
+
+  // Fate's own reading comes first, so its witness is the one that the match names.
+  prove readings.first() == chosen by {
+    prove readings.has(chosen)
+    prove is_open(readings[0], scene)
+    prove scene.rank(readings[0]) <= scene.rank(chosen)
+    prove not is_preferred(chosen, readings[0], scene)
+  }
+
   for done, reading in readings {
+    invariant if done == 0 {
+      @household.pending.has(chosen.prophecy)
+    } else {
+      @matches.any(found => found.prophecy == chosen.prophecy and found.event == chosen.event)
+    }
+
     invariant keeps_all(@household.ledger, old @household.ledger) and @weekday == old @weekday
     invariant every found in @matches {
       old @matches.has(found) or is_of_scene(found, mishap, scene)
@@ -230,11 +232,6 @@ fn Day.strike(edit self, mishap: Mishap) {
   }
 
   @household.spent.push(mishap)
-}
-
-// The match is of what really happened, and goes by what was true at the time.
-spec fn is_of_scene(found: Match, mishap: Mishap, scene: Household) -> Bool {
-  found.event.mishap == mishap and is_at_hand(found.event, scene) and found.ledger == scene.ledger
 }
 
 fn discharge(edit household: Household, found: Match, weekday: Weekday) {

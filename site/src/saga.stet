@@ -1,6 +1,7 @@
 // The whole week so far. It's saved as your moves, and loaded by playing them again.
 import ./day { Answer, Day, Move }
 import ./marks { Ledger, Weekday, keeps_all }
+import ./turn { is_turn }
 
 pub data Turn { move: Move, answer: Answer }
 
@@ -27,7 +28,14 @@ pub fn Saga.new() -> Saga {
 // Returns none, and changes nothing, if the move isn't permitted.
 pub fn Saga.play(edit self, move: Move) -> Answer? {
   claim keeps_all(@today.day.household.ledger, old @today.day.household.ledger)
-  claim @past == old @past
+  claim identical(@past, old @past)
+  claim (result is none) == not old @today.day.permits(move)
+  claim if result is some(answer) {
+    is_turn(old @today.day, move, answer, @today.day)
+      and @today.turns == old @today.turns + [Turn { move, answer }]
+  } else {
+    identical(self, old self)
+  }
 
   answer = try @today.day.play(move)
   @today.turns.push(Turn { move, answer })
