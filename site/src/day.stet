@@ -26,6 +26,7 @@ pub type Day {
   pub readonly honor: Mark?,
 }
   claim @prophecies == morning_of(@weekday).prophecies
+  claim @honor is none or @honor == morning_of(@weekday).honor
   // Each of the morning's prophecies is pending until there's a Match to show for it, and no
   // longer.
   claim every prophecy: Prophecy {

@@ -1,4 +1,7 @@
 import json
+import random
+import ./helpers { winning_days }
+import ./samples { likely_move }
 
 const monday: List<Move> = [
   :chore(:toast_bread), :send(:toast, :dining), :send(:lord, :dining), :wait,
@@ -44,4 +47,58 @@ test "whatever you do, the week reads back as it was saved" (moves: List<Move>) 
   var saga = saga_of([monday, []])
   for move in moves { _ = saga.play(move) }
   expect json.try_decode<Saga>(json.encode(saga)) == saga
+}
+
+test "taking back an errand keeps the title and the description that came before it" {
+  before = saga_of(winning_days[..2] + [winning_days[2][..4]])
+  var saga = saga_of(winning_days[..3])
+  saga.take_back()
+  expect saga == before
+  expect saga.today.day.household.ledger.marks_of(:figure(:cat)) == [:master, :departed]
+  expect saga.today.day.household.ledger.marks_of(:figure(:egg)) == [:crowned]
+}
+
+test "there's no morning after Sunday" {
+  var saga = saga_of(winning_days)
+  expect saga.is_complete() and not saga.sleep()
+  expect saga == saga_of(winning_days)
+  expect Saga.from_stand_in(winning_days + [[]]) is none
+}
+
+type Action = move | sleep | take_back | return_to(Weekday)
+
+// The model keeps a copy of the week from each morning, and from before each of today's errands.
+test "going back, or reloading, gives the week just as it was" (
+  start: Weekday,
+  seed: u64,
+  actions: List<Action>,
+) {
+  var mornings = List.filled_by(Int(start) + 1, won => saga_of(winning_days[..won] + [[]]))
+  var saga = mornings[Int(start)], before_errands = List<Saga>(), rng = random.new(seed)
+  for action in actions {
+    match action {
+      :move => for _ in 0..4 {
+        move = likely_move(saga.today.day, edit rng)
+        if move != :wait { before_errands.push(saga) }
+        _ = saga.play(move)
+      }
+      :sleep => if saga.sleep() {
+        mornings.push(saga)
+        before_errands.clear()
+      }
+      :take_back => {
+        saga.take_back()
+        expect saga == (before_errands.pop() else mornings[mornings.size - 1])
+      }
+      :return_to(weekday) => {
+        expected = copy mornings.get(Int(weekday)) else saga
+        saga.return_to(weekday)
+        expect saga == expected
+        if Int(weekday) < mornings.size { before_errands.clear() }
+        mornings.truncate(Int(weekday) + 1)
+      }
+    }
+
+    expect json.try_decode<Saga>(json.encode(saga)) == saga
+  }
 }
