@@ -7,7 +7,7 @@ import ./marks { Bearer, Ledger, Mark, Weekday, keeps_all }
 import ./mishaps { Mishap }
 import ./prophecy { Event, Match, Prophecy }
 import ./turn { comes_to_pass, is_fates_answer, is_of_scene, is_turn, is_your_move }
-import ./week { Chore, legacy_of, morning_of }
+import ./week { Chore, legacy_of, morning_of, standing_threat }
 
 pub type Move = send(Figure, Room) | chore(Chore) | honor(Bearer) | wait
 pub Move is Json
@@ -40,6 +40,8 @@ pub type Day {
   // The chronicle goes by the mishaps that have happened, so it misses no match.
   claim every found in @matches { @household.spent.has(found.event.mishap) }
   claim every mishap in @household.spent { @matches.any(found => found.event.mishap == mishap) }
+  // Nobody leaves the house, so fate never runs out of grim readings.
+  claim every (figure, _) in morning_of(@weekday).rooms { @household.rooms.has(figure) }
   claim every method {
     @weekday == old @weekday and keeps_all(@household.ledger, old @household.ledger)
   }
@@ -117,6 +119,8 @@ fn Day.can_bear(self, bearer: Bearer, mark: Mark) -> Bool {
 
 // Makes a move and gives fate its step. If the move isn't permitted, nothing happens.
 pub fn Day.play(edit self, move: Move) -> Answer? {
+  claim never panics
+  claim terminates
   claim (result is none) == not old @permits(move)
   claim if result is some(answer) {
     is_turn(old self, move, answer, self)
@@ -175,12 +179,21 @@ fn Day.arrange(edit self, move: Move) {
 }
 
 fn Day.give_fate_a_step(edit self) -> Answer {
+  proved require @outcome() == :unsettled
   claim is_fates_answer(old self, result, self)
 
+  proof is_threatened(self, @household.pending[0])
   reading = @household.favored() else panic("every prophecy has a grim reading")
   step = @household.pursue(reading.event)
   if step == :strike { @strike(reading) }
   Answer { reading, step }
+}
+
+// Until the day is settled, every pending prophecy has a grim reading, whatever you've done.
+pub proof fn is_threatened(day: Day, prophecy: Prophecy) {
+  require day.outcome() == :unsettled and day.household.pending.has(prophecy)
+  claim is_open(Reading { prophecy, event: standing_threat(prophecy) }, day.household)
+  claim standing_threat(prophecy).mishap.is_grim
 }
 
 // A mishap discharges every prophecy that it matches, as seen by those who are in the room.

@@ -3,7 +3,7 @@ import json { Json }
 import ./cast { Figure }
 import ./house { Room }
 import ./marks { Mark, Weekday }
-import ./prophecy { Prophecy }
+import ./prophecy { Event, Prophecy }
 
 // A chore takes a thing to a room, and makes a description true of it.
 pub table Chore is Json | figure: Figure | room: Room | mark: Mark    | order: Str {
@@ -133,4 +133,21 @@ pub table legacy_of(prophecy: Prophecy) -> Legacy? {
   :feet_first         => :on_subject(:departed)
   :the_knife or :ruin => :on_witness(:mourner)
   else                => none
+}
+
+// A grim event that fulfills each prophecy by birthrights alone. Only proofs use this.
+pub table standing_threat(prophecy: Prophecy) -> Event {
+  :golden_one       => Event { mishap: :heir_falls, witness: :lord }
+  :admiral_sinks    => Event { mishap: :uncle_sinks, witness: :heir }
+  :crowned_head     => Event { mishap: :dowager_beheaded, witness: :lord }
+  :feet_first       => Event { mishap: :lord_carried_out, witness: none }
+  :pale_one         => Event { mishap: :lady_expires, witness: none }
+  :admiral_trampled => Event { mishap: :uncle_trampled, witness: :heir }
+  :the_knife        => Event { mishap: :uncle_cut, witness: :ghost }
+  :last_of_line     => Event { mishap: :heir_snatched, witness: :dowager }
+  :eldest_burns     => Event { mishap: :dowager_burns, witness: :heir }
+  :master_burns     => Event { mishap: :lord_burns, witness: :dowager }
+  :ruin             => Event { mishap: :house_collapses, witness: :lord }
+  :admiral_buried   => Event { mishap: :uncle_buried, witness: :dowager }
+  :raised_up        => Event { mishap: :uncle_ascends, witness: :dowager }
 }
