@@ -13,7 +13,10 @@ pub type Saga { pub readonly past: List<Chapter>, pub readonly today: Chapter }
   // The days come in order, from Monday.
   claim Int(@today.day.weekday) == @past.size
   claim every index, chapter in @past { Int(chapter.day.weekday) == index }
-  // Today is just what its turns have made of its morning.
+  // Each day is just what its turns have made of its morning.
+  claim every index, chapter in @past {
+    is_outcome_of(chapter.day, morning_after(@past[..index], chapter.day.weekday), chapter.turns)
+  }
   claim is_outcome_of(@today.day, morning_after(@past, @today.day.weekday), @today.turns)
   // No day begins until the one before has been saved.
   claim every chapter in @past { chapter.day.outcome() == :saved }
@@ -142,16 +145,47 @@ pub fn Saga.take_back(edit self) {
   moves = @today.moves()
   kept = moves.find_last_where(move => move != :wait) else 0
   @return_to(@today.day.weekday)
-  for done, move in moves[..kept] {
-    invariant identical(@past, old @past) and @today.turns == (old @today.turns)[..done]
+  proof every_beginning_replays(@today.day, old @today.turns, kept)
+  prove are_moves_of(moves[..kept], (old @today.turns)[..kept])
+  _ = @replay(moves[..kept])
+}
 
-    proof every_beginning_replays(
-      morning_after(@past, @today.day.weekday),
-      old @today.turns,
-      done + 1,
-    )
-    _ = @play(move)
+// Plays a morning's moves, and returns false at the first that isn't permitted.
+fn Saga.replay(edit self, moves: [Move]) -> Bool {
+  proved require @today.turns.is_empty()
+  claim identical(@past, old @past)
+
+  // If the moves have been played from this morning before, fate answers them as it did then.
+  claim every turns: List<Turn> {
+    if are_moves_of(moves, turns) and replayed(old @today.day, turns) is not none {
+      result and @today.turns == turns
+    }
   }
+
+  for done, move in moves {
+    invariant identical(@past, old @past)
+    invariant every turns: List<Turn> {
+      if are_moves_of(moves, turns) and replayed(old @today.day, turns) is not none {
+        @today.turns == turns[..done]
+      }
+    }
+
+    prove every turns: List<Turn> {
+      if are_moves_of(moves, turns) and replayed(old @today.day, turns) is not none {
+        day_after(@today.day, turns[done]) is not none
+      }
+    } by {
+      every_beginning_replays(old @today.day, turns, done + 1)
+    }
+
+    if @play(move) is none { return false }
+  }
+
+  true
+}
+
+spec fn are_moves_of(moves: [Move], turns: [Turn]) -> Bool {
+  moves.size == turns.size and every index, turn in turns { moves[index] == turn.move }
 }
 
 // `kept` is every turn before the last errand, or no turns if there was no errand.
@@ -168,15 +202,55 @@ pub fn Chapter.moves(self) -> List<Move> { @turns.map(turn => turn.move) }
 pub fn Saga.chapters(self) -> List<Chapter> { @past + [@today] }
 
 pub Saga is StandIn {
-  fn stand_in(self) -> List<List<Move>> { @chapters().map(chapter => chapter.moves()) }
+  fn stand_in(self) -> List<List<Move>> {
+    claim is_saved_as(self, result)
+
+    @chapters().map(chapter => chapter.moves())
+  }
 
   fn from_stand_in(take days: List<List<Move>>) -> Saga? {
+    // Any week that can be played loads just as it was saved.
+    claim every original: Saga {
+      if is_saved_as(original, days) { result is some(loaded) and identical(loaded, original) }
+    }
+
     var saga = Saga()
     for index, moves in days {
+      invariant if index == 0 { saga.past.is_empty() and saga.today.turns.is_empty() }
+      invariant every original: Saga {
+        if is_saved_as(original, days) and index > 0 { has_reached(saga, original, index - 1) }
+      }
+
       if index > 0 and not saga.sleep() { return none }
-      for move in moves { _ = try saga.play(move) }
+      prove every original: Saga {
+        if is_saved_as(original, days) {
+          identical(saga.past, original.past[..index])
+            and are_moves_of(moves, chapter_at(original, index).turns)
+            and is_outcome_of(
+              chapter_at(original, index).day,
+              saga.today.day,
+              chapter_at(original, index).turns,
+            )
+        }
+      }
+
+      if not saga.replay(moves) { return none }
     }
 
     saga
   }
+}
+
+spec fn chapter_at(saga: Saga, index: Int) -> Chapter { saga.past.get(index) else saga.today }
+
+spec fn is_saved_as(saga: Saga, days: [List<Move>]) -> Bool {
+  days.size == saga.past.size + 1
+    and every index, moves in days { are_moves_of(moves, chapter_at(saga, index).turns) }
+}
+
+// Loading has got to the end of one of the original's days.
+spec fn has_reached(saga: Saga, original: Saga, day: Int) -> Bool {
+  0 <= day <= original.past.size
+    and identical(saga.past, original.past[..day])
+    and identical(saga.today, chapter_at(original, day))
 }
