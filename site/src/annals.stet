@@ -69,6 +69,10 @@ pub fn stewardship(chapter: Chapter) -> Text {
 
 // The days on which something has come to pass.
 pub fn recorded(saga: Saga) -> List<Chapter> {
+  claim every chapter in saga.past + [saga.today] {
+    if not chapter.day.matches.is_empty() { result.any(kept => identical(kept, chapter)) }
+  }
+
   saga.chapters().filter(chapter => not chapter.day.matches.is_empty())
 }
 

@@ -136,6 +136,7 @@ fn Household.readings_by(self, prophecy: Prophecy, mishap: Mishap) -> List<Readi
 // The doors between a figure and a room.
 pub fn Household.doors(self, figure: Figure?, room: Room) -> Int {
   claim 0 <= result <= 4
+  claim result == if figure is some(someone) { doors_between(someone, room, self) } else { 0 }
 
   if figure is some(someone) and @rooms.get(someone) is some(here) {
     distance(here, room)
@@ -325,6 +326,10 @@ pub fn Household.pursue(edit self, event: Event) -> Step {
 
 // Brings a figure one door nearer to a room, unless it's there already.
 fn Household.fetch(edit self, figure: Figure, room: Room) -> Step? {
+  claim every other: Room {
+    doors_between(figure, other, self) >= doors_between(figure, other, old self) - 1
+  }
+
   here = try @rooms.get(figure)
   if here == room { return none }
   next = toward(here, room)

@@ -60,9 +60,14 @@ pub spec fn fulfills(event: Event, prophecy: Prophecy, ledger: Ledger) -> Bool {
 
 // Nobody is a witness to their own mishap.
 pub fn Event.answers(self, phrase: Phrase, ledger: Ledger) -> Bool {
-  // Whoever is shown beside a description really bears it.
-  claim if result and phrase is :subject(mark) | :place(mark) | :witness(mark) {
-    @bearer_of(phrase) is some(bearer) and ledger.is_true(bearer, mark)
+  claim if phrase is :deed(deed) { result == (@mishap.deed == deed) }
+
+  // A description is answered just when whoever is shown beside it really bears it.
+  claim if phrase is :subject(mark) | :place(mark) | :witness(mark) {
+    result
+      == (@bearer_of(phrase) is some(bearer)
+        and ledger.is_true(bearer, mark)
+        and not (phrase is :witness(_) and @witness == @mishap.subject))
   }
 
   match phrase {

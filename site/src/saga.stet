@@ -97,7 +97,11 @@ pub fn Saga.play(edit self, move: Move) -> Answer? {
   answer
 }
 
-pub fn Saga.tomorrow(self) -> Weekday? { Weekday.all.get(Int(@today.day.weekday) + 1) }
+pub fn Saga.tomorrow(self) -> Weekday? {
+  claim (result is none) == (@today.day.weekday == :sunday)
+
+  Weekday.all.get(Int(@today.day.weekday) + 1)
+}
 
 pub fn Saga.is_complete(self) -> Bool { @today.day.outcome() == :saved and @tomorrow() is none }
 
