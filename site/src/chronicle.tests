@@ -58,3 +58,32 @@ test "fate doesn't run on behind the question" {
   tab.click("Cancel")
   expect knots(tab) == ["5"]
 }
+
+test "it shows what answered each phrase of all thirteen prophecies" {
+  tab = open_after(6, moves: winning_days[6])
+  tab.click("Read the chronicle")
+  for day, mishaps in [1, 1, 2, 2, 2, 1, 3] {
+    for mishap in 0..mishaps {
+      tab.click(
+        css(".book section:nth-of-type({day + 1}) .passage:nth-of-type({mishap + 1}) summary")
+      )
+    }
+  }
+
+  expect tab.texts(css(".passage dd b")).join(", ")
+    == [
+      "the toast, slides off the table, butter side down, Lord Thrupp",
+      "the toy duck, is swamped in the bath, Edmund",
+      "the cat, is hauled out of the cream jug",
+      "the boiled egg, is topped with a spoon, Lord Thrupp",
+      "the candle, is blown out, the Nursery",
+      "the toy duck, is stepped on, with a squeak, the Nursery, Edmund",
+      "the toast, is cut into soldiers, the cat",
+      "the sock, is stolen by a magpie, the cat",
+      "the plum pudding, is lit with brandy, Edmund",
+      "the plum pudding, is lit with brandy, the boiled egg",
+      "the house of cards, is sneezed on, the Nursery, the cat",
+      "the toast, is raised, to the family's health, the Dowager",
+      "the toy duck, is planted with the tulips, the Dowager",
+    ].join(", ")
+}

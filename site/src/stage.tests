@@ -1,4 +1,8 @@
+import random
 import test_tabs { BrowserTab, css, open_tab }
+import ./helpers { open_after, winning_days }
+import ./saga { Saga }
+import ./samples { likely_move }
 
 fn is_drawn_in(tab: BrowserTab, selector: Str, room: Str) -> Bool {
   inner = tab.bounding_box(css(selector))
@@ -14,4 +18,42 @@ test "figures and knots are drawn in the rooms that they're said to be in" with 
   expect is_drawn_in(tab, "[data-figure=goose]", "garden")
   expect is_drawn_in(tab, ".grim .wax", "hall")
   expect not is_drawn_in(tab, "[data-figure=heir]", "landing")
+}
+
+test "whatever has been played, the favored thread shows the event that waiting brings"
+    with test_tabs {
+  set_time_limit(2m)
+  (days_won, seed) = (each(0..7), each(0..3))
+  var saga = Saga.from_stand_in(winning_days[..days_won] + [[]]) else panic("these moves are legal")
+  var rng = random.new(u64(seed))
+  for _ in 0..3 { _ = saga.play(likely_move(saga.today.day, edit rng)) }
+  tab = open_after(days_won, moves: saga.today.moves())
+
+  // What comes to pass is found by waiting, and not by asking which reading is favored.
+  var steps = 0, reached = copy saga.today.day
+  while reached.matches == saga.today.day.matches {
+    expect reached.play(:wait) is not none
+    steps += 1
+  }
+
+  found = reached.matches[saga.today.day.matches.size]
+  mishap = found.event.mishap
+  for left in reverse 1..=steps {
+    expect tab.texts(css(".thread.favored .knot text")) == ["{left}"]
+    expect tab.attribute(css(".thread.favored"), "data-room") == mishap.room.name
+    expect tab.count(css(".thread.favored.grim")) == if mishap.is_grim { 1 } else { 0 }
+    expect tab.attribute(css(".thread.favored .strand:not(.witness)"), "data-from")
+      == mishap.subject.name
+    expect tab.count(css(".thread.favored .witness"))
+      == if found.event.witness is none { 0 } else { 1 }
+    if found.event.witness is some(witness) {
+      expect tab.attribute(css(".thread.favored .witness"), "data-from") == witness.name
+    }
+
+    expect tab.texts(css("[data-prophecy={found.prophecy.name}] .favored .steps")) == ["{left}"]
+    tab.click("Wait a step")
+  }
+
+  expect tab.attribute(css("dialog .tableau"), "data-subject") == mishap.subject.name
+  expect tab.count(css("[data-prophecy={found.prophecy.name}] .stamp")) == 1
 }

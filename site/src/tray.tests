@@ -132,3 +132,15 @@ test "omens are told in order, and each takes an eye off the thread" {
   expect tab.texts(css(".ticker")) == ["An omen in the Bathroom: The barber gulps his ginger beer."]
   expect tab.count(css(".grim .omen")) == 0
 }
+
+test "taking back keeps the title that was given before the last errand" {
+  tab = open_after(2)
+  order(tab, "cat", "Name it Master of the House")
+  order(tab, "egg", "Cut it a paper crown, in the Nursery")
+  expect tab.count(css(".bestowals li")) == 4
+  tab.click("Take back")
+  tab.reload()
+  expect tab.texts(css(".bestowals li"))
+    == ["The toast: Golden · Fallen", "The toy duck: Admiral", "The cat: Master of the House"]
+  expect tab.is_visible("4 errands left")
+}
