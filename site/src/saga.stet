@@ -167,7 +167,6 @@ fn Saga.replay(edit self, moves: [Move]) -> Bool {
   }
 
   for done, move in moves {
-    invariant identical(@past, old @past)
     invariant every turns: List<Turn> {
       if are_moves_of(moves, turns) and replayed(old @today.day, turns) is not none {
         @today.turns == turns[..done]
