@@ -83,6 +83,7 @@ pub fn Saga.new() -> Saga {
 
 // Returns none, and changes nothing, if the move isn't permitted.
 pub fn Saga.play(edit self, move: Move) -> Answer? {
+  claim never panics
   claim identical(@past, old @past)
   claim (result is none) == not old @today.day.permits(move)
   claim if result is some(answer) {
