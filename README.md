@@ -19,20 +19,32 @@ It's written in Stet, whose pages are experimental. It needs Node 22.15 or later
 
 ## The rules that it keeps
 
+What's proved of a turn holds for `Day.play` and `Saga.play`, which the page calls.
+
 **A prophecy is discharged only when one event matches all of its phrases, and the match is shown.**
-It's proved that a prophecy stays pending until it has a match, and that a match answers every phrase. A new match is of the mishap that has just happened, with its subject and its witness both in the room, and goes by what was true at that moment. A mishap ends every pending prophecy that it matches. What it means to answer a single phrase is only tested, and so is the showing of the match, in a dialog, on its scroll and in the chronicle.
+- Proved: each of the morning's prophecies stays pending until it has a match, and gets only one. In a match the deed is the one foretold, and the subject, the room and the witness each bear their description. The one who's picked to stand beside a phrase is the one who answered it.
+- Proved: a new match is of the mishap that has just happened, with its subject and its witness both in the room and its omens seen, and goes by what was true at that moment. A mishap ends every pending prophecy that it matches. The passages that the chronicle is drawn from leave out no match.
+- Proved: a day is saved just when each of its morning's prophecies has a harmless match, and the next day only begins then. No mishap of one of the family counts as harmless.
+- Only tested: the wording of a match, and its showing in a dialog, on its scroll and in the chronicle.
 
 **Fate picks the fitting reading that needs the fewest further steps.**
-It's proved that after each move fate chooses a fitting reading, that no other needs fewer steps, and that a grim one wins a tie. Each step that it takes leaves exactly one fewer, the mishap happens on the last, and doors are counted along the shortest walk. That fate always has some reading is tested, and checked on every step. The threads and numbers on the page are only tested.
+- Proved: after each move, fate chooses a fitting reading, no other needs fewer steps, and a tie is broken as it says below. Until the day is settled there's always a grim reading to choose, so a turn never panics.
+- Proved: fate then takes exactly one step, which is one door for one figure, one omen, or the deed. That leaves one fewer, doors are counted along the shortest walk, and the deed comes last.
+- Proved: the reading that fate follows is one of the two that are picked for the threads, and it's the one marked as favored, with its true room and count. If you wait, fate keeps to it, and that very event becomes the match. The readings that are picked for one prophecy are its own nearest.
+- Only tested: that the page draws those readings, their pins and strands, and the forecasts.
 
 **Any title or description that you bestow stays true for later prophecies.**
-It's proved that a chore or a title makes its description true, that no move and no night's sleep makes anything untrue, and that all that was true at the end of a day is true on every later one.
+- Proved: a chore or a title makes its description true, and your move makes nothing else true. No turn and no night's sleep makes anything untrue, and all that was true at the end of a day is true on every later one.
+- Proved: taking back leaves the week just as it was before the last errand, with every earlier title. Returning to a morning keeps the days before it, and all that was true when it began.
+- Proved: any week that can be played loads from its list of moves just as it was. Writing that list as JSON, and keeping it in the browser, are only tested.
+- Only tested: which description an event leaves behind, and that it leaves no other.
 
-It's also proved that the next day only begins once every prophecy has had a harmless match, and that no mishap of one of the family counts as harmless.
+**Where the proofs stop.** They take the tables as given: the doors, the birthrights, the mishaps, the prophecies and the mornings. They suppose that memory doesn't run out. None is about the page's own state or views, so it's only tested that a button makes the move that it names, once.
 
-Only tested:
+Also only tested:
+- Who is where each morning, and which errands you may run. Days are played from every morning that can be reached, beside a plain model that shares none of the rules' code.
 - No choice leaves a later day impossible. The tests list every set of titles and descriptions that a morning could begin with, up to 72 of them, and find a winning plan for each.
-- A saved week loads as it was played, and one that breaks the rules is refused. The page then starts at Monday.
+- A saved week that breaks the rules is refused. The page then starts at Monday.
 - Nanny's advice, followed from Monday, wins the week. Her search can miss a plan, so when she sees no way there may still be one.
 - Everything else that the page does, but for its sounds, which no test listens to.
 
@@ -43,7 +55,7 @@ Only tested:
 - Nobody is the witness of their own mishap, and a mishap happens at most once a day.
 - A title doesn't displace its first holder, so there can be several masters of the house.
 - Some events leave a description behind. Monday's toast is "one who has fallen" ever after.
-- Taking back an errand, or returning to an earlier morning, unwinds all that followed, titles included. It's the only way that one is ever lost.
+- Taking back an errand, or returning to an earlier morning, unwinds all that followed, titles included. It's the only way that play can lose one.
 
 ## The code
 
@@ -53,11 +65,13 @@ It's all in site/src.
 |-|-|
 | house, cast, mishaps, week | The rooms, who lives there, what can befall them, and the seven mornings |
 | marks, prophecy, fate, day, saga | The rules and their claims |
+| turn | All that one turn may do, for the claims |
 | counsel | The search behind Nanny's hints |
 | lore, wording, annals | The words |
 | floor_plan, thread, art/ | The drawing |
 | game, drag, sound | The page's state |
 | app and the rest | The views |
+| model.tests, samples.tests | The plain model, and the mornings and moves that it's tried on |
 
 The page uses Stet's look, icons, dialogs and popover. It leaves out these parts:
 - extra/undo keeps copies in memory. Here the saved list of moves is already the history, and taking back has to work after a reload.
