@@ -79,3 +79,12 @@ test "a pudding that burns too soon discharges one, and can't burn again" {
   expect tab.texts(css(".pending dt"))[0] == "The master of the house"
   expect tab.is_visible("No harmless event fits every phrase yet.")
 }
+
+test "tapping Enter once too often on Wait neither hides the match nor begins the day again" {
+  tab = open_after(0, moves: [:chore(:toast_bread)])
+  tab.focus("Wait a step")
+  for _ in 0..6 { tab.press("enter") }
+  expect tab.texts(css("dialog h2")) == ["Fate has its way"]
+  tab.click("Take back the last errand")
+  expect knots(tab) == ["6"]
+}
