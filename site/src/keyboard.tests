@@ -1,0 +1,50 @@
+// Where the page moves the focus by itself, the next key may have been meant for the last control.
+import test_tabs { BrowserTab, css, wait }
+import ./day { Move }
+import ./helpers { open_after, winning_days }
+
+with test_tabs
+
+fn expect_spare_presses_to_change_nothing(tab: BrowserTab, key: Str) {
+  week = tab.stored(:local, "week")
+  for _ in 0..3 { tab.press(key) }
+  wait(1s)
+  expect tab.stored(:local, "week") == week
+}
+
+test "a verdict stays until it's answered, and Tab reaches its buttons" {
+  set_time_limit(2m)
+  (days_won, key, is_neglected) = (each(0..7), each("enter", "space"), each(false, true))
+  plan = winning_days[days_won]
+  moves: List<Move> = if is_neglected { [] } else { plan[..plan.size - 1] }
+  tab = open_after(days_won, moves: moves)
+  tab.focus("Wait a step")
+  while tab.count(css("dialog")) == 0 { tab.press(key) }
+
+  expect_spare_presses_to_change_nothing(tab, key)
+  expect tab.count(css(".verdict")) == 1
+  tab.press("tab")
+  tab.press(key)
+  expect tab.count(css(".verdict")) == 0
+}
+
+test "Nanny's advice is only followed once you go to her button" {
+  (admiral, key) =
+    (each(Move.honor(:figure(:duck)), :honor(:figure(:goose))), each("enter", "space"))
+  tab = open_after(1, moves: [admiral])
+  week = tab.stored(:local, "week")
+  tab.press_in("Ask Nanny", key)
+  tab.press_in("But what exactly?", key)
+  expect_spare_presses_to_change_nothing(tab, key)
+  tab.press("tab")
+  tab.press(key)
+  expect tab.stored(:local, "week") != week
+}
+
+test "the chronicle and the question about turning back take spare presses too" {
+  (button, key) = (each("Chronicle", "Replay Monday"), each("enter", "space"))
+  tab = open_after(2, moves: [:wait])
+  tab.press_in(button, key)
+  expect tab.count(css("dialog")) == 1
+  expect_spare_presses_to_change_nothing(tab, key)
+}
