@@ -33,14 +33,14 @@ view Advice() {
   </div>
 }
 
+// Her words take the focus, so that they're read out, and a spare key press doesn't act on them.
 view NextMove() {
   day = game.saga.today.day
 
   if find_plan(day)?.first() is some(move) {
-    <p class="next">"“{describe_advice(move, day)}”"</p>
+    <p class="next" tabindex="-1" autofocus>"“{describe_advice(move, day)}”"</p>
     <button
       class="primary"
-      autofocus
       on.click={
         menus.close_popover()
         game.make(move)
@@ -49,7 +49,9 @@ view NextMove() {
       "Yes, Nanny"
     </button>
   } else {
-    <p class="next">"“I can't see a way from here, dear. I should take something back.”"</p>
-    <button class="primary" autofocus on.click={game.take_back()}>"Take back an errand"</button>
+    <p class="next" tabindex="-1" autofocus>
+      "“I can't see a way from here, dear. I should take something back.”"
+    </p>
+    <button class="primary" on.click={game.take_back()}>"Take back an errand"</button>
   }
 }

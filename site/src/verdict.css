@@ -1,4 +1,4 @@
-.leaf { display: grid; gap: 0.7rem; padding: 1.1rem 1.5rem 0; }
+.leaf { display: grid; gap: 0.7rem; padding: 1.1rem 1.5rem 0; outline: none; }
 .leaf > :global(.tableau) { max-width: min(100%, 44dvh); justify-self: center; }
 
 h2 { margin: 0; color: var(--gold-ink); font-size: 1.5rem; font-style: italic; font-weight: 400; text-align: center; }

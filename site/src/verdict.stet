@@ -20,7 +20,8 @@ pub view Verdict(mishap: Mishap) {
   }
 
   <dialog.AlertDialog aria-label={title} class="verdict" on.close={game.dismiss_verdict()}>
-    <div class="leaf parchment" class.grim={mishap.is_grim}>
+    // No button starts with the focus, since the next key may have been meant for "Wait a step".
+    <div class="leaf parchment" class.grim={mishap.is_grim} tabindex="-1" autofocus>
       <h2>{title}</h2>
       <Tableau matches={matches}/>
       <p class="account">{passage.account()}</p>
@@ -43,17 +44,17 @@ view Choices() {
       if game.saga.today.moves().any(move => move != :wait) {
         <button on.click={game.take_back()}>"Take back the last errand"</button>
       }
-      <button class="primary" autofocus on.click={game.return_to(day.weekday)}>
+      <button class="primary" on.click={game.return_to(day.weekday)}>
         "Begin {day.weekday.title} again"
       </button>
     }
-    :unsettled => <button class="primary" autofocus on.click={game.dismiss_verdict()}>
+    :unsettled => <button class="primary" on.click={game.dismiss_verdict()}>
       "{day.household.pending.size.with_noun("prophecy", "prophecies")} to go"
     </button>
     :saved => if game.saga.tomorrow() is some(weekday) {
-      <button class="primary" autofocus on.click={game.go_to_bed()}>"On to {weekday.title}"</button>
+      <button class="primary" on.click={game.go_to_bed()}>"On to {weekday.title}"</button>
     } else {
-      <button class="primary" autofocus on.click={chronicle.open()}>"Read the chronicle"</button>
+      <button class="primary" on.click={chronicle.open()}>"Read the chronicle"</button>
     }
   }
 }
