@@ -1,4 +1,4 @@
-import test_tabs { BrowserTab, css, open_tab, wait }
+import test_tabs { BrowserTab, css, open_blank_tab, open_tab, wait }
 import ./helpers { knots, pick_up, whereabouts_of }
 
 with test_tabs
@@ -43,4 +43,20 @@ test "the keyboard can pick someone up and send them" {
   tab.press_in("Edmund, in the Nursery", "enter")
   tab.press_in("Send to the Attic", "enter")
   expect whereabouts_of(tab, "heir") == "Edmund, in the Attic"
+}
+
+fn open_on_phone() -> BrowserTab {
+  tab = open_blank_tab()
+  tab.add_touch_screen()
+  tab.resize(390, 700)
+  tab.visit("/")
+  tab
+}
+
+test "a finger can drag someone to a room" {
+  tab = open_on_phone()
+  tab.finger_down(css("[data-figure=heir]"), 12, 20)
+  tab.finger_move(css(".room[data-room=garden] .wallpaper"), 40, 20)
+  tab.finger_up()
+  expect whereabouts_of(tab, "heir") == "Edmund, in the Garden"
 }
