@@ -1,5 +1,7 @@
 import test_tabs { BrowserTab, css, open_blank_tab, open_tab, wait }
 import ./helpers { knots, pick_up, whereabouts_of }
+import ./house { Room }
+import ./wording { whereabouts }
 
 with test_tabs
 
@@ -59,4 +61,58 @@ test "a finger can drag someone to a room" {
   tab.finger_move(css(".room[data-room=garden] .wallpaper"), 40, 20)
   tab.finger_up()
   expect whereabouts_of(tab, "heir") == "Edmund, in the Garden"
+}
+
+type Pointer = mouse | finger
+
+fn press_heir(tab: BrowserTab, pointer: Pointer) {
+  heir = css("[data-figure=heir]")
+  match pointer {
+    :mouse => {
+      tab.point_at(heir, 12, 20)
+      tab.pointer_down()
+    }
+    :finger => tab.finger_down(heir, 12, 20)
+  }
+}
+
+fn move_to(tab: BrowserTab, pointer: Pointer, room: Room) {
+  wallpaper = css(".room[data-room={room.name}] .wallpaper")
+  match pointer {
+    :mouse => tab.point_at(wallpaper, 10, 10)
+    :finger => tab.finger_move(wallpaper, 10, 10)
+  }
+}
+
+fn let_go(tab: BrowserTab, pointer: Pointer) {
+  match pointer {
+    :mouse => tab.pointer_up()
+    :finger => tab.finger_up()
+  }
+}
+
+test "a drag in any direction, by any pointer, sends someone and leaves the page where it was" {
+  (tab, pointer) = (open_on_phone(), each(Pointer.all))
+  house = tab.bounding_box(css("#house"))
+  for room in Room.all.filter(room => room != :nursery) {
+    press_heir(tab, pointer)
+    move_to(tab, pointer, room)
+    let_go(tab, pointer)
+    expect whereabouts_of(tab, "heir") == "Edmund, {whereabouts(room)}"
+    expect tab.bounding_box(css("#house")) == house
+    tab.store(:local, "week", none)
+    wait(1s)
+  }
+}
+
+// The house can fill a phone's screen, so it mustn't take every touch.
+test "a tap picks someone up, and a swipe that starts on nobody scrolls the page" {
+  tab = open_on_phone()
+  tab.tap(css("[data-figure=heir]"))
+  expect tab.texts(css(".hand h3")) == ["Edmund"]
+  top = tab.bounding_box(css("#house")).y
+  tab.finger_down(css("#house"), 400, 560)
+  tab.finger_move(css("#house"), 400, 100)
+  tab.finger_up()
+  expect tab.bounding_box(css("#house")).y < top
 }
