@@ -103,6 +103,8 @@ view FigureView(stand: Stand, ledger: Ledger) {
     on.pointermove={drag.follow(event)}
     on.pointerup={drag.drop(event)}
     on.pointercancel={drag.cancel()}
+    // This keeps a finger's drag from scrolling. Chromium ignores `touch-action` inside an SVG.
+    on.touchmove={event.prevent_default()}
     on.click={if not drag.swallows_click() { toggle() }}
     on.keydown.enter={toggle()}
     on.keydown.space.prevent={toggle()}
