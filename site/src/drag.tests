@@ -116,3 +116,11 @@ test "a tap picks someone up, and a swipe that starts on nobody scrolls the page
   tab.finger_up()
   expect tab.bounding_box(css("#house")).y < top
 }
+
+test "a drag that has been escaped forecasts nothing more" {
+  tab = open_tab("/")
+  lift_heir(tab, "garden")
+  tab.press("escape")
+  move_to(tab, :mouse, :attic)
+  expect tab.count(css(".forecast")) == 0
+}
