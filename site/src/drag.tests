@@ -124,3 +124,23 @@ test "a drag that has been escaped forecasts nothing more" {
   move_to(tab, :mouse, :attic)
   expect tab.count(css(".forecast")) == 0
 }
+
+type Interruption = nothing | escape | other_tab
+
+test "however a drag is interrupted, it forecasts an errand just when letting go runs one" {
+  (tab, pointer, interruption) = (open_on_phone(), each(Pointer.all), each(Interruption.all))
+  press_heir(tab, pointer)
+  move_to(tab, pointer, :garden)
+  match interruption {
+    :nothing => {}
+    :escape => tab.press("escape")
+    :other_tab => tab.store(:local, "week", `[["wait"]]`)
+  }
+
+  move_to(tab, pointer, :attic)
+  is_forecast = tab.count(css(".forecast")) == 1
+  let_go(tab, pointer)
+  expect is_forecast == (interruption == :nothing)
+  expect is_forecast == (tab.texts(css(".errands .count")) == ["3 errands left"])
+  expect tab.count(css(".hand, .forecast")) == 0
+}
