@@ -17,7 +17,12 @@ var press: Press? = none
 // follows has been ignored.
 var point: Point? = none
 
-pub live target = if @press is none { none } else { room_under(@point) }
+// Where letting go would send the pressed figure. Escape can put it down while it's still pressed.
+pub live target = if @press is some(start) and game.held == start.figure {
+  room_under(@point)
+} else {
+  none
+}
 
 fn room_under(spot: Point?) -> Room? { room_at(try spot) }
 
@@ -53,7 +58,7 @@ pub fn follow(event: PointerEvent) {
 pub fn drop(event: PointerEvent) {
   start = @press else return
   if start.pointer != event.id { return }
-  if game.held == start.figure and @target is some(room) { game.make(:send(start.figure, room)) }
+  if @target is some(room) { game.make(:send(start.figure, room)) }
   cancel()
 }
 
