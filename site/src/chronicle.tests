@@ -87,3 +87,14 @@ test "it shows what answered each phrase of all thirteen prophecies" {
       "the toy duck, is planted with the tulips, the Dowager",
     ].join(", ")
 }
+
+test "bread that's carried before it's toasted is recorded as bread" {
+  tab = open_after(0, moves: [:send(:toast, :dining), :chore(:toast_bread)])
+  tab.click("Let fate run")
+  wait(10s)
+  tab.press("escape")
+  tab.click("Chronicle")
+  expect tab.texts(css(".stewardship")) == [
+    "On that day, by the steward's hand, the bread was borne unto the Dining Room; and the bread was put to the fire, and came forth golden.",
+  ]
+}
