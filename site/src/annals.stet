@@ -1,10 +1,11 @@
 // The chronicle's text, written from the turns that were really played.
 import ./day { Day, Move }
 import ./lore { eulogy, heading }
+import ./marks { Ledger }
 import ./mishaps { Mishap }
 import ./prophecy { Match }
 import ./saga { Chapter, Saga }
-import ./week { Chore, morning_of }
+import ./week { Chore }
 import ./wording { bearer_name, describe_mishap, name_of, recital }
 
 pub const title = "The Chronicle of the House of Thrupp"
@@ -49,20 +50,35 @@ table solemnized(chore: Chore) -> Str {
   :date_pudding     => "the pudding was found to be ancient of days"
 }
 
-fn record_of(move: Move, chapter: Chapter) -> Text? {
-  ledger = chapter.day.household.ledger
+// `day` is as it stood before the move, so everyone has the name that they had then.
+fn record_of(move: Move, day: Day) -> Text? {
+  ledger = day.household.ledger
   match move {
     :send(figure, room) => "{name_of(figure, ledger)} was {if figure.kind == :family { "summoned" } else { "borne" }} unto the {room.title}"
     :chore(chore) => solemnized(chore)
     :honor(:room(room)) => "the {room.title} was ceded to France in perpetuity"
-    :honor(bearer) => "{bearer_name(bearer, ledger)} was raised to the dignity of {(try morning_of(chapter.day.weekday).honor).label}"
+    :honor(bearer) => "{bearer_name(bearer, ledger)} was raised to the dignity of {(day.honor else panic("there's a title to bestow")).label}"
     :wait => none
   }
 }
 
+fn at_dawn(day: Day) -> Day {
+  var ledger = Ledger()
+  for entry in day.household.ledger.entries {
+    if entry.weekday != day.weekday { ledger.bestow(entry.bearer, entry.mark, entry.weekday) }
+  }
+
+  Day(day.weekday, ledger)
+}
+
 // The day's errands, in order.
 pub fn stewardship(chapter: Chapter) -> Text {
-  records = chapter.turns.filter_map(turn => record_of(turn.move, chapter))
+  var day = at_dawn(chapter.day), records = List<Text>()
+  for move in chapter.moves() {
+    if record_of(move, day) is some(record) { records.push(record) }
+    _ = day.play(move) else panic("the move has been played before")
+  }
+
   if records.is_empty() { return "The steward did nothing, and did it gravely." }
   "On that day, by the steward's hand, {records.join("; and ")}."
 }
