@@ -7,7 +7,7 @@ import ./masthead { Masthead }
 import ./scroll { Scroll }
 import ./stage { Stage }
 import ./tray { Tray }
-import ./verdict { Verdict }
+import ./verdict { Spoiled, Verdict }
 import ./wording { recital }
 
 view Page() {
@@ -38,5 +38,6 @@ view Page() {
     if chronicle.is_open { <chronicle.Chronicle/> }
     <dialog.ConfirmDialog/>
     if game.verdict is some(mishap) { <Verdict mishap={mishap}/> }
+    if game.is_spoiled { <Spoiled/> }
   </div>
 }

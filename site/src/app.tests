@@ -57,6 +57,7 @@ test "the busiest day fits a phone" with test_tabs {
 
 test "a saved week that can't be read starts afresh" with test_tabs {
   tab = open_after(0, moves: [:send(:cat, :attic)])
+  tab.click("Go on from there")
   expect knots(tab) == ["6"] and tab.is_visible("4 errands left")
 }
 

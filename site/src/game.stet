@@ -1,4 +1,5 @@
 // The page's state. The week itself is one saved Saga, and the rest is how it's being shown.
+import json
 import storage
 import ./cast { Figure }
 import ./day { Day, Move }
@@ -6,15 +7,22 @@ import ./house { Room }
 import ./marks { Weekday }
 import ./mishaps { Mishap }
 import ./prophecy { Prophecy }
-import ./saga { Saga }
+import ./saga { Saga, salvage }
 import ./sound
 
 // Long enough to see one move finish before the next begins.
 const beat = 700ms
 
-live saved = storage.slot("week", Saga(), on.outside_change: clear_the_table())
+const save_key = "week"
+
+live saved = storage.slot(save_key, Saga(), on.outside_change: clear_the_table())
 
 pub live saga = @saved.value
+
+// The slot stays unreadable until something is written, which a full disk can put off for good.
+var is_salvaged = false
+live other_tabs = storage.watch(save_key, on.outside_change: @is_salvaged = false)
+pub live is_spoiled = @saved.is_unreadable and not @is_salvaged
 
 // For a beat after an errand, the day is shown as it stood before fate answered. The answer has
 // already been saved, so nothing depends on the beat's running its course.
@@ -69,7 +77,7 @@ pub fn make(move: Move) {
 
 // Returns true if the move was made and nothing came to pass.
 fn take_turn(move: Move) -> Bool {
-  if @unacknowledged is not none { return false }
+  if @unacknowledged is not none or @is_spoiled { return false }
   arranged = @saga.today.day.arranged(move)
   answer = @saved.change(it => it.play(move)) else return false
   @held = none
@@ -122,6 +130,16 @@ pub fn return_to(weekday: Weekday) {
 pub fn go_to_bed() {
   clear_the_table()
   _ = @saved.change(it => it.sleep())
+}
+
+// Replaces a spoiled save with as much of it as still plays. The slot keeps a copy of the old text.
+pub fn salvage_week() {
+  clear_the_table()
+  @is_salvaged = true
+  if Storage.get(:local, save_key) is some(text)
+      and json.try_decode<List<List<Move>>>(text) is some(days) {
+    @saved.set(salvage(days))
+  }
 }
 
 fn clear_the_table() {

@@ -1,5 +1,5 @@
 import json
-import test_tabs { BrowserTab, css, open_blank_tab }
+import test_tabs { BrowserTab, css, open_blank_tab, wait }
 import ./day { Move }
 import ./helpers { knots, open_after, winning_days }
 
@@ -15,6 +15,7 @@ test "one move on Sunday that can't be played again doesn't cost the six days be
 fn open_saved(text: Str) -> BrowserTab {
   tab = open_blank_tab()
   tab.store(:local, "week", text)
+  tab.store(:local, "muted", "true")  // Sounds need Chromium, which is slower.
   tab.visit("/")
   tab
 }
@@ -37,7 +38,8 @@ test "wherever a save is damaged, you're told, and all that came before is kept"
   expect tab.stored(:local, "week") == text
 
   tab.click("Go on from there")
-  expect tab.stored(:local, "week") == json.encode(winning_days[..day] + [copy sound_moves])
+  tab.click("Wait a step")
+  expect tab.stored(:local, "week") == json.encode(winning_days[..day] + [sound_moves + [:wait]])
   expect tab.stored(:local, "week.unread") == text
   tab.reload()
   expect tab.count(css("dialog")) == 0
@@ -54,5 +56,34 @@ test "you can go on from a spoiled save even if nothing can be saved" {
   tab = open_after(2, moves: [:send(:cornerstone, :attic)])
   tab.set_storage_full(true)
   tab.click("Go on from there")
+  tab.click("Wait a step")
   expect tab.count(css("dialog")) == 0 and tab.texts(css("[aria-current]")) == ["Wed"]
+}
+
+test "you're told each time that another tab leaves a save that this one can't read" {
+  tab = open_after(0)
+  for day in [2, 4] {
+    tab.store(:local, "week", json.encode(winning_days[..day] + [[:send(:cornerstone, :attic)]]))
+    tab.click("Go on from there")
+    expect tab.count(css(".day.past")) == day
+  }
+}
+
+test "fate stops when the save is spoiled, and a week that's open outlasts nonsense" {
+  tab = open_after(2)
+  tab.click("Let fate run")
+  tab.store(:local, "week", "nonsense")
+  wait(10s)
+  expect tab.stored(:local, "week") == "nonsense"
+  tab.click("Go on from there")
+  tab.click("Wait a step")
+  expect tab.stored(:local, "week") == json.encode(winning_days[..2] + [[:wait, :wait]])
+}
+
+test "a verdict doesn't outlast the week that it was part of" {
+  tab = open_after(0, moves: winning_days[0][..3])
+  tab.click("Wait a step")
+  tab.store(:local, "week", `[["wait"], []]`)
+  tab.click("Go on from there")
+  expect tab.count(css("dialog")) == 0 and knots(tab) == ["5"]
 }

@@ -1,4 +1,4 @@
-// What has just come to pass, matched against the prophecy phrase by phrase.
+// The leaves that stop play: a match, shown phrase by phrase, or word of a spoiled save.
 import widgets/dialog
 import ./annals { passage_of }
 import ./art/tableau { Tableau }
@@ -57,4 +57,21 @@ view Choices() {
       <button class="primary" on.click={chronicle.open()}>"Read the chronicle"</button>
     }
   }
+}
+
+// Says that the saved week can't be loaded. It's modal, so that no move can replace the save first.
+pub view Spoiled() {
+  title = "Some pages are spoiled"
+
+  <dialog.AlertDialog aria-label={title} on.close={game.salvage_week()}>
+    <div class="leaf parchment" tabindex="-1" autofocus>
+      <h2>{title}</h2>
+      <p class="account">
+        "Your saved week can't all be read. Perhaps the game has changed since you played it. Everything before the first spoiled page will be kept."
+      </p>
+      <footer>
+        <button class="primary" on.click={game.salvage_week()}>"Go on from there"</button>
+      </footer>
+    </div>
+  </dialog.AlertDialog>
 }
