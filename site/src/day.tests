@@ -1,5 +1,5 @@
 import ./prophecy { Event }
-import ./samples { all_moves }
+import ./samples { all_moves, ledgers_before }
 
 fn played(take day: Day, moves: [Move]) -> Day {
   for move in moves { expect day.play(move) is not none }
@@ -74,5 +74,20 @@ test "after any errands, the favored count is never too hopeful and the day ends
     promised = day.household.steps(reading.event)
     while day.play(:wait)?.step != :strike { steps += 1 }
     expect steps <= promised
+  }
+}
+
+// The claims keep a title in the ledger, which is no use if its bearer isn't at home.
+test "whoever was given a description is there to answer any later prophecy that asks for it" {
+  weekday = each(Weekday.all)
+  for ledger in ledgers_before(weekday) {
+    day = Day(weekday, ledger)
+    for phrase in day.prophecies.flat_map(prophecy => prophecy.phrases()) {
+      if phrase is :subject(mark) | :place(mark) | :witness(mark) {
+        for entry in ledger.entries.filter(entry => entry.mark == mark) {
+          expect day.household.suspects(phrase).has(entry.bearer)
+        }
+      }
+    }
   }
 }
