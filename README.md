@@ -10,6 +10,10 @@ You are the steward of Nether Fretting for one week and thirteen prophecies. Eac
 
 It's written in Stet, whose pages are experimental. It needs Node 22.15 or later, and has only been tried in Chromium.
 
+## Questions for the owner
+
+1. **Should Sir Hugo be at home on Sunday?** If he sees the toast cut on Friday, he's "one who mourns" from then on. But he's away on Sunday, so he can't answer its last prophecy, as the cat or the goose could. Nobody else is ever away when a prophecy asks for what they were given, and Sunday can still be won. Adding `(:ghost, :kitchen)` to Sunday's keepsakes in week.stet would bring him back. That changes how a few saved Sundays replay, though none of 50,000 random ones, so it needs your leave.
+
 ## How to play
 
 - **Read the threads.** The red one is the nearest grim reading, and the gold one the nearest harmless reading. A reading needs a step for each door that its subject and its witness must pass, one for each omen, and one for the deed. Point at a prophecy to see its own threads.

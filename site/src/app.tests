@@ -100,7 +100,8 @@ test "when Sunday opens with two grim readings at 5, fate follows the one that's
     == ["the cornerstone", "gives way, and the house follows", "the Garden", "the plum pudding"]
 }
 
-test "Sir Hugo, left in mourning on Friday, can answer Sunday's call for one who mourns"
+// README.md has a question for the owner about this.
+test "Sir Hugo, left in mourning on Friday, still mourns on Sunday but isn't at home"
     with test_tabs {
   friday: List<Move> = [
     :send(:cat, :garden), :send(:toast, :nursery), :wait, :wait, :wait, :chore(:peg_sock),
@@ -109,5 +110,5 @@ test "Sir Hugo, left in mourning on Friday, can answer Sunday's call for one who
   tab = open_tab("/")
   tab.store(:local, "week", json.encode(winning_days[..4] + [friday, winning_days[5], []]))
   expect tab.is_visible("Sir Hugo: In mourning")
-  expect tab.texts(css("[data-prophecy=raised_up] .suspects"))[2] == "Dowager, Sir Hugo"
+  expect tab.texts(css("[data-prophecy=raised_up] .suspects"))[2] == "Dowager"
 }

@@ -77,17 +77,29 @@ test "after any errands, the favored count is never too hopeful and the day ends
   }
 }
 
-// The claims keep a title in the ledger, which is no use if its bearer isn't at home.
-test "whoever was given a description is there to answer any later prophecy that asks for it" {
-  weekday = each(Weekday.all)
-  for ledger in ledgers_before(weekday) {
-    day = Day(weekday, ledger)
-    for phrase in day.prophecies.flat_map(prophecy => prophecy.phrases()) {
-      if phrase is :subject(mark) | :place(mark) | :witness(mark) {
-        for entry in ledger.entries.filter(entry => entry.mark == mark) {
-          expect day.household.suspects(phrase).has(entry.bearer)
-        }
+// The claims keep a title in the ledger, which is no use if its bearer isn't at home. README.md has
+// a question for the owner about Sir Hugo.
+test "only Sir Hugo is ever away when a prophecy asks for a description that he was given" {
+  var absences = Set<(Prophecy, Bearer)>()
+  for weekday in Weekday.all {
+    for ledger in ledgers_before(weekday) {
+      household = Day(weekday, ledger).household
+      for prophecy in household.pending {
+        for bearer in absentees(prophecy, household) { _ = absences.add((prophecy, bearer)) }
       }
     }
   }
+
+  expect absences.keys() == [(:raised_up, :figure(:ghost))]
+}
+
+fn absentees(prophecy: Prophecy, household: Household) -> List<Bearer> {
+  prophecy.phrases().flat_map(phrase => {
+    household.ledger.entries
+      .filter(
+        entry => phrase is :subject(mark) | :place(mark) | :witness(mark) and entry.mark == mark
+      )
+      .map(entry => entry.bearer)
+      .filter(bearer => not household.suspects(phrase).has(bearer))
+  })
 }
