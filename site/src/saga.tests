@@ -102,3 +102,9 @@ test "going back, or reloading, gives the week just as it was" (
     expect json.try_decode<Saga>(json.encode(saga)) == saga
   }
 }
+
+// This has each kind of move. The other tests write their saves with the code that reads them.
+test "a save loads from the text that a browser holds" {
+  text = `[[{"chore":"toast_bread"},{"send":["toast","dining"]},{"send":["lord","dining"]},"wait"],[{"honor":{"figure":"duck"}},{"send":["heir","bathroom"]},"wait","wait","wait"],[{"honor":{"figure":"cat"}},"wait",{"send":["cat","kitchen"]},{"chore":"crown_egg"},{"send":["egg","dining"]},"wait","wait"],[{"honor":{"room":"nursery"}}]]`
+  expect json.try_decode<Saga>(text) == saga_of(winning_days[..3] + [winning_days[3][..1]])
+}
