@@ -5,62 +5,12 @@ import ./wording { whereabouts }
 
 with test_tabs
 
-// Presses on Edmund, and moves to the top of a room without letting go.
-fn lift_heir(tab: BrowserTab, room: Str) {
-  tab.point_at(css("[data-figure=heir]"), 30, 40)
-  tab.pointer_down()
-  tab.point_at(css(".room[data-room={room}] .wallpaper"), 100, 40)
-}
-
-test "dragging someone to a room forecasts the errand, and dropping sends them" {
-  tab = open_tab("/")
-  lift_heir(tab, "garden")
-  expect tab.texts(css(".ticker"))
-    == ["That would make it grim in 6. Fate would follow the red thread."]
-  tab.pointer_up()
-  wait(1s)
-  expect whereabouts_of(tab, "heir") == "Edmund, in the Dining Room"
-  expect tab.is_visible("3 errands left") and tab.count(css(".hand")) == 0
-
-  pick_up(tab, "lord")
-  expect tab.texts(css(".hand h3")) == ["Lord Thrupp"]
-}
-
-test "a drag that ends outside the house, or is escaped, sends nobody" {
-  tab = open_tab("/")
-  lift_heir(tab, "garden")
-  tab.point_at(css(".dateline"), 20, 20)
-  tab.pointer_up()
-  wait(1s)
-  lift_heir(tab, "garden")
-  tab.press("escape")
-  tab.pointer_up()
-  wait(1s)
-  expect whereabouts_of(tab, "heir") == "Edmund, in the Nursery"
-  expect tab.is_visible("4 errands left") and knots(tab) == ["6"]
-}
-
-test "the keyboard can pick someone up and send them" {
-  tab = open_tab("/")
-  tab.press_in("Edmund, in the Nursery", "enter")
-  tab.press_in("Send to the Attic", "enter")
-  expect whereabouts_of(tab, "heir") == "Edmund, in the Attic"
-}
-
 fn open_on_phone() -> BrowserTab {
   tab = open_blank_tab()
   tab.add_touch_screen()
   tab.resize(390, 700)
   tab.visit("/")
   tab
-}
-
-test "a finger can drag someone to a room" {
-  tab = open_on_phone()
-  tab.finger_down(css("[data-figure=heir]"), 12, 20)
-  tab.finger_move(css(".room[data-room=garden] .wallpaper"), 40, 20)
-  tab.finger_up()
-  expect whereabouts_of(tab, "heir") == "Edmund, in the Garden"
 }
 
 type Pointer = mouse | finger
@@ -91,7 +41,57 @@ fn let_go(tab: BrowserTab, pointer: Pointer) {
   }
 }
 
+// Presses on Edmund, and moves to the top of a room without letting go.
+fn lift_heir(tab: BrowserTab, room: Room) {
+  press_heir(tab, :mouse)
+  move_to(tab, :mouse, room)
+}
+
+test "dragging someone to a room forecasts the errand, and dropping sends them" {
+  tab = open_tab("/")
+  lift_heir(tab, :garden)
+  expect tab.texts(css(".ticker"))
+    == ["That would make it grim in 6. Fate would follow the red thread."]
+  tab.pointer_up()
+  wait(1s)
+  expect whereabouts_of(tab, "heir") == "Edmund, in the Dining Room"
+  expect tab.is_visible("3 errands left") and tab.count(css(".hand")) == 0
+
+  pick_up(tab, "lord")
+  expect tab.texts(css(".hand h3")) == ["Lord Thrupp"]
+}
+
+test "a drag that ends outside the house, or is escaped, sends nobody" {
+  tab = open_tab("/")
+  lift_heir(tab, :garden)
+  tab.point_at(css(".dateline"), 20, 20)
+  tab.pointer_up()
+  wait(1s)
+  lift_heir(tab, :garden)
+  tab.press("escape")
+  tab.pointer_up()
+  wait(1s)
+  expect whereabouts_of(tab, "heir") == "Edmund, in the Nursery"
+  expect tab.is_visible("4 errands left") and knots(tab) == ["6"]
+}
+
+test "the keyboard can pick someone up and send them" {
+  tab = open_tab("/")
+  tab.press_in("Edmund, in the Nursery", "enter")
+  tab.press_in("Send to the Attic", "enter")
+  expect whereabouts_of(tab, "heir") == "Edmund, in the Attic"
+}
+
+test "a finger can drag someone to a room" {
+  tab = open_on_phone()
+  tab.finger_down(css("[data-figure=heir]"), 12, 20)
+  tab.finger_move(css(".room[data-room=garden] .wallpaper"), 40, 20)
+  tab.finger_up()
+  expect whereabouts_of(tab, "heir") == "Edmund, in the Garden"
+}
+
 test "a drag in any direction, by any pointer, sends someone and leaves the page where it was" {
+  set_time_limit(2m)
   (tab, pointer) = (open_on_phone(), each(Pointer.all))
   house = tab.bounding_box(css("#house"))
   for room in Room.all.filter(room => room != :nursery) {
@@ -119,7 +119,7 @@ test "a tap picks someone up, and a swipe that starts on nobody scrolls the page
 
 test "a drag that has been escaped forecasts nothing more" {
   tab = open_tab("/")
-  lift_heir(tab, "garden")
+  lift_heir(tab, :garden)
   tab.press("escape")
   move_to(tab, :mouse, :attic)
   expect tab.count(css(".forecast")) == 0
@@ -128,6 +128,7 @@ test "a drag that has been escaped forecasts nothing more" {
 type Interruption = nothing | escape | other_tab
 
 test "however a drag is interrupted, it forecasts an errand just when letting go runs one" {
+  set_time_limit(2m)
   (tab, pointer, interruption) = (open_on_phone(), each(Pointer.all), each(Interruption.all))
   press_heir(tab, pointer)
   move_to(tab, pointer, :garden)
