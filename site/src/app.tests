@@ -1,7 +1,5 @@
-import json
 import test_tabs { css, open_tab }
-import ./day { Move }
-import ./helpers { knots, open_after, winning_days }
+import ./helpers { knots, open_after }
 
 test "Monday opens with everyone in their rooms" with test_tabs {
   tab = open_tab("/")
@@ -98,17 +96,4 @@ test "when Sunday opens with two grim readings at 5, fate follows the one that's
 
   expect tab.texts(css("dialog dd b"))
     == ["the cornerstone", "gives way, and the house follows", "the Garden", "the plum pudding"]
-}
-
-// README.md has a question for the owner about this.
-test "Sir Hugo, left in mourning on Friday, still mourns on Sunday but isn't at home"
-    with test_tabs {
-  friday: List<Move> = [
-    :send(:cat, :garden), :send(:toast, :nursery), :wait, :wait, :wait, :chore(:peg_sock),
-    :send(:heir, :garden), :wait, :wait, :wait, :wait, :wait,
-  ]
-  tab = open_tab("/")
-  tab.store(:local, "week", json.encode(winning_days[..4] + [friday, winning_days[5], []]))
-  expect tab.is_visible("Sir Hugo: In mourning")
-  expect tab.texts(css("[data-prophecy=raised_up] .suspects"))[2] == "Dowager"
 }

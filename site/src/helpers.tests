@@ -23,10 +23,22 @@ pub const winning_days: List<List<Move>> = [
   ],
 ]
 
+// The same week, but it's Sir Hugo who sees the toast cut on Friday, and is left in mourning.
+pub const hugos_days: List<List<Move>> = winning_days[..4] + [hugos_friday] + winning_days[5..]
+
+const hugos_friday: List<Move> = [
+  :send(:cat, :garden), :send(:toast, :nursery), :wait, :wait, :wait, :chore(:peg_sock),
+  :send(:heir, :garden), :wait, :wait, :wait, :wait, :wait,
+]
+
 // Opens the page with some days won, and some moves made on the next.
-pub fn open_after(days_won: Int, moves: List<Move> = []) -> BrowserTab {
+pub fn open_after(
+  days_won: Int,
+  moves: List<Move> = [],
+  week: [List<Move>] = winning_days,
+) -> BrowserTab {
   tab = open_blank_tab()
-  tab.store(:local, "week", json.encode(winning_days[..days_won] + [moves]))
+  tab.store(:local, "week", json.encode(week[..days_won] + [moves]))
   tab.visit("/")
   tab
 }

@@ -1,0 +1,66 @@
+// Sir Hugo is at home on Sunday if Friday left him in mourning.
+import test_tabs { BrowserTab, css }
+import ./helpers { hugos_days, open_after, order, whereabouts_of, winning_days }
+
+with test_tabs
+
+fn wait_steps(tab: BrowserTab, count: Int) {
+  for _ in 0..count { tab.click("Wait a step") }
+}
+
+test "in mourning, he begins Sunday in the Kitchen, and the Dowager wins their ties" {
+  tab = open_after(6, week: hugos_days)
+  expect tab.is_visible("Sir Hugo: In mourning")
+  expect whereabouts_of(tab, "ghost") == "Sir Hugo, in the Kitchen"
+  expect tab.texts(css("[data-prophecy=raised_up] .suspects"))[2] == "Dowager, Sir Hugo"
+  expect tab.texts(css("[data-prophecy=raised_up] .steps")) == ["7", "6"]
+  expect tab.texts(css("[data-prophecy=raised_up] .event")) == [
+    "Uncle Horatio is in the bath when the boiler bursts, in the Bathroom, before the Dowager.",
+    "The toast is raised, to the family's health, in the Dining Room, before the Dowager.",
+  ]
+}
+
+test "he can be sent to see the toast raised, and the week is won" {
+  tab = open_after(6, week: hugos_days)
+  order(tab, "cards", "Name it House of Thrupp")
+  wait_steps(tab, 3)
+  tab.click("2 prophecies to go")
+  order(tab, "ghost", "Send to the Dining Room")
+  order(tab, "toast", "Send to the Dining Room")
+  wait_steps(tab, 1)
+  expect tab.texts(css("dialog h2")) == ["The prophecy is discharged"]
+  expect tab.texts(css("dialog dt"))[2] == "before one who mourns"
+  expect tab.texts(css("dialog dd b"))
+    == ["the toast", "is raised, to the family's health", "Sir Hugo"]
+
+  tab.click("1 prophecy to go")
+  wait_steps(tab, 1)
+  order(tab, "duck", "Send to the Garden")
+  order(tab, "egg", "Send to the Garden")
+  wait_steps(tab, 1)
+  expect tab.texts(css("dialog button")) == ["Read the chronicle"]
+  expect tab.texts(css(".errands .count")) == ["1 errand left"]
+}
+
+test "he'll do for a grim reading too" {
+  tab = open_after(6, week: hugos_days)
+  order(tab, "ghost", "Send to the Bathroom")
+  expect tab.texts(css(".ticker")) == ["Fate draws Uncle Horatio to the Bathroom."]
+  wait_steps(tab, 3)
+  expect tab.texts(css("dialog h2")) == ["Fate has its way"]
+  expect tab.texts(css("dialog dd b"))
+    == ["Uncle Horatio", "is in the bath when the boiler bursts", "Sir Hugo"]
+}
+
+test "if it was the cat who saw the knife, he stays away" {
+  tab = open_after(6)
+  expect tab.count(css("[data-figure=ghost]")) == 0
+  expect tab.texts(css("[data-prophecy=raised_up] .suspects"))[2] == "Dowager, cat"
+}
+
+test "a Sunday that was won without him is still won" {
+  tab = open_after(6, moves: winning_days[6], week: hugos_days)
+  expect tab.count(css("dialog")) == 0 and tab.is_visible("Read the chronicle")
+  expect tab.texts(css("[data-prophecy=raised_up] dd b"))
+    == ["the toast", "is raised, to the family's health", "the Dowager"]
+}
