@@ -77,9 +77,8 @@ test "after any errands, the favored count is never too hopeful and the day ends
   }
 }
 
-// The claims keep a title in the ledger, which is no use if its bearer isn't at home. README.md has
-// a question for the owner about Sir Hugo.
-test "only Sir Hugo is ever away when a prophecy asks for a description that he was given" {
+// The claims keep a title in the ledger, which is no use if its bearer isn't at home.
+test "nobody is ever away when a prophecy asks for what they were given" {
   var absences = Set<(Prophecy, Bearer)>()
   for weekday in Weekday.all {
     for ledger in ledgers_before(weekday) {
@@ -90,7 +89,7 @@ test "only Sir Hugo is ever away when a prophecy asks for a description that he 
     }
   }
 
-  expect absences.keys() == [(:raised_up, :figure(:ghost))]
+  expect absences.keys() == []
 }
 
 fn absentees(prophecy: Prophecy, household: Household) -> List<Bearer> {
@@ -102,4 +101,17 @@ fn absentees(prophecy: Prophecy, household: Household) -> List<Bearer> {
       .map(entry => entry.bearer)
       .filter(bearer => not household.suspects(phrase).has(bearer))
   })
+}
+
+test "on every Sunday, Sir Hugo is in the Kitchen and can be sent if he mourns, and is away if not" {
+  var mourning_sundays = 0
+  for ledger in ledgers_before(:sunday) {
+    day = Day(:sunday, ledger)
+    is_mourning = ledger.is_true(:figure(:ghost), :mourner)
+    expect day.household.rooms.get(:ghost) == if is_mourning { some(Room.kitchen) } else { none }
+    expect day.permits(:send(:ghost, :hall)) == is_mourning
+    if is_mourning { mourning_sundays += 1 }
+  }
+
+  expect mourning_sundays == 36
 }
