@@ -12,9 +12,8 @@ It's written in Stet, whose pages are experimental. It needs Node 22.15 or later
 
 ## Questions for the owner
 
-1. **Should Sir Hugo be at home on Sunday?** If he sees the toast cut on Friday, he's "one who mourns" from then on. But he's away on Sunday, so he can't answer its last prophecy, as the cat or the goose could. Nobody else is ever away when a prophecy asks for what they were given, and Sunday can still be won. Adding `(:ghost, :kitchen)` to Sunday's keepsakes in week.stet would bring him back. That changes how a few saved Sundays replay, though none of 50,000 random ones, so it needs your leave.
-2. **May Nanny give up when there's still a way?** Wait four times on Saturday, and after some weeks she says to take something back though the day can be won. A search ten times as wide finds that way, and found one in 4 of 372 places where she gave up. She already takes half a second on Sunday, so she's been left as she is.
-3. **Should the week outlast a crash?** It's in the browser's ordinary storage, so a browser that's killed can lose the last minute of play. Stet's `:unsent` area wouldn't, but today's saves would have to be moved there.
+1. **May Nanny give up when there's still a way?** Wait four times on Saturday, and after some weeks she says to take something back though the day can be won. A search ten times as wide finds that way, and found one in 4 of 372 places where she gave up. She already takes half a second on Sunday, so she's been left as she is.
+2. **Should the week outlast a crash?** It's in the browser's ordinary storage, so a browser that's killed can lose the last minute of play. Stet's `:unsent` area wouldn't, but today's saves would have to be moved there.
 
 ## How to play
 
@@ -51,7 +50,7 @@ Also only tested:
 - Who is where each morning, and which errands you may run. Days are played from every morning that can be reached, beside a plain model that shares none of the rules' code.
 - No choice leaves a later day impossible. The tests list every set of titles and descriptions that a morning could begin with, up to 72 of them, and find a winning plan for each.
 - A saved week that breaks the rules is refused. The page says so, and goes on from just before the first move or morning that no longer plays. If the save isn't a list of moves at all, a page that has just been opened starts at Monday.
-- Whoever was given a description is at home when a later prophecy asks for it, but for Sir Hugo on Sunday. The proofs only say that it's still true of them.
+- Whoever was given a title or a description is at home whenever a later prophecy asks for it, on every morning that can be reached. The proofs only say that it's still true of them.
 - The chronicle tells each errand as things stood at the time.
 - Nanny's advice, followed from Monday, wins the week. Her search can miss a plan, so when she sees no way there may still be one.
 - Everything else that the page does, but for its sounds, which no test listens to.
@@ -63,6 +62,7 @@ Also only tested:
 - Nobody is the witness of their own mishap, and a mishap happens at most once a day.
 - A title doesn't displace its first holder, so there can be several masters of the house.
 - Some events leave a description behind. Monday's toast is "one who has fallen" ever after.
+- If Friday leaves Sir Hugo in mourning, he begins Sunday in the Kitchen and can be sent that day. He answers "one who mourns" in grim readings and harmless ones alike. Otherwise he stays away.
 - Taking back an errand, or returning to an earlier morning, unwinds all that followed, titles included. It's the only way that play can lose one.
 - A verdict, or Nanny's advice, takes the focus on its words and not on a button, so one key press too many does nothing. Tab reaches the buttons.
 

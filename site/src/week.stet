@@ -119,7 +119,7 @@ const sunday = Morning {
   ],
   keepsakes: [
     (:cat, :nursery), (:goose, :garden), (:duck, :bathroom), (:biscuit, :nursery), (:egg, :landing),
-    (:rose, :landing), (:pudding, :dining),
+    (:rose, :landing), (:pudding, :dining), (:ghost, :kitchen),
   ],
   stubborn: [:cornerstone, :dowager, :uncle],
   honor: :house,
