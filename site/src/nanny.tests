@@ -1,5 +1,6 @@
+import json
 import test_tabs { css, open_tab, wait }
-import ./helpers { open_after }
+import ./helpers { open_after, winning_days }
 
 with test_tabs
 
@@ -12,6 +13,17 @@ test "Nanny says so when the title has been wasted, and has a move once it's tak
     == ["“I can't see a way from here, dear. I should take something back.”"]
   tab.click("Take back an errand")
   expect tab.texts(css(".next")) == ["“Name the toy duck Admiral.”"]
+}
+
+test "when you've only waited, Nanny says to begin the day again" {
+  tab = open_after(3, moves: [:wait])
+  tab.click("Ask Nanny")
+  tab.click("But what exactly?")
+  expect tab.texts(css(".next"))
+    == ["“I can't see a way from here, dear. I should begin the day again.”"]
+  tab.click("Begin Thursday again")
+  expect tab.is_visible("5 errands left")
+  expect tab.stored(:local, "week") == json.encode(winning_days[..3] + [[]])
 }
 
 test "doing just as Nanny says saves the whole week" {
