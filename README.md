@@ -64,6 +64,7 @@ Also only tested:
 - Some events leave a description behind. Monday's toast is "one who has fallen" ever after.
 - If Friday leaves Sir Hugo in mourning, he begins Sunday in the Kitchen and can be sent that day. He answers "one who mourns" in grim readings and harmless ones alike. Otherwise he stays away.
 - Taking back an errand, or returning to an earlier morning, unwinds all that followed, titles included. It's the only way that play can lose one.
+- When Nanny sees no way, she says to take back an errand. If you've run none today, she says to begin the day again, and her button returns to its morning.
 - A verdict, or Nanny's advice, takes the focus on its words and not on a button, so one key press too many does nothing. Tab reaches the buttons.
 
 ## The code

@@ -41,6 +41,17 @@ test "Nanny's advice is only followed once you go to her button" {
   expect tab.stored(:local, "week") != week
 }
 
+test "once Nanny has had the only errand taken back, a spare press doesn't begin the day again" {
+  key = each("enter", "space")
+  tab = open_after(3, moves: [:wait, :send(:heir, :attic)])
+  for button in ["Ask Nanny", "But what exactly?", "Take back an errand"] {
+    tab.press_in(button, key)
+  }
+
+  expect_spare_presses_to_change_nothing(tab, key)
+  expect tab.is_visible("Begin Thursday again")
+}
+
 test "the chronicle and the question about turning back take spare presses too" {
   (button, key) = (each("Chronicle", "Replay Monday"), each("enter", "space"))
   tab = open_after(2, moves: [:wait])

@@ -48,10 +48,17 @@ view NextMove() {
     >
       "Yes, Nanny"
     </button>
-  } else {
+  } else if game.saga.today.has_errand() {
     <p class="next" tabindex="-1" autofocus>
       "“I can't see a way from here, dear. I should take something back.”"
     </p>
     <button class="primary" on.click={game.take_back()}>"Take back an errand"</button>
+  } else {
+    <p class="next" tabindex="-1" autofocus>
+      "“I can't see a way from here, dear. I should begin the day again.”"
+    </p>
+    <button class="primary" on.click={game.return_to(day.weekday)}>
+      "Begin {day.weekday.title} again"
+    </button>
   }
 }

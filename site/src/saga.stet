@@ -203,6 +203,8 @@ spec fn is_before_last_errand(kept: [Turn], turns: [Turn]) -> Bool {
 
 pub fn Chapter.moves(self) -> List<Move> { @turns.map(turn => turn.move) }
 
+pub fn Chapter.has_errand(self) -> Bool { @turns.any(turn => turn.move != :wait) }
+
 pub fn Saga.chapters(self) -> List<Chapter> { @past + [@today] }
 
 pub Saga is StandIn {

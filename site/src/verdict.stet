@@ -41,7 +41,7 @@ view Choices() {
 
   match day.outcome() {
     :doomed => {
-      if game.saga.today.moves().any(move => move != :wait) {
+      if game.saga.today.has_errand() {
         <button on.click={game.take_back()}>"Take back the last errand"</button>
       }
       <button class="primary" on.click={game.return_to(day.weekday)}>
