@@ -44,7 +44,11 @@ What's proved of a turn holds for `Day.play` and `Saga.play`, which the page cal
 - Proved: any week that can be played loads from its list of moves just as it was. Writing that list as JSON, and keeping it in the browser, are only tested.
 - Only tested: which description an event leaves behind, and that it leaves no other.
 
-**Where the proofs stop.** They take the tables as given: the doors, the birthrights, the mishaps, the prophecies and the mornings. They suppose that memory doesn't run out. None is about the page's own state or views, so it's only tested that a button makes the move that it names, once.
+**A muted game is silent, and a doom never sounds like a discharge.**
+- Proved: no part of the page asks the speaker for a note while the game is muted. That rests on Stet's model of a page's state, which is experimental.
+- Only tested, by listening in the speaker's place: a discharge is four rising notes, and a doom four falling ones. No test hears what the browser makes of a note.
+
+**Where the proofs stop.** They take the tables as given: the doors, the birthrights, the mishaps, the prophecies and the mornings. They suppose that memory doesn't run out. But for muting, none is about the page's own state or views, so it's only tested that a button makes the move that it names, once.
 
 Also only tested:
 - Who is where each morning, and which errands you may run. Days are played from every morning that can be reached, beside a plain model that shares none of the rules' code.
@@ -53,7 +57,7 @@ Also only tested:
 - Whoever was given a title or a description is at home whenever a later prophecy asks for it, on every morning that can be reached. The proofs only say that it's still true of them.
 - The chronicle tells each errand as things stood at the time.
 - Nanny's advice, followed from Monday, wins the week. Her search can miss a plan, so when she sees no way there may still be one.
-- Everything else that the page does, but for its sounds, which no test listens to.
+- Everything else that the page does.
 
 ## Where the brief was silent
 
@@ -79,7 +83,8 @@ It's all in site/src.
 | counsel | The search behind Nanny's hints |
 | lore, wording, annals | The words |
 | floor_plan, thread, art/ | The drawing |
-| game, drag, sound | The page's state |
+| game, drag | The page's state |
+| sound, speaker | Which notes are played, and the port that plays them |
 | app and the rest | The views |
 | model.tests, samples.tests | The plain model, and the mornings and moves that it's tried on |
 

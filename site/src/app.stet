@@ -5,10 +5,17 @@ import ./lore { briefing, heading }
 import ./margin { Bestowals, Primer }
 import ./masthead { Masthead }
 import ./scroll { Scroll }
+import ./sound
+import ./speaker { Speaker, WebAudio }
 import ./stage { Stage }
 import ./tray { Tray }
 import ./verdict { Spoiled, Verdict }
 import ./wording { recital }
+
+with Speaker = WebAudio {}
+
+// Only `pluck` knows whether the game is muted, so no note may go around it.
+claim never uses Speaker.play except [sound.pluck]
 
 view Page() {
   weekday = game.day.weekday

@@ -1,13 +1,10 @@
 // A few notes, made on the spot: a bell for your errands, and a plucked string for fate's steps.
-import browser
 import storage
 import ./day { Answer }
+import ./speaker { Speaker }
 
 live muted = storage.slot("muted", false)
 pub live is_on = not @muted.value
-
-// A browser allows sound only after a click or a key press, so this is made for the first note.
-var audio: AudioContext? = none
 
 pub fn toggle() { @muted.set(@is_on) }
 
@@ -29,16 +26,8 @@ pub fn announce(answer: Answer, delay: Duration) {
 }
 
 fn pluck(frequency: F64, delay: Duration, loudness: F64) {
+  claim before Speaker.play(_, _, _) { @is_on }
+
   if not @is_on { return }
-  if @audio is none and window.supports("AudioContext") { @audio = AudioContext() }
-  context = @audio else return
-  start = context.current_time + F64(delay.ms()) / 1000.0
-  tone = OscillatorNode(context, frequency: frequency, type: :triangle)
-  volume = GainNode(context)
-  volume.gain.set_value_at_time(loudness, start)
-  volume.gain.exponential_ramp_to_value_at_time(0.0005, start + 1.2)
-  tone.connect(volume)
-  volume.connect(context.destination)
-  tone.start(start)
-  tone.stop(start + 1.2)
+  Speaker.play(frequency, delay, loudness)
 }
