@@ -1,13 +1,27 @@
-import test_tabs { BrowserTab, css, open_tab }
-import ./helpers { open_after, order, winning_days }
+import test_tabs { BrowserTab, css, open_tab, wait }
+import ./helpers { open_after, order, pick_up, winning_days }
 
-data Listener {}
-
-Listener is Speaker {
-  fn play(self, _frequency: F64, _delay: Duration, _loudness: F64) {}
+port Ear {
+  // No note is sounding, or waiting to start.
+  is_quiet() -> Bool
 }
 
-with test_tabs, Speaker = Listener {}
+data Listener { note_ends: List<Moment> = [] }
+
+Listener is Speaker {
+  fn play(edit self, _frequency: F64, delay: Duration, _loudness: F64) {
+    @note_ends.push(Clock.now() + delay + 1.2s)
+  }
+}
+
+Listener is Ear {
+  fn is_quiet(self) -> Bool {
+    now = Clock.now()
+    @note_ends.all(end => end <= now)
+  }
+}
+
+with test_tabs, Speaker, Ear = Listener {}
 
 data Note { frequency: F64, delay: Duration }
 
@@ -84,4 +98,13 @@ test "the game stays silent after a reload, and sounds again once it's unmuted" 
   expect heard_during(() => tab.click("Wait a step")) == []
   tab.click("Unmute")
   expect heard_during(() => tab.click("Wait a step")).size == 1
+}
+
+test "muting just after an errand silences fate's answer to it" {
+  tab = open_tab("/")
+  pick_up(tab, "goose")
+  tab.click("Send to the Hall")
+  expect not Ear.is_quiet()
+  tab.click("Mute")
+  expect Ear.is_quiet()
 }
