@@ -108,3 +108,18 @@ test "muting just after an errand silences fate's answer to it" {
   tab.click("Mute")
   expect Ear.is_quiet()
 }
+
+test "whatever is sounding, there's silence from the moment that any tab mutes the game" {
+  (button, pause) = (each("Send to the Hall", "Wait a step", "Let fate run"), each(0s, 500ms, 1s))
+  (tab, other_tab) = (open_tab("/"), open_tab("/"))
+  pick_up(tab, "goose")
+  tab.click(button)
+  wait(pause)
+  expect not Ear.is_quiet()
+
+  each(tab, other_tab).click("Mute")
+  for _ in 0..10 {
+    expect Ear.is_quiet()
+    wait(500ms)
+  }
+}
