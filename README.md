@@ -46,7 +46,7 @@ What's proved of a turn holds for `Day.play` and `Saga.play`, which the page cal
 
 **A muted game is silent, and a doom never sounds like a discharge.**
 - Proved: no part of the page asks the speaker for a note while the game is muted. That rests on Stet's model of a page's state, which is experimental.
-- Only tested, by listening in the speaker's place: a discharge is four rising notes, and a doom four falling ones. No test hears what the browser makes of a note.
+- Only tested, by listening in the speaker's place: a discharge is four rising notes, and a doom four falling ones. Muting, in any tab, cuts off the notes that are sounding or about to start. No test hears what the browser makes of a note.
 
 **Where the proofs stop.** They take the tables as given: the doors, the birthrights, the mishaps, the prophecies and the mornings. They suppose that memory doesn't run out. But for muting, none is about the page's own state or views, so it's only tested that a button makes the move that it names, once.
 

@@ -8,6 +8,13 @@ pub live is_on = not @muted.value
 
 pub fn toggle() { @muted.set(@is_on) }
 
+// Notes are played ahead of time, and ring on. This is a task because another tab can mute too.
+task hush_when_muted {
+  run while not @is_on
+
+  Speaker.hush()
+}
+
 pub fn ring_bell() {
   pluck(1318.5, 0s, 0.05)
   pluck(1975.5, 70ms, 0.03)

@@ -12,6 +12,8 @@ Listener is Speaker {
   fn play(edit self, _frequency: F64, delay: Duration, _loudness: F64) {
     @note_ends.push(Clock.now() + delay + 1.2s)
   }
+
+  fn hush(edit self) { @note_ends.clear() }
 }
 
 Listener is Ear {
