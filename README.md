@@ -17,7 +17,7 @@ It's written in Stet, whose pages are experimental. It needs Node 22.15 or later
 
 ## How to play
 
-- **Read the threads.** The red one is the nearest grim reading, and the gold one the nearest harmless reading. A reading needs a step for each door that its subject and its witness must pass, one for each omen, and one for the deed. Point at a prophecy to see its own threads.
+- **Read the threads.** The red one is the nearest grim reading, and the gold one the nearest harmless reading. A reading needs a step for each door that its subject and its witness must pass, one for each omen, and one for the deed. On a day with several prophecies, the scrolls are numbered I, II and III from the top, all day, and each thread has its prophecy's numeral beside its count. Point at a prophecy to see its own threads.
 - **Run errands.** Click someone or something and give an order, or drag them to a room. You can send them anywhere, do a chore such as toasting the bread, or bestow the day's one title. Each costs an errand, and you have only a few. Some of the household won't be sent.
 - **Fate answers** each move with one step. Waiting costs no errand.
 - **If you're stuck,** take back an errand, or ask Nanny. The week is saved in your browser as you go.
@@ -36,7 +36,7 @@ What's proved of a turn holds for `Day.play` and `Saga.play`, which the page cal
 - Proved: after each move, fate chooses a fitting reading, no other needs fewer steps, and a tie is broken as it says below. Until the day is settled there's always a grim reading to choose, so a turn never panics.
 - Proved: fate then takes exactly one step, which is one door for one figure, one omen, or the deed. That leaves one fewer, doors are counted along the shortest walk, and the deed comes last.
 - Proved: the reading that fate follows is one of the two that are picked for the threads, and it's the one marked as favored, with its true room and count. If you wait, fate keeps to it, and that very event becomes the match. The readings that are picked for one prophecy are its own nearest.
-- Only tested: that the page draws those readings, their pins and strands, and the forecasts.
+- Only tested: that the page draws those readings, their pins, strands and numerals, and the forecasts.
 
 **Any title or description that you bestow stays true for later prophecies.**
 - Proved: a chore or a title makes its description true, and your move makes nothing else true. No turn and no night's sleep makes anything untrue, and all that was true at the end of a day is true on every later one.

@@ -1,6 +1,20 @@
 .scroll { position: relative; padding: 0.7rem 0.9rem; animation: unfurl 0.5s ease-out; }
 .pending { display: grid; gap: 0.3rem; outline-offset: 5px; }
 
+.scroll .numeral {
+  position: absolute;
+  inset-block-start: -0.45rem;
+  inset-inline-start: 0.9rem;
+  width: 2rem;
+  margin: 0;
+  border: 1px solid var(--ink);
+  border-radius: 2px;
+  background: var(--parchment);
+  font-weight: 700;
+  line-height: 1;
+  text-align: center;
+}
+
 .phrases {
   display: grid;
   grid-template-columns: auto minmax(6rem, 1fr);

@@ -2,12 +2,13 @@
 import ./fate { Household, Reading }
 import ./game
 import ./prophecy { Match, Prophecy }
-import ./wording { caption, describe_event, glosses, recital, reckoning, words_of }
+import ./wording { caption, describe_event, glosses, numeral_of, recital, reckoning, words_of }
 
 pub view Scroll(prophecy: Prophecy) {
   found = game.day.match_for(prophecy)
 
   <article class="scroll parchment" data-prophecy={prophecy.name} aria-label={recital(prophecy)}>
+    if numeral_of(prophecy, game.day) is some(numeral) { <p class="numeral">{numeral}</p> }
     if found is some(proof) {
       <p class="stamp" class.grim={proof.event.mishap.is_grim}>
         if proof.event.mishap.is_grim { "Fulfilled, alas" } else { "Discharged" }

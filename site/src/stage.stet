@@ -9,7 +9,7 @@ import ./house { Room }
 import ./marks { Ledger }
 import ./thread { thread_of }
 import ./thread_view { ThreadView }
-import ./wording { capitalized, caption, name_of, whereabouts }
+import ./wording { capitalized, caption, name_of, numeral_of, whereabouts }
 
 pub view Stage() {
   household = game.day.household
@@ -24,7 +24,7 @@ pub view Stage() {
     for room in Room.all { <RoomView room={room} ledger={household.ledger}/> }
     <Walls/>
     for thread in game.drawn_readings.map(reading => thread_of(reading, household)) {
-      <ThreadView thread={thread}/>
+      <ThreadView thread={thread} numeral={numeral_of(thread.prophecy, game.day)}/>
     }
     for stand in stands(household.rooms) { <FigureView stand={stand} ledger={household.ledger}/> }
   </svg>

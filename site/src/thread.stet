@@ -4,12 +4,14 @@ import ./cast { Figure }
 import ./fate { Household, Reading, is_fates_choice, steps_needed }
 import ./floor_plan { Point, area_of, stands }
 import ./house { Room, route }
+import ./prophecy { Prophecy }
 
 pub data Strand { key figure: Figure, is_witness: Bool, start: Point, pins: List<Point> }
 
 pub data Thread {
   key is_grim: Bool,
   is_favored: Bool,
+  prophecy: Prophecy,
   room: Room,
   knot: Point,
   strands: List<Strand>,
@@ -19,6 +21,7 @@ pub data Thread {
 
 pub fn thread_of(reading: Reading, household: Household) -> Thread {
   claim result.is_favored == is_fates_choice(reading, household)
+  claim result.prophecy == reading.prophecy
   claim result.steps == steps_needed(reading.event, household)
   claim result.room == reading.event.mishap.room and result.is_grim == reading.event.mishap.is_grim
 
@@ -47,6 +50,7 @@ pub fn thread_of(reading: Reading, household: Household) -> Thread {
   Thread {
     is_grim,
     is_favored: household.favored() == reading,
+    prophecy: reading.prophecy,
     room: event.mishap.room,
     knot: Point {
       x: area.left + area.width / 2 + if is_grim { -24 } else { 24 },

@@ -16,11 +16,15 @@
 .pin { fill: var(--yarn); stroke: #141019; stroke-width: 2; }
 .witness .pin { fill: #141019; stroke: var(--yarn); stroke-width: 2.5; }
 
-.knot { transition: translate 0.5s; }
+.knot, .thread .numeral { transition: translate 0.5s; }
 .knot text { fill: var(--yarn); font-size: 22px; font-weight: 700; text-anchor: middle; font-variant-numeric: lining-nums; }
 .wax { fill: #141019; stroke: var(--yarn); stroke-width: 2.5; }
 .favored .wax { fill: var(--yarn); stroke: #141019; }
 .favored .knot text { fill: #141019; }
+
+/* A scrap of the prophecy's parchment, so that its numeral looks nothing like the count. */
+.numeral rect { fill: var(--parchment); stroke: var(--ink); }
+.numeral text { fill: var(--ink); font-size: 15px; font-weight: 700; text-anchor: middle; }
 
 .pulse { fill: var(--yarn); opacity: 0; }
 .favored .pulse { animation: pulse 1.8s ease-out infinite; }

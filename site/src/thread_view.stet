@@ -1,7 +1,8 @@
 import ./thread { Thread }
 
-pub view ThreadView(thread: Thread) {
+pub view ThreadView(thread: Thread, numeral: Str?) {
   knot = thread.knot
+  outward = if thread.is_grim { -1 } else { 1 }
 
   <g
     class="thread"
@@ -23,7 +24,7 @@ pub view ThreadView(thread: Thread) {
     }
     <g class="knot" style.translate="{knot.x}px {knot.y}px">
       for omen in 0..thread.omens {
-        x = (32 + 22 * omen) * if thread.is_grim { -1 } else { 1 }
+        x = (32 + 22 * omen) * outward
         <g class="omen" transform="translate({x} 0)">
           <path d="M-10 0Q0-12 10 0Q0 12-10 0z"/>
           <circle r="3"/>
@@ -33,5 +34,13 @@ pub view ThreadView(thread: Thread) {
       <circle class="wax" r="18"/>
       <text y="7">"{thread.steps}"</text>
     </g>
+
+    // This fits below the room's name, and above the omens and the tallest hat.
+    if numeral is some(letters) {
+      <g class="numeral" style.translate="{knot.x + 33 * outward}px {knot.y - 16}px">
+        <rect x="-15" y="-8" width="30" height="16" rx="2"/>
+        <text y="5">{letters}</text>
+      </g>
+    }
   </g>
 }

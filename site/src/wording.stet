@@ -53,6 +53,14 @@ pub fn recital(prophecy: Prophecy) -> Text {
   prophecy.phrases().map(phrase => words_of(phrase)).join(" ") + "."
 }
 
+const numerals: List<Str> = ["I", "II", "III"]
+
+// A day's prophecies are numbered as they were foretold that morning, unless there's only one.
+pub fn numeral_of(prophecy: Prophecy, day: Day) -> Str? {
+  if day.prophecies.size == 1 { return none }
+  numerals[day.prophecies.find(prophecy) else panic("it's one of today's prophecies")]
+}
+
 // Why a mark is true of its bearer.
 pub fn reason(bearer: Bearer, mark: Mark, ledger: Ledger) -> Text {
   match ledger.date_of(bearer, mark) {
