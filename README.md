@@ -10,17 +10,13 @@ You are the steward of Nether Fretting for one week and thirteen prophecies. Eac
 
 It's written in Stet, whose pages are experimental. It needs Node 22.15 or later, and has only been tried in Chromium.
 
-## Questions for the owner
-
-1. **May Nanny give up when there's still a way?** Wait four times on Saturday, and after some weeks she says to take something back though the day can be won. A search ten times as wide finds that way, and found one in 4 of 372 places where she gave up. She already takes half a second on Sunday, so she's been left as she is.
-2. **Should the week outlast a crash?** It's in the browser's ordinary storage, so a browser that's killed can lose the last minute of play. Stet's `:unsent` area wouldn't, but today's saves would have to be moved there.
-
 ## How to play
 
 - **Read the threads.** The red one is the nearest grim reading, and the gold one the nearest harmless reading. A reading needs a step for each door that its subject and its witness must pass, one for each omen, and one for the deed. On a day with several prophecies, the scrolls are numbered I, II and III from the top, all day, and each thread has its prophecy's numeral beside its count. Point at a prophecy to see its own threads.
 - **Run errands.** Click someone or something and give an order, or drag them to a room. You can send them anywhere, do a chore such as toasting the bread, or bestow the day's one title. Each costs an errand, and you have only a few. Some of the household won't be sent.
 - **Fate answers** each move with one step. Waiting costs no errand.
-- **If you're stuck,** take back an errand, or ask Nanny. The week is saved in your browser as you go.
+- **If you're stuck,** take back an errand, or ask Nanny.
+- **The week is saved** in your browser as you go. A browser that's killed can lose the last minute of play.
 
 ## The rules that it keeps
 
@@ -46,7 +42,7 @@ What's proved of a turn holds for `Day.play` and `Saga.play`, which the page cal
 
 **A muted game is silent, and a doom never sounds like a discharge.**
 - Proved: no part of the page asks the speaker for a note while the game is muted. That rests on Stet's model of a page's state, which is experimental.
-- Only tested, by listening in the speaker's place: a discharge is four rising notes, and a doom four falling ones. Muting, in any tab, cuts off the notes that are sounding or about to start. No test hears what the browser makes of a note.
+- Only tested, by listening in the speaker's place: a discharge is four rising notes, and a doom four falling ones. The Mute button, in any tab, mutes the game, and cuts off the notes that are sounding or about to start. No test hears what the browser makes of a note.
 
 **Where the proofs stop.** They take the tables as given: the doors, the birthrights, the mishaps, the prophecies and the mornings. They suppose that memory doesn't run out. But for muting, none is about the page's own state or views, so it's only tested that a button makes the move that it names, once.
 
@@ -56,7 +52,7 @@ Also only tested:
 - A saved week that breaks the rules is refused. The page says so, and goes on from just before the first move or morning that no longer plays. If the save isn't a list of moves at all, a page that has just been opened starts at Monday.
 - Whoever was given a title or a description is at home whenever a later prophecy asks for it, on every morning that can be reached. The proofs only say that it's still true of them.
 - The chronicle tells each errand as things stood at the time.
-- Nanny's advice, followed from Monday, wins the week. Her search can miss a plan, so when she sees no way there may still be one.
+- Nanny's advice, followed from Monday, wins the week. Her search can miss a plan, so when she sees no way there may still be one. Wait four times on Saturday, and after some weeks she says to begin the day again, though it can still be won.
 - Everything else that the page does.
 
 ## Where the brief was silent
