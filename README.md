@@ -2,7 +2,7 @@
 
 A golden one shall fall face down before the master of the house. That could be the heir, or it could be toast.
 
-You are the steward of Nether Fretting for one week and thirteen prophecies. Each will come true to the letter, so your job is to make some trivial event fit every word before fate gets to the grim one. The family chronicle records it all with a straight face.
+You are the steward of Nether Fretting for two weeks, of thirteen prophecies each. Each will come true to the letter, so your job is to make some trivial event fit every word before fate gets to the grim one. The family chronicle records it all with a straight face.
 
     stet run --watch    # serves the page at http://127.0.0.1:8080
     stet test           # runs the tests, some of them in Chromium
@@ -12,11 +12,23 @@ It's written in Stet, whose pages are experimental. It needs Node 22.15 or later
 
 ## How to play
 
-- **Read the threads.** The red one is the nearest grim reading, and the gold one the nearest harmless reading. A reading needs a step for each door that its subject and its witness must pass, one for each omen, and one for the deed. On a day with several prophecies, the scrolls are numbered I, II and III from the top, all day, and each thread has its prophecy's numeral beside its count. Point at a prophecy to see its own threads.
+- **Read the threads.** The red one is the nearest grim reading, and the gold one the nearest harmless reading. A reading needs a step for each door that its subject and its witness must pass, one for each onlooker, one for each omen, and one for the deed. On a day with several prophecies, the scrolls are numbered I, II and III from the top, all day, and each thread has its prophecy's numeral beside its count. So do the prophecies that a phone repeats above the house. Point at a prophecy to see its own threads.
 - **Run errands.** Click someone or something and give an order, or drag them to a room. You can send them anywhere, do a chore such as toasting the bread, or bestow the day's one title. Each costs an errand, and you have only a few. Some of the household won't be sent.
 - **Fate answers** each move with one step. Waiting costs no errand.
 - **If you're stuck,** take back an errand, or ask Nanny.
-- **The week is saved** in your browser as you go. A browser that's killed can lose the last minute of play.
+- **A saved Sunday leads on to the second week,** in which all that you bestowed is still true, and is dated "last Wednesday" and so on. The row of days shows the present week, and the chronicle leads back to either.
+- **The game is saved** in your browser as you go. A browser that's killed can lose the last minute of play.
+
+### Unseen by
+
+In the second week, a prophecy may end with "unseen by" and a description. An *onlooker* is anyone or anything in the mishap's room that bears that description, apart from the mishap's own subject.
+
+- The phrase is matched only if there's no onlooker at the moment of the deed, whether the reading is grim or harmless.
+- Each onlooker adds a step to the reading. The scroll's sum counts them, and the thread marks each one in the house.
+- Fate brings the subject and the witness, then shows the onlookers out, then shows the omens, and then does the deed. Omens that have been seen stay seen.
+- Fate shows out one onlooker at a time, even one who won't be sent, through one door toward the Hall, or from the Hall to the Kitchen. They go in the order of cast.stet.
+- If the prophecy also says "before", whoever bears both descriptions can't be its witness.
+- Beside the phrase, the match lists every bearer at home but the subject, each with the room that they were in at that moment.
 
 ## The rules that it keeps
 
@@ -63,6 +75,7 @@ Also only tested:
 - A title doesn't displace its first holder, so there can be several masters of the house.
 - Some events leave a description behind. Monday's toast is "one who has fallen" ever after.
 - If Friday leaves Sir Hugo in mourning, he begins Sunday in the Kitchen and can be sent that day. He answers "one who mourns" in grim readings and harmless ones alike. Otherwise he stays away.
+- A match is dated from its own day. So the chronicle's first week still says "on Monday" when it's read in the second.
 - Taking back an errand, or returning to an earlier morning, unwinds all that followed, titles included. It's the only way that play can lose one.
 - When Nanny sees no way, she says to take back an errand. If you've run none today, she says to begin the day again, and her button returns to its morning.
 - A verdict, or Nanny's advice, takes the focus on its words and not on a button, so one key press too many does nothing. Tab reaches the buttons.
