@@ -28,6 +28,8 @@ main {
 
 /* On a phone the scrolls are below the fold, so the prophecies' words are repeated above the house. */
 .recitals { display: none; gap: 0.25rem; margin-top: 0.5rem; padding: 0.5rem 0.7rem; font-size: 1.05rem; font-style: italic; line-height: 1.2; }
+.recital { display: flex; align-items: baseline; gap: 0.5rem; }
+.numeral { flex: 0 0 2rem; border: 1px solid var(--ink); border-radius: 2px; font-style: normal; font-weight: 700; line-height: 1; text-align: center; }
 .done { color: var(--faded-ink); text-decoration: line-through; }
 
 .scene {

@@ -10,7 +10,7 @@ import ./speaker { Speaker, WebAudio }
 import ./stage { Stage }
 import ./tray { Tray }
 import ./verdict { Spoiled, Verdict }
-import ./wording { recital }
+import ./wording { numeral_of, recital }
 
 with Speaker = WebAudio {}
 
@@ -28,7 +28,12 @@ view Page() {
         <p>{briefing(weekday)}</p>
         <div class="recitals parchment" aria-hidden="true">
           for prophecy in game.day.prophecies {
-            <q class.done={game.day.match_for(prophecy) is not none}>{recital(prophecy)}</q>
+            <div class="recital">
+              if numeral_of(prophecy, game.day) is some(numeral) {
+                <span class="numeral">{numeral}</span>
+              }
+              <q class.done={game.day.match_for(prophecy) is not none}>{recital(prophecy)}</q>
+            </div>
           }
         </div>
       </header>

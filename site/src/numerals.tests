@@ -23,6 +23,19 @@ test "a day with one prophecy has no numerals" {
   expect knots(tab).size == 2 and tab.count(css(".numeral")) == 0
 }
 
+test "on a phone, the prophecies above the house are numbered as their scrolls are" {
+  tab = open_after(6, moves: winning_days[6][..each(0, 4)])
+  tab.resize(390, 800)
+  expect tab.texts(css(".recital .numeral")) == ["I", "II", "III"]
+  for place in 1..=3 {
+    expect tab.texts(css(".recital:nth-child({place}) q"))
+      == [tab.attribute(css(".scroll:nth-child({place})"), "aria-label") else "no scroll"]
+  }
+
+  house = tab.bounding_box(css("#house"))
+  expect tab.bounding_boxes(css(".recital .numeral")).count(box => 0.0 < box.y < house.y) == 3
+}
+
 test "a scroll keeps its numeral all day, and the favored thread has the favored scroll's" {
   set_time_limit(2m)
   days_won = each(2..7)
