@@ -1,7 +1,7 @@
 // The chronicle's text, written from the turns that were really played.
 import ./day { Day, Move }
 import ./lore { eulogy, heading }
-import ./marks { Ledger }
+import ./marks { Ledger, Week, Weekday }
 import ./mishaps { Mishap }
 import ./prophecy { Match }
 import ./saga { Chapter, Saga }
@@ -10,7 +10,15 @@ import ./wording { bearer_name, describe_mishap, name_of, recital }
 
 pub const title = "The Chronicle of the House of Thrupp"
 
-pub const epilogue = "Thus in seven days were thirteen dooms pronounced upon the House of Thrupp, and all thirteen came to pass, to the letter. And the family, being asked, said that it had been rather a dull week."
+pub table epilogue(week: Week) -> Str {
+  :first  => "Thus in seven days were thirteen dooms pronounced upon the House of Thrupp, and all thirteen came to pass, to the letter. And the family, being asked, said that it had been rather a dull week."
+  :second => "Thus were thirteen dooms more pronounced, and not one word of them failed. And Fate, having labored a fortnight and slain chiefly groceries, went away to trouble the neighbors. And on the fifteenth day the steward rested, and had porridge."
+}
+
+// The chronicle has two of each day, so it tells them apart.
+pub fn dateline(weekday: Weekday) -> Text {
+  if weekday.week == :first { weekday.title } else { "The second {weekday.title}" }
+}
 
 // One mishap, and every prophecy that it fulfilled.
 pub data Passage { key mishap: Mishap, matches: List<Match> }
@@ -95,13 +103,14 @@ pub fn recorded(saga: Saga) -> List<Chapter> {
 pub fn as_plain_text(saga: Saga) -> Text {
   var paragraphs: List<Text> = [title]
   for chapter in recorded(saga) {
-    paragraphs.push("{chapter.day.weekday.title}: {heading(chapter.day.weekday)}")
+    paragraphs.push("{dateline(chapter.day.weekday)}: {heading(chapter.day.weekday)}")
     paragraphs.push(stewardship(chapter))
     for passage in passages(chapter) {
       paragraphs.push("{passage.foretelling()} {passage.account()}")
     }
+
+    if chapter.completes_week() { paragraphs.push(epilogue(chapter.day.weekday.week)) }
   }
 
-  if saga.is_complete() { paragraphs.push(epilogue) }
   paragraphs.join("\n\n")
 }

@@ -1,13 +1,14 @@
 // The family chronicle, to read, copy or turn back through.
 import icons { Icon }
 import widgets/dialog
-import ./annals { Passage, as_plain_text, passages, recorded, stewardship }
+import ./annals { Passage, as_plain_text, dateline, epilogue, passages, recorded, stewardship }
 import ./art/tableau { Tableau }
 import ./game
 import ./lore { heading }
 import ./marks { Weekday }
 import ./saga { Chapter }
 import ./scroll { Glosses }
+import ./wording { day_name }
 
 pub var is_open = false
 
@@ -24,7 +25,7 @@ pub action turn_back_to(weekday: Weekday) {
   game.hold(none)
   detail = "Everything since that morning will be torn out of the chronicle, titles and all."
   if await dialog.confirm(
-    "Return to {weekday.title} morning?",
+    "Return to {day_name(weekday, game.day.weekday)} morning?",
     detail: detail,
     accept: "Tear out the pages",
     is_destructive: true,
@@ -57,8 +58,12 @@ pub view Chronicle() {
           "The first page is blank. The chronicler has sharpened his pen, and is watching the stairs."
         </p>
       }
-      for chapter in chapters key chapter.day.weekday { <ChapterView chapter={chapter}/> }
-      if game.saga.is_complete() { <p class="epilogue">{annals.epilogue}</p> }
+      for chapter in chapters key chapter.day.weekday {
+        <ChapterView chapter={chapter}/>
+        if chapter.completes_week() {
+          <p class="epilogue">{epilogue(chapter.day.weekday.week)}</p>
+        }
+      }
     </div>
     <footer>
       <span role="status">{@notice}</span>
@@ -74,23 +79,25 @@ view ChapterView(chapter: Chapter) {
   weekday = chapter.day.weekday
 
   <section>
-    <h3><small>{weekday.title}</small>" "{heading(weekday)}</h3>
+    <h3><small>{dateline(weekday)}</small>" "{heading(weekday)}</h3>
     <p class="stewardship">{stewardship(chapter)}</p>
-    for passage in passages(chapter) { <PassageView passage={passage}/> }
+    for passage in passages(chapter) { <PassageView passage={passage} weekday={weekday}/> }
     <button class="plain return" on.click={turn_back_to(weekday)}>
-      "Return to {weekday.title} morning"
+      "Return to {day_name(weekday, game.day.weekday)} morning"
     </button>
   </section>
 }
 
-view PassageView(passage: Passage) {
+view PassageView(passage: Passage, weekday: Weekday) {
   <div class="passage">
     <Tableau matches={passage.matches}/>
     <div>
       <p><em>{passage.foretelling()}</em>" "{passage.account()}</p>
       <details>
         <summary>"How it matched"</summary>
-        for found in passage.matches key found.prophecy { <Glosses found={found}/> }
+        for found in passage.matches key found.prophecy {
+          <Glosses found={found} weekday={weekday}/>
+        }
       </details>
     </div>
   </div>

@@ -33,7 +33,7 @@ test "a finished week has all thirteen prophecies and an epilogue, and can be co
   paragraphs = (tab.copied() else "").split_text("\n\n").list()
   expect paragraphs[1] == "Monday: The Golden One"
   expect paragraphs.sum(paragraph => paragraph.words().list().count(word => word == "shall")) == 13
-  expect paragraphs.last() == annals.epilogue
+  expect paragraphs.last() == annals.epilogue(:first)
   expect tab.is_visible("Copied.")
 }
 

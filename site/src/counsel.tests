@@ -15,7 +15,7 @@ test "a day can be saved however the days before it were" {
   }
 }
 
-expect Weekday.all.map(weekday => ledgers_before(weekday).size) == [1, 1, 2, 12, 36, 72, 72]
+expect Weekday.all.map(weekday => ledgers_before(weekday).size) == [1, 1, 2, 12, 36, 72, 72, 216]
 
 test "there's no plan once the title has gone to the wrong bearer" {
   var day = Day(:tuesday, Ledger())

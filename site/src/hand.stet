@@ -19,7 +19,8 @@ pub view Hand(figure: Figure) {
       <h3>{capitalized(name_of(figure, ledger))}</h3>
       <ul class="facts">
         for mark in ledger.marks_of(:figure(figure)) {
-          <li class="mark"><b>{mark.label}</b>" ({reason(:figure(figure), mark, ledger)})"</li>
+          why = reason(:figure(figure), mark, ledger, game.day.weekday)
+          <li class="mark"><b>{mark.label}</b>" ({why})"</li>
         }
         for mishap in household.prospects(figure) {
           <li class="prospect" class.grim={mishap.is_grim}>

@@ -3,7 +3,7 @@ import json
 import test_tabs { BrowserTab, css, open_blank_tab, wait }
 import ./day { Move }
 
-// One winning way through each day of the week, with a duck for admiral and a cat for master.
+// One winning way through each day of both weeks, with a duck for admiral and a cat for master.
 pub const winning_days: List<List<Move>> = [
   [:chore(:toast_bread), :send(:toast, :dining), :send(:lord, :dining), :wait],
   [:honor(:figure(:duck)), :send(:heir, :bathroom), :wait, :wait, :wait],
@@ -21,9 +21,10 @@ pub const winning_days: List<List<Move>> = [
     :honor(:figure(:cards)), :wait, :wait, :wait, :send(:toast, :dining), :wait, :wait, :wait,
     :send(:duck, :garden), :wait, :wait,
   ],
+  [:send(:toast, :dining), :wait],
 ]
 
-// The same week, but it's Sir Hugo who sees the toast cut on Friday, and is left in mourning.
+// The same days, but it's Sir Hugo who sees the toast cut on Friday, and is left in mourning.
 pub const hugos_days: List<List<Move>> = winning_days[..4] + [hugos_friday] + winning_days[5..]
 
 const hugos_friday: List<Move> = [

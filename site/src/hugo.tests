@@ -38,7 +38,7 @@ test "he can be sent to see the toast raised, and the week is won" {
   order(tab, "duck", "Send to the Garden")
   order(tab, "egg", "Send to the Garden")
   wait_steps(tab, 1)
-  expect tab.texts(css("dialog button")) == ["Read the chronicle"]
+  expect tab.texts(css("dialog button")) == ["Read the chronicle", "On to the second week"]
   expect tab.texts(css(".errands .count")) == ["1 errand left"]
 }
 

@@ -1,6 +1,6 @@
 // What the household, the omens and the chronicler have to say.
 import ./cast { Figure }
-import ./marks { Mark, Weekday }
+import ./marks { Mark, Week, Weekday }
 import ./mishaps { Mishap }
 
 // What a mishap comes to in plain words, after its subject's name.
@@ -132,34 +132,43 @@ pub table refusal(figure: Figure) -> Str {
 }
 
 pub table heading(weekday: Weekday) -> Str {
-  :monday    => "The Golden One"
-  :tuesday   => "For Those in Peril"
-  :wednesday => "A Change of Management"
-  :thursday  => "Some Corner of a Foreign Field"
-  :friday    => "The Mourning After"
-  :saturday  => "One Pudding, Two Dooms"
-  :sunday    => "The Fall of the House of Thrupp"
+  :monday        => "The Golden One"
+  :tuesday       => "For Those in Peril"
+  :wednesday     => "A Change of Management"
+  :thursday      => "Some Corner of a Foreign Field"
+  :friday        => "The Mourning After"
+  :saturday      => "One Pudding, Two Dooms"
+  :sunday        => "The Fall of the House of Thrupp"
+  :second_monday => "Not in Front of the Pudding"
 }
 
 pub table briefing(weekday: Weekday) -> Str {
-  :monday    => "You are the steward of Nether Fretting. Fate doesn't care who the golden one is, so long as every word comes true. It could be little Edmund. It could be toast."
-  :tuesday   => "Uncle Horatio has been eyeing the punt. Luckily, you keep the family seal, and the Navy never checks who is commissioned with it."
-  :wednesday => "Two prophecies came with the milk, and both name the master of the house. Nothing in the deeds says that there can be only one."
-  :thursday  => "The Garden has always been in Wales, which has never mattered until now. You may cede one room to France, and it will have to do for both prophecies."
-  :friday    => "The seal is away being cleaned. You will have to make do with what this week has already made of everyone."
-  :saturday  => "There are two fires foretold, and a pudding only burns once. Remember, too, whom else you have made master of the house."
-  :sunday    => "Fate has been reading the chronicle, and is not amused. Everything that you have done this week is about to be used in evidence."
+  :monday        => "You are the steward of Nether Fretting. Fate doesn't care who the golden one is, so long as every word comes true. It could be little Edmund. It could be toast."
+  :tuesday       => "Uncle Horatio has been eyeing the punt. Luckily, you keep the family seal, and the Navy never checks who is commissioned with it."
+  :wednesday     => "Two prophecies came with the milk, and both name the master of the house. Nothing in the deeds says that there can be only one."
+  :thursday      => "The Garden has always been in Wales, which has never mattered until now. You may cede one room to France, and it will have to do for both prophecies."
+  :friday        => "The seal is away being cleaned. You will have to make do with what this week has already made of everyone."
+  :saturday      => "There are two fires foretold, and a pudding only burns once. Remember, too, whom else you have made master of the house."
+  :sunday        => "Fate has been reading the chronicle, and is not amused. Everything that you have done this week is about to be used in evidence."
+  :second_monday => "Fate has been taking notes. It is the same prophecy as last Monday's, but now the master must not see it, and you have been very free with that title."
 }
 
 // Nanny's first hint, which gives the idea but not the moves.
 pub table nudge(weekday: Weekday) -> Str {
-  :monday    => "Toast the bread, dear, and get it to the Dining Room along with his Lordship."
-  :tuesday   => "Anything that can sink will do for an admiral. Just see that Edmund is there to watch."
-  :wednesday => "An animal can be carried out feet first and be none the worse. And eggs and roses have heads."
-  :thursday  => "See where your Admiral might be trodden on. Then find something pale that could expire in the same room."
-  :friday    => "The toast has fallen, and your new master has departed. Whoever sees the knife will be in mourning after."
-  :saturday  => "The pudding must be eldest and master both, with both witnesses in the room before it's lit. Don't let it get there too soon."
-  :sunday    => "A house of cards is a house. Bury your Admiral, bring down the cards in France, and raise a toast."
+  :monday        => "Toast the bread, dear, and get it to the Dining Room along with his Lordship."
+  :tuesday       => "Anything that can sink will do for an admiral. Just see that Edmund is there to watch."
+  :wednesday     => "An animal can be carried out feet first and be none the worse. And eggs and roses have heads."
+  :thursday      => "See where your Admiral might be trodden on. Then find something pale that could expire in the same room."
+  :friday        => "The toast has fallen, and your new master has departed. Whoever sees the knife will be in mourning after."
+  :saturday      => "The pudding must be eldest and master both, with both witnesses in the room before it's lit. Don't let it get there too soon."
+  :sunday        => "A house of cards is a house. Bury your Admiral, bring down the cards in France, and raise a toast."
+  :second_monday => "Count the top hats, dear. A master in the Dining Room holds up the toast, and a master in the Hall holds up Edmund."
+}
+
+// What's said on the evening that a week is won.
+pub table last_word(week: Week) -> Str {
+  :first  => "Thirteen prophecies have come true to the letter, and the Thrupps have had a quiet week."
+  :second => "Thirteen more have come true to the letter, and the Thrupps have had a lovely wedding."
 }
 
 test "there are words for every omen, and a eulogy for every harmless mishap" {

@@ -3,15 +3,24 @@ import json { Json }
 import ./cast { Figure }
 import ./house { Room }
 
-pub table Weekday | title: Str {
-  monday          | "Monday"
-  tuesday         | "Tuesday"
-  wednesday       | "Wednesday"
-  thursday        | "Thursday"
-  friday          | "Friday"
-  saturday        | "Saturday"
-  sunday          | "Sunday"
+pub table Week | title: Str {
+  first        | "First week"
+  second       | "Second week"
 }
+
+// Each day of the game, in order. Two days can have the same title.
+pub table Weekday | title: Str  | week: Week {
+  monday          | "Monday"    | :first
+  tuesday         | "Tuesday"   | :first
+  wednesday       | "Wednesday" | :first
+  thursday        | "Thursday"  | :first
+  friday          | "Friday"    | :first
+  saturday        | "Saturday"  | :first
+  sunday          | "Sunday"    | :first
+  second_monday   | "Monday"    | :second
+}
+
+pub fn Week.days(self) -> List<Weekday> { Weekday.all.filter(weekday => weekday.week == self) }
 
 // `words` is how a prophecy puts it, and `label` is how the household does.
 pub table Mark | words: Str                | label: Str {

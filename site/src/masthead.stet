@@ -6,10 +6,13 @@ import ./marks { Weekday }
 import ./sound
 
 pub view Masthead() {
+  week = game.day.weekday.week
+
   <header class="masthead">
     <h1>"Let the Toast Fall"</h1>
     <nav aria-label="The week">
-      for weekday in Weekday.all { <DayButton weekday={weekday}/> }
+      <span class="week">{week.title}</span>
+      for weekday in week.days() { <DayButton weekday={weekday}/> }
     </nav>
     <div class="tools">
       <button

@@ -26,10 +26,10 @@ test "when you've only waited, Nanny says to begin the day again" {
   expect tab.stored(:local, "week") == json.encode(winning_days[..3] + [[]])
 }
 
-test "doing just as Nanny says saves the whole week" {
-  set_time_limit(3m)
+test "doing just as Nanny says saves both weeks" {
+  set_time_limit(6m)
   tab = open_tab("/")
-  for _ in 0..90 {
+  for _ in 0..200 {
     if tab.count(css("dialog")) == 0 {
       for button in ["Ask Nanny", "But what exactly?", "Yes, Nanny"] { tab.click(button) }
       wait(1s)
@@ -39,5 +39,5 @@ test "doing just as Nanny says saves the whole week" {
     }
   }
 
-  expect tab.count(css(".epilogue")) == 1
+  expect tab.count(css(".epilogue")) == 2
 }

@@ -17,6 +17,7 @@ pub table Prophecy | subject: Mark | deed: Deed | place: Mark? | witness: Mark? 
   ruin             | :house        | :collapse  | :foreign     | :master
   admiral_buried   | :admiral      | :bury      | none         | :crowned
   raised_up        | :fallen       | :ascend    | none         | :mourner
+  golden_unseen    | :golden       | :fall      | none         | none
 }
 
 pub type Phrase = subject(Mark) | deed(Deed) | place(Mark) | witness(Mark)

@@ -1,4 +1,4 @@
-// The whole week so far. It's saved as your moves, and loaded by playing them again.
+// The whole game so far. It's saved as your moves, and loaded by playing them again.
 import ./day { Answer, Day, Move }
 import ./marks { Ledger, Weekday, keeps_all }
 import ./turn { is_turn }
@@ -99,12 +99,10 @@ pub fn Saga.play(edit self, move: Move) -> Answer? {
 }
 
 pub fn Saga.tomorrow(self) -> Weekday? {
-  claim (result is none) == (@today.day.weekday == :sunday)
+  claim (result is none) == (Weekday.all.last() == @today.day.weekday)
 
   Weekday.all.get(Int(@today.day.weekday) + 1)
 }
-
-pub fn Saga.is_complete(self) -> Bool { @today.day.outcome() == :saved and @tomorrow() is none }
 
 // Goes on to the next morning, if today has been saved.
 pub fn Saga.sleep(edit self) -> Bool {
@@ -204,6 +202,10 @@ spec fn is_before_last_errand(kept: [Turn], turns: [Turn]) -> Bool {
 pub fn Chapter.moves(self) -> List<Move> { @turns.map(turn => turn.move) }
 
 pub fn Chapter.has_errand(self) -> Bool { @turns.any(turn => turn.move != :wait) }
+
+pub fn Chapter.completes_week(self) -> Bool {
+  @day.outcome() == :saved and @day.weekday.week.days().last() == @day.weekday
+}
 
 pub fn Saga.chapters(self) -> List<Chapter> { @past + [@today] }
 

@@ -58,9 +58,9 @@ test "taking back an errand keeps the title and the description that came before
   expect saga.today.day.household.ledger.marks_of(:figure(:egg)) == [:crowned]
 }
 
-test "there's no morning after Sunday" {
+test "there's no morning after the last" {
   var saga = saga_of(winning_days)
-  expect saga.is_complete() and not saga.sleep()
+  expect saga.today.completes_week() and not saga.sleep()
   expect saga == saga_of(winning_days)
   expect Saga.from_stand_in(winning_days + [[]]) is none
 }

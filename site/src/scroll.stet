@@ -1,6 +1,7 @@
 // A prophecy on its parchment: who might answer each phrase, and how fate is reading it.
 import ./fate { Household, Reading }
 import ./game
+import ./marks { Weekday }
 import ./prophecy { Match, Prophecy }
 import ./wording { caption, describe_event, glosses, numeral_of, recital, reckoning, words_of }
 
@@ -13,7 +14,7 @@ pub view Scroll(prophecy: Prophecy) {
       <p class="stamp" class.grim={proof.event.mishap.is_grim}>
         if proof.event.mishap.is_grim { "Fulfilled, alas" } else { "Discharged" }
       </p>
-      <Glosses found={proof}/>
+      <Glosses found={proof} weekday={game.day.weekday}/>
     } else {
       <Pending prophecy={prophecy} household={game.day.household}/>
     }
@@ -70,9 +71,9 @@ view ReadingRow(reading: Reading, household: Household) {
 }
 
 // Each phrase beside what answered it.
-pub view Glosses(found: Match) {
+pub view Glosses(found: Match, weekday: Weekday) {
   <dl class="phrases glosses">
-    for gloss in glosses(found) {
+    for gloss in glosses(found, weekday) {
       <dt>{gloss.words}</dt>
       <dd><b>{gloss.answer}</b>" "<small>{gloss.why}</small></dd>
     }

@@ -24,6 +24,7 @@
 .cast button { width: 3rem; height: 3rem; padding: 0; }
 
 .evening { display: grid; justify-items: center; gap: 0.6rem; font-size: 1.1rem; text-align: center; }
+.onward { display: flex; flex-wrap: wrap; justify-content: center; gap: 0.5rem; }
 
 .controls { display: flex; flex-wrap: wrap; align-items: center; gap: 0.4rem; padding: 0.4rem 0.8rem; border-top: 1px solid var(--edge); }
 .errands { display: flex; flex: 1; align-items: center; gap: 0.5rem; margin: 0; white-space: nowrap; }

@@ -1,11 +1,12 @@
 // Below the house: what fate just did, what's in your hand, and the controls for time.
 import icons { Icon }
 import ./art/sprite { Portrait }
-import ./chronicle
 import ./game
 import ./hand { Hand, Order }
 import ./house { Room }
+import ./lore { last_word }
 import ./nanny { AskNanny }
+import ./verdict { Onward }
 import ./week { morning_of }
 import ./wording { capitalized, describe_answer, describe_forecast, guidance, name_of }
 
@@ -88,14 +89,15 @@ view Evening() {
       <button class="primary" on.click={game.return_to(game.day.weekday)}>
         "Begin {game.day.weekday.title} again"
       </button>
-    } else if game.saga.tomorrow() is some(weekday) {
-      <p>"Every word has come true, and nobody noticed."</p>
-      <button class="primary" on.click={game.go_to_bed()}>"On to {weekday.title}"</button>
     } else {
       <p>
-        "Thirteen prophecies have come true to the letter, and the Thrupps have had a quiet week."
+        if game.saga.today.completes_week() {
+          {last_word(game.day.weekday.week)}
+        } else {
+          "Every word has come true, and nobody noticed."
+        }
       </p>
-      <button class="primary" on.click={chronicle.open()}>"Read the chronicle"</button>
+      <div class="onward"><Onward/></div>
     }
   </div>
 }

@@ -27,7 +27,7 @@ pub view Verdict(mishap: Mishap) {
       <p class="account">{passage.account()}</p>
       for found in matches key found.prophecy {
         <div class="proof">
-          <Glosses found={found}/>
+          <Glosses found={found} weekday={game.day.weekday}/>
           if describe_legacy(found) is some(legacy) { <p class="legacy">{legacy}</p> }
         </div>
       }
@@ -51,11 +51,24 @@ view Choices() {
     :unsettled => <button class="primary" on.click={game.dismiss_verdict()}>
       "{day.household.pending.size.with_noun("prophecy", "prophecies")} to go"
     </button>
-    :saved => if game.saga.tomorrow() is some(weekday) {
-      <button class="primary" on.click={game.go_to_bed()}>"On to {weekday.title}"</button>
-    } else {
-      <button class="primary" on.click={chronicle.open()}>"Read the chronicle"</button>
-    }
+    :saved => <Onward/>
+  }
+}
+
+// The ways on from a day that has been saved.
+pub view Onward() {
+  tomorrow = game.saga.tomorrow()
+  is_weeks_end = game.saga.today.completes_week()
+
+  if is_weeks_end {
+    <button class.primary={tomorrow is none} on.click={chronicle.open()}>
+      "Read the chronicle"
+    </button>
+  }
+  if tomorrow is some(weekday) {
+    <button class="primary" on.click={game.go_to_bed()}>
+      if is_weeks_end { "On to the second week" } else { "On to {weekday.title}" }
+    </button>
   }
 }
 

@@ -1,4 +1,4 @@
-// The seven mornings: what is foretold, who is where, and what you have to work with.
+// The mornings: what is foretold, who is where, and what you have to work with.
 import json { Json }
 import ./cast { Figure }
 import ./house { Room }
@@ -32,11 +32,20 @@ pub data Morning {
 pub fn morning_of(weekday: Weekday) -> Morning { mornings[Int(weekday)] }
 
 // So the earlier prophecy, which wins a tie, is also the higher one on the page.
-test "the week has each prophecy once, in the order of their table" {
+test "the mornings have each prophecy once, in the order of their table" {
   expect mornings.flat_map(morning => morning.prophecies) == Prophecy.all
 }
 
-const mornings: List<Morning> = [monday, tuesday, wednesday, thursday, friday, saturday, sunday]
+const mornings: List<Morning> = [
+  monday,
+  tuesday,
+  wednesday,
+  thursday,
+  friday,
+  saturday,
+  sunday,
+  second_monday,
+]
 
 const monday = Morning {
   prophecies: [:golden_one],
@@ -125,6 +134,16 @@ const sunday = Morning {
   honor: :house,
 }
 
+const second_monday = Morning {
+  prophecies: [:golden_unseen],
+  errands: 4,
+  rooms: [
+    (:heir, :nursery), (:toast, :kitchen), (:lord, :dining), (:cat, :dining), (:goose, :dining),
+    (:pudding, :dining),
+  ],
+  stubborn: [:lord],
+}
+
 // A prophecy leaves its own description on someone, which later prophecies can then use.
 pub type Legacy = on_subject(Mark) | on_witness(Mark)
 
@@ -150,4 +169,5 @@ pub table standing_threat(prophecy: Prophecy) -> Event {
   :ruin             => Event { mishap: :house_collapses, witness: :lord }
   :admiral_buried   => Event { mishap: :uncle_buried, witness: :dowager }
   :raised_up        => Event { mishap: :uncle_ascends, witness: :dowager }
+  :golden_unseen    => Event { mishap: :heir_falls, witness: none }
 }

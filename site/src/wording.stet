@@ -4,7 +4,7 @@ import ./day { Answer, Day, Move, legacy_left_by }
 import ./fate { Household }
 import ./house { Room }
 import ./lore { gist, omens_of, provenance }
-import ./marks { Bearer, Ledger, Mark, birthright }
+import ./marks { Bearer, Ledger, Mark, Weekday, birthright }
 import ./mishaps { Mishap }
 import ./prophecy { Event, Match, Phrase, Prophecy }
 
@@ -61,10 +61,16 @@ pub fn numeral_of(prophecy: Prophecy, day: Day) -> Str? {
   numerals[day.prophecies.find(prophecy) else panic("it's one of today's prophecies")]
 }
 
+// What today or an earlier day is called today.
+pub fn day_name(weekday: Weekday, today: Weekday) -> Text {
+  if weekday.week == today.week { weekday.title } else { "last {weekday.title}" }
+}
+
 // Why a mark is true of its bearer.
-pub fn reason(bearer: Bearer, mark: Mark, ledger: Ledger) -> Text {
+pub fn reason(bearer: Bearer, mark: Mark, ledger: Ledger, today: Weekday) -> Text {
   match ledger.date_of(bearer, mark) {
-    some(weekday) => "{provenance(mark)} on {weekday.title}"
+    some(weekday) if weekday.week == today.week => "{provenance(mark)} on {weekday.title}"
+    some(weekday) => "{provenance(mark)} {day_name(weekday, today)}"
     none => birthright(bearer, mark) else panic("a mark is either bestowed or a birthright")
   }
 }
@@ -105,7 +111,8 @@ pub fn describe_answer(answer: Answer, ledger: Ledger) -> Text {
 // One phrase of a prophecy, what answered it, and why that counts.
 pub data Gloss { key words: Text, answer: Text, why: Text }
 
-pub fn glosses(found: Match) -> List<Gloss> {
+// `weekday` is the day of the match.
+pub fn glosses(found: Match, weekday: Weekday) -> List<Gloss> {
   mishap = found.event.mishap
   found.prophecy.phrases().map(phrase => {
     words = words_of(phrase)
@@ -115,7 +122,7 @@ pub fn glosses(found: Match) -> List<Gloss> {
       :subject(mark) | :place(mark) | :witness(mark) => Gloss {
         words,
         answer: bearer_name(bearer, found.ledger),
-        why: reason(bearer, mark, found.ledger),
+        why: reason(bearer, mark, found.ledger, weekday),
       }
     }
   })

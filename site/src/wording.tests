@@ -20,7 +20,7 @@ test "a match is glossed phrase by phrase" {
   ledger.bestow(:room(:nursery), :foreign, :thursday)
   found = Match.of(:admiral_trampled, Event { mishap: :duck_trodden, witness: :heir }, ledger)
     else panic("it fits")
-  expect glosses(found).map(gloss => "{gloss.words} = {gloss.answer} ({gloss.why})") == [
+  expect glosses(found, :thursday).map(gloss => "{gloss.words} = {gloss.answer} ({gloss.why})") == [
     "An admiral = the toy duck (you gave it a commission on Tuesday)",
     "shall be trampled underfoot = is stepped on, with a squeak (in the Nursery)",
     "on foreign soil = the Nursery (you ceded it to France on Thursday)",

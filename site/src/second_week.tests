@@ -1,0 +1,80 @@
+// Going on to the second week, and back from it.
+import json
+import test_tabs { BrowserTab, css, open_blank_tab, wait }
+import ./helpers { open_after, pick_up, winning_days }
+import ./annals
+
+with test_tabs
+
+// As the game wrote it when it had only one week.
+const won_week = `[[{"chore":"toast_bread"},{"send":["toast","dining"]},{"send":["lord","dining"]},"wait"],[{"honor":{"figure":"duck"}},{"send":["heir","bathroom"]},"wait","wait","wait"],[{"honor":{"figure":"cat"}},"wait",{"send":["cat","kitchen"]},{"chore":"crown_egg"},{"send":["egg","dining"]},"wait","wait"],[{"honor":{"room":"nursery"}},"wait","wait",{"send":["heir","nursery"]},"wait","wait","wait"],[{"send":["cat","nursery"]},"wait","wait","wait",{"chore":"peg_sock"},{"send":["cat","garden"]},"wait"],[{"chore":"date_pudding"},{"send":["heir","dining"]},"wait",{"honor":{"figure":"pudding"}},{"send":["egg","dining"]}],[{"honor":{"figure":"cards"}},"wait","wait","wait",{"send":["toast","dining"]},"wait","wait","wait",{"send":["duck","garden"]},"wait","wait"]]`
+
+fn row_of_days(tab: BrowserTab) -> Text { tab.texts(css("nav > *")).join(" ") }
+
+test "a week that was won before there was a second is still won, and leads on to it" {
+  tab = open_blank_tab()
+  tab.store(:local, "week", won_week)
+  tab.visit("/")
+  expect tab.count(css("dialog")) == 0
+    and tab.texts(css(".evening p")) == [
+      "Thirteen prophecies have come true to the letter, and the Thrupps have had a quiet week.",
+    ]
+  expect tab.texts(css(".evening button")) == ["Read the chronicle", "On to the second week"]
+  expect row_of_days(tab) == "First week Mon Tue Wed Thu Fri Sat Sun"
+  bestowals = tab.texts(css(".bestowals li"))
+
+  tab.click("On to the second week")
+  tab.reload()
+  expect tab.texts(css(".dateline h2")) == ["Monday: Not in Front of the Pudding"]
+  expect tab.texts(css(".week")) == ["Second week"] and tab.texts(css("[aria-current]")) == ["Mon"]
+  expect tab.count(css(".day.past")) == 0
+  expect tab.texts(css(".bestowals li")) == bestowals and bestowals.size == 8
+}
+
+test "a Sunday that's unsettled or lost doesn't lead on" {
+  tab = open_after(6)
+  expect not tab.is_visible("On to the second week")
+  tab.click("Let fate run")
+  wait(10s)
+  expect tab.texts(css("dialog h2")) == ["Fate has its way"]
+  expect not tab.is_visible("On to the second week")
+  tab.press("escape")
+  expect tab.texts(css(".evening button")) == ["Begin Sunday again"]
+}
+
+test "what was bestowed in the first week is dated from the second" {
+  tab = open_after(7)
+  pick_up(tab, "cat")
+  expect tab.texts(css(".facts li")) == [
+    "Master of the House (you signed over the deeds last Wednesday)",
+    "Departed (it was carried out feet first last Wednesday)",
+    "In mourning (ever since the tragedy last Friday)",
+  ]
+}
+
+test "the chronicle keeps the first week's ending, and dates each match from its own day" {
+  tab = open_after(7, moves: winning_days[7])
+  tab.click("Chronicle")
+  expect tab.texts(css(".book h3 small"))[6..] == ["Sunday", "The second Monday"]
+  expect tab.texts(css(".book section:nth-of-type(7) + .epilogue")) == [annals.epilogue(:first)]
+  for (chapter, date) in [(1, "on Monday"), (8, "last Monday")] {
+    tab.click(css(".book section:nth-of-type({chapter}) summary"))
+    expect tab.texts(css(".book section:nth-of-type({chapter}) dd small"))[0]
+      == "you had it toasted {date}"
+  }
+}
+
+test "the chronicle leads back to the first week, and the second is then gone" {
+  tab = open_after(7, moves: winning_days[7])
+  tab.click("Chronicle")
+  tab.click("Return to last Saturday morning")
+  tab.click("Tear out the pages")
+  expect tab.texts(css(".week")) == ["First week"] and tab.texts(css("[aria-current]")) == ["Sat"]
+  pick_up(tab, "pudding")
+  expect tab.is_visible("Name it Master of the House") and tab.count(css(".facts .mark")) == 0
+  expect tab.stored(:local, "week") == json.encode(winning_days[..5] + [[]])
+  tab.click("Chronicle")
+  expect tab.texts(css(".book h3 small"))
+    == ["Monday", "Tuesday", "Wednesday", "Thursday", "Friday"]
+  expect tab.count(css(".epilogue")) == 0
+}
