@@ -5,7 +5,7 @@ import ./day { Day, Move }
 import ./house { Room }
 import ./marks { Bearer, Mark }
 import ./mishaps { Mishap }
-import ./prophecy { Prophecy }
+import ./prophecy { Event, Prophecy }
 import ./week { Chore }
 
 // These are rough costs in steps: of a mark that has yet to be bestowed, and of one that can't be.
@@ -80,6 +80,7 @@ fn is_concerned(day: Day, figure: Figure) -> Bool {
   day.household.pending.any(prophecy => {
     ledger.is_true(:figure(figure), prophecy.subject)
       or (prophecy.witness is some(mark) and ledger.is_true(:figure(figure), mark))
+      or (prophecy.unseen is some(mark) and ledger.is_true(:figure(figure), mark))
   })
 }
 
@@ -89,7 +90,7 @@ fn trouble(day: Day) -> Int {
   household = day.household
   danger = household.readings()
     .filter(reading => reading.is_grim())
-    .map(reading => household.steps(reading.event))
+    .map(reading => household.steps(reading))
   work = household.pending.sum(prophecy => work_for(day, prophecy))
   work + safe_distance - min(danger.min() else safe_distance, safe_distance)
 }
@@ -103,7 +104,8 @@ fn work_for(day: Day, prophecy: Prophecy) -> Int {
     var work = household.doors(mishap.subject, mishap.room) + household.omens_left(mishap) + 1
     work += cost_to_mark(day, :figure(mishap.subject), prophecy.subject)
     if prophecy.place is some(mark) { work += cost_to_mark(day, :room(mishap.room), mark) }
-    if prophecy.witness is some(mark) { work += cost_to_witness(day, mishap, mark) }
+    if prophecy.witness is not none { work += cost_to_witness(day, prophecy, mishap) }
+    work += prophecy.onlookers(mishap, household.ledger, household.rooms).size
     least = min(least, work)
   }
 
@@ -116,12 +118,14 @@ fn cost_to_mark(day: Day, bearer: Bearer, mark: Mark) -> Int {
   if has_chore or day.honor == mark { bestowal_cost } else { hopeless }
 }
 
-fn cost_to_witness(day: Day, mishap: Mishap, mark: Mark) -> Int {
+fn cost_to_witness(day: Day, prophecy: Prophecy, mishap: Mishap) -> Int {
+  ledger = day.household.ledger
   var least = bestowal_cost
   for figure, _ in day.household.rooms {
-    if figure != mishap.subject and day.household.ledger.is_true(:figure(figure), mark) {
-      least = min(least, day.household.doors(figure, mishap.room))
-    }
+    event = Event { mishap, witness: figure }
+    if prophecy.witness is some(mark) and not event.answers(:witness(mark), ledger) { continue }
+    if prophecy.unseen is some(mark) and not event.answers(:unseen(mark), ledger) { continue }
+    least = min(least, day.household.doors(figure, mishap.room))
   }
 
   least

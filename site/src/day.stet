@@ -184,7 +184,7 @@ fn Day.give_fate_a_step(edit self) -> Answer {
 
   proof is_threatened(self, @household.pending[0])
   reading = @household.favored() else panic("every prophecy has a grim reading")
-  step = @household.pursue(reading.event)
+  step = @household.pursue(reading)
   if step == :strike { @strike(reading) }
   Answer { reading, step }
 }
@@ -198,7 +198,7 @@ pub proof fn is_threatened(day: Day, prophecy: Prophecy) {
 
 // A mishap discharges every prophecy that it matches, as seen by those who are in the room.
 fn Day.strike(edit self, chosen: Reading) {
-  proved require is_fates_choice(chosen, @household) and is_at_hand(chosen.event, @household)
+  proved require is_fates_choice(chosen, @household) and is_at_hand(chosen, @household)
   claim comes_to_pass(old self, chosen, self)
   claim @errands_left == old @errands_left and @honor == old @honor
 
@@ -232,14 +232,15 @@ fn Day.strike(edit self, chosen: Reading) {
     }
 
     invariant every earlier in readings[..done] {
-      if earlier.event.mishap == mishap and is_at_hand(earlier.event, scene) {
+      if earlier.event.mishap == mishap and is_at_hand(earlier, scene) {
         not @household.pending.has(earlier.prophecy)
       }
     }
 
-    is_here = reading.event.mishap == mishap and scene.steps(reading.event) == 1
+    is_here = reading.event.mishap == mishap and scene.steps(reading) == 1
     if is_here and @household.pending.has(reading.prophecy) {
-      found = Match.of(reading.prophecy, reading.event, scene.ledger) else panic("a reading fits")
+      found = Match.of(reading.prophecy, reading.event, scene.ledger, scene.rooms)
+        else panic("a reading fits")
       discharge(edit @household, found, @weekday)
       @matches.push(found)
     }

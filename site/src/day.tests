@@ -71,7 +71,7 @@ test "after any errands, the favored count is never too hopeful and the day ends
     reading = day.household.favored() else panic("fate always has a reading")
     expect day.household.rivals(none).has(reading)
     var steps = 1
-    promised = day.household.steps(reading.event)
+    promised = day.household.steps(reading)
     while day.play(:wait)?.step != :strike { steps += 1 }
     expect steps <= promised
   }
@@ -96,7 +96,8 @@ fn absentees(prophecy: Prophecy, household: Household) -> List<Bearer> {
   prophecy.phrases().flat_map(phrase => {
     household.ledger.entries
       .filter(
-        entry => phrase is :subject(mark) | :place(mark) | :witness(mark) and entry.mark == mark
+        entry => phrase is :subject(mark) | :place(mark) | :witness(mark) | :unseen(mark)
+          and entry.mark == mark
       )
       .map(entry => entry.bearer)
       .filter(bearer => not household.suspects(phrase).has(bearer))

@@ -3,7 +3,7 @@ import ./cast { Figure }
 import ./house { Room, distance, toward }
 import ./marks { Bearer, Ledger }
 import ./mishaps { Mishap }
-import ./prophecy { Event, Phrase, Prophecy, fulfills }
+import ./prophecy { Event, Phrase, Prophecy, fulfills, is_onlooker }
 
 // All that fate goes by.
 pub data Household {
@@ -33,9 +33,10 @@ pub spec fn is_open(reading: Reading, household: Household) -> Bool {
     and if event.witness is some(witness) { household.rooms.has(witness) }
 }
 
-// A step for each door that the subject and the witness must pass, one for each omen that hasn't
-// been seen, and one for the deed.
-pub spec fn steps_needed(event: Event, household: Household) -> Int {
+// A step for each door that the subject and the witness must pass, one for each onlooker, one for
+// each omen that hasn't been seen, and one for the deed.
+pub spec fn steps_needed(reading: Reading, household: Household) -> Int {
+  event = reading.event
   mishap = event.mishap
   seen = min(household.omens_seen.count(omen => omen == mishap), mishap.omens)
   for_subject = doors_between(mishap.subject, mishap.room, household)
@@ -44,19 +45,26 @@ pub spec fn steps_needed(event: Event, household: Household) -> Int {
     none => 0
   }
 
-  for_subject + for_witness + (mishap.omens - seen) + 1
+  onlookers = Figure.all.count(figure => looks_on(figure, reading, household))
+  for_subject + for_witness + onlookers + (mishap.omens - seen) + 1
+}
+
+pub spec fn looks_on(figure: Figure, reading: Reading, household: Household) -> Bool {
+  is_onlooker(figure, reading.prophecy, reading.event.mishap, household.ledger, household.rooms)
 }
 
 spec fn doors_between(figure: Figure, room: Room, household: Household) -> Int {
   distance(household.rooms.get(figure) else room, room)
 }
 
-// The subject and the witness are both in the mishap's room, and all of its omens have been seen.
-pub spec fn is_at_hand(event: Event, household: Household) -> Bool {
-  mishap = event.mishap
+// The subject and the witness are both in the mishap's room, no onlooker is, and all of its omens
+// have been seen.
+pub spec fn is_at_hand(reading: Reading, household: Household) -> Bool {
+  mishap = reading.event.mishap
   household.rooms.get(mishap.subject) == mishap.room
     and household.omens_seen.count(omen => omen == mishap) >= mishap.omens
-    and if event.witness is some(witness) { household.rooms.get(witness) == mishap.room }
+    and every figure: Figure { not looks_on(figure, reading, household) }
+    and if reading.event.witness is some(witness) { household.rooms.get(witness) == mishap.room }
 }
 
 // Whether a reading fits its prophecy, and everyone that it needs is at home.
@@ -118,8 +126,8 @@ fn Household.readings_by(self, prophecy: Prophecy, mishap: Mishap) -> List<Readi
   }
 
   var found = List<Reading>()
-  unseen = Reading { prophecy, event: Event { mishap, witness: none } }
-  if @allows(unseen) { found.push(unseen) }
+  alone = Reading { prophecy, event: Event { mishap, witness: none } }
+  if @allows(alone) { found.push(alone) }
   for witness, _ in @rooms {
     invariant every other: Figure {
       spec earlier = Reading { prophecy, event: Event { mishap, witness: other } }
@@ -149,19 +157,24 @@ pub fn Household.omens_left(self, mishap: Mishap) -> Int {
   max(0, mishap.omens - @omens_seen.count(seen => seen == mishap))
 }
 
-// There's a step for each door, one for each omen, and one for the mishap itself.
-pub fn Household.steps(self, event: Event) -> Int {
-  claim result == steps_needed(event, self)
+pub fn Household.onlookers(self, reading: Reading) -> List<Figure> {
+  reading.prophecy.onlookers(reading.event.mishap, @ledger, @rooms)
+}
+
+// There's a step for each door, each onlooker and each omen, and one for the mishap itself.
+pub fn Household.steps(self, reading: Reading) -> Int {
+  claim result == steps_needed(reading, self)
   claim result >= 1
 
-  room = event.mishap.room
-  @doors(event.mishap.subject, room) + @doors(event.witness, room) + @omens_left(event.mishap) + 1
+  Event { mishap, witness } = reading.event
+  doors = @doors(mishap.subject, mishap.room) + @doors(witness, mishap.room)
+  doors + @onlookers(reading).size + @omens_left(mishap) + 1
 }
 
 // Fate prefers the reading that needs fewer steps, and in a tie, the grim one. After that it goes
 // by the tables: the earlier prophecy, then the earlier mishap, and then the earlier witness.
 pub spec fn is_preferred(one: Reading, other: Reading, household: Household) -> Bool {
-  (steps, other_steps) = (steps_needed(one.event, household), steps_needed(other.event, household))
+  (steps, other_steps) = (steps_needed(one, household), steps_needed(other, household))
   (mishap, other_mishap) = (one.event.mishap, other.event.mishap)
   if steps != other_steps { return steps < other_steps }
   if mishap.is_grim != other_mishap.is_grim { return mishap.is_grim }
@@ -184,7 +197,7 @@ pub spec fn is_fates_choice(chosen: Reading, household: Household) -> Bool {
 pub fn Household.rank(self, reading: Reading) -> (Int, Bool, Int, Int, Int) {
   event = reading.event
   witness = event.witness.map(figure => Int(figure)) else -1
-  (@steps(event), not reading.is_grim(), Int(reading.prophecy), Int(event.mishap), witness)
+  (@steps(reading), not reading.is_grim(), Int(reading.prophecy), Int(event.mishap), witness)
 }
 
 pub fn Household.favored(self) -> Reading? {
@@ -193,9 +206,9 @@ pub fn Household.favored(self) -> Reading? {
   claim if result is some(chosen) {
     is_open(chosen, self) and every other: Reading {
       if is_open(other, self) {
-        steps_needed(chosen.event, self) <= steps_needed(other.event, self)
+        steps_needed(chosen, self) <= steps_needed(other, self)
           and if other.event.mishap.is_grim and not chosen.event.mishap.is_grim {
-            steps_needed(chosen.event, self) < steps_needed(other.event, self)
+            steps_needed(chosen, self) < steps_needed(other, self)
           }
       }
     }
@@ -244,12 +257,12 @@ pub fn Household.rivals(self, prophecy: Prophecy?) -> List<Reading> {
   [true, false].filter_map(is_grim => @nearest(prophecy, is_grim))
 }
 
-// Everyone and everything in the house that could answer a phrase, taken by itself.
+// Everyone and everything in the house that a phrase could mean, taken by itself.
 pub fn Household.suspects(self, phrase: Phrase) -> List<Bearer> {
   figures = match phrase {
     :place(mark) =>
       return Room.all.map(room => Bearer.room(room)).filter(room => @ledger.is_true(room, mark))
-    :subject(mark) | :witness(mark) =>
+    :subject(mark) | :witness(mark) | :unseen(mark) =>
       @rooms.keys().filter(figure => @ledger.is_true(:figure(figure), mark))
     :deed(deed) =>
       @rooms.keys().filter(figure => @prospects(figure).any(mishap => mishap.deed == deed))
@@ -268,60 +281,91 @@ pub fn Household.prospects(self, figure: Figure) -> List<Mishap> {
 }
 
 // `number` counts a mishap's omens from 0.
-pub type Step = walk(figure: Figure, to: Room) | omen(number: Int) | strike
+pub type Step =
+  | walk(figure: Figure, to: Room)
+  | show_out(figure: Figure, to: Room)
+  | omen(number: Int)
+  | strike
 
-// Fate has come one step nearer to an event, and has done nothing else. Either one of the event's
-// figures has passed through one door, or its next omen has been seen.
-pub spec fn is_one_step(before: Household, event: Event, step: Step, after: Household) -> Bool {
+// Fate has come one step nearer to a reading, and has done nothing else. Either one of its figures
+// has passed through one door, or its first onlooker has been shown out once they're both there, or
+// its next omen has been seen once the onlookers have gone too.
+pub spec fn is_one_step(before: Household, reading: Reading, step: Step, after: Household) -> Bool {
+  Event { mishap, witness } = reading.event
+  are_gathered = doors_between(mishap.subject, mishap.room, before) == 0
+    and if witness is some(figure) { doors_between(figure, mishap.room, before) == 0 }
   is_as_told = match step {
-    :walk(figure, to) => (figure == event.mishap.subject or event.witness == figure)
+    :walk(figure, to) => (figure == mishap.subject or witness == figure)
       and before.rooms.get(figure) is some(from)
       and from.adjoins(to)
       and after.rooms.get(figure) == to
       and after.omens_seen == before.omens_seen
-    :omen(number) => number == before.omens_seen.count(omen => omen == event.mishap)
-      and number < event.mishap.omens
-      and after.omens_seen == before.omens_seen + [event.mishap]
+    :show_out(figure, to) => are_gathered
+      and looks_on(figure, reading, before)
+      and every other: Figure {
+        if looks_on(other, reading, before) { Int(figure) <= Int(other) }
+      }
+      and to == mishap.room.way_out()
+      and after.rooms.get(figure) == to
+      and after.omens_seen == before.omens_seen
+    :omen(number) => are_gathered
+      and every figure: Figure { not looks_on(figure, reading, before) }
+      and number == before.omens_seen.count(omen => omen == mishap)
+      and number < mishap.omens
+      and after.omens_seen == before.omens_seen + [mishap]
     :strike => false
   }
 
   is_as_told
-    and steps_needed(event, after) == steps_needed(event, before) - 1
+    and steps_needed(reading, after) == steps_needed(reading, before) - 1
     and after.ledger == before.ledger
     and after.pending == before.pending
     and after.spent == before.spent
     and every figure: Figure {
-      (step is :walk(walker, _) and walker == figure)
+      (step is :walk(walker, _) | :show_out(walker, _) and walker == figure)
         or after.rooms.get(figure) == before.rooms.get(figure)
     }
 }
 
-// Fate fetches the subject, then the witness, then shows the omens. All that changes the household.
-// The last step, the mishap itself, is left to the caller.
-pub fn Household.pursue(edit self, event: Event) -> Step {
-  require event.witness != some(event.mishap.subject)
-  claim (result == :strike) == (steps_needed(event, old self) == 1)
+// Fate fetches the subject, then the witness, then shows the onlookers out, and then shows the
+// omens. All that changes the household. The last step, the mishap itself, is left to the caller.
+pub fn Household.pursue(edit self, reading: Reading) -> Step {
+  proved require is_open(reading, self)
+  claim (result == :strike) == (steps_needed(reading, old self) == 1)
   claim if result == :strike {
     identical(self, old self)
   } else {
-    is_one_step(old self, event, result, self)
+    is_one_step(old self, reading, result, self)
   }
 
-  // No step brings any event more than one nearer, so none can happen sooner than its count says.
-  claim every other: Event {
-    if other.witness != some(other.mishap.subject) {
+  // No step brings any reading more than one nearer, so none can happen sooner than its count says.
+  claim every other: Reading {
+    if has_one_part_each(other, old self) {
       steps_needed(other, self) >= steps_needed(other, old self) - 1
     }
   }
 
-  mishap = event.mishap
+  Event { mishap, witness } = reading.event
   if @fetch(mishap.subject, mishap.room) is some(step) { return step }
-  if event.witness is some(witness) and @fetch(witness, mishap.room) is some(step) { return step }
+  if witness is some(figure) and @fetch(figure, mishap.room) is some(step) { return step }
+  if @onlookers(reading).first() is some(onlooker) {
+    @rooms[onlooker] = mishap.room.way_out()
+    return :show_out(onlooker, mishap.room.way_out())
+  }
 
   left = @omens_left(mishap)
   if left == 0 { return :strike }
   @omens_seen.push(mishap)
   :omen(mishap.omens - left)
+}
+
+// The witness isn't also the subject, or someone who mustn't see. That's so of every open reading.
+spec fn has_one_part_each(reading: Reading, household: Household) -> Bool {
+  witness = reading.event.witness else return true
+  witness != reading.event.mishap.subject
+    and if reading.prophecy.unseen is some(mark) {
+      not household.ledger.is_true(:figure(witness), mark)
+    }
 }
 
 // Brings a figure one door nearer to a room, unless it's there already.

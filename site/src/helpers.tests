@@ -21,7 +21,7 @@ pub const winning_days: List<List<Move>> = [
     :honor(:figure(:cards)), :wait, :wait, :wait, :send(:toast, :dining), :wait, :wait, :wait,
     :send(:duck, :garden), :wait, :wait,
   ],
-  [:send(:toast, :dining), :wait],
+  [:send(:pudding, :hall), :send(:cat, :hall), :send(:toast, :dining), :wait, :wait],
 ]
 
 // The same days, but it's Sir Hugo who sees the toast cut on Friday, and is left in mourning.

@@ -52,6 +52,18 @@ pub fn toward(from: Room, to: Room) -> Room {
     else panic("every room can be reached")
 }
 
+// Where an onlooker is shown out to.
+pub fn Room.way_out(self) -> Room {
+  claim @adjoins(result)
+  claim if self == :hall {
+    result == :kitchen
+  } else {
+    distance(result, :hall) < distance(self, :hall)
+  }
+
+  @inward else :kitchen
+}
+
 // Every room on the way, including both ends.
 pub fn route(from: Room, to: Room) -> List<Room> {
   var rooms: List<Room> = [from], here = from

@@ -102,6 +102,7 @@ fn Model.ways(self) -> List<Way> {
       if prophecy.witness is none { ways.push(Way { prophecy, mishap, witness: none }) }
       for witness in Figure.all {
         if witness == subject or not @rooms.has(witness) { continue }
+        if prophecy.unseen is some(mark) and @bears(:figure(witness), mark) { continue }
         if prophecy.witness is some(mark) and @bears(:figure(witness), mark) {
           ways.push(Way { prophecy, mishap, witness })
         }
@@ -117,7 +118,16 @@ fn Model.agenda(self, way: Way) -> List<Task> {
   var tasks = List<Task>()
   for figure in [some(way.mishap.subject), way.witness].filter_map(walker => walker) {
     rooms = walk(@rooms[figure], way.mishap.room) else panic("every room can be reached")
-    tasks += rooms.map(room => Task.walk(figure, room))
+    tasks += rooms.map(next => Task.walk(figure, next))
+  }
+
+  room = way.mishap.room
+  for figure in Figure.all {
+    if figure == way.mishap.subject or @rooms.get(figure) != room { continue }
+    if way.prophecy.unseen is some(mark) and @bears(:figure(figure), mark) {
+      exit = walk(room, if room == :hall { :kitchen } else { :hall })
+      tasks.push(:walk(figure, exit?.first() else panic("every room has a way out")))
+    }
   }
 
   for _ in @omens.count(seen => seen == way.mishap)..way.mishap.omens { tasks.push(:omen) }

@@ -1,26 +1,27 @@
 // Prophecies, and what it takes for one event to match all of a prophecy's phrases.
 import ./cast { Figure }
+import ./house { Room }
 import ./marks { Bearer, Ledger, Mark }
 import ./mishaps { Deed, Mishap }
 
-pub table Prophecy | subject: Mark | deed: Deed | place: Mark? | witness: Mark? {
-  golden_one       | :golden       | :fall      | none         | :master
-  admiral_sinks    | :admiral      | :sink      | none         | :youngest
-  crowned_head     | :crowned      | :behead    | none         | :master
-  feet_first       | :master       | :carry_out | none         | none
-  pale_one         | :pale         | :expire    | :foreign     | none
-  admiral_trampled | :admiral      | :trample   | :foreign     | :youngest
-  the_knife        | :fallen       | :cut       | none         | :departed
-  last_of_line     | :last_of_line | :snatch    | none         | :mourner
-  eldest_burns     | :eldest       | :burn      | none         | :youngest
-  master_burns     | :master       | :burn      | none         | :crowned
-  ruin             | :house        | :collapse  | :foreign     | :master
-  admiral_buried   | :admiral      | :bury      | none         | :crowned
-  raised_up        | :fallen       | :ascend    | none         | :mourner
-  golden_unseen    | :golden       | :fall      | none         | none
+pub table Prophecy | subject: Mark | deed: Deed | place: Mark? | witness: Mark? | unseen: Mark? {
+  golden_one       | :golden       | :fall      | none         | :master        | none
+  admiral_sinks    | :admiral      | :sink      | none         | :youngest      | none
+  crowned_head     | :crowned      | :behead    | none         | :master        | none
+  feet_first       | :master       | :carry_out | none         | none           | none
+  pale_one         | :pale         | :expire    | :foreign     | none           | none
+  admiral_trampled | :admiral      | :trample   | :foreign     | :youngest      | none
+  the_knife        | :fallen       | :cut       | none         | :departed      | none
+  last_of_line     | :last_of_line | :snatch    | none         | :mourner       | none
+  eldest_burns     | :eldest       | :burn      | none         | :youngest      | none
+  master_burns     | :master       | :burn      | none         | :crowned       | none
+  ruin             | :house        | :collapse  | :foreign     | :master        | none
+  admiral_buried   | :admiral      | :bury      | none         | :crowned       | none
+  raised_up        | :fallen       | :ascend    | none         | :mourner       | none
+  golden_unseen    | :golden       | :fall      | none         | none           | :master
 }
 
-pub type Phrase = subject(Mark) | deed(Deed) | place(Mark) | witness(Mark)
+pub type Phrase = subject(Mark) | deed(Deed) | place(Mark) | witness(Mark) | unseen(Mark)
 
 // The page prints a prophecy from these, so its words can't differ from what is judged.
 pub fn Prophecy.phrases(self) -> List<Phrase> {
@@ -30,20 +31,22 @@ pub fn Prophecy.phrases(self) -> List<Phrase> {
       :deed(deed) => deed == @deed
       :place(mark) => @place == mark
       :witness(mark) => @witness == mark
+      :unseen(mark) => @unseen == mark
     }
   }
 
   var phrases: List<Phrase> = [:subject(@subject), :deed(@deed)]
   if @place is some(mark) { phrases.push(:place(mark)) }
   if @witness is some(mark) { phrases.push(:witness(mark)) }
+  if @unseen is some(mark) { phrases.push(:unseen(mark)) }
   phrases
 }
 
 // One mishap, and whoever is counted as seeing it.
 pub data Event { mishap: Mishap, witness: Figure? }
 
-// What it takes to fulfill a prophecy. This is the rule that the code below is held to, so it calls
-// none of that code.
+// What it takes to fulfill a prophecy, once there's no onlooker. This and `is_onlooker` are the
+// rule that the code below is held to, so they call none of that code.
 pub spec fn fulfills(event: Event, prophecy: Prophecy, ledger: Ledger) -> Bool {
   mishap = event.mishap
   is_in_place = if prophecy.place is some(mark) { ledger.is_true(:room(mishap.room), mark) }
@@ -53,15 +56,55 @@ pub spec fn fulfills(event: Event, prophecy: Prophecy, ledger: Ledger) -> Bool {
       and ledger.is_true(:figure(witness), mark)
   }
 
+  may_be_unseen = if prophecy.unseen is some(mark) and event.witness is some(witness) {
+    not ledger.is_true(:figure(witness), mark)
+  }
+
   ledger.is_true(:figure(mishap.subject), prophecy.subject)
     and mishap.deed == prophecy.deed
     and is_in_place
     and is_seen
+    and may_be_unseen
 }
 
-// Nobody is a witness to their own mishap.
+// Someone other than the mishap's subject, who is in its room and mustn't see it.
+pub spec fn is_onlooker(
+  figure: Figure,
+  prophecy: Prophecy,
+  mishap: Mishap,
+  ledger: Ledger,
+  rooms: Map<Figure, Room>,
+) -> Bool {
+  prophecy.unseen is some(mark)
+    and ledger.is_true(:figure(figure), mark)
+    and figure != mishap.subject
+    and rooms.get(figure) == mishap.room
+}
+
+// In the order of the cast, which is the order in which fate shows them out.
+pub fn Prophecy.onlookers(
+  self,
+  mishap: Mishap,
+  ledger: Ledger,
+  rooms: Map<Figure, Room>,
+) -> List<Figure> {
+  claim result == Figure.all.filter(figure => is_onlooker(figure, self, mishap, ledger, rooms))
+
+  mark = @unseen else return []
+  Figure.all.filter(figure => {
+    rooms.get(figure) == mishap.room
+      and figure != mishap.subject
+      and ledger.is_true(:figure(figure), mark)
+  })
+}
+
+// Nobody is a witness to their own mishap, or to one that they mustn't see. This goes by the ledger
+// alone, since anyone else who mustn't see it can be shown out.
 pub fn Event.answers(self, phrase: Phrase, ledger: Ledger) -> Bool {
   claim if phrase is :deed(deed) { result == (@mishap.deed == deed) }
+  claim if phrase is :unseen(mark) {
+    result == if @witness is some(witness) { not ledger.is_true(:figure(witness), mark) }
+  }
 
   // A description is answered just when whoever is shown beside it really bears it.
   claim if phrase is :subject(mark) | :place(mark) | :witness(mark) {
@@ -78,6 +121,7 @@ pub fn Event.answers(self, phrase: Phrase, ledger: Ledger) -> Bool {
     :witness(mark) => @witness is some(witness)
       and witness != @mishap.subject
       and ledger.is_true(:figure(witness), mark)
+    :unseen(mark) => not (@witness is some(witness) and ledger.is_true(:figure(witness), mark))
   }
 }
 
@@ -90,6 +134,7 @@ pub fn Event.fits(self, prophecy: Prophecy, ledger: Ledger) -> Bool {
   if not @answers(:subject(prophecy.subject), ledger) { return false }
   if prophecy.place is some(mark) and not @answers(:place(mark), ledger) { return false }
   if prophecy.witness is some(mark) and not @answers(:witness(mark), ledger) { return false }
+  if prophecy.unseen is some(mark) and not @answers(:unseen(mark), ledger) { return false }
   true
 }
 
@@ -103,24 +148,64 @@ pub fn Event.bearer_of(self, phrase: Phrase) -> Bearer? {
     :subject(_) | :deed(_) => :figure(@mishap.subject)
     :place(_) => :room(@mishap.room)
     :witness(_) => :figure(try @witness)
+    :unseen(_) => none
   }
 }
 
-// A prophecy and the one event that discharged it, with the ledger as it stood then. No code can
-// make a Match in which a phrase goes unanswered.
+// A prophecy and the one event that discharged it, with the ledger and everyone's rooms as they
+// stood then. No code can make a Match in which a phrase goes unanswered, or that had an onlooker.
 pub type Match {
   pub readonly prophecy: Prophecy,
   pub readonly event: Event,
   pub readonly ledger: Ledger,
+  pub readonly rooms: Map<Figure, Room>,
 }
   claim every phrase in @prophecy.phrases() { @event.answers(phrase, @ledger) }
   claim fulfills(@event, @prophecy, @ledger)
-
-pub fn Match.of(prophecy: Prophecy, event: Event, ledger: Ledger) -> Match? {
-  claim (result is not none) == fulfills(event, prophecy, ledger)
-  claim if result is some(found) {
-    found.prophecy == prophecy and found.event == event and identical(found.ledger, ledger)
+  claim every figure: Figure {
+    not is_onlooker(figure, @prophecy, @event.mishap, @ledger, @rooms)
   }
 
-  if event.fits(prophecy, ledger) { Match { prophecy, event, ledger } } else { none }
+pub fn Match.of(
+  prophecy: Prophecy,
+  event: Event,
+  ledger: Ledger,
+  rooms: Map<Figure, Room>,
+) -> Match? {
+  claim (result is not none)
+    == (fulfills(event, prophecy, ledger) and every figure: Figure {
+      not is_onlooker(figure, prophecy, event.mishap, ledger, rooms)
+    })
+
+  claim if result is some(found) {
+    found.prophecy == prophecy
+      and found.event == event
+      and identical(found.ledger, ledger)
+      and identical(found.rooms, rooms)
+  }
+
+  if not event.fits(prophecy, ledger) { return none }
+  if not prophecy.onlookers(event.mishap, ledger, rooms).is_empty() { return none }
+  Match { prophecy, event, ledger, rooms }
+}
+
+// Where everyone was who mustn't have seen it.
+pub fn Match.alibis(self) -> List<(Figure, Room)> {
+  claim every figure: Figure {
+    every room: Room {
+      result.has((figure, room))
+        == (@prophecy.unseen is some(mark)
+          and @ledger.is_true(:figure(figure), mark)
+          and figure != @event.mishap.subject
+          and @rooms.get(figure) == room)
+    }
+  }
+
+  // None of them was there.
+  claim every (_, room) in result { room != @event.mishap.room }
+
+  mark = @prophecy.unseen else return []
+  Figure.all
+    .filter(figure => figure != @event.mishap.subject and @ledger.is_true(:figure(figure), mark))
+    .filter_map(figure => (figure, try @rooms.get(figure)))
 }

@@ -1,5 +1,5 @@
 fn matches(prophecy: Prophecy, mishap: Mishap, witness: Figure?, ledger: Ledger) -> Bool {
-  Match.of(prophecy, Event { mishap, witness }, ledger) is not none
+  Match.of(prophecy, Event { mishap, witness }, ledger, Map()) is not none
 }
 
 test "the golden one may be the heir, or toast, but not bread" {
@@ -27,4 +27,16 @@ test "nobody is the witness of their own mishap" {
   ledger.bestow(:figure(:egg), :master, :wednesday)
   expect not matches(:crowned_head, :egg_topped, :egg, ledger)
   expect matches(:crowned_head, :egg_topped, :lord, ledger)
+}
+
+test "there's no match with an onlooker in the room, and a match says where each bearer was" {
+  var rooms = Map<Figure, Room>(), ledger = Ledger()
+  for figure in [Figure.pudding, :goose, :heir, :lord] { rooms[figure] = :hall }
+  for figure in [Figure.pudding, :cat] { ledger.bestow(:figure(figure), :master, :saturday) }
+  stairs = Event { mishap: :heir_falls, witness: none }
+  rooms[:lord] = :attic
+  expect Match.of(:golden_unseen, stairs, ledger, rooms) is none
+  rooms[:pudding] = :kitchen
+  expect Match.of(:golden_unseen, stairs, ledger, rooms)?.alibis()
+    == [(Figure.lord, Room.attic), (:pudding, :kitchen)]
 }

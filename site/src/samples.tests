@@ -48,7 +48,7 @@ fn after_discharge(day: Day, ledger: Ledger, prophecy: Prophecy) -> List<Ledger>
   for reading in household.readings() {
     if reading.prophecy != prophecy or reading.is_grim() { continue }
     var after = ledger
-    found = Match.of(prophecy, reading.event, ledger) else panic("a reading fits")
+    found = Match.of(prophecy, reading.event, ledger, Map()) else panic("a reading fits")
     if legacy_left_by(found) is some((figure, mark)) {
       after.bestow(:figure(figure), mark, day.weekday)
     }
@@ -81,12 +81,21 @@ pub fn all_moves() -> List<Move> {
 }
 
 // A permitted move. Wholly random ones would seldom get as far as a harmless match, so this leans
-// toward bestowing, and toward bringing a harmless reading's figures together.
+// toward bestowing, toward bringing a harmless reading's figures together, and toward sending
+// whoever mustn't see a grim one to watch it.
 pub fn likely_move(day: Day, edit rng: Rng) -> Move {
   var helpful = List<Move>()
   for reading in day.household.readings() {
-    if reading.is_grim() { continue }
     mishap = reading.event.mishap
+    if reading.is_grim() {
+      mark = reading.prophecy.unseen else continue
+      for bearer in day.household.suspects(:unseen(mark)) {
+        if bearer is :figure(figure) { helpful.push(:send(figure, mishap.room)) }
+      }
+
+      continue
+    }
+
     helpful.push(:send(mishap.subject, mishap.room))
     if reading.event.witness is some(witness) { helpful.push(:send(witness, mishap.room)) }
   }

@@ -56,15 +56,15 @@ view ReadingRow(reading: Reading, household: Household) {
   is_favored = household.favored() == reading
 
   <div class="reading" class.grim={reading.is_grim()} class.favored={is_favored}>
-    <span class="steps" aria-hidden="true">"{household.steps(reading.event)}"</span>
+    <span class="steps" aria-hidden="true">"{household.steps(reading)}"</span>
     <p>
       <span class="sr-only">
-        "{if reading.is_grim() { "Grim" } else { "Harmless" }}, in {household.steps(reading.event).with_noun("step", "steps")}: "
+        "{if reading.is_grim() { "Grim" } else { "Harmless" }}, in {household.steps(reading).with_noun("step", "steps")}: "
       </span>
       <span class="event">{describe_event(reading.event, household.ledger)}</span>
       <small>
         if is_favored { <strong>"Fate favors this: "</strong> }
-        {reckoning(reading.event, household)}
+        {reckoning(reading, household)}
       </small>
     </p>
   </div>
@@ -75,7 +75,9 @@ pub view Glosses(found: Match, weekday: Weekday) {
   <dl class="phrases glosses">
     for gloss in glosses(found, weekday) {
       <dt>{gloss.words}</dt>
-      <dd><b>{gloss.answer}</b>" "<small>{gloss.why}</small></dd>
+      <dd>
+        for (answer, why) in gloss.answers key answer { <b>{answer}</b>" "<small>{why}</small> }
+      </dd>
     }
   </dl>
 }

@@ -22,7 +22,7 @@ pub data Thread {
 pub fn thread_of(reading: Reading, household: Household) -> Thread {
   claim result.is_favored == is_fates_choice(reading, household)
   claim result.prophecy == reading.prophecy
-  claim result.steps == steps_needed(reading.event, household)
+  claim result.steps == steps_needed(reading, household)
   claim result.room == reading.event.mishap.room and result.is_grim == reading.event.mishap.is_grim
 
   event = reading.event
@@ -58,7 +58,7 @@ pub fn thread_of(reading: Reading, household: Household) -> Thread {
     },
     strands,
     omens: household.omens_left(event.mishap),
-    steps: household.steps(event),
+    steps: household.steps(reading),
   }
 }
 

@@ -9,7 +9,11 @@ test "a thread's pins, its omens and its knot add up to its steps" (
   for move in moves { _ = day.play(move) }
   for reading in day.household.readings() {
     thread = thread_of(reading, day.household)
-    expect thread.strands.sum(strand => strand.pins.size) + thread.omens + 1 == thread.steps
+    expect thread.strands.sum(strand => strand.pins.size)
+        + day.household.onlookers(reading).size
+        + thread.omens
+        + 1
+      == thread.steps
   }
 }
 

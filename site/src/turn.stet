@@ -62,7 +62,7 @@ pub spec fn is_fates_answer(before: Day, answer: Answer, after: Day) -> Bool {
     and if answer.step == :strike {
       comes_to_pass(before, reading, after)
     } else {
-      is_one_step(before.household, reading.event, answer.step, after.household)
+      is_one_step(before.household, reading, answer.step, after.household)
         and is_fates_choice(reading, after.household)
         and after.matches == before.matches
     }
@@ -73,12 +73,12 @@ pub spec fn is_fates_answer(before: Day, answer: Answer, after: Day) -> Bool {
 pub spec fn comes_to_pass(before: Day, reading: Reading, after: Day) -> Bool {
   (scene, mishap) = (before.household, reading.event.mishap)
   ends_all_that_fit = every other: Reading {
-    if is_open(other, scene) and other.event.mishap == mishap and is_at_hand(other.event, scene) {
+    if is_open(other, scene) and other.event.mishap == mishap and is_at_hand(other, scene) {
       not after.household.pending.has(other.prophecy)
     }
   }
 
-  is_at_hand(reading.event, scene)
+  is_at_hand(reading, scene)
     and after.matches.any(
       found => found.prophecy == reading.prophecy and found.event == reading.event
     )
@@ -92,7 +92,10 @@ pub spec fn comes_to_pass(before: Day, reading: Reading, after: Day) -> Bool {
     and after.household.spent == scene.spent + [mishap]
 }
 
-// The match is of what really happened, and goes by what was true at the time.
+// The match is of what really happened, and goes by what was true and who was where at the time.
 pub spec fn is_of_scene(found: Match, mishap: Mishap, scene: Household) -> Bool {
-  found.event.mishap == mishap and is_at_hand(found.event, scene) and found.ledger == scene.ledger
+  found.event.mishap == mishap
+    and is_at_hand(Reading { prophecy: found.prophecy, event: found.event }, scene)
+    and found.ledger == scene.ledger
+    and identical(found.rooms, scene.rooms)
 }

@@ -1,7 +1,7 @@
 // Turns the rules' values into English.
 import ./cast { Figure }
 import ./day { Answer, Day, Move, legacy_left_by }
-import ./fate { Household }
+import ./fate { Household, Reading }
 import ./house { Room }
 import ./lore { gist, omens_of, provenance }
 import ./marks { Bearer, Ledger, Mark, Weekday, birthright }
@@ -46,6 +46,7 @@ pub fn words_of(phrase: Phrase) -> Text {
     :deed(deed) => "shall {deed.words}"
     :place(mark) => "on {mark.words}"
     :witness(mark) => "before {mark.words}"
+    :unseen(mark) => "unseen by {mark.words}"
   }
 }
 
@@ -84,8 +85,9 @@ pub fn describe_event(event: Event, ledger: Ledger) -> Text {
   "{describe_mishap(event.mishap, ledger)}, {whereabouts(event.mishap.room)}{seen}."
 }
 
-// The sum that comes to an event's steps, such as "2 doors for Edmund + 1 omen + the deed".
-pub fn reckoning(event: Event, household: Household) -> Text {
+// The sum that comes to a reading's steps, such as "2 doors for Edmund + 1 omen + the deed".
+pub fn reckoning(reading: Reading, household: Household) -> Text {
+  event = reading.event
   var terms = List<Text>()
   for walker in [some(event.mishap.subject), event.witness] {
     doors = household.doors(walker, event.mishap.room)
@@ -94,6 +96,8 @@ pub fn reckoning(event: Event, household: Household) -> Text {
     }
   }
 
+  onlookers = household.onlookers(reading).size
+  if onlookers > 0 { terms.push(onlookers.with_noun("onlooker", "onlookers")) }
   omens = household.omens_left(event.mishap)
   if omens > 0 { terms.push(omens.with_noun("omen", "omens")) }
   if terms.is_empty() { "only the deed is left" } else { terms.join(" + ") + " + the deed" }
@@ -103,29 +107,32 @@ pub fn describe_answer(answer: Answer, ledger: Ledger) -> Text {
   mishap = answer.reading.event.mishap
   match answer.step {
     :walk(figure, room) => "Fate draws {name_of(figure, ledger)} to the {room.title}."
+    :show_out(figure, room) => "Fate shows {name_of(figure, ledger)} out to the {room.title}."
     :omen(number) => "An omen {whereabouts(mishap.room)}: {omens_of(mishap)[number]}"
     :strike => "{describe_mishap(mishap, ledger)}."
   }
 }
 
-// One phrase of a prophecy, what answered it, and why that counts.
-pub data Gloss { key words: Text, answer: Text, why: Text }
+// One phrase of a prophecy, with each thing that answered it and why that counts.
+pub data Gloss { key words: Text, answers: List<(Text, Text)> }
 
 // `weekday` is the day of the match.
 pub fn glosses(found: Match, weekday: Weekday) -> List<Gloss> {
-  mishap = found.event.mishap
-  found.prophecy.phrases().map(phrase => {
-    words = words_of(phrase)
-    bearer = found.event.bearer_of(phrase) else panic("every phrase of a match is answered")
-    match phrase {
-      :deed(_) => Gloss { words, answer: gist(mishap), why: whereabouts(mishap.room) }
-      :subject(mark) | :place(mark) | :witness(mark) => Gloss {
-        words,
-        answer: bearer_name(bearer, found.ledger),
-        why: reason(bearer, mark, found.ledger, weekday),
-      }
+  found.prophecy.phrases()
+    .map(phrase => Gloss { words: words_of(phrase), answers: answers_to(phrase, found, weekday) })
+}
+
+fn answers_to(phrase: Phrase, found: Match, weekday: Weekday) -> List<(Text, Text)> {
+  (mishap, ledger) = (found.event.mishap, found.ledger)
+  match phrase {
+    :deed(_) => [(gist(mishap), whereabouts(mishap.room))]
+    :subject(mark) | :place(mark) | :witness(mark) => {
+      bearer = found.event.bearer_of(phrase) else panic("every phrase of a match is answered")
+      [(bearer_name(bearer, ledger), reason(bearer, mark, ledger, weekday))]
     }
-  })
+    :unseen(_) => found.alibis()
+      .map(((figure, room)) => (bearer_name(:figure(figure), ledger), whereabouts(room)))
+  }
 }
 
 pub fn describe_legacy(found: Match) -> Text? {
@@ -136,7 +143,7 @@ pub fn describe_legacy(found: Match) -> Text? {
 // How the nearest readings would stand after a move, before fate's step.
 pub fn describe_forecast(household: Household) -> Text {
   counts = household.rivals(none).map(reading => {
-    "{if reading.is_grim() { "grim" } else { "harmless" }} in {household.steps(reading.event)}"
+    "{if reading.is_grim() { "grim" } else { "harmless" }} in {household.steps(reading)}"
   })
 
   is_grim = household.favored()?.is_grim() else true

@@ -5,7 +5,7 @@ expect recital(:pale_one) == "A pale one shall breathe its last on foreign soil.
 
 test "the reckoning spells out each step that's left" {
   var day = Day(:monday, Ledger())
-  stairs = Event { mishap: :heir_falls, witness: :lord }
+  stairs = Reading { prophecy: :golden_one, event: Event { mishap: :heir_falls, witness: :lord } }
   expect reckoning(stairs, day.household)
     == "2 doors for Edmund + 2 doors for Lord Thrupp + 1 omen + the deed"
   for _ in 0..3 { _ = day.play(:wait) }
@@ -18,9 +18,11 @@ test "a match is glossed phrase by phrase" {
   var ledger = Ledger()
   ledger.bestow(:figure(:duck), :admiral, :tuesday)
   ledger.bestow(:room(:nursery), :foreign, :thursday)
-  found = Match.of(:admiral_trampled, Event { mishap: :duck_trodden, witness: :heir }, ledger)
-    else panic("it fits")
-  expect glosses(found, :thursday).map(gloss => "{gloss.words} = {gloss.answer} ({gloss.why})") == [
+  event = Event { mishap: :duck_trodden, witness: :heir }
+  found = Match.of(:admiral_trampled, event, ledger, Map()) else panic("it fits")
+  lines = glosses(found, :thursday)
+    .flat_map(gloss => gloss.answers.map(((answer, why)) => "{gloss.words} = {answer} ({why})"))
+  expect lines == [
     "An admiral = the toy duck (you gave it a commission on Tuesday)",
     "shall be trampled underfoot = is stepped on, with a squeak (in the Nursery)",
     "on foreign soil = the Nursery (you ceded it to France on Thursday)",
