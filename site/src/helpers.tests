@@ -32,6 +32,21 @@ const hugos_friday: List<Move> = [
   :send(:heir, :garden), :wait, :wait, :wait, :wait, :wait,
 ]
 
+// The first week again, but with the goose for master.
+pub const gooses_week: List<List<Move>> = winning_days[..2] + [
+  [
+    :honor(:figure(:goose)), :wait, :send(:goose, :bathroom), :chore(:crown_egg),
+    :send(:egg, :dining), :wait, :wait,
+  ],
+  winning_days[3],
+  [:send(:goose, :nursery), :wait, :wait, :wait, :chore(:peg_sock), :send(:goose, :garden), :wait],
+  winning_days[5],
+  [
+    :send(:toast, :dining), :wait, :send(:goose, :nursery), :wait, :wait, :honor(:figure(:cards)),
+    :wait, :wait, :wait, :send(:duck, :garden), :wait, :wait,
+  ],
+]
+
 // Opens the page with some days won, and some moves made on the next.
 pub fn open_after(
   days_won: Int,
@@ -51,6 +66,10 @@ pub fn order(tab: BrowserTab, figure: Str, button: Str) {
   pick_up(tab, figure)
   tab.click(button)
   wait(1s)
+}
+
+pub fn wait_steps(tab: BrowserTab, count: Int) {
+  for _ in 0..count { tab.click("Wait a step") }
 }
 
 pub fn whereabouts_of(tab: BrowserTab, figure: Str) -> Text? {

@@ -1,12 +1,8 @@
 // Sir Hugo is at home on Sunday if Friday left him in mourning.
-import test_tabs { BrowserTab, css }
-import ./helpers { hugos_days, open_after, order, whereabouts_of, winning_days }
+import test_tabs { css }
+import ./helpers { hugos_days, open_after, order, wait_steps, whereabouts_of, winning_days }
 
 with test_tabs
-
-fn wait_steps(tab: BrowserTab, count: Int) {
-  for _ in 0..count { tab.click("Wait a step") }
-}
 
 test "in mourning, he begins Sunday in the Kitchen, and the Dowager wins their ties" {
   tab = open_after(6, week: hugos_days)

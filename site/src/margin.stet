@@ -21,7 +21,7 @@ pub view Bestowals() {
 }
 
 pub view Primer() {
-  <details class="note" open={game.day.weekday == :monday}>
+  <details class="note" open={game.day.weekday is :monday | :second_monday}>
     <summary>"How fate works"</summary>
     <ul class="primer">
       <li>
@@ -35,6 +35,13 @@ pub view Primer() {
         " is the nearest grim reading, and the "
         <b class="gold">"gold"</b>
         " the nearest harmless one. Each pin is a door to pass and each eye an omen to be seen, at a step apiece. The deed is one more."
+      </li>
+      <li>
+        "If a prophecy must go "
+        <b>"unseen by"</b>
+        " someone, whoever else in the mishap's room bears that description is an "
+        <b>"onlooker"</b>
+        ", and is marked with spectacles. It can't come true until they've all gone, so each adds a step. Before the omens, fate shows them out, one door toward the Hall, or from the Hall to the Kitchen. Nobody who mustn't see it can be its witness."
       </li>
       <li>
         "After each move of yours, fate takes one step on the reading that needs "

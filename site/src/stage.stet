@@ -8,11 +8,12 @@ import ./game
 import ./house { Room }
 import ./marks { Ledger }
 import ./thread { thread_of }
-import ./thread_view { ThreadView }
+import ./thread_view { Onlookers, ThreadView }
 import ./wording { capitalized, caption, name_of, numeral_of, whereabouts }
 
 pub view Stage() {
   household = game.day.household
+  threads = game.drawn_readings.map(reading => thread_of(reading, household))
 
   <svg
     id="house"
@@ -23,10 +24,11 @@ pub view Stage() {
     <Grounds/>
     for room in Room.all { <RoomView room={room} ledger={household.ledger}/> }
     <Walls/>
-    for thread in game.drawn_readings.map(reading => thread_of(reading, household)) {
+    for thread in threads {
       <ThreadView thread={thread} numeral={numeral_of(thread.prophecy, game.day)}/>
     }
     for stand in stands(household.rooms) { <FigureView stand={stand} ledger={household.ledger}/> }
+    for thread in threads { <Onlookers thread={thread}/> }
   </svg>
 }
 

@@ -1,8 +1,8 @@
 // A reading drawn as a thread. It runs from each figure that it needs to the scene of the mishap,
-// and is pinned at every door on the way, so that its steps can be counted.
+// is pinned at every door on the way and marks each onlooker, so that its steps can be counted.
 import ./cast { Figure }
-import ./fate { Household, Reading, is_fates_choice, steps_needed }
-import ./floor_plan { Point, area_of, stands }
+import ./fate { Household, Reading, is_fates_choice, looks_on, steps_needed }
+import ./floor_plan { Point, Stand, area_of, stands }
 import ./house { Room, route }
 import ./prophecy { Prophecy }
 
@@ -15,6 +15,7 @@ pub data Thread {
   room: Room,
   knot: Point,
   strands: List<Strand>,
+  onlookers: List<Stand>,
   omens: Int,
   steps: Int,
 }
@@ -24,12 +25,15 @@ pub fn thread_of(reading: Reading, household: Household) -> Thread {
   claim result.prophecy == reading.prophecy
   claim result.steps == steps_needed(reading, household)
   claim result.room == reading.event.mishap.room and result.is_grim == reading.event.mishap.is_grim
+  claim every stand in result.onlookers { looks_on(stand.figure, reading, household) }
 
   event = reading.event
   is_grim = reading.is_grim()
   area = area_of(event.mishap.room)
+  everyone = stands(household.rooms)
+  onlookers = household.onlookers(reading)
   var strands = List<Strand>()
-  for stand in stands(household.rooms) {
+  for stand in everyone {
     is_witness = event.witness == stand.figure
     if not is_witness and stand.figure != event.mishap.subject { continue }
 
@@ -57,6 +61,7 @@ pub fn thread_of(reading: Reading, household: Household) -> Thread {
       y: area.top + 48,
     },
     strands,
+    onlookers: everyone.filter(stand => onlookers.has(stand.figure)),
     omens: household.omens_left(event.mishap),
     steps: household.steps(reading),
   }

@@ -1,7 +1,7 @@
 import ./day { Day, Move }
 import ./marks { Ledger, Weekday }
 
-test "a thread's pins, its omens and its knot add up to its steps" (
+test "a thread's pins, its onlookers, its omens and its knot add up to its steps" (
   weekday: Weekday,
   moves: List<Move>,
 ) {
@@ -9,10 +9,7 @@ test "a thread's pins, its omens and its knot add up to its steps" (
   for move in moves { _ = day.play(move) }
   for reading in day.household.readings() {
     thread = thread_of(reading, day.household)
-    expect thread.strands.sum(strand => strand.pins.size)
-        + day.household.onlookers(reading).size
-        + thread.omens
-        + 1
+    expect thread.strands.sum(strand => strand.pins.size) + thread.onlookers.size + thread.omens + 1
       == thread.steps
   }
 }

@@ -1,5 +1,5 @@
-.thread { --yarn: var(--gold); --thickness: 2px; pointer-events: none; }
-.thread.grim { --yarn: var(--grim); }
+.thread, .onlookers { --yarn: var(--gold); --thickness: 2px; pointer-events: none; }
+.thread.grim, .onlookers.grim { --yarn: var(--grim); }
 .thread.favored { --thickness: 4px; }
 
 .strand path {
@@ -32,5 +32,11 @@
 .omen path { fill: var(--yarn); stroke: #141019; stroke-width: 1.5; }
 .omen circle { fill: #141019; }
 
+.onlooker { stroke: #141019; stroke-width: 1.8; transition: translate 0.55s cubic-bezier(0.4, 0, 0.2, 1); animation: notice 0.3s 0.3s backwards; }
+.onlooker rect { fill: var(--yarn); }
+.onlooker circle { fill: #fff; }
+.onlooker path { fill: none; }
+
+@keyframes notice { from { opacity: 0; } }
 @keyframes spin { from { stroke-dashoffset: 1; } }
 @keyframes pulse { from { opacity: 0.6; } to { scale: 1.9; opacity: 0; } }

@@ -44,3 +44,21 @@ pub view ThreadView(thread: Thread, numeral: Str?) {
     }
   </g>
 }
+
+// A pair of spectacles at the feet of each onlooker. These go in front of the figures, and the
+// thread itself behind them.
+pub view Onlookers(thread: Thread) {
+  <g class="onlookers" class.grim={thread.is_grim} aria-hidden="true">
+    for stand in thread.onlookers {
+      // Both threads can mark the same figure.
+      y = stand.feet.y - if thread.is_grim { 27 } else { 7 }
+
+      <g class="onlooker" data-onlooker={stand.figure.name} style.translate="{stand.feet.x}px {y}px">
+        <rect x="-17" y="-9" width="34" height="18" rx="9"/>
+        <circle cx="-7" r="4.5"/>
+        <circle cx="7" r="4.5"/>
+        <path d="M-2.5-1q2.5-3 5 0M-11.5-1l-3-2M11.5-1l3-2"/>
+      </g>
+    }
+  </g>
+}
