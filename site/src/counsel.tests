@@ -1,17 +1,38 @@
-import ./marks { Ledger, Weekday }
-import ./samples { ledgers_before }
+import ./marks { Ledger, Week, Weekday }
+import ./samples { ledgers_before, like_ledgers_before }
 
 fn saves(take day: Day, plan: [Move]) -> Bool {
   plan.all(move => day.play(move) is not none) and day.outcome() == :saved
 }
 
 // Titles are for good, so this is what keeps an early choice from making a later day impossible.
-test "a day can be saved however the days before it were" {
+test "a day of the first week can be saved however the days before it were" {
   set_time_limit(10m)
-  weekday = each(Weekday.all)
+  weekday = each(Week.first.days())
   for ledger in ledgers_before(weekday) {
     day = Day(weekday, ledger)
     expect find_plan(day) is some(plan) and saves(day, plan)
+  }
+}
+
+// Nanny thinks afresh before each move.
+fn moves_advised(take day: Day) -> List<Move> {
+  var moves = List<Move>()
+  while find_plan(day)?.first() is some(move) {
+    _ = day.play(move)
+    moves.push(move)
+  }
+
+  moves
+}
+
+// There are too many mornings to search from each, so a group's moves are played on all of it.
+test "so can a day of the second, by doing just as Nanny says" {
+  set_time_limit(10m)
+  weekday = each(Week.second.days())
+  for ledgers in like_ledgers_before(weekday) {
+    moves = moves_advised(Day(weekday, ledgers[0]))
+    for ledger in ledgers { expect saves(Day(weekday, ledger), moves) }
   }
 }
 

@@ -32,19 +32,25 @@ const hugos_friday: List<Move> = [
   :send(:heir, :garden), :wait, :wait, :wait, :wait, :wait,
 ]
 
-// The first week again, but with the goose for master.
-pub const gooses_week: List<List<Move>> = winning_days[..2] + [
+// Both weeks again, by other choices: a biscuit for admiral, and a goose for master.
+pub const other_days: List<List<Move>> = [
+  winning_days[0],
+  [:honor(:figure(:biscuit)), :wait, :wait, :send(:biscuit, :dining), :wait],
   [
     :honor(:figure(:goose)), :wait, :send(:goose, :bathroom), :chore(:crown_egg),
     :send(:egg, :dining), :wait, :wait,
   ],
-  winning_days[3],
+  [
+    :honor(:room(:dining)), :chore(:sugar_souffle), :send(:souffle, :dining),
+    :send(:biscuit, :dining), :wait, :wait,
+  ],
   [:send(:goose, :nursery), :wait, :wait, :wait, :chore(:peg_sock), :send(:goose, :garden), :wait],
   winning_days[5],
   [
-    :send(:toast, :dining), :wait, :send(:goose, :nursery), :wait, :wait, :honor(:figure(:cards)),
-    :wait, :wait, :wait, :send(:duck, :garden), :wait, :wait,
+    :honor(:figure(:cards)), :wait, :wait, :wait, :wait, :wait, :send(:biscuit, :garden),
+    :send(:egg, :garden), :wait,
   ],
+  [:send(:toast, :dining), :send(:goose, :hall), :send(:heir, :garden), :wait, :wait, :wait],
 ]
 
 // Opens the page with some days won, and some moves made on the next.

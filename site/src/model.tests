@@ -191,7 +191,7 @@ test "from every morning that can be reached, a day goes as the plain model says
   weekday = each(Weekday.all)
   ledgers = ledgers_before(weekday)
   var harmless_matches = 0
-  for game in 0..216 {
+  for game in 0..max(216, ledgers.size) {
     harmless_matches += play_both(weekday, ledgers[game % ledgers.size], u64(game))
   }
 

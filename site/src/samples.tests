@@ -68,6 +68,19 @@ pub fn ledgers_before(weekday: Weekday) -> List<Ledger> {
   ledgers
 }
 
+// Those ledgers, in groups that differ in nothing that the day asks about.
+pub fn like_ledgers_before(weekday: Weekday) -> List<List<Ledger>> {
+  var groups = Map<(List<Figure>, List<List<Bearer>>), List<Ledger>>()
+  for ledger in ledgers_before(weekday) {
+    household = Day(weekday, ledger).household
+    phrases = household.pending.flat_map(prophecy => prophecy.phrases())
+    outlook = (household.rooms.keys(), phrases.map(phrase => household.suspects(phrase)))
+    groups.get_or_insert(outlook, []).push(ledger)
+  }
+
+  groups.values()
+}
+
 pub fn all_moves() -> List<Move> {
   var moves: List<Move> = [:wait]
   moves += Chore.all.map(chore => Move.chore(chore))

@@ -3,7 +3,7 @@ import json
 import test_tabs { BrowserTab, css }
 import ./cast { Figure }
 import ./helpers {
-  gooses_week, knots, open_after, order, pick_up, wait_steps, whereabouts_of, winning_days,
+  knots, open_after, order, other_days, pick_up, wait_steps, whereabouts_of, winning_days,
 }
 
 with test_tabs
@@ -49,7 +49,7 @@ test "the morning finds three masters in the Dining Room" {
 }
 
 test "after a week with the goose as Master, it's marked in the cat's place" {
-  tab = open_after(7, week: gooses_week)
+  tab = open_after(7, week: other_days)
   expect knots(tab) == ["4", "7"] and marked(tab, "") == [:lord, :goose, :pudding]
 }
 
