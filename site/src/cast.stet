@@ -12,6 +12,7 @@ pub table Figure is Json | title: Str           | caption: Str | kind: Kind {
   ghost                  | "Sir Hugo"           | "Sir Hugo"   | :family
   cat                    | "the cat"            | "cat"        | :animal
   goose                  | "the goose"          | "goose"      | :animal
+  tortoise               | "the tortoise"       | "tortoise"   | :animal
   toast                  | "the toast"          | "toast"      | :thing
   duck                   | "the toy duck"       | "duck"       | :thing
   biscuit                | "the biscuit"        | "biscuit"    | :thing

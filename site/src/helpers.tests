@@ -22,6 +22,7 @@ pub const winning_days: List<List<Move>> = [
     :send(:duck, :garden), :wait, :wait,
   ],
   [:send(:pudding, :hall), :send(:cat, :hall), :send(:toast, :dining), :wait, :wait],
+  [:send(:lord, :kitchen), :send(:cat, :kitchen), :wait, :send(:duck, :dining), :wait, :wait],
 ]
 
 // The same days, but it's Sir Hugo who sees the toast cut on Friday, and is left in mourning.
@@ -51,6 +52,7 @@ pub const other_days: List<List<Move>> = [
     :send(:egg, :garden), :wait,
   ],
   [:send(:toast, :dining), :send(:goose, :hall), :send(:heir, :garden), :wait, :wait, :wait],
+  [:send(:lord, :kitchen), :send(:goose, :kitchen), :send(:biscuit, :kitchen), :wait, :wait],
 ]
 
 // Opens the page with some days won, and some moves made on the next.

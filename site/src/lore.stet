@@ -40,6 +40,9 @@ pub table gist(mishap: Mishap) -> Str {
   :biscuit_buried        => "is put by for winter by a squirrel"
   :uncle_ascends         => "is in the bath when the boiler bursts"
   :toast_raised          => "is raised, to the family's health"
+  :uncle_wrecked         => "sails the bath chair down the rockery"
+  :duck_wrecked          => "is dropped in the ice bucket"
+  :biscuit_wrecked       => "is tipped in with Cook's rock cakes"
 }
 
 pub table omens_of(mishap: Mishap) -> List<Str> {
@@ -75,6 +78,9 @@ pub table omens_of(mishap: Mishap) -> List<Str> {
   :biscuit_buried        => ["A squirrel looks both ways."]
   :uncle_ascends         => ["The pipes begin to knock.", "A rivet pings across the room."]
   :toast_raised          => ["A glass is tapped with a fork."]
+  :uncle_wrecked         => ["The wind freshens.", "The brake is found lying on the lawn."]
+  :duck_wrecked          => ["Ice is sighted, off the sideboard."]
+  :biscuit_wrecked       => ["The rock cakes are set out to harden."]
   else                   => []
 }
 
@@ -100,6 +106,8 @@ pub table eulogy(mishap: Mishap) -> Str? {
   :duck_buried           => "The Admiral was laid to rest six inches deep, with full honors and a little bone meal, and is expected up in April."
   :biscuit_buried        => "What remained of the Admiral was interred by night in an unmarked grave, which the squirrel has already forgotten."
   :toast_raised          => "And that which had fallen on the Monday was lifted up, cold, in pieces and somewhat furred with carpet. And all the people stood."
+  :duck_wrecked          => "Ice was reported, but the Admiral would not alter course. It struck at six bells, and lay on its side among the lemon, and the band played on."
+  :biscuit_wrecked       => "No chart showed them, for they had been baked only that morning. The Admiral struck, and broke in two, and the rock cakes were not so much as marked."
   else                   => none
 }
 
@@ -122,47 +130,51 @@ pub table provenance(mark: Mark) -> Str {
 
 // Why a figure won't run an errand today.
 pub table refusal(figure: Figure) -> Str {
-  :lord    => "He is behind the newspaper, and is not taking instructions."
-  :lady    => "She has one of her heads, and is not to be spoken to."
-  :uncle   => "He outranks you."
-  :dowager => "She has never been sent anywhere in her life."
-  :ghost   => "He cannot hear you over the chains."
-  :cat     => "It is a cat."
-  else     => "It will not be moved."
+  :lord     => "He is behind the newspaper, and is not taking instructions."
+  :lady     => "She has one of her heads, and is not to be spoken to."
+  :uncle    => "He outranks you."
+  :dowager  => "She has never been sent anywhere in her life."
+  :ghost    => "He cannot hear you over the chains."
+  :cat      => "It is a cat."
+  :tortoise => "It is already on its way somewhere, and has been since Easter."
+  else      => "It will not be moved."
 }
 
 pub table heading(weekday: Weekday) -> Str {
-  :monday        => "The Golden One"
-  :tuesday       => "For Those in Peril"
-  :wednesday     => "A Change of Management"
-  :thursday      => "Some Corner of a Foreign Field"
-  :friday        => "The Mourning After"
-  :saturday      => "One Pudding, Two Dooms"
-  :sunday        => "The Fall of the House of Thrupp"
-  :second_monday => "Not in Front of the Pudding"
+  :monday         => "The Golden One"
+  :tuesday        => "For Those in Peril"
+  :wednesday      => "A Change of Management"
+  :thursday       => "Some Corner of a Foreign Field"
+  :friday         => "The Mourning After"
+  :saturday       => "One Pudding, Two Dooms"
+  :sunday         => "The Fall of the House of Thrupp"
+  :second_monday  => "Not in Front of the Pudding"
+  :second_tuesday => "On the Rocks"
 }
 
 pub table briefing(weekday: Weekday) -> Str {
-  :monday        => "You are the steward of Nether Fretting. Fate doesn't care who the golden one is, so long as every word comes true. It could be little Edmund. It could be toast."
-  :tuesday       => "Uncle Horatio has been eyeing the punt. Luckily, you keep the family seal, and the Navy never checks who is commissioned with it."
-  :wednesday     => "Two prophecies came with the milk, and both name the master of the house. Nothing in the deeds says that there can be only one."
-  :thursday      => "The Garden has always been in Wales, which has never mattered until now. You may cede one room to France, and it will have to do for both prophecies."
-  :friday        => "The seal is away being cleaned. You will have to make do with what this week has already made of everyone."
-  :saturday      => "There are two fires foretold, and a pudding only burns once. Remember, too, whom else you have made master of the house."
-  :sunday        => "Fate has been reading the chronicle, and is not amused. Everything that you have done this week is about to be used in evidence."
-  :second_monday => "Fate has been taking notes. It is the same prophecy as last Monday's, but now the master must not see it, and you have been very free with that title."
+  :monday         => "You are the steward of Nether Fretting. Fate doesn't care who the golden one is, so long as every word comes true. It could be little Edmund. It could be toast."
+  :tuesday        => "Uncle Horatio has been eyeing the punt. Luckily, you keep the family seal, and the Navy never checks who is commissioned with it."
+  :wednesday      => "Two prophecies came with the milk, and both name the master of the house. Nothing in the deeds says that there can be only one."
+  :thursday       => "The Garden has always been in Wales, which has never mattered until now. You may cede one room to France, and it will have to do for both prophecies."
+  :friday         => "The seal is away being cleaned. You will have to make do with what this week has already made of everyone."
+  :saturday       => "There are two fires foretold, and a pudding only burns once. Remember, too, whom else you have made master of the house."
+  :sunday         => "Fate has been reading the chronicle, and is not amused. Everything that you have done this week is about to be used in evidence."
+  :second_monday  => "Fate has been taking notes. It is the same prophecy as last Monday's, but now the master must not see it, and you have been very free with that title."
+  :second_tuesday => "Uncle Horatio has rigged a sail on the bath chair. A master must see the wreck and the eldest must not, which is awkward for the pudding, since you made it both."
 }
 
 // Nanny's first hint, which gives the idea but not the moves.
 pub table nudge(weekday: Weekday) -> Str {
-  :monday        => "Toast the bread, dear, and get it to the Dining Room along with his Lordship."
-  :tuesday       => "Anything that can sink will do for an admiral. Just see that Edmund is there to watch."
-  :wednesday     => "An animal can be carried out feet first and be none the worse. And eggs and roses have heads."
-  :thursday      => "See where your Admiral might be trodden on. Then find something pale that could expire in the same room."
-  :friday        => "The toast has fallen, and your new master has departed. Whoever sees the knife will be in mourning after."
-  :saturday      => "The pudding must be eldest and master both, with both witnesses in the room before it's lit. Don't let it get there too soon."
-  :sunday        => "A house of cards is a house. Bury your Admiral, bring down the cards in France, and raise a toast."
-  :second_monday => "Count the top hats, dear. A master in the Dining Room holds up the toast, and a master in the Hall holds up Edmund."
+  :monday         => "Toast the bread, dear, and get it to the Dining Room along with his Lordship."
+  :tuesday        => "Anything that can sink will do for an admiral. Just see that Edmund is there to watch."
+  :wednesday      => "An animal can be carried out feet first and be none the worse. And eggs and roses have heads."
+  :thursday       => "See where your Admiral might be trodden on. Then find something pale that could expire in the same room."
+  :friday         => "The toast has fallen, and your new master has departed. Whoever sees the knife will be in mourning after."
+  :saturday       => "The pudding must be eldest and master both, with both witnesses in the room before it's lit. Don't let it get there too soon."
+  :sunday         => "A house of cards is a house. Bury your Admiral, bring down the cards in France, and raise a toast."
+  :second_monday  => "Count the top hats, dear. A master in the Dining Room holds up the toast, and a master in the Hall holds up Edmund."
+  :second_tuesday => "Get both masters well away from that rockery, dear. Then see where your own Admiral might run aground, and who there is too old to watch."
 }
 
 // What's said on the evening that a week is won.

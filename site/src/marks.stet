@@ -18,6 +18,7 @@ pub table Weekday | title: Str  | week: Week {
   saturday        | "Saturday"  | :first
   sunday          | "Sunday"    | :first
   second_monday   | "Monday"    | :second
+  second_tuesday  | "Tuesday"   | :second
 }
 
 pub fn Week.days(self) -> List<Weekday> { Weekday.all.filter(weekday => weekday.week == self) }
@@ -55,6 +56,7 @@ pub table birthright(bearer: Bearer, mark: Mark) -> Str? {
   :figure(:dowager)     | :eldest       => "she admits to ninety"
   :figure(:dowager)     | :mourner      => "forty years a widow, and loving it"
   :figure(:ghost)       | :departed     => "since 1603, though he has not gone far"
+  :figure(:tortoise)    | :eldest       => "the house was built around it"
   :figure(:candle)      | :pale         => "best white wax"
   :figure(:cornerstone) | :house        => "the whole place rests on it"
   :room(:garden)        | :foreign      => "strictly speaking, it is in Wales"

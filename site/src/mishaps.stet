@@ -15,6 +15,7 @@ pub table Deed | words: Str {
   collapse     | "come to utter ruin"
   bury         | "be laid in the earth"
   ascend       | "be raised on high"
+  wreck        | "be dashed upon the rocks"
 }
 
 // Fate has to show a mishap's omens, at a step each, before the mishap itself can happen.
@@ -54,6 +55,9 @@ pub table Mishap        | subject: Figure | deed: Deed | room: Room | omens: Int
   biscuit_buried        | :biscuit        | :bury      | :garden    | 1          | false
   uncle_ascends         | :uncle          | :ascend    | :bathroom  | 2          | true
   toast_raised          | :toast          | :ascend    | :dining    | 1          | false
+  uncle_wrecked         | :uncle          | :wreck     | :garden    | 2          | true
+  duck_wrecked          | :duck           | :wreck     | :dining    | 1          | false
+  biscuit_wrecked       | :biscuit        | :wreck     | :kitchen   | 1          | false
 }
 
 // Nothing that happens to one of the family is ever passed off as harmless.

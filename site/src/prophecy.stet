@@ -19,6 +19,7 @@ pub table Prophecy | subject: Mark | deed: Deed | place: Mark? | witness: Mark? 
   admiral_buried   | :admiral      | :bury      | none         | :crowned       | none
   raised_up        | :fallen       | :ascend    | none         | :mourner       | none
   golden_unseen    | :golden       | :fall      | none         | none           | :master
+  admiral_wrecked  | :admiral      | :wreck     | none         | :master        | :eldest
 }
 
 pub type Phrase = subject(Mark) | deed(Deed) | place(Mark) | witness(Mark) | unseen(Mark)

@@ -40,3 +40,12 @@ test "there's no match with an onlooker in the room, and a match says where each
   expect Match.of(:golden_unseen, stairs, ledger, rooms)?.alibis()
     == [(Figure.lord, Room.attic), (:pudding, :kitchen)]
 }
+
+test "whoever must see it and mustn't can't be its witness" {
+  var ledger = Ledger()
+  ledger.bestow(:figure(:pudding), :master, :saturday)
+  expect matches(:admiral_wrecked, :uncle_wrecked, :pudding, ledger)
+  ledger.bestow(:figure(:pudding), :eldest, :saturday)
+  expect not matches(:admiral_wrecked, :uncle_wrecked, :pudding, ledger)
+  expect matches(:admiral_wrecked, :uncle_wrecked, :lord, ledger)
+}

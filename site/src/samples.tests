@@ -113,10 +113,12 @@ pub fn likely_move(day: Day, edit rng: Rng) -> Move {
     if reading.event.witness is some(witness) { helpful.push(:send(witness, mishap.room)) }
   }
 
+  morning = morning_of(day.weekday)
+  has_bestowals = morning.honor is not none or not morning.chores.is_empty()
   kind = match rng.below(8) {
     0 => all_moves()
-    1..=3 => all_moves().filter(move => move is :chore(_) | :honor(_))
-    4..=6 => helpful
+    1..=3 if has_bestowals => all_moves().filter(move => move is :chore(_) | :honor(_))
+    1..=6 => helpful
     else => []
   }
 

@@ -65,7 +65,7 @@ test "the chronicle keeps the first week's ending, and dates each match from its
 }
 
 test "the chronicle leads back to the first week, and the second is then gone" {
-  tab = open_after(7, moves: winning_days[7])
+  tab = open_after(8)
   tab.click("Chronicle")
   tab.click("Return to last Saturday morning")
   tab.click("Tear out the pages")

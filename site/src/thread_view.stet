@@ -53,7 +53,11 @@ pub view Onlookers(thread: Thread) {
       // Both threads can mark the same figure.
       y = stand.feet.y - if thread.is_grim { 27 } else { 7 }
 
-      <g class="onlooker" data-onlooker={stand.figure.name} style.translate="{stand.feet.x}px {y}px">
+      <g
+        class="onlooker"
+        data-onlooker={stand.figure.name}
+        style.translate="{stand.feet.x}px {y}px"
+      >
         <rect x="-17" y="-9" width="34" height="18" rx="9"/>
         <circle cx="-7" r="4.5"/>
         <circle cx="7" r="4.5"/>

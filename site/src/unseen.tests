@@ -113,3 +113,21 @@ test "the goose is no master, so it holds up nothing" {
   expect knots(tab) == ["4", "7"]
   expect tab.stored(:local, "week") == json.encode(winning_days[..7] + [[]])
 }
+
+test "on a later day, the chronicle still has the masters where they were on Monday" {
+  tab = open_after(8, moves: winning_days[8])
+  tab.click("Chronicle")
+  tab.click(css(".book section:nth-of-type(8) summary"))
+  expect tab.texts(css(".book section:nth-of-type(8) dd:last-child > *")) == all_in_the_hall
+}
+
+test "the pudding is a master and the eldest, so on Tuesday it's an onlooker and no witness" {
+  tab = open_after(8, moves: [:send(:pudding, :dining)])
+  expect tab.attribute(css(".scroll"), "aria-label")
+    == "An admiral shall be dashed upon the rocks before the master of the house unseen by the eldest."
+  expect tab.texts(css(".reading:not(.grim) .event"))
+    == ["The toy duck is dropped in the ice bucket, in the Dining Room, before Lord Thrupp."]
+  expect tab.texts(css(".reading:not(.grim) small"))
+    == ["3 doors for the toy duck + 1 door for Lord Thrupp + 2 onlookers + 1 omen + the deed"]
+  expect marked(tab, ":not(.grim)") == [:dowager, :pudding]
+}

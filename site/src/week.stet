@@ -45,6 +45,7 @@ const mornings: List<Morning> = [
   saturday,
   sunday,
   second_monday,
+  second_tuesday,
 ]
 
 const monday = Morning {
@@ -144,6 +145,17 @@ const second_monday = Morning {
   stubborn: [:lord],
 }
 
+const second_tuesday = Morning {
+  prophecies: [:admiral_wrecked],
+  errands: 4,
+  rooms: [
+    (:lord, :garden), (:uncle, :dining), (:dowager, :dining), (:tortoise, :kitchen),
+    (:pudding, :nursery),
+  ],
+  keepsakes: [(:cat, :garden), (:goose, :garden), (:duck, :bathroom), (:biscuit, :bathroom)],
+  stubborn: [:uncle, :dowager, :tortoise],
+}
+
 // A prophecy leaves its own description on someone, which later prophecies can then use.
 pub type Legacy = on_subject(Mark) | on_witness(Mark)
 
@@ -170,4 +182,5 @@ pub table standing_threat(prophecy: Prophecy) -> Event {
   :admiral_buried   => Event { mishap: :uncle_buried, witness: :dowager }
   :raised_up        => Event { mishap: :uncle_ascends, witness: :dowager }
   :golden_unseen    => Event { mishap: :heir_falls, witness: none }
+  :admiral_wrecked  => Event { mishap: :uncle_wrecked, witness: :lord }
 }

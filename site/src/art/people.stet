@@ -96,3 +96,13 @@ pub view Goose() {
   <path d="M-2-25q10 10 19-3M-3-56l5 2" fill="none" stroke-width="1.4"/>
   <circle class="dot" cx="-1" cy="-52" r="1.6"/>
 }
+
+pub view Tortoise() {
+  <path d="M-14-9l-2 9h9l2-9zM9-9l1 9h9l-2-9zM21-11l8 4l-9 1z" fill="#b9bd7c"/>
+  <path d="M-15-9q-8 0-9-7q-10 1-9-7q2-7 10-5q5 2 5 9l6 2z" fill="#b9bd7c"/>
+  <path d="M-18-9q0-24 20-24t20 24z" fill="#8a6a3c"/>
+  <path d="M-5-25h14l4 8l-4 8H-5l-4-8z" fill="#b8934f" stroke-width="1.2"/>
+  <path d="M-5-25l-3-5M9-25l3-5M-9-17h-8M13-17h8M-32-20h5" fill="none" stroke-width="1.2"/>
+  <path d="M-20-10h44v4h-44z" fill="#d8b27a" stroke-width="1.4"/>
+  <circle class="dot" cx="-26" cy="-24" r="1.5"/>
+}

@@ -11,6 +11,7 @@ pub table stature(figure: Figure) -> Int {
   :goose or :rose or :candle or :cards        => 56
   :cat or :toast or :egg or :sock or :souffle => 46
   :duck or :biscuit or :pudding or :cornerstone or :concertina => 39
+  :tortoise                                   => 31
 }
 
 // A figure's hats are stacked, so each needs a height. Some marks change its color instead.
@@ -35,6 +36,7 @@ pub view Sprite(figure: Figure, ledger: Ledger) {
       :ghost => <people.Ghost/>
       :cat => <people.Cat/>
       :goose => <people.Goose/>
+      :tortoise => <people.Tortoise/>
       :toast => <things.Toast is_toasted={@marks.has(:golden)}/>
       :duck => <things.Duck/>
       :biscuit => <things.Biscuit/>

@@ -23,6 +23,7 @@
 [data-deed=collapse] .subject { transform: scale(1.35, 0.35) skewX(38deg); }
 [data-deed=bury] .subject { transform: translateY(26px); }
 [data-deed=ascend] .subject { transform: translateY(-26px); }
+[data-deed=wreck] .subject { transform: translate(-8px, -16px) rotate(26deg); }
 
 :not([data-deed=burn]) > g > .subject :global(.plate),
 [data-deed=fall] :global(.butter),

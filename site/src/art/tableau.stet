@@ -1,5 +1,6 @@
 // A mishap acted out in a little arch, in front of its witnesses.
 import ../prophecy { Match }
+import ./props { Backdrop, Foreground }
 import ./sprite { Sprite }
 
 // All of `matches` are of one mishap.
@@ -31,7 +32,9 @@ pub view Tableau(matches: [Match]) {
       if mishap == :toast_falls {
         <path class="splat" d="M-40 0q6-7 14-4l-9-9q10 0 15 9h40q5-9 15-10l-8 10q8-2 13 4z"/>
       }
+      <Backdrop mishap={mishap}/>
       <g class="subject"><Sprite figure={mishap.subject} ledger={first.ledger}/></g>
+      <Foreground mishap={mishap}/>
     </g>
     if mishap.deed == :sink {
       <path

@@ -1,0 +1,71 @@
+// What makes the second week's days worth playing.
+import ./day { Day, Move }
+import ./helpers { other_days, winning_days }
+import ./marks { Week }
+import ./mishaps { Mishap }
+import ./saga { Saga }
+import ./samples { all_moves }
+
+// The second Monday was given, so these are the rest.
+const designed_days: List<Weekday> = Week.second.days()[1..]
+
+fn morning_along(days: [List<Move>], weekday: Weekday) -> Day {
+  Saga.from_stand_in(days[..Int(weekday)] + [[]])?.today.day else panic("these moves are legal")
+}
+
+// Tries every errand at every moment, so unlike Nanny it can't miss a way.
+fn can_be_saved(take day: Day, errands: Int) -> Bool {
+  while day.outcome() == :unsettled {
+    if errands > 0 {
+      for move in all_moves() {
+        if move == :wait or not day.permits(move) { continue }
+        var branch = day
+        _ = branch.play(move)
+        if can_be_saved(branch, errands - 1) { return true }
+      }
+    }
+
+    _ = day.play(:wait)
+  }
+
+  day.outcome() == :saved
+}
+
+test "the search finds that three errands will do on the first Sunday, and two won't" {
+  set_time_limit(5m)
+  var day = morning_along(winning_days, :sunday)
+  expect not can_be_saved(day, 2)
+  _ = day.play(:honor(:figure(:cards)))
+  expect can_be_saved(day, 2)
+}
+
+test "each day needs at least three errands, and gives at most two more than it needs" {
+  set_time_limit(5m)
+  day = morning_along(each(winning_days, other_days), each(designed_days))
+  expect not can_be_saved(day, 2)
+  expect day.errands_left <= 5
+}
+
+fn harmless_mishaps(days: [List<Move>], weekday: Weekday) -> List<Mishap> {
+  readings = morning_along(days, weekday).household.readings()
+  Set.of(readings.filter(reading => not reading.is_grim()).map(reading => reading.event.mishap))
+    .keys()
+}
+
+test "the choice of Admiral decides what can be wrecked on Tuesday" {
+  expect harmless_mishaps(winning_days, :second_tuesday) == [:duck_wrecked]
+  expect harmless_mishaps(other_days, :second_tuesday) == [:biscuit_wrecked]
+}
+
+test "the two fortnights that the tests win have every harmless mishap of the second week" {
+  var happened = List<Mishap>()
+  for days in [winning_days, other_days] {
+    saga = Saga.from_stand_in(days) else panic("these moves are legal")
+    expect saga.today.completes_week() and saga.tomorrow() is none
+    happened += saga.chapters().flat_map(chapter => chapter.day.household.spent)
+  }
+
+  deeds = designed_days.flat_map(weekday => morning_of(weekday).prophecies.map(it => it.deed))
+  harmless = Mishap.all.filter(mishap => deeds.has(mishap.deed) and not mishap.is_grim)
+  expect harmless.filter(mishap => not happened.has(mishap)) == []
+}
