@@ -56,6 +56,8 @@ table solemnized(chore: Chore) -> Str {
   :flour_concertina => "the concertina was visited with flour"
   :peg_sock         => "the sock was set at the uttermost end of the line"
   :date_pudding     => "the pudding was found to be ancient of days"
+  :pierce_cheese    => "the cheese was pierced with a knitting needle, and was sanctified"
+  :snag_sock        => "the sock went among thorns, and came out holy"
 }
 
 // `day` is as it stood before the move, so everyone has the name that they had then.

@@ -10,6 +10,7 @@ pub table Figure is Json | title: Str           | caption: Str | kind: Kind {
   uncle                  | "Uncle Horatio"      | "Horatio"    | :family
   dowager                | "the Dowager"        | "Dowager"    | :family
   ghost                  | "Sir Hugo"           | "Sir Hugo"   | :family
+  bishop                 | "the Bishop"         | "Bishop"     | :family
   cat                    | "the cat"            | "cat"        | :animal
   goose                  | "the goose"          | "goose"      | :animal
   tortoise               | "the tortoise"       | "tortoise"   | :animal
@@ -25,4 +26,5 @@ pub table Figure is Json | title: Str           | caption: Str | kind: Kind {
   pudding                | "the plum pudding"   | "pudding"    | :thing
   cards                  | "the house of cards" | "cards"      | :thing
   cornerstone            | "the cornerstone"    | "stone"      | :thing
+  cheese                 | "the cheese"         | "cheese"     | :thing
 }

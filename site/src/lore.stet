@@ -43,6 +43,12 @@ pub table gist(mishap: Mishap) -> Str {
   :uncle_wrecked         => "sails the bath chair down the rockery"
   :duck_wrecked          => "is dropped in the ice bucket"
   :biscuit_wrecked       => "is tipped in with Cook's rock cakes"
+  :bishop_devoured       => "offers the lion a cucumber sandwich"
+  :cheese_devoured       => "is got at by the mice"
+  :sock_devoured         => "is found by the moths"
+  :lord_cast_out         => "mistakes the cellar door for the cloakroom"
+  :cat_cast_out          => "is put out for the night"
+  :goose_cast_out        => "is shut in the box room, to think about what it did"
 }
 
 pub table omens_of(mishap: Mishap) -> List<Str> {
@@ -81,6 +87,12 @@ pub table omens_of(mishap: Mishap) -> List<Str> {
   :uncle_wrecked         => ["The wind freshens.", "The brake is found lying on the lawn."]
   :duck_wrecked          => ["Ice is sighted, off the sideboard."]
   :biscuit_wrecked       => ["The rock cakes are set out to harden."]
+  :bishop_devoured       => ["There is a paw print in the begonias.", "The shrubbery licks its lips."]
+  :cheese_devoured       => ["A whisker shows at the skirting board."]
+  :sock_devoured         => ["The last mothball rolls away."]
+  :lord_cast_out         => ["The cellar steps are taken away for repair.", "His Lordship thinks that he'll get his hat."]
+  :cat_cast_out          => ["The milk bottles are rinsed."]
+  :goose_cast_out        => ["The key of the box room turns up."]
   else                   => []
 }
 
@@ -108,6 +120,10 @@ pub table eulogy(mishap: Mishap) -> Str? {
   :toast_raised          => "And that which had fallen on the Monday was lifted up, cold, in pieces and somewhat furred with carpet. And all the people stood."
   :duck_wrecked          => "Ice was reported, but the Admiral would not alter course. It struck at six bells, and lay on its side among the lemon, and the band played on."
   :biscuit_wrecked       => "No chart showed them, for they had been baked only that morning. The Admiral struck, and broke in two, and the rock cakes were not so much as marked."
+  :cheese_devoured       => "It was thrown to the beasts, and they were three, and blind. Being bitten, it turned the other rind. By morning it was holier than ever."
+  :sock_devoured         => "They came on silent wings, and spared neither heel nor toe. It bore all meekly, and grew holier and holier, until there was very little else."
+  :cat_cast_out          => "The door was shut upon the Master, and there was wailing and gnashing of teeth. And the door was opened again, and the Master did not wish to come in."
+  :goose_cast_out        => "Into the pit of hatboxes was the Master cast, where no light is. And a great hissing went up for the space of an hour, and then it ate a hat."
   else                   => none
 }
 
@@ -125,6 +141,7 @@ pub table provenance(mark: Mark) -> Str {
   :last_of_line => "you pegged it there"
   :eldest       => "you backdated it to 1750"
   :house        => "you had the name made over to it"
+  :holy         => "you made holes in it"
   else          => "you said so"
 }
 
@@ -135,46 +152,50 @@ pub table refusal(figure: Figure) -> Str {
   :uncle    => "He outranks you."
   :dowager  => "She has never been sent anywhere in her life."
   :ghost    => "He cannot hear you over the chains."
+  :bishop   => "He answers to a higher authority."
   :cat      => "It is a cat."
   :tortoise => "It is already on its way somewhere, and has been since Easter."
   else      => "It will not be moved."
 }
 
 pub table heading(weekday: Weekday) -> Str {
-  :monday         => "The Golden One"
-  :tuesday        => "For Those in Peril"
-  :wednesday      => "A Change of Management"
-  :thursday       => "Some Corner of a Foreign Field"
-  :friday         => "The Mourning After"
-  :saturday       => "One Pudding, Two Dooms"
-  :sunday         => "The Fall of the House of Thrupp"
-  :second_monday  => "Not in Front of the Pudding"
-  :second_tuesday => "On the Rocks"
+  :monday           => "The Golden One"
+  :tuesday          => "For Those in Peril"
+  :wednesday        => "A Change of Management"
+  :thursday         => "Some Corner of a Foreign Field"
+  :friday           => "The Mourning After"
+  :saturday         => "One Pudding, Two Dooms"
+  :sunday           => "The Fall of the House of Thrupp"
+  :second_monday    => "Not in Front of the Pudding"
+  :second_tuesday   => "On the Rocks"
+  :second_wednesday => "Holier Than Thou"
 }
 
 pub table briefing(weekday: Weekday) -> Str {
-  :monday         => "You are the steward of Nether Fretting. Fate doesn't care who the golden one is, so long as every word comes true. It could be little Edmund. It could be toast."
-  :tuesday        => "Uncle Horatio has been eyeing the punt. Luckily, you keep the family seal, and the Navy never checks who is commissioned with it."
-  :wednesday      => "Two prophecies came with the milk, and both name the master of the house. Nothing in the deeds says that there can be only one."
-  :thursday       => "The Garden has always been in Wales, which has never mattered until now. You may cede one room to France, and it will have to do for both prophecies."
-  :friday         => "The seal is away being cleaned. You will have to make do with what this week has already made of everyone."
-  :saturday       => "There are two fires foretold, and a pudding only burns once. Remember, too, whom else you have made master of the house."
-  :sunday         => "Fate has been reading the chronicle, and is not amused. Everything that you have done this week is about to be used in evidence."
-  :second_monday  => "Fate has been taking notes. It is the same prophecy as last Monday's, but now the master must not see it, and you have been very free with that title."
-  :second_tuesday => "Uncle Horatio has rigged a sail on the bath chair. A master must see the wreck and the eldest must not, which is awkward for the pudding, since you made it both."
+  :monday           => "You are the steward of Nether Fretting. Fate doesn't care who the golden one is, so long as every word comes true. It could be little Edmund. It could be toast."
+  :tuesday          => "Uncle Horatio has been eyeing the punt. Luckily, you keep the family seal, and the Navy never checks who is commissioned with it."
+  :wednesday        => "Two prophecies came with the milk, and both name the master of the house. Nothing in the deeds says that there can be only one."
+  :thursday         => "The Garden has always been in Wales, which has never mattered until now. You may cede one room to France, and it will have to do for both prophecies."
+  :friday           => "The seal is away being cleaned. You will have to make do with what this week has already made of everyone."
+  :saturday         => "There are two fires foretold, and a pudding only burns once. Remember, too, whom else you have made master of the house."
+  :sunday           => "Fate has been reading the chronicle, and is not amused. Everything that you have done this week is about to be used in evidence."
+  :second_monday    => "Fate has been taking notes. It is the same prophecy as last Monday's, but now the master must not see it, and you have been very free with that title."
+  :second_tuesday   => "Uncle Horatio has rigged a sail on the bath chair. A master must see the wreck and the eldest must not, which is awkward for the pudding, since you made it both."
+  :second_wednesday => "The Bishop has come for Cousin Maud's wedding, and a lion has left the circus at Ludlow. Luckily, fate was never taught to spell, and anything with enough holes in it is holy."
 }
 
 // Nanny's first hint, which gives the idea but not the moves.
 pub table nudge(weekday: Weekday) -> Str {
-  :monday         => "Toast the bread, dear, and get it to the Dining Room along with his Lordship."
-  :tuesday        => "Anything that can sink will do for an admiral. Just see that Edmund is there to watch."
-  :wednesday      => "An animal can be carried out feet first and be none the worse. And eggs and roses have heads."
-  :thursday       => "See where your Admiral might be trodden on. Then find something pale that could expire in the same room."
-  :friday         => "The toast has fallen, and your new master has departed. Whoever sees the knife will be in mourning after."
-  :saturday       => "The pudding must be eldest and master both, with both witnesses in the room before it's lit. Don't let it get there too soon."
-  :sunday         => "A house of cards is a house. Bury your Admiral, bring down the cards in France, and raise a toast."
-  :second_monday  => "Count the top hats, dear. A master in the Dining Room holds up the toast, and a master in the Hall holds up Edmund."
-  :second_tuesday => "Get both masters well away from that rockery, dear. Then see where your own Admiral might run aground, and who there is too old to watch."
+  :monday           => "Toast the bread, dear, and get it to the Dining Room along with his Lordship."
+  :tuesday          => "Anything that can sink will do for an admiral. Just see that Edmund is there to watch."
+  :wednesday        => "An animal can be carried out feet first and be none the worse. And eggs and roses have heads."
+  :thursday         => "See where your Admiral might be trodden on. Then find something pale that could expire in the same room."
+  :friday           => "The toast has fallen, and your new master has departed. Whoever sees the knife will be in mourning after."
+  :saturday         => "The pudding must be eldest and master both, with both witnesses in the room before it's lit. Don't let it get there too soon."
+  :sunday           => "A house of cards is a house. Bury your Admiral, bring down the cards in France, and raise a toast."
+  :second_monday    => "Count the top hats, dear. A master in the Dining Room holds up the toast, and a master in the Hall holds up Edmund."
+  :second_tuesday   => "Get both masters well away from that rockery, dear. Then see where your own Admiral might run aground, and who there is too old to watch."
+  :second_wednesday => "Put your own master out first, dear. Once you've made a thing holy it mustn't watch, and the mice and the moths will keep."
 }
 
 // What's said on the evening that a week is won.

@@ -9,16 +9,17 @@ pub table Week | title: Str {
 }
 
 // Each day of the game, in order. Two days can have the same title.
-pub table Weekday | title: Str  | week: Week {
-  monday          | "Monday"    | :first
-  tuesday         | "Tuesday"   | :first
-  wednesday       | "Wednesday" | :first
-  thursday        | "Thursday"  | :first
-  friday          | "Friday"    | :first
-  saturday        | "Saturday"  | :first
-  sunday          | "Sunday"    | :first
-  second_monday   | "Monday"    | :second
-  second_tuesday  | "Tuesday"   | :second
+pub table Weekday  | title: Str  | week: Week {
+  monday           | "Monday"    | :first
+  tuesday          | "Tuesday"   | :first
+  wednesday        | "Wednesday" | :first
+  thursday         | "Thursday"  | :first
+  friday           | "Friday"    | :first
+  saturday         | "Saturday"  | :first
+  sunday           | "Sunday"    | :first
+  second_monday    | "Monday"    | :second
+  second_tuesday   | "Tuesday"   | :second
+  second_wednesday | "Wednesday" | :second
 }
 
 pub fn Week.days(self) -> List<Weekday> { Weekday.all.filter(weekday => weekday.week == self) }
@@ -38,6 +39,7 @@ pub table Mark | words: Str                | label: Str {
   last_of_line | "the last of the line"    | "Last of the line"
   eldest       | "the eldest"              | "The eldest"
   house        | "the House of Thrupp"     | "House of Thrupp"
+  holy         | "a holy one"              | "Holy"
 }
 
 pub type Bearer = figure(Figure) | room(Room)
@@ -56,6 +58,7 @@ pub table birthright(bearer: Bearer, mark: Mark) -> Str? {
   :figure(:dowager)     | :eldest       => "she admits to ninety"
   :figure(:dowager)     | :mourner      => "forty years a widow, and loving it"
   :figure(:ghost)       | :departed     => "since 1603, though he has not gone far"
+  :figure(:bishop)      | :holy         => "it comes with the hat"
   :figure(:tortoise)    | :eldest       => "the house was built around it"
   :figure(:candle)      | :pale         => "best white wax"
   :figure(:cornerstone) | :house        => "the whole place rests on it"

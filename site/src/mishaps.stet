@@ -16,6 +16,8 @@ pub table Deed | words: Str {
   bury         | "be laid in the earth"
   ascend       | "be raised on high"
   wreck        | "be dashed upon the rocks"
+  devour       | "be devoured by wild beasts"
+  cast_out     | "be cast into outer darkness"
 }
 
 // Fate has to show a mishap's omens, at a step each, before the mishap itself can happen.
@@ -58,6 +60,12 @@ pub table Mishap        | subject: Figure | deed: Deed | room: Room | omens: Int
   uncle_wrecked         | :uncle          | :wreck     | :garden    | 2          | true
   duck_wrecked          | :duck           | :wreck     | :dining    | 1          | false
   biscuit_wrecked       | :biscuit        | :wreck     | :kitchen   | 1          | false
+  bishop_devoured       | :bishop         | :devour    | :garden    | 2          | true
+  cheese_devoured       | :cheese         | :devour    | :kitchen   | 1          | false
+  sock_devoured         | :sock           | :devour    | :attic     | 1          | false
+  lord_cast_out         | :lord           | :cast_out  | :hall      | 2          | true
+  cat_cast_out          | :cat            | :cast_out  | :kitchen   | 1          | false
+  goose_cast_out        | :goose          | :cast_out  | :attic     | 1          | false
 }
 
 // Nothing that happens to one of the family is ever passed off as harmless.

@@ -20,6 +20,8 @@ pub table Prophecy | subject: Mark | deed: Deed | place: Mark? | witness: Mark? 
   raised_up        | :fallen       | :ascend    | none         | :mourner       | none
   golden_unseen    | :golden       | :fall      | none         | none           | :master
   admiral_wrecked  | :admiral      | :wreck     | none         | :master        | :eldest
+  holy_one         | :holy         | :devour    | none         | none           | none
+  outer_darkness   | :master       | :cast_out  | none         | none           | :holy
 }
 
 pub type Phrase = subject(Mark) | deed(Deed) | place(Mark) | witness(Mark) | unseen(Mark)

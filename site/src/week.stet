@@ -14,6 +14,8 @@ pub table Chore is Json | figure: Figure | room: Room | mark: Mark    | order: S
   flour_concertina      | :concertina    | :kitchen   | :pale         | "Spill flour on it"
   peg_sock              | :sock          | :garden    | :last_of_line | "Peg it last on the washing line"
   date_pudding          | :pudding       | :kitchen   | :eldest       | "Backdate its label"
+  pierce_cheese         | :cheese        | :nursery   | :holy         | "Poke holes in it"
+  snag_sock             | :sock          | :garden    | :holy         | "Drag it through the brambles"
 }
 
 pub data Morning {
@@ -46,6 +48,7 @@ const mornings: List<Morning> = [
   sunday,
   second_monday,
   second_tuesday,
+  second_wednesday,
 ]
 
 const monday = Morning {
@@ -156,6 +159,18 @@ const second_tuesday = Morning {
   stubborn: [:uncle, :dowager, :tortoise],
 }
 
+const second_wednesday = Morning {
+  prophecies: [:holy_one, :outer_darkness],
+  errands: 4,
+  rooms: [
+    (:lord, :dining), (:bishop, :dining), (:lady, :nursery), (:cheese, :kitchen),
+    (:sock, :bathroom), (:pudding, :landing),
+  ],
+  keepsakes: [(:cat, :attic), (:goose, :dining)],
+  stubborn: [:lord, :bishop],
+  chores: [:pierce_cheese, :snag_sock],
+}
+
 // A prophecy leaves its own description on someone, which later prophecies can then use.
 pub type Legacy = on_subject(Mark) | on_witness(Mark)
 
@@ -183,4 +198,6 @@ pub table standing_threat(prophecy: Prophecy) -> Event {
   :raised_up        => Event { mishap: :uncle_ascends, witness: :dowager }
   :golden_unseen    => Event { mishap: :heir_falls, witness: none }
   :admiral_wrecked  => Event { mishap: :uncle_wrecked, witness: :lord }
+  :holy_one         => Event { mishap: :bishop_devoured, witness: none }
+  :outer_darkness   => Event { mishap: :lord_cast_out, witness: none }
 }

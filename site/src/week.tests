@@ -57,6 +57,11 @@ test "the choice of Admiral decides what can be wrecked on Tuesday" {
   expect harmless_mishaps(other_days, :second_tuesday) == [:biscuit_wrecked]
 }
 
+test "the choice of Master decides who can be cast out on Wednesday" {
+  expect harmless_mishaps(winning_days, :second_wednesday) == [:cat_cast_out]
+  expect harmless_mishaps(other_days, :second_wednesday) == [:goose_cast_out]
+}
+
 test "the two fortnights that the tests win have every harmless mishap of the second week" {
   var happened = List<Mishap>()
   for days in [winning_days, other_days] {

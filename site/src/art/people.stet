@@ -77,6 +77,21 @@ pub view Ghost() {
   </g>
 }
 
+pub view Bishop() {
+  <path d="M29 0v-84q0-11-8-10q-7 2-4 9q3 3 6-1" fill="none" stroke="#ffcf3f" stroke-width="3"/>
+  <path d="M-11-66q-20 26-13 66h48q7-40-13-66z" fill="#a04a9c"/>
+  <path d="M-11-66q-17 20-15 46q26 10 52 0q2-26-15-46z" fill="#f7f0e2"/>
+  <path d="M-11-66l-3 52h7l3-50zM11-66l3 52h-7l-3-50z" fill="#ffcf3f" stroke-width="1.2"/>
+  <Face y={-76} skin="#f6c3ae"/>
+  <path d="M-4-70q4 4 8 0M-6-65q6 3 12 0" fill="none" stroke-width="1.2"/>
+  <g transform="translate(0 -86) scale(1.15)"><Miter/></g>
+}
+
+pub view Miter() {
+  <path d="M-10 1q-6-14 10-24q16 10 10 24z" fill="#fffdf5" stroke-width="1.5"/>
+  <path d="M0-17v14M-5-11H5" stroke="#d9a21b" stroke-width="2.6"/>
+}
+
 pub view Cat() {
   <path d="M12-3q20 0 15-24" fill="none" stroke="#eb9440" stroke-width="6"/>
   <path d="M-15 0q-5-30 15-32q20 2 15 32z" fill="#eb9440"/>

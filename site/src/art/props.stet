@@ -13,6 +13,22 @@ pub view Backdrop(mishap: Mishap) {
         <Rock x={-44} size={80} color="#d9a45c"/>
         <Rock x={46} size={90} color="#d9a45c"/>
       }
+      :bishop_devoured => <Lion/>
+      :lord_cast_out | :cat_cast_out | :goose_cast_out => {
+        <path d="M-40 0v-140h200V0z" fill="#0c0812" fill-opacity="0.72" stroke="none"/>
+        <path d="M-76 0v-92h36V0z" fill="#ffd980"/>
+        <path d="M-76 0v-92l-18-6V0z" fill="#a9663f"/>
+        <path d="M-89-44v.1" stroke="#ffcf3f" stroke-width="4"/>
+        <path d="M-32-34l18-5M-30-22l16-2M-34-47l20-8" stroke="#f3e6c8"/>
+        if mishap == :cat_cast_out {
+          <path d="M84-90a13 13 0 1 0 14 19a14 14 0 0 1-14-19z" fill="#ffe3b0" stroke="none"/>
+          <path d="M-34 0v-11l2-5v-4h5v4l2 5V0zM-22 0v-11l2-5v-4h5v4l2 5V0z" fill="#fffdf5"/>
+        }
+        if mishap == :goose_cast_out {
+          <path d="M62 0v-20h38V0zM68-23v-16h28v16z" fill="#8a5f86"/>
+          <path d="M60-18v-6h42v6zM66-37v-6h32v6z" fill="#c9a3c4"/>
+        }
+      }
       else => {}
     }
   </g>
@@ -39,6 +55,19 @@ pub view Foreground(mishap: Mishap) {
         <Rock x={-16} size={100} color="#e6b66e"/>
         <Rock x={19} size={85} color="#cf964c"/>
       }
+      :cheese_devoured => {
+        <Mouse x={-40}/>
+        <g transform="scale(-1 1)">
+          <Mouse x={-40}/>
+          <Mouse x={-78}/>
+        </g>
+      }
+      :sock_devoured => {
+        <Moth x={-30} y={-24} tilt={50}/>
+        <Moth x={27} y={-18} tilt={-60}/>
+        <Moth x={30} y={-56} tilt={-120}/>
+        <Moth x={-38} y={-64} tilt={130}/>
+      }
       else => {}
     }
   </g>
@@ -49,5 +78,38 @@ view Rock(x: Int, size: Int, color: Literal) {
   <g transform="translate({x} 0) scale({F64(size) / 100.0})">
     <path d="M-20 0l-2-10l7-6l3-8l10 2l7-4l6 9l9 4l2 13z" fill={color}/>
     <path d="M-11-9v.1M-4-16v.1M3-6v.1M10-11v.1" stroke="#4a2f3a" stroke-width="3"/>
+  </g>
+}
+
+view Lion() {
+  <g transform="translate(72 -44)">
+    <path d="M-14 44V20h44q22 0 22 24zM48 30q26-4 18-34" fill="#d9a45c"/>
+    <path
+      d="M0-42l11 9l14-2l3 14l12 7l-5 14l5 14l-12 7l-3 14l-14-2l-11 9l-11-9l-14 2l-3-14l-12-7l5-14l-5-14l12-7l3-14l14 2z"
+      fill="#a85f22"
+    />
+    <circle r="25" fill="#e6b66e"/>
+    <path d="M-15 4h30q0 18-15 18t-15-18z" fill="#6b1620"/>
+    <path d="M-13 4l4 8l3-8zM13 4l-4 8l-3-8z" fill="#fff" stroke-width="1"/>
+    <path d="M-4-4h8l-4 5zM-14-14l8 3M14-14l-8 3M-9-9v.1M9-9v.1" fill="#1a1320" stroke-width="2.4"/>
+  </g>
+}
+
+// It's blind, and faces right.
+view Mouse(x: Int) {
+  <g transform="translate({x} 0)" stroke-width="1.3">
+    <path d="M-12-3q-12 0-8-14" fill="none" stroke="#f0b5b5" stroke-width="2"/>
+    <path d="M-13 0q0-17 15-14q8 2 14 9l-5 5z" fill="#b9b4bd"/>
+    <circle cx="1" cy="-15" r="5" fill="#f0b5b5"/>
+    <circle class="dot" cx="8" cy="-8" r="2.8"/>
+    <path d="M8-9l-6-1M16-5v.1" stroke-width="1.8"/>
+  </g>
+}
+
+view Moth(x: Int, y: Int, tilt: Int) {
+  <g transform="translate({x} {y}) rotate({tilt})" stroke-width="1.2">
+    <path d="M0-2q-16-10-13 4q2 10 13 2q11 8 13-2q3-14-13-4z" fill="#d8c9a8"/>
+    <path d="M0-5V7" stroke-width="3.4"/>
+    <path d="M0-5l-4-6M0-5l4-6M-8 1v.1M8 1v.1"/>
   </g>
 }

@@ -6,17 +6,17 @@ import ./things
 
 // Where a hat sits.
 pub table stature(figure: Figure) -> Int {
-  :lord or :lady or :uncle or :dowager or :ghost => 102
+  :lord or :lady or :uncle or :dowager or :ghost or :bishop => 102
   :heir                                       => 74
   :goose or :rose or :candle or :cards        => 56
   :cat or :toast or :egg or :sock or :souffle => 46
   :duck or :biscuit or :pudding or :cornerstone or :concertina => 39
-  :tortoise                                   => 31
+  :tortoise or :cheese                        => 31
 }
 
 // A figure's hats are stacked, so each needs a height. Some marks change its color instead.
 table hat_height(mark: Mark) -> Int {
-  :master or :house                           => 20
+  :master or :house or :holy                  => 20
   :admiral or :crowned or :last_of_line       => 14
   :departed or :mourner or :eldest or :fallen => 11
   else                                        => 0
@@ -34,6 +34,7 @@ pub view Sprite(figure: Figure, ledger: Ledger) {
       :uncle => <people.Uncle/>
       :dowager => <people.Dowager/>
       :ghost => <people.Ghost/>
+      :bishop => <people.Bishop/>
       :cat => <people.Cat/>
       :goose => <people.Goose/>
       :tortoise => <people.Tortoise/>
@@ -45,10 +46,11 @@ pub view Sprite(figure: Figure, ledger: Ledger) {
       :candle => <things.Candle/>
       :souffle => <things.Souffle is_pale={@marks.has(:pale)}/>
       :concertina => <things.Concertina is_pale={@marks.has(:pale)}/>
-      :sock => <things.Sock/>
+      :sock => <things.Sock is_holy={@marks.has(:holy)}/>
       :pudding => <things.Pudding/>
       :cards => <things.Cards/>
       :cornerstone => <things.Cornerstone/>
+      :cheese => <things.Cheese is_holy={@marks.has(:holy)}/>
     }
     for index, mark in @marks key index {
       lift = stature(figure) + @marks[..index].sum(lower => hat_height(lower))
@@ -90,6 +92,7 @@ view Hat(mark: Mark) {
     }
     :last_of_line => <path d="M3 4l1-18h7l1 18l-4.5-8z" fill="#dcb075" stroke-width="1.3"/>
     :house => <path d="M0 1v-22l20 6l-20 6" fill="#c9a3f0" stroke="#ead9ae" stroke-width="1.5"/>
+    :holy => <people.Miter/>
     else => {}
   }
 }

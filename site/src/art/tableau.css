@@ -24,6 +24,8 @@
 [data-deed=bury] .subject { transform: translateY(26px); }
 [data-deed=ascend] .subject { transform: translateY(-26px); }
 [data-deed=wreck] .subject { transform: translate(-8px, -16px) rotate(26deg); }
+[data-deed=devour] .subject { transform: rotate(-9deg); }
+[data-deed=cast_out] .subject { transform: translate(14px, -18px) rotate(32deg) scale(0.9); }
 
 :not([data-deed=burn]) > g > .subject :global(.plate),
 [data-deed=fall] :global(.butter),

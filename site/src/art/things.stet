@@ -76,10 +76,15 @@ pub view Concertina(is_pale: Bool) {
   />
 }
 
-pub view Sock() {
+pub view Sock(is_holy: Bool) {
   <path d="M-2-46h18v32q0 14-12 14h-16q-10-1-8-9q2-6 18-9z" fill="#86cbb2"/>
   <path d="M-1-39h16M-1-31h16M-1-23h16" stroke="#fdf6e3" stroke-width="3" stroke-linecap="butt"/>
   <path d="M-11-15q5 7 0 15" fill="none"/>
+  if is_holy {
+    <circle class="dot" cx="8" cy="-9" r="4"/>
+    <circle class="dot" cx="-14" cy="-7" r="3"/>
+    <circle class="dot" cx="5" cy="-27" r="2.6"/>
+  }
 }
 
 pub view Pudding() {
@@ -106,4 +111,18 @@ pub view Cornerstone() {
   <path d="M-23-36h40V0M17-36l6-6M-18-36l4 7l-3 5" fill="none" stroke-width="1.4"/>
   <path d="M-11-29H7v12q0 8-9 11q-9-3-9-11z" fill="#d9d4cb" stroke-width="1.2"/>
   <path d="M-6-24h8M-2-24v11"/>
+}
+
+pub view Cheese(is_holy: Bool) {
+  <path d="M-25-4h50v4h-50z" fill="#b9743f" stroke-width="1.4"/>
+  <path d="M-22-4v-16l44-7v23z" fill="#ffd766"/>
+  <path d="M-22-20l30-15q11 1 14 8z" fill="#ffeaa6"/>
+  if is_holy {
+    <g fill="#b9791f" stroke-width="1">
+      <circle cx="-13" cy="-12" r="3.4"/>
+      <circle cx="0" cy="-17" r="2.6"/>
+      <circle cx="4" cy="-9" r="2.2"/>
+      <circle cx="14" cy="-16" r="4.4"/>
+    </g>
+  }
 }
