@@ -24,6 +24,7 @@ pub const winning_days: List<List<Move>> = [
   [:send(:pudding, :hall), :send(:cat, :hall), :send(:toast, :dining), :wait, :wait],
   [:send(:lord, :kitchen), :send(:cat, :kitchen), :wait, :send(:duck, :dining), :wait, :wait],
   [:send(:cat, :kitchen), :chore(:pierce_cheese), :send(:cheese, :kitchen), :wait],
+  [:send(:toast, :nursery), :send(:duck, :attic), :send(:toast, :kitchen), :wait],
 ]
 
 // The same days, but it's Sir Hugo who sees the toast cut on Friday, and is left in mourning.
@@ -55,6 +56,7 @@ pub const other_days: List<List<Move>> = [
   [:send(:toast, :dining), :send(:goose, :hall), :send(:heir, :garden), :wait, :wait, :wait],
   [:send(:lord, :kitchen), :send(:goose, :kitchen), :send(:biscuit, :kitchen), :wait, :wait],
   [:send(:goose, :attic), :chore(:snag_sock), :send(:sock, :attic), :wait],
+  [:send(:toast, :dining), :send(:biscuit, :attic), :send(:toast, :kitchen), :wait],
 ]
 
 // Opens the page with some days won, and some moves made on the next.

@@ -49,6 +49,11 @@ pub table gist(mishap: Mishap) -> Str {
   :lord_cast_out         => "mistakes the cellar door for the cloakroom"
   :cat_cast_out          => "is put out for the night"
   :goose_cast_out        => "is shut in the box room, to think about what it did"
+  :heir_petrified        => "paddles in the cement for the new sundial"
+  :toast_plastered       => "is cast in plaster of Paris"
+  :toast_staled          => "goes as hard as yesterday's baguette"
+  :uncle_stuck           => "goes aloft, and steps back into the roofers' tar"
+  :toast_stuck           => "is spread with marmalade, right to the edge"
 }
 
 pub table omens_of(mishap: Mishap) -> List<Str> {
@@ -93,6 +98,11 @@ pub table omens_of(mishap: Mishap) -> List<Str> {
   :lord_cast_out         => ["The cellar steps are taken away for repair.", "His Lordship thinks that he'll get his hat."]
   :cat_cast_out          => ["The milk bottles are rinsed."]
   :goose_cast_out        => ["The key of the box room turns up."]
+  :heir_petrified        => ["The mason goes to his lunch.", "Somebody leaves out a bucket and spade."]
+  :toast_plastered       => ["Edmund's modeling set is left open."]
+  :toast_staled          => ["Nobody comes to clear the table."]
+  :uncle_stuck           => ["The tar comes to the boil.", "A telescope is left temptingly by the skylight."]
+  :toast_stuck           => ["The lid of the marmalade gives at last."]
   else                   => []
 }
 
@@ -124,6 +134,9 @@ pub table eulogy(mishap: Mishap) -> Str? {
   :sock_devoured         => "They came on silent wings, and spared neither heel nor toe. It bore all meekly, and grew holier and holier, until there was very little else."
   :cat_cast_out          => "The door was shut upon the Master, and there was wailing and gnashing of teeth. And the door was opened again, and the Master did not wish to come in."
   :goose_cast_out        => "Into the pit of hatboxes was the Master cast, where no light is. And a great hissing went up for the space of an hour, and then it ate a hat."
+  :toast_plastered       => "It went to Paris, as so many do, and got plastered. It stands there yet, white and noble, and is taken by visitors for a Rodin."
+  :toast_staled          => "Long it stood upon the rack, in exile, and hardened its heart. A knife was broken on it at noon, and it has since been used to prop the door."
+  :toast_stuck           => "It had fallen, and been raised up, and thought that the worst was past. Then came the thick-cut, out of Seville. And whatsoever it touched thereafter, it kept."
   else                   => none
 }
 
@@ -169,6 +182,7 @@ pub table heading(weekday: Weekday) -> Str {
   :second_monday    => "Not in Front of the Pudding"
   :second_tuesday   => "On the Rocks"
   :second_wednesday => "Holier Than Thou"
+  :second_thursday  => "Plaster of Paris"
 }
 
 pub table briefing(weekday: Weekday) -> Str {
@@ -182,6 +196,7 @@ pub table briefing(weekday: Weekday) -> Str {
   :second_monday    => "Fate has been taking notes. It is the same prophecy as last Monday's, but now the master must not see it, and you have been very free with that title."
   :second_tuesday   => "Uncle Horatio has rigged a sail on the bath chair. A master must see the wreck and the eldest must not, which is awkward for the pudding, since you made it both."
   :second_wednesday => "The Bishop has come for Cousin Maud's wedding, and a lion has left the circus at Ludlow. Luckily, fate was never taught to spell, and anything with enough holes in it is holy."
+  :second_thursday  => "France is still where you left it, and has written to ask about the drains. Both of today's prophecies fit the toast, which is ten days old and had hoped to retire."
 }
 
 // Nanny's first hint, which gives the idea but not the moves.
@@ -196,6 +211,7 @@ pub table nudge(weekday: Weekday) -> Str {
   :second_monday    => "Count the top hats, dear. A master in the Dining Room holds up the toast, and a master in the Hall holds up Edmund."
   :second_tuesday   => "Get both masters well away from that rockery, dear. Then see where your own Admiral might run aground, and who there is too old to watch."
   :second_wednesday => "Put your own master out first, dear. Once you've made a thing holy it mustn't watch, and the mice and the moths will keep."
+  :second_thursday  => "The toast must go to France, dear, and then to the Kitchen. Your Admiral is only in the way down there, and would be such company for Uncle Horatio."
 }
 
 // What's said on the evening that a week is won.

@@ -20,6 +20,7 @@ pub table Weekday  | title: Str  | week: Week {
   second_monday    | "Monday"    | :second
   second_tuesday   | "Tuesday"   | :second
   second_wednesday | "Wednesday" | :second
+  second_thursday  | "Thursday"  | :second
 }
 
 pub fn Week.days(self) -> List<Weekday> { Weekday.all.filter(weekday => weekday.week == self) }

@@ -18,6 +18,8 @@ pub table Deed | words: Str {
   wreck        | "be dashed upon the rocks"
   devour       | "be devoured by wild beasts"
   cast_out     | "be cast into outer darkness"
+  petrify      | "be turned to stone"
+  stick        | "come to a sticky end"
 }
 
 // Fate has to show a mishap's omens, at a step each, before the mishap itself can happen.
@@ -66,6 +68,11 @@ pub table Mishap        | subject: Figure | deed: Deed | room: Room | omens: Int
   lord_cast_out         | :lord           | :cast_out  | :hall      | 2          | true
   cat_cast_out          | :cat            | :cast_out  | :kitchen   | 1          | false
   goose_cast_out        | :goose          | :cast_out  | :attic     | 1          | false
+  heir_petrified        | :heir           | :petrify   | :garden    | 2          | true
+  toast_plastered       | :toast          | :petrify   | :nursery   | 1          | false
+  toast_staled          | :toast          | :petrify   | :dining    | 1          | false
+  uncle_stuck           | :uncle          | :stick     | :attic     | 2          | true
+  toast_stuck           | :toast          | :stick     | :kitchen   | 1          | false
 }
 
 // Nothing that happens to one of the family is ever passed off as harmless.

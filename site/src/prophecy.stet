@@ -22,6 +22,8 @@ pub table Prophecy | subject: Mark | deed: Deed | place: Mark? | witness: Mark? 
   admiral_wrecked  | :admiral      | :wreck     | none         | :master        | :eldest
   holy_one         | :holy         | :devour    | none         | none           | none
   outer_darkness   | :master       | :cast_out  | none         | none           | :holy
+  turned_to_stone  | :golden       | :petrify   | :foreign     | none           | none
+  sticky_end       | :fallen       | :stick     | none         | none           | :admiral
 }
 
 pub type Phrase = subject(Mark) | deed(Deed) | place(Mark) | witness(Mark) | unseen(Mark)

@@ -131,3 +131,13 @@ test "the pudding is a master and the eldest, so on Tuesday it's an onlooker and
     == ["3 doors for the toy duck + 1 door for Lord Thrupp + 2 onlookers + 1 omen + the deed"]
   expect marked(tab, ":not(.grim)") == [:dowager, :pudding]
 }
+
+test "Uncle Horatio is an admiral, but the match of his own mishap doesn't list him" {
+  tab = open_after(10)
+  wait_steps(tab, 1)
+  order(tab, "heir", "Send to the Nursery")
+  expect knots(tab)[0] == "2" and marked(tab, ".grim") == []
+  wait_steps(tab, 2)
+  expect tab.texts(css("dialog dt"))[2] == "unseen by an admiral"
+  expect alibis(tab) == ["the toy duck", "in the Kitchen"]
+}

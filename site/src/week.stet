@@ -39,16 +39,8 @@ test "the mornings have each prophecy once, in the order of their table" {
 }
 
 const mornings: List<Morning> = [
-  monday,
-  tuesday,
-  wednesday,
-  thursday,
-  friday,
-  saturday,
-  sunday,
-  second_monday,
-  second_tuesday,
-  second_wednesday,
+  monday, tuesday, wednesday, thursday, friday, saturday, sunday, second_monday, second_tuesday,
+  second_wednesday, second_thursday,
 ]
 
 const monday = Morning {
@@ -171,6 +163,17 @@ const second_wednesday = Morning {
   chores: [:pierce_cheese, :snag_sock],
 }
 
+const second_thursday = Morning {
+  prophecies: [:turned_to_stone, :sticky_end],
+  errands: 4,
+  rooms: [
+    (:heir, :garden), (:uncle, :attic), (:lady, :landing), (:bishop, :dining), (:tortoise, :hall),
+    (:toast, :bathroom),
+  ],
+  keepsakes: [(:duck, :kitchen), (:biscuit, :kitchen)],
+  stubborn: [:uncle, :lady, :tortoise],
+}
+
 // A prophecy leaves its own description on someone, which later prophecies can then use.
 pub type Legacy = on_subject(Mark) | on_witness(Mark)
 
@@ -200,4 +203,6 @@ pub table standing_threat(prophecy: Prophecy) -> Event {
   :admiral_wrecked  => Event { mishap: :uncle_wrecked, witness: :lord }
   :holy_one         => Event { mishap: :bishop_devoured, witness: none }
   :outer_darkness   => Event { mishap: :lord_cast_out, witness: none }
+  :turned_to_stone  => Event { mishap: :heir_petrified, witness: none }
+  :sticky_end       => Event { mishap: :uncle_stuck, witness: none }
 }

@@ -62,6 +62,11 @@ test "the choice of Master decides who can be cast out on Wednesday" {
   expect harmless_mishaps(other_days, :second_wednesday) == [:goose_cast_out]
 }
 
+test "the French room decides how the toast can be turned to stone on Thursday" {
+  expect harmless_mishaps(winning_days, :second_thursday) == [:toast_plastered, :toast_stuck]
+  expect harmless_mishaps(other_days, :second_thursday) == [:toast_staled, :toast_stuck]
+}
+
 test "the two fortnights that the tests win have every harmless mishap of the second week" {
   var happened = List<Mishap>()
   for days in [winning_days, other_days] {

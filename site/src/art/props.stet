@@ -1,5 +1,6 @@
 // What a tableau needs besides its figures. The subject stands at the origin.
 import ../mishaps { Mishap }
+import ./scenery { Tricolor }
 
 pub view Backdrop(mishap: Mishap) {
   <g class="sprite">
@@ -28,6 +29,20 @@ pub view Backdrop(mishap: Mishap) {
           <path d="M62 0v-20h38V0zM68-23v-16h28v16z" fill="#8a5f86"/>
           <path d="M60-18v-6h42v6zM66-37v-6h32v6z" fill="#c9a3c4"/>
         }
+      }
+      :heir_petrified | :toast_plastered => {
+        <path d="M-24-14h48v10h-48z" fill="#b4afa8"/>
+        <path d="M-29-19h58v5h-58zM-31-5h62v5h-62z" fill="#d9d4cb"/>
+        <path d="M48-24h26L70 0H52z" fill="#dd6a5e"/>
+        <path d="M47-24q14-8 28 0l-3 9l-4-6l-4 10l-5-10l-6 5z" fill="#f2eeea" stroke-width="1.3"/>
+        if mishap == :toast_plastered { <Flag/> }
+      }
+      :toast_staled => {
+        <Flag/>
+        <path d="M-30-18h60v4h-60zM-24-14l-4 14M24-14l4 14" fill="#c3ccd8" stroke="#c3ccd8"/>
+        <path d="M44-6h26v6H44z" fill="#f3e6c8"/>
+        <path d="M70-6h8l-3 3l3 3h-8zM42-44l20-14l3 4l-12 12l-5-1z" fill="#c3ccd8"/>
+        <path d="M26-52l8-9M28-43h8M22-62v-9" stroke="#fff2a8"/>
       }
       else => {}
     }
@@ -67,6 +82,28 @@ pub view Foreground(mishap: Mishap) {
         <Moth x={27} y={-18} tilt={-60}/>
         <Moth x={30} y={-56} tilt={-120}/>
         <Moth x={-38} y={-64} tilt={130}/>
+      }
+      :uncle_stuck => {
+        <path d="M-30 0q-8-24 0-46h60q8 22 0 46z" fill="#a9663f"/>
+        <path d="M-33-12h66M-33-32h66" stroke-width="3"/>
+        <path
+          d="M-33-48q33-10 66 0v14q-4 8-7 0q-5-8-9 10q-4 8-7-2q-4-16-12-6q-6 6-10-2q-6-6-10 12q-5 6-6-4z"
+          fill="#17121d"
+          stroke="#6a5585"
+        />
+      }
+      :toast_stuck => {
+        <path
+          d="M-24-36q2-14 20-13q18-4 19 10v20q-3 7-6 0q-3-9-6 6q-3 8-7 0q-3-14-7-5q-4 7-8 0z"
+          fill="#f58a1f"
+          fill-opacity="0.9"
+          stroke-width="1.3"
+        />
+        <path d="M-16-37l7-3M-2-42l7 3M-8-28l7-4M6-30l4 4" stroke="#a8480f"/>
+        <path d="M-44 0q4-7 20-5q24 5 46-1q14 0 18 6z" fill="#f58a1f" stroke-width="1.3"/>
+        <path d="M48 0v-28l3-5h22l3 5V0z" fill="#f58a1f"/>
+        <path d="M50-39h24v6H50zM52-22h20v14H52z" fill="#fffdf5" stroke-width="1.3"/>
+        <circle cx="62" cy="-15" r="4" fill="#f58a1f" stroke-width="1"/>
       }
       else => {}
     }
@@ -112,4 +149,9 @@ view Moth(x: Int, y: Int, tilt: Int) {
     <path d="M0-5V7" stroke-width="3.4"/>
     <path d="M0-5l-4-6M0-5l4-6M-8 1v.1M8 1v.1"/>
   </g>
+}
+
+view Flag() {
+  <path d="M-80 0v-64" stroke="#d8b27a" stroke-width="2.6"/>
+  <g transform="translate(-79 -64)" stroke="none"><Tricolor/></g>
 }

@@ -26,6 +26,9 @@
 [data-deed=wreck] .subject { transform: translate(-8px, -16px) rotate(26deg); }
 [data-deed=devour] .subject { transform: rotate(-9deg); }
 [data-deed=cast_out] .subject { transform: translate(14px, -18px) rotate(32deg) scale(0.9); }
+[data-deed=petrify] .subject { transform: translateY(-18px); filter: grayscale(1) contrast(0.75) brightness(1.3); }
+[data-deed=stick] .subject { transform: rotate(-7deg); }
+[data-deed=petrify][data-subject=toast] .subject { transform: translateY(-13px); }
 
 :not([data-deed=burn]) > g > .subject :global(.plate),
 [data-deed=fall] :global(.butter),
@@ -33,7 +36,7 @@
 
 .witness { animation: start 0.35s 1.6s ease-out; }
 
-@keyframes upright { from { transform: none; opacity: 1; } }
+@keyframes upright { from { transform: none; opacity: 1; filter: none; } }
 @keyframes tumble { from { transform: translateY(-42px) scale(1, 1); } }
 @keyframes splat { from { scale: 0; } }
 @keyframes start { 50% { translate: 0 -14px; } }
