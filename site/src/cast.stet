@@ -11,6 +11,7 @@ pub table Figure is Json | title: Str           | caption: Str | kind: Kind {
   dowager                | "the Dowager"        | "Dowager"    | :family
   ghost                  | "Sir Hugo"           | "Sir Hugo"   | :family
   bishop                 | "the Bishop"         | "Bishop"     | :family
+  cousin                 | "Cousin Maud"        | "Maud"       | :family
   cat                    | "the cat"            | "cat"        | :animal
   goose                  | "the goose"          | "goose"      | :animal
   tortoise               | "the tortoise"       | "tortoise"   | :animal
@@ -27,4 +28,6 @@ pub table Figure is Json | title: Str           | caption: Str | kind: Kind {
   cards                  | "the house of cards" | "cards"      | :thing
   cornerstone            | "the cornerstone"    | "stone"      | :thing
   cheese                 | "the cheese"         | "cheese"     | :thing
+  teapot                 | "the teapot"         | "teapot"     | :thing
+  jelly                  | "the jelly"          | "jelly"      | :thing
 }

@@ -25,6 +25,10 @@ pub const winning_days: List<List<Move>> = [
   [:send(:lord, :kitchen), :send(:cat, :kitchen), :wait, :send(:duck, :dining), :wait, :wait],
   [:send(:cat, :kitchen), :chore(:pierce_cheese), :send(:cheese, :kitchen), :wait],
   [:send(:toast, :nursery), :send(:duck, :attic), :send(:toast, :kitchen), :wait],
+  [
+    :send(:sock, :bathroom), :wait, :honor(:figure(:teapot)), :send(:teapot, :dining), :wait, :wait,
+    :wait,
+  ],
 ]
 
 // The same days, but it's Sir Hugo who sees the toast cut on Friday, and is left in mourning.
@@ -57,6 +61,7 @@ pub const other_days: List<List<Move>> = [
   [:send(:lord, :kitchen), :send(:goose, :kitchen), :send(:biscuit, :kitchen), :wait, :wait],
   [:send(:goose, :attic), :chore(:snag_sock), :send(:sock, :attic), :wait],
   [:send(:toast, :dining), :send(:biscuit, :attic), :send(:toast, :kitchen), :wait],
+  [:send(:sock, :bathroom), :wait, :honor(:figure(:jelly)), :send(:jelly, :nursery), :wait, :wait],
 ]
 
 // Opens the page with some days won, and some moves made on the next.

@@ -54,6 +54,11 @@ pub table gist(mishap: Mishap) -> Str {
   :toast_staled          => "goes as hard as yesterday's baguette"
   :uncle_stuck           => "goes aloft, and steps back into the roofers' tar"
   :toast_stuck           => "is spread with marmalade, right to the edge"
+  :cousin_drained        => "tries leeches, for the complexion"
+  :teapot_drained        => "is tipped up for one more cup"
+  :jelly_drained         => "is drunk through a straw"
+  :heir_vanishes         => "wins at hide-and-seek, in the old oak chest"
+  :sock_vanishes         => "goes into the wash"
 }
 
 pub table omens_of(mishap: Mishap) -> List<Str> {
@@ -103,6 +108,11 @@ pub table omens_of(mishap: Mishap) -> List<Str> {
   :toast_staled          => ["Nobody comes to clear the table."]
   :uncle_stuck           => ["The tar comes to the boil.", "A telescope is left temptingly by the skylight."]
   :toast_stuck           => ["The lid of the marmalade gives at last."]
+  :cousin_drained        => ["The doctor leaves a jar.", "The leeches have had no breakfast."]
+  :teapot_drained        => ["Somebody says that they could manage another."]
+  :jelly_drained         => ["A straw is missed from the pantry."]
+  :heir_vanishes         => ["Somebody begins counting to a hundred.", "A heavy lid creaks open."]
+  :sock_vanishes         => ["The laundry basket yawns."]
   else                   => []
 }
 
@@ -137,6 +147,9 @@ pub table eulogy(mishap: Mishap) -> Str? {
   :toast_plastered       => "It went to Paris, as so many do, and got plastered. It stands there yet, white and noble, and is taken by visitors for a Rodin."
   :toast_staled          => "Long it stood upon the rack, in exile, and hardened its heart. A knife was broken on it at noon, and it has since been used to prop the door."
   :toast_stuck           => "It had fallen, and been raised up, and thought that the worst was past. Then came the thick-cut, out of Seville. And whatsoever it touched thereafter, it kept."
+  :teapot_drained        => "Short she was, and stout, and warm of heart. She gave all that was in her. And they lifted her veil, and looked within, and asked if there was any more."
+  :jelly_drained         => "She trembled, as brides will. Then came the reed, and a noise that shall not be written here, and there remained only a veil and a smell of raspberries."
+  :sock_vanishes         => "Twelve went down into the waters, and eleven came up. It has gone where its brother went, and where that is, no laundress knows."
   else                   => none
 }
 
@@ -155,6 +168,7 @@ pub table provenance(mark: Mark) -> Str {
   :eldest       => "you backdated it to 1750"
   :house        => "you had the name made over to it"
   :holy         => "you made holes in it"
+  :bride        => "you had its banns read"
   else          => "you said so"
 }
 
@@ -162,10 +176,12 @@ pub table provenance(mark: Mark) -> Str {
 pub table refusal(figure: Figure) -> Str {
   :lord     => "He is behind the newspaper, and is not taking instructions."
   :lady     => "She has one of her heads, and is not to be spoken to."
+  :heir     => "He is hiding, and it would be unkind to notice."
   :uncle    => "He outranks you."
   :dowager  => "She has never been sent anywhere in her life."
   :ghost    => "He cannot hear you over the chains."
   :bishop   => "He answers to a higher authority."
+  :cousin   => "It is her week, as she has mentioned."
   :cat      => "It is a cat."
   :tortoise => "It is already on its way somewhere, and has been since Easter."
   else      => "It will not be moved."
@@ -183,6 +199,7 @@ pub table heading(weekday: Weekday) -> Str {
   :second_tuesday   => "On the Rocks"
   :second_wednesday => "Holier Than Thou"
   :second_thursday  => "Plaster of Paris"
+  :second_friday    => "Something Borrowed"
 }
 
 pub table briefing(weekday: Weekday) -> Str {
@@ -197,6 +214,7 @@ pub table briefing(weekday: Weekday) -> Str {
   :second_tuesday   => "Uncle Horatio has rigged a sail on the bath chair. A master must see the wreck and the eldest must not, which is awkward for the pudding, since you made it both."
   :second_wednesday => "The Bishop has come for Cousin Maud's wedding, and a lion has left the circus at Ludlow. Luckily, fate was never taught to spell, and anything with enough holes in it is holy."
   :second_thursday  => "France is still where you left it, and has written to ask about the drains. Both of today's prophecies fit the toast, which is ten days old and had hoped to retire."
+  :second_friday    => "Cousin Maud has arrived, and taken the Bathroom. The Bishop will read the banns for anything, but choose with care, for it will still be the bride on Sunday."
 }
 
 // Nanny's first hint, which gives the idea but not the moves.
@@ -212,6 +230,7 @@ pub table nudge(weekday: Weekday) -> Str {
   :second_tuesday   => "Get both masters well away from that rockery, dear. Then see where your own Admiral might run aground, and who there is too old to watch."
   :second_wednesday => "Put your own master out first, dear. Once you've made a thing holy it mustn't watch, and the mice and the moths will keep."
   :second_thursday  => "The toast must go to France, dear, and then to the Kitchen. Your Admiral is only in the way down there, and would be such company for Uncle Horatio."
+  :second_friday    => "Start the sock on its way first, dear, and let fate get Maud out of the Bathroom. Then marry off something that can be poured, or taken through a straw."
 }
 
 // What's said on the evening that a week is won.

@@ -21,6 +21,7 @@ pub table Weekday  | title: Str  | week: Week {
   second_tuesday   | "Tuesday"   | :second
   second_wednesday | "Wednesday" | :second
   second_thursday  | "Thursday"  | :second
+  second_friday    | "Friday"    | :second
 }
 
 pub fn Week.days(self) -> List<Weekday> { Weekday.all.filter(weekday => weekday.week == self) }
@@ -41,6 +42,7 @@ pub table Mark | words: Str                | label: Str {
   eldest       | "the eldest"              | "The eldest"
   house        | "the House of Thrupp"     | "House of Thrupp"
   holy         | "a holy one"              | "Holy"
+  bride        | "the bride"               | "Bride"
 }
 
 pub type Bearer = figure(Figure) | room(Room)
@@ -60,6 +62,7 @@ pub table birthright(bearer: Bearer, mark: Mark) -> Str? {
   :figure(:dowager)     | :mourner      => "forty years a widow, and loving it"
   :figure(:ghost)       | :departed     => "since 1603, though he has not gone far"
   :figure(:bishop)      | :holy         => "it comes with the hat"
+  :figure(:cousin)      | :bride        => "she has been engaged for eleven years"
   :figure(:tortoise)    | :eldest       => "the house was built around it"
   :figure(:candle)      | :pale         => "best white wax"
   :figure(:cornerstone) | :house        => "the whole place rests on it"

@@ -20,6 +20,8 @@ pub table Deed | words: Str {
   cast_out     | "be cast into outer darkness"
   petrify      | "be turned to stone"
   stick        | "come to a sticky end"
+  drain        | "be drained to the last drop"
+  vanish       | "vanish from the earth"
 }
 
 // Fate has to show a mishap's omens, at a step each, before the mishap itself can happen.
@@ -73,6 +75,11 @@ pub table Mishap        | subject: Figure | deed: Deed | room: Room | omens: Int
   toast_staled          | :toast          | :petrify   | :dining    | 1          | false
   uncle_stuck           | :uncle          | :stick     | :attic     | 2          | true
   toast_stuck           | :toast          | :stick     | :kitchen   | 1          | false
+  cousin_drained        | :cousin         | :drain     | :bathroom  | 2          | true
+  teapot_drained        | :teapot         | :drain     | :dining    | 1          | false
+  jelly_drained         | :jelly          | :drain     | :nursery   | 1          | false
+  heir_vanishes         | :heir           | :vanish    | :attic     | 2          | true
+  sock_vanishes         | :sock           | :vanish    | :bathroom  | 1          | false
 }
 
 // Nothing that happens to one of the family is ever passed off as harmless.

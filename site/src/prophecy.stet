@@ -24,6 +24,8 @@ pub table Prophecy | subject: Mark | deed: Deed | place: Mark? | witness: Mark? 
   outer_darkness   | :master       | :cast_out  | none         | none           | :holy
   turned_to_stone  | :golden       | :petrify   | :foreign     | none           | none
   sticky_end       | :fallen       | :stick     | none         | none           | :admiral
+  bride_drained    | :bride        | :drain     | none         | :youngest      | none
+  line_vanishes    | :last_of_line | :vanish    | none         | none           | :bride
 }
 
 pub type Phrase = subject(Mark) | deed(Deed) | place(Mark) | witness(Mark) | unseen(Mark)

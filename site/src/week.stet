@@ -40,7 +40,7 @@ test "the mornings have each prophecy once, in the order of their table" {
 
 const mornings: List<Morning> = [
   monday, tuesday, wednesday, thursday, friday, saturday, sunday, second_monday, second_tuesday,
-  second_wednesday, second_thursday,
+  second_wednesday, second_thursday, second_friday,
 ]
 
 const monday = Morning {
@@ -174,6 +174,17 @@ const second_thursday = Morning {
   stubborn: [:uncle, :lady, :tortoise],
 }
 
+const second_friday = Morning {
+  prophecies: [:bride_drained, :line_vanishes],
+  errands: 4,
+  rooms: [
+    (:cousin, :bathroom), (:heir, :landing), (:bishop, :garden), (:lady, :dining), (:sock, :attic),
+    (:teapot, :hall), (:jelly, :kitchen),
+  ],
+  stubborn: [:cousin, :heir],
+  honor: :bride,
+}
+
 // A prophecy leaves its own description on someone, which later prophecies can then use.
 pub type Legacy = on_subject(Mark) | on_witness(Mark)
 
@@ -205,4 +216,6 @@ pub table standing_threat(prophecy: Prophecy) -> Event {
   :outer_darkness   => Event { mishap: :lord_cast_out, witness: none }
   :turned_to_stone  => Event { mishap: :heir_petrified, witness: none }
   :sticky_end       => Event { mishap: :uncle_stuck, witness: none }
+  :bride_drained    => Event { mishap: :cousin_drained, witness: :heir }
+  :line_vanishes    => Event { mishap: :heir_vanishes, witness: none }
 }

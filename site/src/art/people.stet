@@ -92,6 +92,36 @@ pub view Miter() {
   <path d="M0-17v14M-5-11H5" stroke="#d9a21b" stroke-width="2.6"/>
 }
 
+pub view Cousin() {
+  <path d="M0-104q-24 2-27 66l27-8l27 8q-3-64-27-66z" fill="#dfe6f5" stroke-width="1.2"/>
+  <path d="M-9-74l2 20Q-27-34-26 0h52q1-34-19-54l2-20z" fill="#fffdf5"/>
+  <path
+    d="M-24-14q6 7 12 0q6 7 12 0q6 7 12 0q6 7 12 0M-9-72q-11 14 5 22M9-72q11 14-5 22"
+    fill="none"
+    stroke-width="1.3"
+  />
+  <path d="M0-46l-3 12M0-46l3 12" stroke="#4f9a52" stroke-width="2.4"/>
+  <g fill="#f78fb0" stroke-width="1.2">
+    <circle cx="-5" cy="-49" r="4.4"/>
+    <circle cx="5" cy="-49" r="4.4"/>
+    <circle cy="-55" r="4.4"/>
+  </g>
+  <circle cy="-87" r="16.5" fill="#c9622e"/>
+  <Face y={-85}/>
+  <path d="M-14-87q2-14 14-13q12-1 14 13q-9-2-14-8q-5 6-14 8z" fill="#c9622e" stroke-width="1.2"/>
+  <path d="M-5-80h10q-5 8-10 0z" fill="#fff" stroke-width="1.2"/>
+  <g transform="translate(0 -99)"><Garland/></g>
+}
+
+pub view Garland() {
+  <g fill="#fffdf5" stroke-width="1.2">
+    <circle cx="-8" cy="-2" r="4.4"/>
+    <circle cx="8" cy="-2" r="4.4"/>
+    <circle cy="-5" r="4.8"/>
+  </g>
+  <path d="M-8-2v.1M8-2v.1M0-5v.1" stroke="#f0729a" stroke-width="3.2"/>
+}
+
 pub view Cat() {
   <path d="M12-3q20 0 15-24" fill="none" stroke="#eb9440" stroke-width="6"/>
   <path d="M-15 0q-5-30 15-32q20 2 15 32z" fill="#eb9440"/>

@@ -44,6 +44,7 @@ pub view Backdrop(mishap: Mishap) {
         <path d="M70-6h8l-3 3l3 3h-8zM42-44l20-14l3 4l-12 12l-5-1z" fill="#c3ccd8"/>
         <path d="M26-52l8-9M28-43h8M22-62v-9" stroke="#fff2a8"/>
       }
+      :heir_vanishes => <path d="M-38-36l6-40q32-12 64 0l6 40z" fill="#5e3a22"/>
       else => {}
     }
   </g>
@@ -104,6 +105,52 @@ pub view Foreground(mishap: Mishap) {
         <path d="M48 0v-28l3-5h22l3 5V0z" fill="#f58a1f"/>
         <path d="M50-39h24v6H50zM52-22h20v14H52z" fill="#fffdf5" stroke-width="1.3"/>
         <circle cx="62" cy="-15" r="4" fill="#f58a1f" stroke-width="1"/>
+      }
+      :cousin_drained => {
+        <path d="M-72 0v-32l4-5h22l4 5V0z" fill="#c8ecf599"/>
+        <path
+          d="M-64-8q8-4 2-10t4-10M-52-6q-4-6 2-12M-12-24q6-4 2-10M8-12q7-2 6-10M6-64q6 2 6 8"
+          fill="none"
+          stroke-width="4.4"
+        />
+      }
+      :teapot_drained => {
+        <path d="M-18-25q-5 8 0 9q5-1 0-9z" fill="#d08a45" stroke-width="1"/>
+        <path d="M-29-11q-8 0-6 4t8 2" fill="none" stroke="#fffdf5" stroke-width="2.4"/>
+        <path
+          d="M-30-13h24q0 11-8 11h-8q-8 0-8-11zM-35-2h34l-4 2h-26z"
+          fill="#fffdf5"
+          stroke-width="1.3"
+        />
+      }
+      :jelly_drained => {
+        <path d="M6-10l20-32l50 8" fill="none" stroke-width="7"/>
+        <path d="M6-10l20-32l50 8" fill="none" stroke="#fffdf5" stroke-width="4"/>
+        <path
+          d="M6-10l20-32l50 8"
+          fill="none"
+          stroke="#ee4a6e"
+          stroke-width="4"
+          stroke-dasharray="4 5"
+          stroke-linecap="butt"
+        />
+        <path d="M-32-10q-4-5 0-10M-38-8q-6-7 0-14M32-10q4-5 0-10" fill="none" stroke="#ffc4d2"/>
+      }
+      :heir_vanishes => {
+        <path d="M-38 0v-36h76V0z" fill="#8a5a34"/>
+        <path d="M-27-36V0M27-36V0" stroke-width="4"/>
+        <path d="M-6-33H6v13H-6z" fill="#ffcf3f"/>
+      }
+      :sock_vanishes => {
+        <g fill="#f2fbff" stroke="#8fc0e8" stroke-width="1.2">
+          <path d="M-38-24q-4-14 10-13q4-10 15-4q8-8 17 0q12-6 16 4q18-3 18 13z"/>
+          <circle cx="-30" cy="-52" r="5" fill-opacity="0.5"/>
+          <circle cx="36" cy="-58" r="7" fill-opacity="0.5"/>
+          <circle cx="-20" cy="-74" r="3.4" fill-opacity="0.5"/>
+          <circle cx="44" cy="-80" r="4" fill-opacity="0.5"/>
+        </g>
+        <path d="M-40-26h80L33 0h-66z" fill="#b9743f"/>
+        <path d="M-38-19h76M-35-7h70M-16-26l2 26M16-26l-2 26" stroke-width="1.3"/>
       }
       else => {}
     }

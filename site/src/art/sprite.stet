@@ -6,20 +6,21 @@ import ./things
 
 // Where a hat sits.
 pub table stature(figure: Figure) -> Int {
-  :lord or :lady or :uncle or :dowager or :ghost or :bishop => 102
+  :lord or :lady or :uncle or :dowager or :ghost or :bishop or :cousin => 102
   :heir                                       => 74
   :goose or :rose or :candle or :cards        => 56
   :cat or :toast or :egg or :sock or :souffle => 46
   :duck or :biscuit or :pudding or :cornerstone or :concertina => 39
+  :teapot or :jelly                           => 39
   :tortoise or :cheese                        => 31
 }
 
 // A figure's hats are stacked, so each needs a height. Some marks change its color instead.
 table hat_height(mark: Mark) -> Int {
-  :master or :house or :holy                  => 20
-  :admiral or :crowned or :last_of_line       => 14
-  :departed or :mourner or :eldest or :fallen => 11
-  else                                        => 0
+  :master or :house or :holy            => 20
+  :admiral or :crowned or :last_of_line => 14
+  :departed or :mourner or :eldest or :fallen or :bride => 11
+  else                                  => 0
 }
 
 pub view Sprite(figure: Figure, ledger: Ledger) {
@@ -35,6 +36,7 @@ pub view Sprite(figure: Figure, ledger: Ledger) {
       :dowager => <people.Dowager/>
       :ghost => <people.Ghost/>
       :bishop => <people.Bishop/>
+      :cousin => <people.Cousin/>
       :cat => <people.Cat/>
       :goose => <people.Goose/>
       :tortoise => <people.Tortoise/>
@@ -51,6 +53,8 @@ pub view Sprite(figure: Figure, ledger: Ledger) {
       :cards => <things.Cards/>
       :cornerstone => <things.Cornerstone/>
       :cheese => <things.Cheese is_holy={@marks.has(:holy)}/>
+      :teapot => <things.Teapot/>
+      :jelly => <things.Jelly/>
     }
     for index, mark in @marks key index {
       lift = stature(figure) + @marks[..index].sum(lower => hat_height(lower))
@@ -93,6 +97,14 @@ view Hat(mark: Mark) {
     :last_of_line => <path d="M3 4l1-18h7l1 18l-4.5-8z" fill="#dcb075" stroke-width="1.3"/>
     :house => <path d="M0 1v-22l20 6l-20 6" fill="#c9a3f0" stroke="#ead9ae" stroke-width="1.5"/>
     :holy => <people.Miter/>
+    :bride => {
+      <path
+        d="M-7-3q-12 2-13 22l9-4q-1-9 4-14zM7-3q12 2 13 22l-9-4q1-9-4-14z"
+        fill="#ffffffd0"
+        stroke-width="1"
+      />
+      <people.Garland/>
+    }
     else => {}
   }
 }

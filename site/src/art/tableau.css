@@ -29,6 +29,11 @@
 [data-deed=petrify] .subject { transform: translateY(-18px); filter: grayscale(1) contrast(0.75) brightness(1.3); }
 [data-deed=stick] .subject { transform: rotate(-7deg); }
 [data-deed=petrify][data-subject=toast] .subject { transform: translateY(-13px); }
+[data-deed=drain] .subject { transform: scale(0.8, 0.97); filter: saturate(0.1); }
+[data-deed=drain][data-subject=teapot] .subject { transform: translate(24px, -32px) rotate(-48deg); filter: none; }
+[data-deed=drain][data-subject=jelly] .subject { transform: translateY(3px) scale(1.15, 0.55); filter: none; }
+[data-deed=vanish] .subject { transform: translateY(-22px) rotate(14deg); opacity: 0.4; }
+[data-deed=vanish][data-subject=sock] .subject { transform: translateY(-36px) rotate(14deg); opacity: 0.55; }
 
 :not([data-deed=burn]) > g > .subject :global(.plate),
 [data-deed=fall] :global(.butter),

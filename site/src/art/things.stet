@@ -126,3 +126,24 @@ pub view Cheese(is_holy: Bool) {
     </g>
   }
 }
+
+pub view Teapot() {
+  <path d="M15-26q14-2 12 9q-2 8-13 9" fill="none" stroke="#5b8fd0" stroke-width="4"/>
+  <path d="M-15-8q-9-2-10-12l-5-9h6l9 9z" fill="#8fc0e8"/>
+  <path d="M-10 0q-10-6-9-16q1-13 10-16h18q9 3 10 16q1 10-9 16z" fill="#8fc0e8"/>
+  <path d="M-10-32q10-9 20 0z" fill="#5b8fd0"/>
+  <circle cy="-38" r="3" fill="#fffdf5" stroke-width="1.3"/>
+  <path d="M-10-20v.1M0-23v.1M10-20v.1M-5-10v.1M6-10v.1" stroke="#fffdf5" stroke-width="4.4"/>
+}
+
+pub view Jelly() {
+  <Plate/>
+  <path d="M-20-6l2-13q1-4 5-4l1-9q1-3 4-3q1-6 8-6t8 6q3 0 4 3l1 9q4 0 5 4l2 13z" fill="#ee4a6e"/>
+  <path
+    d="M-13-23h26M-8-35H8M-8-19l-1 13M0-19v13M8-19l1 13"
+    fill="none"
+    stroke="#a81f45"
+    stroke-width="1.3"
+  />
+  <path d="M-14-17l-1 7M-7-31v4" stroke="#ffc4d2" stroke-width="2.4"/>
+}
