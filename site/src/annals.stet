@@ -58,6 +58,7 @@ table solemnized(chore: Chore) -> Str {
   :date_pudding     => "the pudding was found to be ancient of days"
   :pierce_cheese    => "the cheese was pierced with a knitting needle, and was sanctified"
   :snag_sock        => "the sock went among thorns, and came out holy"
+  :crown_cheese     => "the cheese was anointed, and crowned with paper, and became big"
 }
 
 // `day` is as it stood before the move, so everyone has the name that they had then.

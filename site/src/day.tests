@@ -53,7 +53,10 @@ test "every prophecy has a grim reading, whatever you've bestowed" (weekday: Wee
   day = Day(weekday, Ledger())
   for prophecy in day.prophecies {
     expect day.household.nearest(prophecy, true) is not none
-    expect day.household.nearest(prophecy, false) is none
+
+    // Only the tortoise will do for a harmless one with nothing bestowed.
+    expect day.household.nearest(prophecy, false)?.event.mishap
+      == if prophecy == :living_tomb { some(Mishap.tortoise_entombed) } else { none }
   }
 }
 

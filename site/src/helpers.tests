@@ -29,6 +29,10 @@ pub const winning_days: List<List<Move>> = [
     :send(:sock, :bathroom), :wait, :honor(:figure(:teapot)), :send(:teapot, :dining), :wait, :wait,
     :wait,
   ],
+  [
+    :wait, :send(:pudding, :kitchen), :chore(:crown_cheese), :send(:cheese, :dining),
+    :send(:teapot, :dining), :wait,
+  ],
 ]
 
 // The same days, but it's Sir Hugo who sees the toast cut on Friday, and is left in mourning.
@@ -62,6 +66,7 @@ pub const other_days: List<List<Move>> = [
   [:send(:goose, :attic), :chore(:snag_sock), :send(:sock, :attic), :wait],
   [:send(:toast, :dining), :send(:biscuit, :attic), :send(:toast, :kitchen), :wait],
   [:send(:sock, :bathroom), :wait, :honor(:figure(:jelly)), :send(:jelly, :nursery), :wait, :wait],
+  [:send(:tortoise, :attic), :chore(:crown_cheese), :send(:cheese, :dining), :wait, :wait, :wait],
 ]
 
 // Opens the page with some days won, and some moves made on the next.

@@ -59,6 +59,11 @@ pub table gist(mishap: Mishap) -> Str {
   :jelly_drained         => "is drunk through a straw"
   :heir_vanishes         => "wins at hide-and-seek, in the old oak chest"
   :sock_vanishes         => "goes into the wash"
+  :dowager_quartered     => "has her name drawn by a conjuror with two saws"
+  :cheese_quartered      => "sits for a still life, and then for lunch"
+  :dowager_entombed      => "lies down on the folding bed"
+  :tortoise_entombed     => "is boxed up for the winter"
+  :pudding_entombed      => "is put in a tin until Christmas"
 }
 
 pub table omens_of(mishap: Mishap) -> List<Str> {
@@ -113,6 +118,11 @@ pub table omens_of(mishap: Mishap) -> List<Str> {
   :jelly_drained         => ["A straw is missed from the pantry."]
   :heir_vanishes         => ["Somebody begins counting to a hundred.", "A heavy lid creaks open."]
   :sock_vanishes         => ["The laundry basket yawns."]
+  :dowager_quartered     => ["The conjuror asks for a volunteer.", "He is seen reading the instructions."]
+  :cheese_quartered      => ["A pencil is sharpened, and then a knife."]
+  :dowager_entombed      => ["A spring twangs in the wall.", "The Dowager thinks that she'll just rest her eyes."]
+  :tortoise_entombed     => ["There is a nip in the air."]
+  :pudding_entombed      => ["The good tin is got down."]
   else                   => []
 }
 
@@ -150,6 +160,9 @@ pub table eulogy(mishap: Mishap) -> Str? {
   :teapot_drained        => "Short she was, and stout, and warm of heart. She gave all that was in her. And they lifted her veil, and looked within, and asked if there was any more."
   :jelly_drained         => "She trembled, as brides will. Then came the reed, and a noise that shall not be written here, and there remained only a veil and a smell of raspberries."
   :sock_vanishes         => "Twelve went down into the waters, and eleven came up. It has gone where its brother went, and where that is, no laundress knows."
+  :cheese_quartered      => "First it was drawn, and the likeness was not kind. Then it was quartered, and sent to the four corners of the table, as a warning to other cheeses."
+  :tortoise_entombed     => "Like the kings of Egypt it was laid away, with straw, and a lettuce for the journey. And over it was written THIS WAY UP. It has not yet noticed."
+  :pudding_entombed      => "The lid was pressed home on every side, and darkness covered the ancient of days. Weep not. It is not dead, but maturing, and shall come again with custard."
   else                   => none
 }
 
@@ -200,6 +213,7 @@ pub table heading(weekday: Weekday) -> Str {
   :second_wednesday => "Holier Than Thou"
   :second_thursday  => "Plaster of Paris"
   :second_friday    => "Something Borrowed"
+  :second_saturday  => "Age Before Beauty"
 }
 
 pub table briefing(weekday: Weekday) -> Str {
@@ -215,6 +229,7 @@ pub table briefing(weekday: Weekday) -> Str {
   :second_wednesday => "The Bishop has come for Cousin Maud's wedding, and a lion has left the circus at Ludlow. Luckily, fate was never taught to spell, and anything with enough holes in it is holy."
   :second_thursday  => "France is still where you left it, and has written to ask about the drains. Both of today's prophecies fit the toast, which is ten days old and had hoped to retire."
   :second_friday    => "Cousin Maud has arrived, and taken the Bathroom. The Bishop will read the banns for anything, but choose with care, for it will still be the bride on Sunday."
+  :second_saturday  => "A conjuror has been hired for the wedding eve, and the folding bed aired. Both prophecies have the Dowager written all over them, and every paper crown that you ever cut is watching."
 }
 
 // Nanny's first hint, which gives the idea but not the moves.
@@ -231,6 +246,7 @@ pub table nudge(weekday: Weekday) -> Str {
   :second_wednesday => "Put your own master out first, dear. Once you've made a thing holy it mustn't watch, and the mice and the moths will keep."
   :second_thursday  => "The toast must go to France, dear, and then to the Kitchen. Your Admiral is only in the way down there, and would be such company for Uncle Horatio."
   :second_friday    => "Start the sock on its way first, dear, and let fate get Maud out of the Bathroom. Then marry off something that can be poured, or taken through a straw."
+  :second_saturday  => "Something old can be put away in a box, dear, so long as there's no crown in the room. And you can draw a cheese and quarter it, once it's royalty."
 }
 
 // What's said on the evening that a week is won.

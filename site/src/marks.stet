@@ -22,6 +22,7 @@ pub table Weekday  | title: Str  | week: Week {
   second_wednesday | "Wednesday" | :second
   second_thursday  | "Thursday"  | :second
   second_friday    | "Friday"    | :second
+  second_saturday  | "Saturday"  | :second
 }
 
 pub fn Week.days(self) -> List<Weekday> { Weekday.all.filter(weekday => weekday.week == self) }

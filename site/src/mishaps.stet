@@ -22,6 +22,8 @@ pub table Deed | words: Str {
   stick        | "come to a sticky end"
   drain        | "be drained to the last drop"
   vanish       | "vanish from the earth"
+  quarter      | "be drawn and quartered"
+  entomb       | "be sealed in a living tomb"
 }
 
 // Fate has to show a mishap's omens, at a step each, before the mishap itself can happen.
@@ -80,6 +82,11 @@ pub table Mishap        | subject: Figure | deed: Deed | room: Room | omens: Int
   jelly_drained         | :jelly          | :drain     | :nursery   | 1          | false
   heir_vanishes         | :heir           | :vanish    | :attic     | 2          | true
   sock_vanishes         | :sock           | :vanish    | :bathroom  | 1          | false
+  dowager_quartered     | :dowager        | :quarter   | :hall      | 2          | true
+  cheese_quartered      | :cheese         | :quarter   | :dining    | 1          | false
+  dowager_entombed      | :dowager        | :entomb    | :nursery   | 2          | true
+  tortoise_entombed     | :tortoise       | :entomb    | :attic     | 1          | false
+  pudding_entombed      | :pudding        | :entomb    | :kitchen   | 1          | false
 }
 
 // Nothing that happens to one of the family is ever passed off as harmless.

@@ -4,28 +4,30 @@ import ./house { Room }
 import ./marks { Bearer, Ledger, Mark }
 import ./mishaps { Deed, Mishap }
 
-pub table Prophecy | subject: Mark | deed: Deed | place: Mark? | witness: Mark? | unseen: Mark? {
-  golden_one       | :golden       | :fall      | none         | :master        | none
-  admiral_sinks    | :admiral      | :sink      | none         | :youngest      | none
-  crowned_head     | :crowned      | :behead    | none         | :master        | none
-  feet_first       | :master       | :carry_out | none         | none           | none
-  pale_one         | :pale         | :expire    | :foreign     | none           | none
-  admiral_trampled | :admiral      | :trample   | :foreign     | :youngest      | none
-  the_knife        | :fallen       | :cut       | none         | :departed      | none
-  last_of_line     | :last_of_line | :snatch    | none         | :mourner       | none
-  eldest_burns     | :eldest       | :burn      | none         | :youngest      | none
-  master_burns     | :master       | :burn      | none         | :crowned       | none
-  ruin             | :house        | :collapse  | :foreign     | :master        | none
-  admiral_buried   | :admiral      | :bury      | none         | :crowned       | none
-  raised_up        | :fallen       | :ascend    | none         | :mourner       | none
-  golden_unseen    | :golden       | :fall      | none         | none           | :master
-  admiral_wrecked  | :admiral      | :wreck     | none         | :master        | :eldest
-  holy_one         | :holy         | :devour    | none         | none           | none
-  outer_darkness   | :master       | :cast_out  | none         | none           | :holy
-  turned_to_stone  | :golden       | :petrify   | :foreign     | none           | none
-  sticky_end       | :fallen       | :stick     | none         | none           | :admiral
-  bride_drained    | :bride        | :drain     | none         | :youngest      | none
-  line_vanishes    | :last_of_line | :vanish    | none         | none           | :bride
+pub table Prophecy    | subject: Mark | deed: Deed | place: Mark? | witness: Mark? | unseen: Mark? {
+  golden_one          | :golden       | :fall      | none         | :master        | none
+  admiral_sinks       | :admiral      | :sink      | none         | :youngest      | none
+  crowned_head        | :crowned      | :behead    | none         | :master        | none
+  feet_first          | :master       | :carry_out | none         | none           | none
+  pale_one            | :pale         | :expire    | :foreign     | none           | none
+  admiral_trampled    | :admiral      | :trample   | :foreign     | :youngest      | none
+  the_knife           | :fallen       | :cut       | none         | :departed      | none
+  last_of_line        | :last_of_line | :snatch    | none         | :mourner       | none
+  eldest_burns        | :eldest       | :burn      | none         | :youngest      | none
+  master_burns        | :master       | :burn      | none         | :crowned       | none
+  ruin                | :house        | :collapse  | :foreign     | :master        | none
+  admiral_buried      | :admiral      | :bury      | none         | :crowned       | none
+  raised_up           | :fallen       | :ascend    | none         | :mourner       | none
+  golden_unseen       | :golden       | :fall      | none         | none           | :master
+  admiral_wrecked     | :admiral      | :wreck     | none         | :master        | :eldest
+  holy_one            | :holy         | :devour    | none         | none           | none
+  outer_darkness      | :master       | :cast_out  | none         | none           | :holy
+  turned_to_stone     | :golden       | :petrify   | :foreign     | none           | none
+  sticky_end          | :fallen       | :stick     | none         | none           | :admiral
+  bride_drained       | :bride        | :drain     | none         | :youngest      | none
+  line_vanishes       | :last_of_line | :vanish    | none         | none           | :bride
+  drawn_and_quartered | :crowned      | :quarter   | none         | :bride         | none
+  living_tomb         | :eldest       | :entomb    | none         | none           | :crowned
 }
 
 pub type Phrase = subject(Mark) | deed(Deed) | place(Mark) | witness(Mark) | unseen(Mark)

@@ -16,6 +16,7 @@ pub table Chore is Json | figure: Figure | room: Room | mark: Mark    | order: S
   date_pudding          | :pudding       | :kitchen   | :eldest       | "Backdate its label"
   pierce_cheese         | :cheese        | :nursery   | :holy         | "Poke holes in it"
   snag_sock             | :sock          | :garden    | :holy         | "Drag it through the brambles"
+  crown_cheese          | :cheese        | :nursery   | :crowned      | "Cut it a paper crown"
 }
 
 pub data Morning {
@@ -40,7 +41,7 @@ test "the mornings have each prophecy once, in the order of their table" {
 
 const mornings: List<Morning> = [
   monday, tuesday, wednesday, thursday, friday, saturday, sunday, second_monday, second_tuesday,
-  second_wednesday, second_thursday, second_friday,
+  second_wednesday, second_thursday, second_friday, second_saturday,
 ]
 
 const monday = Morning {
@@ -185,6 +186,18 @@ const second_friday = Morning {
   honor: :bride,
 }
 
+const second_saturday = Morning {
+  prophecies: [:drawn_and_quartered, :living_tomb],
+  errands: 4,
+  rooms: [
+    (:dowager, :kitchen), (:cousin, :landing), (:tortoise, :garden), (:pudding, :nursery),
+    (:cheese, :dining),
+  ],
+  keepsakes: [(:egg, :kitchen), (:rose, :attic), (:teapot, :bathroom), (:jelly, :bathroom)],
+  stubborn: [:dowager, :cousin],
+  chores: [:crown_cheese],
+}
+
 // A prophecy leaves its own description on someone, which later prophecies can then use.
 pub type Legacy = on_subject(Mark) | on_witness(Mark)
 
@@ -197,25 +210,27 @@ pub table legacy_of(prophecy: Prophecy) -> Legacy? {
 
 // A grim event that fulfills each prophecy by birthrights alone. Only proofs use this.
 pub table standing_threat(prophecy: Prophecy) -> Event {
-  :golden_one       => Event { mishap: :heir_falls, witness: :lord }
-  :admiral_sinks    => Event { mishap: :uncle_sinks, witness: :heir }
-  :crowned_head     => Event { mishap: :dowager_beheaded, witness: :lord }
-  :feet_first       => Event { mishap: :lord_carried_out, witness: none }
-  :pale_one         => Event { mishap: :lady_expires, witness: none }
-  :admiral_trampled => Event { mishap: :uncle_trampled, witness: :heir }
-  :the_knife        => Event { mishap: :uncle_cut, witness: :ghost }
-  :last_of_line     => Event { mishap: :heir_snatched, witness: :dowager }
-  :eldest_burns     => Event { mishap: :dowager_burns, witness: :heir }
-  :master_burns     => Event { mishap: :lord_burns, witness: :dowager }
-  :ruin             => Event { mishap: :house_collapses, witness: :lord }
-  :admiral_buried   => Event { mishap: :uncle_buried, witness: :dowager }
-  :raised_up        => Event { mishap: :uncle_ascends, witness: :dowager }
-  :golden_unseen    => Event { mishap: :heir_falls, witness: none }
-  :admiral_wrecked  => Event { mishap: :uncle_wrecked, witness: :lord }
-  :holy_one         => Event { mishap: :bishop_devoured, witness: none }
-  :outer_darkness   => Event { mishap: :lord_cast_out, witness: none }
-  :turned_to_stone  => Event { mishap: :heir_petrified, witness: none }
-  :sticky_end       => Event { mishap: :uncle_stuck, witness: none }
-  :bride_drained    => Event { mishap: :cousin_drained, witness: :heir }
-  :line_vanishes    => Event { mishap: :heir_vanishes, witness: none }
+  :golden_one          => Event { mishap: :heir_falls, witness: :lord }
+  :admiral_sinks       => Event { mishap: :uncle_sinks, witness: :heir }
+  :crowned_head        => Event { mishap: :dowager_beheaded, witness: :lord }
+  :feet_first          => Event { mishap: :lord_carried_out, witness: none }
+  :pale_one            => Event { mishap: :lady_expires, witness: none }
+  :admiral_trampled    => Event { mishap: :uncle_trampled, witness: :heir }
+  :the_knife           => Event { mishap: :uncle_cut, witness: :ghost }
+  :last_of_line        => Event { mishap: :heir_snatched, witness: :dowager }
+  :eldest_burns        => Event { mishap: :dowager_burns, witness: :heir }
+  :master_burns        => Event { mishap: :lord_burns, witness: :dowager }
+  :ruin                => Event { mishap: :house_collapses, witness: :lord }
+  :admiral_buried      => Event { mishap: :uncle_buried, witness: :dowager }
+  :raised_up           => Event { mishap: :uncle_ascends, witness: :dowager }
+  :golden_unseen       => Event { mishap: :heir_falls, witness: none }
+  :admiral_wrecked     => Event { mishap: :uncle_wrecked, witness: :lord }
+  :holy_one            => Event { mishap: :bishop_devoured, witness: none }
+  :outer_darkness      => Event { mishap: :lord_cast_out, witness: none }
+  :turned_to_stone     => Event { mishap: :heir_petrified, witness: none }
+  :sticky_end          => Event { mishap: :uncle_stuck, witness: none }
+  :bride_drained       => Event { mishap: :cousin_drained, witness: :heir }
+  :line_vanishes       => Event { mishap: :heir_vanishes, witness: none }
+  :drawn_and_quartered => Event { mishap: :dowager_quartered, witness: :cousin }
+  :living_tomb         => Event { mishap: :dowager_entombed, witness: none }
 }

@@ -45,6 +45,25 @@ pub view Backdrop(mishap: Mishap) {
         <path d="M26-52l8-9M28-43h8M22-62v-9" stroke="#fff2a8"/>
       }
       :heir_vanishes => <path d="M-38-36l6-40q32-12 64 0l6 40z" fill="#5e3a22"/>
+      :cheese_quartered => {
+        <path d="M-92 0l16-78l16 78M-76-30V0" fill="none" stroke="#d8b27a" stroke-width="3"/>
+        <path d="M-97-68h42v36h-42z" fill="#fffdf5"/>
+        <path
+          d="M-90-38l1-9l26-6l-1 16zM-82-52l-2-9l5 3l2-6l4 5l4-3l-1 8M-80-44l2 1M-72-44l2-1"
+          fill="none"
+          stroke="#6a5649"
+          stroke-width="1.2"
+        />
+      }
+      :dowager_entombed => <path d="M-46 0v-122h14V0z" fill="#8a5a34"/>
+      :tortoise_entombed => <path
+        d="M-36-24l-16-20l6-4l18 24zM36-24l20-14l-4-6l-24 20z"
+        fill="#a9773f"
+      />
+      :pudding_entombed => {
+        <path d="M34 0l14-56l8 2L42 0z" fill="#ffcf3f"/>
+        <path d="M52-34h6v8h-8z" fill="#b8283c"/>
+      }
       else => {}
     }
   </g>
@@ -152,6 +171,32 @@ pub view Foreground(mishap: Mishap) {
         <path d="M-40-26h80L33 0h-66z" fill="#b9743f"/>
         <path d="M-38-19h76M-35-7h70M-16-26l2 26M16-26l-2 26" stroke-width="1.3"/>
       }
+      :dowager_quartered => {
+        <path d="M-32-8v-68h64v68z" fill="#6b3fa0"/>
+        <path d="M0-76v68M-32-42h64" stroke="#ffcf3f" stroke-dasharray="4 4"/>
+        <Saw x={-84} y={-47}/>
+        <g transform="scale(-1 1)"><Saw x={-84} y={-47}/></g>
+      }
+      :cheese_quartered => {
+        <path d="M0-35V-5M-25-15l50-3" stroke-width="3.4"/>
+        <path d="M28-22l18-30l5 3q-6 22-23 27z" fill="#dfe9f2"/>
+        <path d="M46-52l8-13l5 3l-8 13z" fill="#b9743f"/>
+      }
+      :dowager_entombed => {
+        <path d="M30 0L8-92l14-3L44 0z" fill="#f7f0e2"/>
+        <path d="M44 0L21-100l8-2L52 0zM32-86l14-3l1 5l-14 3z" fill="#8a5a34"/>
+      }
+      :tortoise_entombed => {
+        <path d="M-34-24l-4-7M-24-24l2-6M26-24l3-8M32-24l7-6M18-24v-5" stroke="#ffd766"/>
+        <path d="M-38-24h76V0h-76z" fill="#c9975a"/>
+        <text class="tag" y="-8">"THIS WAY UP"</text>
+      }
+      :pudding_entombed => {
+        <path d="M-28-32h56V0h-56z" fill="#b8283c"/>
+        <path d="M-29-33h58v5h-58zM-29-4h58v4h-58z" fill="#ffcf3f" stroke-width="1.3"/>
+        <path d="M0-15l-14-7l3 6l-3 5zM0-15l14-7l-3 6l3 5z" fill="#6fbb6a" stroke-width="1"/>
+        <circle cy="-15" r="3" fill="#fff6e0" stroke-width="1"/>
+      }
       else => {}
     }
   </g>
@@ -195,6 +240,17 @@ view Moth(x: Int, y: Int, tilt: Int) {
     <path d="M0-2q-16-10-13 4q2 10 13 2q11 8 13-2q3-14-13-4z" fill="#d8c9a8"/>
     <path d="M0-5V7" stroke-width="3.4"/>
     <path d="M0-5l-4-6M0-5l4-6M-8 1v.1M8 1v.1"/>
+  </g>
+}
+
+view Saw(x: Int, y: Int) {
+  <g transform="translate({x} {y})">
+    <path
+      d="M14-3l48 3v5l-4 4l-4-4l-4 4l-4-4l-4 4l-4-4l-4 4l-4-4l-4 4l-4-4l-4 4l-4-2z"
+      fill="#dfe9f2"
+    />
+    <path d="M0-6h16v16H0z" fill="#b9743f"/>
+    <path d="M7-1v6" stroke-width="3"/>
   </g>
 }
 

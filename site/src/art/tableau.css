@@ -34,6 +34,10 @@
 [data-deed=drain][data-subject=jelly] .subject { transform: translateY(3px) scale(1.15, 0.55); filter: none; }
 [data-deed=vanish] .subject { transform: translateY(-22px) rotate(14deg); opacity: 0.4; }
 [data-deed=vanish][data-subject=sock] .subject { transform: translateY(-36px) rotate(14deg); opacity: 0.55; }
+[data-deed=quarter] .subject { transform: scale(1.15); }
+[data-deed=entomb] .subject { transform: translateY(-12px); }
+[data-deed=entomb][data-subject=tortoise] .subject { transform: translateY(-17px); }
+[data-deed=entomb][data-subject=dowager] .subject { transform: translate(12px, -6px) rotate(-12deg); }
 
 :not([data-deed=burn]) > g > .subject :global(.plate),
 [data-deed=fall] :global(.butter),
