@@ -37,7 +37,7 @@ test "so can a day of the second, by doing just as Nanny says" {
 }
 
 expect Weekday.all.map(weekday => ledgers_before(weekday).size)
-  == [1, 1, 2, 12, 36, 72, 72, 216, 216, 216, 648, 648, 1296]
+  == [1, 1, 2, 12, 36, 72, 72, 216, 216, 216, 648, 648, 1296, 1296]
 
 test "there's no plan once the title has gone to the wrong bearer" {
   var day = Day(:tuesday, Ledger())

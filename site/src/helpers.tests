@@ -33,6 +33,10 @@ pub const winning_days: List<List<Move>> = [
     :wait, :send(:pudding, :kitchen), :chore(:crown_cheese), :send(:cheese, :dining),
     :send(:teapot, :dining), :wait,
   ],
+  [
+    :send(:teapot, :hall), :wait, :wait, :send(:cards, :dining), :wait, :send(:heir, :garden),
+    :send(:toast, :garden), :wait, :wait, :wait, :wait,
+  ],
 ]
 
 // The same days, but it's Sir Hugo who sees the toast cut on Friday, and is left in mourning.
@@ -67,6 +71,10 @@ pub const other_days: List<List<Move>> = [
   [:send(:toast, :dining), :send(:biscuit, :attic), :send(:toast, :kitchen), :wait],
   [:send(:sock, :bathroom), :wait, :honor(:figure(:jelly)), :send(:jelly, :nursery), :wait, :wait],
   [:send(:tortoise, :attic), :chore(:crown_cheese), :send(:cheese, :dining), :wait, :wait, :wait],
+  [
+    :send(:sock, :garden), :send(:heir, :garden), :wait, :wait, :wait, :send(:cards, :dining),
+    :wait, :wait, :send(:toast, :garden), :wait, :wait, :wait, :wait,
+  ],
 ]
 
 // Opens the page with some days won, and some moves made on the next.

@@ -64,6 +64,13 @@ pub table gist(mishap: Mishap) -> Str {
   :dowager_entombed      => "lies down on the folding bed"
   :tortoise_entombed     => "is boxed up for the winter"
   :pudding_entombed      => "is put in a tin until Christmas"
+  :house_splits          => "splits, and the west wing goes its own way"
+  :cards_dealt           => "is dealt out for whist, on a Sunday"
+  :cousin_given          => "is married by mistake to the man who came about the drains"
+  :teapot_given          => "is won in the raffle by somebody's coachman"
+  :jelly_given           => "is served to a guest whom nobody knows"
+  :heir_scattered        => "looks down the cannon that's to fire the salute"
+  :toast_scattered       => "is crumbled, and thrown for confetti"
 }
 
 pub table omens_of(mishap: Mishap) -> List<Str> {
@@ -123,6 +130,13 @@ pub table omens_of(mishap: Mishap) -> List<Str> {
   :dowager_entombed      => ["A spring twangs in the wall.", "The Dowager thinks that she'll just rest her eyes."]
   :tortoise_entombed     => ["There is a nip in the air."]
   :pudding_entombed      => ["The good tin is got down."]
+  :house_splits          => ["The bells begin, and the ground hums.", "Daylight shows between two bookcases.", "The mice, who had come back, leave again."]
+  :cards_dealt           => ["Somebody is found to make a fourth."]
+  :cousin_given          => ["A Frenchman calls about the drains.", "He is asked to hold the ring for a moment."]
+  :teapot_given          => ["The tickets are shaken in a hat."]
+  :jelly_given           => ["An extra chair is found."]
+  :heir_scattered        => ["Uncle Horatio's cannon is run out.", "A fuse begins to fizz."]
+  :toast_scattered       => ["It's found that nobody bought any rice."]
   else                   => []
 }
 
@@ -163,6 +177,10 @@ pub table eulogy(mishap: Mishap) -> Str? {
   :cheese_quartered      => "First it was drawn, and the likeness was not kind. Then it was quartered, and sent to the four corners of the table, as a warning to other cheeses."
   :tortoise_entombed     => "Like the kings of Egypt it was laid away, with straw, and a lettuce for the journey. And over it was written THIS WAY UP. It has not yet noticed."
   :pudding_entombed      => "The lid was pressed home on every side, and darkness covered the ancient of days. Weep not. It is not dead, but maturing, and shall come again with custard."
+  :cards_dealt           => "North rose against East, and South against West, and queen was set upon queen. Thirteen battles were fought that Sabbath, and the House lost fourpence."
+  :teapot_given          => "And it was asked, Who taketh this teapot? And one answered, Pink, forty-one. So she went out from her people under his arm, and is said to be happy in Shrewsbury."
+  :jelly_given           => "The bride's side thought him the groom's, and the groom's the bride's. He took her for better or for worse, and with cream, and was never seen again."
+  :toast_scattered       => "Twice it had fallen, and it had known the knife, and France. Now it went up in a golden cloud, and the four winds took it. And no crumb of it came down butter side first."
   else                   => none
 }
 
@@ -214,6 +232,7 @@ pub table heading(weekday: Weekday) -> Str {
   :second_thursday  => "Plaster of Paris"
   :second_friday    => "Something Borrowed"
   :second_saturday  => "Age Before Beauty"
+  :second_sunday    => "A Toast to the Bride"
 }
 
 pub table briefing(weekday: Weekday) -> Str {
@@ -230,6 +249,7 @@ pub table briefing(weekday: Weekday) -> Str {
   :second_thursday  => "France is still where you left it, and has written to ask about the drains. Both of today's prophecies fit the toast, which is ten days old and had hoped to retire."
   :second_friday    => "Cousin Maud has arrived, and taken the Bathroom. The Bishop will read the banns for anything, but choose with care, for it will still be the bride on Sunday."
   :second_saturday  => "A conjuror has been hired for the wedding eve, and the folding bed aired. Both prophecies have the Dowager written all over them, and every paper crown that you ever cut is watching."
+  :second_sunday    => "It is the wedding day, and fate has come without being asked. There is nothing left to bestow. You have two brides, three masters, more clergy than you need, and a piece of toast."
 }
 
 // Nanny's first hint, which gives the idea but not the moves.
@@ -247,6 +267,7 @@ pub table nudge(weekday: Weekday) -> Str {
   :second_thursday  => "The toast must go to France, dear, and then to the Kitchen. Your Admiral is only in the way down there, and would be such company for Uncle Horatio."
   :second_friday    => "Start the sock on its way first, dear, and let fate get Maud out of the Bathroom. Then marry off something that can be poured, or taken through a straw."
   :second_saturday  => "Something old can be put away in a box, dear, so long as there's no crown in the room. And you can draw a cheese and quarter it, once it's royalty."
+  :second_sunday    => "Give your own bride away, dear, and deal the cards while nobody holy is looking. The toast is for throwing, once the masters have gone indoors. And do keep Edmund from that cannon."
 }
 
 // What's said on the evening that a week is won.

@@ -23,6 +23,7 @@ pub table Weekday  | title: Str  | week: Week {
   second_thursday  | "Thursday"  | :second
   second_friday    | "Friday"    | :second
   second_saturday  | "Saturday"  | :second
+  second_sunday    | "Sunday"    | :second
 }
 
 pub fn Week.days(self) -> List<Weekday> { Weekday.all.filter(weekday => weekday.week == self) }

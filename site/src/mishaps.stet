@@ -24,6 +24,9 @@ pub table Deed | words: Str {
   vanish       | "vanish from the earth"
   quarter      | "be drawn and quartered"
   entomb       | "be sealed in a living tomb"
+  divide       | "be divided against itself"
+  give_away    | "be given to a stranger"
+  scatter      | "be scattered to the four winds"
 }
 
 // Fate has to show a mishap's omens, at a step each, before the mishap itself can happen.
@@ -87,6 +90,13 @@ pub table Mishap        | subject: Figure | deed: Deed | room: Room | omens: Int
   dowager_entombed      | :dowager        | :entomb    | :nursery   | 2          | true
   tortoise_entombed     | :tortoise       | :entomb    | :attic     | 1          | false
   pudding_entombed      | :pudding        | :entomb    | :kitchen   | 1          | false
+  house_splits          | :cornerstone    | :divide    | :garden    | 3          | true
+  cards_dealt           | :cards          | :divide    | :dining    | 1          | false
+  cousin_given          | :cousin         | :give_away | :kitchen   | 2          | true
+  teapot_given          | :teapot         | :give_away | :hall      | 1          | false
+  jelly_given           | :jelly          | :give_away | :dining    | 1          | false
+  heir_scattered        | :heir           | :scatter   | :attic     | 2          | true
+  toast_scattered       | :toast          | :scatter   | :garden    | 1          | false
 }
 
 // Nothing that happens to one of the family is ever passed off as harmless.

@@ -28,6 +28,9 @@ pub table Prophecy    | subject: Mark | deed: Deed | place: Mark? | witness: Mar
   line_vanishes       | :last_of_line | :vanish    | none         | none           | :bride
   drawn_and_quartered | :crowned      | :quarter   | none         | :bride         | none
   living_tomb         | :eldest       | :entomb    | none         | none           | :crowned
+  house_divided       | :house        | :divide    | none         | none           | :holy
+  bride_given         | :bride        | :give_away | none         | :holy          | none
+  four_winds          | :golden       | :scatter   | none         | :bride         | :master
 }
 
 pub type Phrase = subject(Mark) | deed(Deed) | place(Mark) | witness(Mark) | unseen(Mark)

@@ -1,7 +1,9 @@
 // Going on to the second week, and back from it.
 import json
 import test_tabs { BrowserTab, css, open_blank_tab, wait }
-import ./helpers { open_after, pick_up, winning_days }
+import ./helpers { open_after, other_days, pick_up, winning_days }
+import ./prophecy { Prophecy }
+import ./wording { recital }
 import ./annals
 
 with test_tabs
@@ -77,4 +79,41 @@ test "the chronicle leads back to the first week, and the second is then gone" {
   expect tab.texts(css(".book h3 small"))
     == ["Monday", "Tuesday", "Wednesday", "Thursday", "Friday"]
   expect tab.count(css(".epilogue")) == 0
+}
+
+test "the second Sunday is the last, and the chronicle then tells both weeks" {
+  tab = open_after(13, moves: winning_days[13])
+  expect row_of_days(tab) == "Second week Mon Tue Wed Thu Fri Sat Sun"
+  expect tab.texts(css(".evening button")) == ["Read the chronicle"]
+  tab.click("Read the chronicle")
+  expect tab.count(css(".book section")) == 14 and tab.count(css(".passage")) == 25
+  expect tab.texts(css(".epilogue")) == [annals.epilogue(:first), annals.epilogue(:second)]
+
+  tab.click("Copy the text")
+  paragraphs = (tab.copied() else "").split_text("\n\n").list()
+  expect Prophecy.all.all(prophecy => paragraphs.any(it => it.contains(recital(prophecy))))
+  expect Prophecy.all.size == 26
+  between = paragraphs.find(annals.epilogue(:first)) else panic("the first week has its ending")
+  expect paragraphs[between + 1] == "The second Monday: Not in Front of the Pudding"
+  expect paragraphs.last() == annals.epilogue(:second)
+}
+
+test "the row of days leads back to a morning of the second week, and not of the first" {
+  tab = open_after(10)
+  expect tab.is_disabled("Replay Friday")
+  tab.click("Replay Tuesday")
+  tab.click("Tear out the pages")
+  expect tab.stored(:local, "week") == json.encode(winning_days[..8] + [[]])
+}
+
+test "what's bestowed in the second week is dated beside the first week's" {
+  tab = open_after(11, week: other_days)
+  pick_up(tab, "sock")
+  expect tab.texts(css(".facts .mark")) == [
+    "Last of the line (you pegged it there last Friday)",
+    "Holy (you made holes in it on Wednesday)",
+  ]
+  tab.click("Chronicle")
+  expect tab.texts(css(".stewardship"))[9]
+    == "On that day, by the steward's hand, the goose was borne unto the Attic; and the sock went among thorns, and came out holy; and the sock was borne unto the Attic."
 }

@@ -17,8 +17,11 @@ fn is_lost_by_waiting(take day: Day) -> Bool {
 
 // Waits, runs some errands to no purpose, and then waits until the day is one step from lost.
 fn at_the_brink(weekday: Weekday, errands: Int) -> Saga {
+  // The second Thursday can be lost in three moves, which leaves no time to wait before two
+  // errands.
+  opening: List<Move> = if weekday == :second_thursday and errands == 2 { [] } else { [:wait] }
   var saga =
-    Saga.from_stand_in(winning_days[..Int(weekday)] + [[:wait]]) else panic("these moves are legal")
+    Saga.from_stand_in(winning_days[..Int(weekday)] + [opening]) else panic("these moves are legal")
   for _ in 0..errands {
     errand = all_moves().last_where(move => move is :send(_, _) and saga.today.day.permits(move))
     _ = saga.play(errand else panic("someone can be sent"))
@@ -43,7 +46,7 @@ fn expect_it_to_go_back(tab: BrowserTab, button: Str, saga: Saga) {
 }
 
 test "Nanny offers to take back an errand just when you've run one today" {
-  set_time_limit(2m)
+  set_time_limit(5m)
   errands = each(0..3)
   var hopeless_days = 0
   for weekday in Weekday.all {

@@ -41,7 +41,7 @@ test "the mornings have each prophecy once, in the order of their table" {
 
 const mornings: List<Morning> = [
   monday, tuesday, wednesday, thursday, friday, saturday, sunday, second_monday, second_tuesday,
-  second_wednesday, second_thursday, second_friday, second_saturday,
+  second_wednesday, second_thursday, second_friday, second_saturday, second_sunday,
 ]
 
 const monday = Morning {
@@ -198,6 +198,18 @@ const second_saturday = Morning {
   chores: [:crown_cheese],
 }
 
+const second_sunday = Morning {
+  prophecies: [:house_divided, :bride_given, :four_winds],
+  errands: 5,
+  rooms: [
+    (:lord, :garden), (:heir, :landing), (:bishop, :dining), (:cousin, :attic),
+    (:cornerstone, :garden), (:cards, :nursery), (:toast, :hall), (:pudding, :hall),
+    (:sock, :dining), (:cheese, :dining),
+  ],
+  keepsakes: [(:cat, :landing), (:goose, :garden), (:teapot, :attic), (:jelly, :landing)],
+  stubborn: [:lord, :bishop, :cousin, :cornerstone],
+}
+
 // A prophecy leaves its own description on someone, which later prophecies can then use.
 pub type Legacy = on_subject(Mark) | on_witness(Mark)
 
@@ -233,4 +245,7 @@ pub table standing_threat(prophecy: Prophecy) -> Event {
   :line_vanishes       => Event { mishap: :heir_vanishes, witness: none }
   :drawn_and_quartered => Event { mishap: :dowager_quartered, witness: :cousin }
   :living_tomb         => Event { mishap: :dowager_entombed, witness: none }
+  :house_divided       => Event { mishap: :house_splits, witness: none }
+  :bride_given         => Event { mishap: :cousin_given, witness: :bishop }
+  :four_winds          => Event { mishap: :heir_scattered, witness: :cousin }
 }

@@ -64,6 +64,43 @@ pub view Backdrop(mishap: Mishap) {
         <path d="M34 0l14-56l8 2L42 0z" fill="#ffcf3f"/>
         <path d="M52-34h6v8h-8z" fill="#b8283c"/>
       }
+      :cards_dealt => for index, tilt in [-78, -58, -38, 38, 58, 78] key index {
+        <g transform="rotate({tilt}) translate(0 -66)">
+          <rect x="-9" y="-13" width="18" height="26" rx="2" fill="#fffdf5" stroke-width="1.4"/>
+          <path
+            d="M0-6l5 6l-5 6l-5-6z"
+            fill={if index % 2 == 0 { "#d2384a" } else { "#1a1320" }}
+            stroke="none"
+          />
+        </g>
+      }
+      :cousin_given | :teapot_given | :jelly_given => {
+        // A stranger's arm, which is all that anyone saw of him.
+        <path d="M-170-34h112v18h-112z" fill="#6a5f7c"/>
+        <path d="M-60-35h8v20h-8z" fill="#fffdf5"/>
+        <path d="M-52-32q8-2 12-9q6-1 2 10l-1 8l36-2q6 3 0 7l-38 3l-11-3z" fill="#f4cfae"/>
+      }
+      :heir_scattered => {
+        <path d="M-78-18l46-34l10 14l-46 36z" fill="#4c4658"/>
+        <circle cx="-60" cy="-13" r="13" fill="#a9663f"/>
+        <path d="M-28-52q-6-16 10-16q6-12 17-2q14 0 9 14q6 14-10 16q-8 10-16 0z" fill="#d9d4cf"/>
+      }
+      :toast_scattered => {
+        <path
+          d="M-98-40q22 8 40-2q10-8 2-12q-6-1-6 4M-86-76q18 8 34 2q10-6 3-10M58-88q18 6 34-2q8-6 0-9M-56-14q16 4 28-4"
+          fill="none"
+          stroke="#cfe6f2"
+        />
+        <g fill="none" stroke="#ffcf3f" stroke-width="4.4">
+          <path d="M-40-58v.1M-26-86v.1M-12-70v.1M-24-36v.1M-4-18v.1M22-28v.1M44-40v.1M56-66v.1"/>
+          <path d="M40-92v.1M2-92v.1M-70-60v.1M-76-22v.1M50-14v.1M100-80v.1M-44-28v.1"/>
+        </g>
+        <path
+          d="M-32-70v.1M-14-50v.1M10-8v.1M36-20v.1M52-52v.1M-12-88v.1M-60-90v.1M-64-6v.1M76-76v.1"
+          stroke="#d9893a"
+          stroke-width="3.2"
+        />
+      }
       else => {}
     }
   </g>
@@ -196,6 +233,23 @@ pub view Foreground(mishap: Mishap) {
         <path d="M-29-33h58v5h-58zM-29-4h58v4h-58z" fill="#ffcf3f" stroke-width="1.3"/>
         <path d="M0-15l-14-7l3 6l-3 5zM0-15l14-7l-3 6l3 5z" fill="#6fbb6a" stroke-width="1"/>
         <circle cy="-15" r="3" fill="#fff6e0" stroke-width="1"/>
+      }
+      :house_splits => <path d="M4-40l-9 12l10 8l-9 10l4 10" fill="none" stroke-width="6"/>
+      :teapot_given => <g transform="translate(16 -34) rotate(14)">
+        <path d="M0-7h24v14H0z" fill="#f78fb0" stroke-width="1.3"/>
+        <text class="tag" x="12" y="3.5">"41"</text>
+      </g>
+      :jelly_given => {
+        <path d="M10-42l26-26" stroke="#c3ccd8" stroke-width="3.4"/>
+        <ellipse
+          cx="6"
+          cy="-38"
+          rx="7"
+          ry="4.5"
+          transform="rotate(-45 6 -38)"
+          fill="#dfe9f2"
+          stroke-width="1.3"
+        />
       }
       else => {}
     }

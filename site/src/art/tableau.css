@@ -38,6 +38,11 @@
 [data-deed=entomb] .subject { transform: translateY(-12px); }
 [data-deed=entomb][data-subject=tortoise] .subject { transform: translateY(-17px); }
 [data-deed=entomb][data-subject=dowager] .subject { transform: translate(12px, -6px) rotate(-12deg); }
+[data-deed=divide] .subject { transform: scale(1.1, 0.9); }
+[data-deed=divide][data-subject=cards] .subject { transform: scale(0.8) rotate(-8deg); }
+[data-deed=give_away] .subject { transform: translate(-14px, -22px) rotate(-8deg); }
+[data-deed=give_away][data-subject=cousin] .subject { transform: rotate(-12deg); }
+[data-deed=scatter] .subject { transform: translate(8px, -44px) rotate(38deg) scale(0.7); }
 
 :not([data-deed=burn]) > g > .subject :global(.plate),
 [data-deed=fall] :global(.butter),
