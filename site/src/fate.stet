@@ -125,9 +125,14 @@ fn Household.readings_by(self, prophecy: Prophecy, mishap: Mishap) -> List<Readi
     }
   }
 
+  // Nanny's search spends most of its time here, so this rules out all that it can before `allows`.
+  if not @rooms.has(mishap.subject) { return [] }
+  if not @ledger.is_true(:figure(mishap.subject), prophecy.subject) { return [] }
+
   var found = List<Reading>()
   alone = Reading { prophecy, event: Event { mishap, witness: none } }
   if @allows(alone) { found.push(alone) }
+  mark = prophecy.witness else return found
   for witness, _ in @rooms {
     invariant every other: Figure {
       spec earlier = Reading { prophecy, event: Event { mishap, witness: other } }
@@ -135,7 +140,7 @@ fn Household.readings_by(self, prophecy: Prophecy, mishap: Mishap) -> List<Readi
     }
 
     seen = Reading { prophecy, event: Event { mishap, witness } }
-    if @allows(seen) { found.push(seen) }
+    if @ledger.is_true(:figure(witness), mark) and @allows(seen) { found.push(seen) }
   }
 
   found

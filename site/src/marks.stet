@@ -91,7 +91,7 @@ pub fn Ledger.new() -> Ledger {
 
 pub fn Ledger.is_true(self, bearer: Bearer, mark: Mark) -> Bool {
   birthright(bearer, mark) is not none
-    or @entries.any(entry => entry.bearer == bearer and entry.mark == mark)
+    or @entries.any(entry => entry.mark == mark and entry.bearer == bearer)
 }
 
 // The day on which a mark was bestowed, or none if it wasn't.
