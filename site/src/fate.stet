@@ -45,8 +45,11 @@ pub spec fn steps_needed(reading: Reading, household: Household) -> Int {
     none => 0
   }
 
-  onlookers = Figure.all.count(figure => looks_on(figure, reading, household))
-  for_subject + for_witness + onlookers + (mishap.omens - seen) + 1
+  for_subject + for_witness + onlooker_count(reading, household) + (mishap.omens - seen) + 1
+}
+
+spec fn onlooker_count(reading: Reading, household: Household) -> Int {
+  reading.prophecy.count_onlookers(reading.event.mishap, household.ledger, household.rooms)
 }
 
 pub spec fn looks_on(figure: Figure, reading: Reading, household: Household) -> Bool {
@@ -354,7 +357,13 @@ pub fn Household.pursue(edit self, reading: Reading) -> Step {
   if @fetch(mishap.subject, mishap.room) is some(step) { return step }
   if witness is some(figure) and @fetch(figure, mishap.room) is some(step) { return step }
   if @onlookers(reading).first() is some(onlooker) {
-    @rooms[onlooker] = mishap.room.way_out()
+    @move(onlooker, mishap.room.way_out())
+    prove looks_on(onlooker, reading, old self) and not looks_on(onlooker, reading, self)
+    prove steps_needed(reading, self) == steps_needed(reading, old self) - 1
+    prove every other: Figure {
+      if looks_on(other, reading, old self) { Int(onlooker) <= Int(other) }
+    }
+
     return :show_out(onlooker, mishap.room.way_out())
   }
 
@@ -382,6 +391,41 @@ fn Household.fetch(edit self, figure: Figure, room: Room) -> Step? {
   here = try @rooms.get(figure)
   if here == room { return none }
   next = toward(here, room)
-  @rooms[figure] = next
+  @move(figure, next)
   :walk(figure, next)
+}
+
+fn Household.move(edit self, figure: Figure, room: Room) {
+  proved require @rooms.get(figure) is some(here) and here.adjoins(room)
+
+  // Only the figure itself can become an onlooker, or stop being one.
+  claim every reading: Reading {
+    onlooker_count(reading, self) - Int(looks_on(figure, reading, self))
+      == onlooker_count(reading, old self) - Int(looks_on(figure, reading, old self))
+  }
+
+  // So no reading comes more than one step nearer.
+  claim every reading: Reading {
+    if has_one_part_each(reading, old self) {
+      steps_needed(reading, self) >= steps_needed(reading, old self) - 1
+    }
+  }
+
+  spec before = self
+  @rooms[figure] = room
+  prove every reading: Reading {
+    onlooker_count(reading, self) - Int(looks_on(figure, reading, self))
+      == onlooker_count(reading, before) - Int(looks_on(figure, reading, before))
+  } by {
+    count_differs_at(
+      Figure.all,
+      Int(figure),
+      other => is_onlooker(other, reading.prophecy, reading.event.mishap, @ledger, @rooms),
+      other => is_onlooker(other, reading.prophecy, reading.event.mishap, @ledger, before.rooms),
+    )
+  }
+
+  prove every other: Room {
+    doors_between(figure, other, self) >= doors_between(figure, other, before) - 1
+  }
 }

@@ -77,6 +77,13 @@ pub data Bestowal { bearer: Bearer, mark: Mark, weekday: Weekday }
 // Other files can't write `entries`, and nothing here removes one.
 pub type Ledger { pub readonly entries: List<Bestowal> }
   claim every method { keeps_all(self, old self) }
+  claim every entry in @entries { may_be_given(entry.bearer, entry.mark) }
+
+// The family can be left in mourning, and nothing more. So you can't make the witness of a standing
+// threat into someone who mustn't see it.
+pub fn may_be_given(bearer: Bearer, mark: Mark) -> Bool {
+  mark == :mourner or not (bearer is :figure(figure) and figure.kind == :family)
+}
 
 pub fn Ledger.new() -> Ledger {
   // At first, only birthrights are true. With `bestow`'s claims, this settles all of `is_true`.
@@ -115,6 +122,7 @@ pub spec fn keeps_all(later: Ledger, earlier: Ledger) -> Bool {
 }
 
 pub fn Ledger.bestow(edit self, bearer: Bearer, mark: Mark, weekday: Weekday) {
+  require may_be_given(bearer, mark)
   claim @is_true(bearer, mark)
 
   // Nothing else becomes true.

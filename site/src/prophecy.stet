@@ -93,6 +93,21 @@ pub spec fn is_onlooker(
     and rooms.get(figure) == mishap.room
 }
 
+pub spec fn Prophecy.count_onlookers(
+  self,
+  mishap: Mishap,
+  ledger: Ledger,
+  rooms: Map<Figure, Room>,
+) -> Int {
+  opaque
+
+  claim result >= 0
+  claim (result == 0)
+    == every figure: Figure { not is_onlooker(figure, self, mishap, ledger, rooms) }
+
+  Figure.all.count(figure => is_onlooker(figure, self, mishap, ledger, rooms))
+}
+
 // In the order of the cast, which is the order in which fate shows them out.
 pub fn Prophecy.onlookers(
   self,
@@ -100,14 +115,29 @@ pub fn Prophecy.onlookers(
   ledger: Ledger,
   rooms: Map<Figure, Room>,
 ) -> List<Figure> {
-  claim result == Figure.all.filter(figure => is_onlooker(figure, self, mishap, ledger, rooms))
+  claim result.size == @count_onlookers(mishap, ledger, rooms)
+  claim every figure: Figure {
+    result.has(figure) == is_onlooker(figure, self, mishap, ledger, rooms)
+  }
+
+  claim every figure in result { Int(result[0]) <= Int(figure) }
 
   mark = @unseen else return []
-  Figure.all.filter(figure => {
-    rooms.get(figure) == mishap.room
-      and figure != mishap.subject
-      and ledger.is_true(:figure(figure), mark)
-  })
+  var found = List<Figure>()
+  for done, figure in Figure.all {
+    invariant found.size
+      == Figure.all[..done].count(other => is_onlooker(other, self, mishap, ledger, rooms))
+    invariant every other: Figure {
+      found.has(other) == (Int(other) < done and is_onlooker(other, self, mishap, ledger, rooms))
+    }
+
+    invariant every other in found { Int(found[0]) <= Int(other) }
+
+    if rooms.get(figure) != mishap.room or figure == mishap.subject { continue }
+    if ledger.is_true(:figure(figure), mark) { found.push(figure) }
+  }
+
+  found
 }
 
 // Nobody is a witness to their own mishap, or to one that they mustn't see. This goes by the ledger
@@ -217,7 +247,21 @@ pub fn Match.alibis(self) -> List<(Figure, Room)> {
   claim every (_, room) in result { room != @event.mishap.room }
 
   mark = @prophecy.unseen else return []
-  Figure.all
-    .filter(figure => figure != @event.mishap.subject and @ledger.is_true(:figure(figure), mark))
-    .filter_map(figure => (figure, try @rooms.get(figure)))
+  var alibis = List<(Figure, Room)>()
+  for done, figure in Figure.all {
+    invariant every other: Figure {
+      every room: Room {
+        alibis.has((other, room))
+          == (Int(other) < done
+            and @ledger.is_true(:figure(other), mark)
+            and other != @event.mishap.subject
+            and @rooms.get(other) == room)
+      }
+    }
+
+    if figure == @event.mishap.subject or not @ledger.is_true(:figure(figure), mark) { continue }
+    if @rooms.get(figure) is some(room) { alibis.push((figure, room)) }
+  }
+
+  alibis
 }
