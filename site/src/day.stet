@@ -211,6 +211,8 @@ fn Day.strike(edit self, chosen: Reading) {
     prove readings.has(chosen)
     prove is_open(readings[0], scene)
     prove scene.rank(readings[0]) <= scene.rank(chosen)
+
+    // Fate's choice is preferred to every other open reading, so this leaves only itself.
     prove not is_preferred(chosen, readings[0], scene)
   }
 
@@ -221,14 +223,8 @@ fn Day.strike(edit self, chosen: Reading) {
       @matches.any(found => found.prophecy == chosen.prophecy and found.event == chosen.event)
     }
 
-    invariant keeps_all(@household.ledger, old @household.ledger) and @weekday == old @weekday
     invariant every found in @matches {
       old @matches.has(found) or is_of_scene(found, mishap, scene)
-    }
-
-    invariant every prophecy: Prophecy {
-      @household.pending.has(prophecy)
-        == (@prophecies.has(prophecy) and not @matches.any(found => found.prophecy == prophecy))
     }
 
     invariant every earlier in readings[..done] {

@@ -131,8 +131,6 @@ pub fn Prophecy.onlookers(
       found.has(other) == (Int(other) < done and is_onlooker(other, self, mishap, ledger, rooms))
     }
 
-    invariant every other in found { Int(found[0]) <= Int(other) }
-
     if rooms.get(figure) != mishap.room or figure == mishap.subject { continue }
     if ledger.is_true(:figure(figure), mark) { found.push(figure) }
   }

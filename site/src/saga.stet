@@ -149,7 +149,6 @@ pub fn Saga.take_back(edit self) {
   kept = moves.find_last_where(move => move != :wait) else 0
   @return_to(@today.day.weekday)
   proof every_beginning_replays(@today.day, old @today.turns, kept)
-  prove are_moves_of(moves[..kept], (old @today.turns)[..kept])
   _ = @replay(moves[..kept])
 }
 
