@@ -55,6 +55,15 @@ test "the busiest day fits a phone" with test_tabs {
   expect not tab.overflows_horizontally(css("html"))
 }
 
+test "so does the second week's" with test_tabs {
+  tab = open_after(13)
+  tab.resize(360, 740)
+  expect not tab.overflows_horizontally(css("html"))
+  tab.click("Pick up the cheese")
+  expect tab.is_visible("Send to the Garden")
+  expect not tab.overflows_horizontally(css("html"))
+}
+
 test "a saved week that can't be read starts afresh" with test_tabs {
   tab = open_after(0, moves: [:send(:cat, :attic)])
   tab.click("Go on from there")
@@ -63,7 +72,7 @@ test "a saved week that can't be read starts afresh" with test_tabs {
 
 test "nothing that you click breaks the page" with test_tabs {
   set_time_limit(2m)
-  open_after(each(0, 3, 6)).run_random_steps(60)
+  open_after(each(0, 3, 6, 7, 13)).run_random_steps(60)
 }
 
 test "the sound stays off once it's muted" with test_tabs {

@@ -18,7 +18,7 @@ test "on Sunday morning the red 5 is the first prophecy's, and the gold 6 the th
 }
 
 test "a day with one prophecy has no numerals" {
-  days_won = each(0, 1)
+  days_won = each(0, 1, 7, 8)
   tab = open_after(days_won, moves: winning_days[days_won][..1])
   expect knots(tab).size == 2 and tab.count(css(".numeral")) == 0
 }
@@ -38,11 +38,11 @@ test "on a phone, the prophecies above the house are numbered as their scrolls a
 
 test "a scroll keeps its numeral all day, and the favored thread has the favored scroll's" {
   set_time_limit(2m)
-  days_won = each(2..7)
+  days_won = each(2, 3, 4, 5, 6, 9, 13)
   plan = winning_days[days_won]
   played = each(0..=plan.size)
   tab = open_after(days_won, moves: plan[..played])
-  numerals: List<Text> = if days_won == 6 { ["I", "II", "III"] } else { ["I", "II"] }
+  numerals: List<Text> = if days_won is 6 | 13 { ["I", "II", "III"] } else { ["I", "II"] }
   expect on_scrolls(tab) == numerals
   expect on_threads(tab).size == knots(tab).size
   expect tab.texts(css(".thread.favored .numeral"))
@@ -60,8 +60,9 @@ fn expect_numerals_to_hide_nothing(tab: BrowserTab) {
 
 test "a numeral hides no omen, figure or count, whichever prophecy is pointed at" {
   set_time_limit(2m)
-  days_won = each(2..7)
-  tab = open_after(days_won, moves: hugos_days[days_won][..1], week: hugos_days)
+  days_won = each(2, 3, 4, 5, 6, 9, 10, 11, 12, 13)
+  week = if days_won < 7 { hugos_days } else { winning_days }
+  tab = open_after(days_won, moves: week[days_won][..1], week: week)
   tab.set_reduced_motion(true)
   expect_numerals_to_hide_nothing(tab)
   for place in 1..=on_scrolls(tab).size {

@@ -2,7 +2,9 @@
 import json
 import test_tabs { BrowserTab, css, open_blank_tab, wait }
 import ./helpers { open_after, other_days, pick_up, winning_days }
+import ./lore { eulogy }
 import ./prophecy { Prophecy }
+import ./saga { Saga }
 import ./wording { recital }
 import ./annals
 
@@ -116,4 +118,18 @@ test "what's bestowed in the second week is dated beside the first week's" {
   tab.click("Chronicle")
   expect tab.texts(css(".stewardship"))[9]
     == "On that day, by the steward's hand, the goose was borne unto the Attic; and the sock went among thorns, and came out holy; and the sock was borne unto the Attic."
+}
+
+test "each new harmless mishap has its own scenery in the chronicle, and its solemn account" {
+  days = each(winning_days, other_days)
+  tab = open_after(13, moves: days[13], week: days)
+  tab.click("Read the chronicle")
+  saga = Saga.from_stand_in(days) else panic("these moves are legal")
+  for mishap in saga.chapters()[8..].flat_map(chapter => chapter.day.household.spent) {
+    expect tab.count(css(".tableau[data-deed={mishap.deed.name}] .props > *")) > 0
+    expect tab.has_text(
+      css(".passage:has([data-deed={mishap.deed.name}])"),
+      eulogy(mishap) else "no account",
+    )
+  }
 }

@@ -24,7 +24,7 @@ type Damage = refused_move | day_cut_short
 
 test "wherever a save is damaged, you're told, and all that came before is kept" {
   set_time_limit(2m)
-  (day, is_late, damage) = (each(0..7), each(false, true), each(Damage.all))
+  (day, is_late, damage) = (each(0, 1, 2, 3, 4, 5, 6, 7, 13), each(false, true), each(Damage.all))
   moves = winning_days[day]
   sound_moves = moves[..if is_late { moves.size - 1 } else { 0 }]
   rest: List<Move> = match damage {

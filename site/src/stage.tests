@@ -23,10 +23,15 @@ test "figures and knots are drawn in the rooms that they're said to be in" with 
 test "whatever has been played, the favored thread shows the event that waiting brings"
     with test_tabs {
   set_time_limit(2m)
-  (days_won, seed) = (each(0..7), each(0..3))
+  (days_won, seed) = (each(0..14), each(0..3))
   var saga = Saga.from_stand_in(winning_days[..days_won] + [[]]) else panic("these moves are legal")
   var rng = random.new(u64(seed))
-  for _ in 0..3 { _ = saga.play(likely_move(saga.today.day, edit rng)) }
+
+  // A day of the second week can be over in three moves.
+  for _ in 0..if days_won < 7 { 3 } else { 2 } {
+    _ = saga.play(likely_move(saga.today.day, edit rng))
+  }
+
   tab = open_after(days_won, moves: saga.today.moves())
 
   // What comes to pass is found by waiting, and not by asking which reading is favored.

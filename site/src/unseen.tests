@@ -1,4 +1,4 @@
-// The second Monday, when the toast has to fall unseen by the master of the house.
+// Prophecies that must go unseen, beginning with the second Monday's.
 import json
 import test_tabs { BrowserTab, css }
 import ./cast { Figure }

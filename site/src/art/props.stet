@@ -3,7 +3,7 @@ import ../mishaps { Mishap }
 import ./scenery { Tricolor }
 
 pub view Backdrop(mishap: Mishap) {
-  <g class="sprite">
+  <g class="sprite props">
     match mishap {
       :uncle_wrecked => {
         <path d="M-58 0l8-104" fill="none" stroke="#d8b27a" stroke-width="3"/>
@@ -107,7 +107,7 @@ pub view Backdrop(mishap: Mishap) {
 }
 
 pub view Foreground(mishap: Mishap) {
-  <g class="sprite">
+  <g class="sprite props">
     match mishap {
       :uncle_wrecked => {
         <Rock x={-26} size={120} color="#8d8798"/>
