@@ -20,7 +20,7 @@ nav { display: flex; align-items: center; gap: 0.2rem; }
 .day[aria-current] { border-color: var(--gold); color: var(--cream); }
 .day:enabled:hover { background: #ffd45e38; }
 
-@media (width < 46rem) {
+@media (width < 56rem) {
   .masthead { column-gap: 0; padding-block: 0.4rem 0.6rem; }
   h1 { font-size: 1.35rem; }
   nav { order: 1; flex-basis: 100%; justify-content: space-between; gap: 0; }
