@@ -24,7 +24,7 @@ It's written in Stet, whose pages are experimental. It needs Node 22.15 or later
 In the second week, a prophecy may end with "unseen by" and a description. An *onlooker* is anyone or anything in the mishap's room that bears that description, apart from the mishap's own subject.
 
 - The phrase is matched only if there's no onlooker at the moment of the deed, whether the reading is grim or harmless.
-- Each onlooker adds a step to the reading. The scroll's sum counts them, and the thread marks each one in the house.
+- Each onlooker adds a step to the reading. The scroll's sum counts them, and the thread marks each one in the house with a pair of spectacles.
 - Fate brings the subject and the witness, then shows the onlookers out, then shows the omens, and then does the deed. Omens that have been seen stay seen.
 - Fate shows out one onlooker at a time, even one who won't be sent, through one door toward the Hall, or from the Hall to the Kitchen. They go in the order of cast.stet.
 - If the prophecy also says "before", whoever bears both descriptions can't be its witness.
@@ -40,16 +40,21 @@ What's proved of a turn holds for `Day.play` and `Saga.play`, which the page cal
 - Proved: a day is saved just when each of its morning's prophecies has a harmless match, and the next day only begins then. No mishap of one of the family counts as harmless.
 - Only tested: the wording of a match, and its showing in a dialog, on its scroll and in the chronicle.
 
+**A prophecy that says "unseen by" never comes true with an onlooker in the room.**
+- Proved: no match, grim or harmless, had an onlooker, going by where everyone really was at the deed. Its witness doesn't bear the description that mustn't see.
+- Proved: a match keeps those rooms, and the list that's drawn up from them has every bearer at home but the subject, each in their room.
+- Only tested: that the page shows that list, counts the onlookers in the scroll's sum, and marks every one of them.
+
 **Fate picks the fitting reading that needs the fewest further steps.**
-- Proved: after each move, fate chooses a fitting reading, no other needs fewer steps, and a tie is broken as it says below. Until the day is settled there's always a grim reading to choose, so a turn never panics.
-- Proved: fate then takes exactly one step, which is one door for one figure, one omen, or the deed. That leaves one fewer, doors are counted along the shortest walk, and the deed comes last.
+- Proved: after each move, fate chooses a fitting reading, no other needs fewer steps, onlookers counted, and a tie is broken as it says below. Until the day is settled there's always a grim reading to choose, so a turn never panics.
+- Proved: fate then takes exactly one step, which is one door for one figure, one omen, or the deed. That leaves one fewer, doors are counted along the shortest walk, and the deed comes last. An onlooker is shown out only once the subject and the witness are there, in the order and by the door given above, and an omen only once no onlooker is left.
 - Proved: the reading that fate follows is one of the two that are picked for the threads, and it's the one marked as favored, with its true room and count. If you wait, fate keeps to it, and that very event becomes the match. The readings that are picked for one prophecy are its own nearest.
-- Only tested: that the page draws those readings, their pins, strands and numerals, and the forecasts.
+- Only tested: that the subject is brought before the witness, and that the page draws those readings, their pins, strands and numerals, and the forecasts.
 
 **Any title or description that you bestow stays true for later prophecies.**
 - Proved: a chore or a title makes its description true, and your move makes nothing else true. No turn and no night's sleep makes anything untrue, and all that was true at the end of a day is true on every later one.
-- Proved: taking back leaves the week just as it was before the last errand, with every earlier title. Returning to a morning keeps the days before it, and all that was true when it began.
-- Proved: any week that can be played loads from its list of moves just as it was. Writing that list as JSON, and keeping it in the browser, are only tested.
+- Proved: taking back leaves the game just as it was before the last errand, with every earlier title. Returning to a morning keeps the days before it, and all that was true when it began.
+- Proved: any game that can be played, of one week or two, loads from its list of moves just as it was. Writing that list as JSON, and keeping it in the browser, are only tested.
 - Only tested: which description an event leaves behind, and that it leaves no other.
 
 **A muted game is silent, and a doom never sounds like a discharge.**
@@ -60,12 +65,15 @@ What's proved of a turn holds for `Day.play` and `Saga.play`, which the page cal
 
 Also only tested:
 - Who is where each morning, and which errands you may run. Days are played from every morning that can be reached, beside a plain model that shares none of the rules' code.
-- No choice leaves a later day impossible. The tests list every set of titles and descriptions that a morning could begin with, up to 72 of them, and find a winning plan for each.
+- No choice leaves a later day impossible. The tests list every set of titles and descriptions that a morning of either week could begin with, up to 1,296 of them, and play a winning plan from each.
+- Along the two fortnights that the tests win, no day after the second Monday can be won in two errands, and none gives more than five. Your Admiral decides which harmless mishap can win the second Tuesday, your Master the Wednesday, and your French room the Thursday.
 - A saved week that breaks the rules is refused. The page says so, and goes on from just before the first move or morning that no longer plays. If the save isn't a list of moves at all, a page that has just been opened starts at Monday.
-- Whoever was given a title or a description is at home whenever a later prophecy asks for it, on every morning that can be reached. The proofs only say that it's still true of them.
+- Whoever was given a title or a description is at home whenever a later prophecy names it, "unseen by" included, on every morning that can be reached. The proofs only say that it's still true of them.
 - The chronicle tells each errand as things stood at the time.
-- Nanny's advice, followed from Monday, wins the week. Her search can miss a plan, so when she sees no way there may still be one. Wait four times on Saturday, and after some weeks she says to begin the day again, though it can still be won.
+- Nanny's advice, followed from the first Monday, wins both weeks. Her search can miss a plan, so when she sees no way there may still be one. Wait four times on the first Saturday, and after some weeks she says to begin the day again, though it can still be won.
 - Everything else that the page does.
+
+Nanny's speed was only measured by hand. In Chromium, her slowest answer took about a second, on the second Sunday.
 
 ## Where the brief was silent
 
@@ -73,8 +81,8 @@ Also only tested:
 - With several prophecies pending, fate takes one step on the nearest reading of any of them.
 - Nobody is the witness of their own mishap, and a mishap happens at most once a day.
 - A title doesn't displace its first holder, so there can be several masters of the house.
-- Some events leave a description behind. Monday's toast is "one who has fallen" ever after.
-- If Friday leaves Sir Hugo in mourning, he begins Sunday in the Kitchen and can be sent that day. He answers "one who mourns" in grim readings and harmless ones alike. Otherwise he stays away.
+- Some events leave a description behind. Monday's toast is "one who has fallen" ever after. No event of the second week leaves one.
+- If the first Friday leaves Sir Hugo in mourning, he begins that Sunday in the Kitchen and can be sent that day. He answers "one who mourns" in grim readings and harmless ones alike. Otherwise he stays away.
 - A match is dated from its own day. So the chronicle's first week still says "on Monday" when it's read in the second.
 - Taking back an errand, or returning to an earlier morning, unwinds all that followed, titles included. It's the only way that play can lose one.
 - When Nanny sees no way, she says to take back an errand. If you've run none today, she says to begin the day again, and her button returns to its morning.
@@ -86,7 +94,7 @@ It's all in site/src.
 
 | Files | What they have |
 |-|-|
-| house, cast, mishaps, week | The rooms, who lives there, what can befall them, and the seven mornings |
+| house, cast, mishaps, week | The rooms, who lives there, what can befall them, and the fourteen mornings |
 | marks, prophecy, fate, day, saga | The rules and their claims |
 | turn | All that one turn may do, for the claims |
 | counsel | The search behind Nanny's hints |
@@ -96,6 +104,7 @@ It's all in site/src.
 | sound, speaker | Which notes are played, and the port that plays them |
 | app and the rest | The views |
 | model.tests, samples.tests | The plain model, and the mornings and moves that it's tried on |
+| week.tests | How hard the second week's days are, and how the first week's choices change them |
 
 The page uses Stet's look, icons, dialogs and popover. It leaves out these parts:
 - extra/undo keeps copies in memory. Here the saved list of moves is already the history, and taking back has to work after a reload.
