@@ -15,6 +15,7 @@ It's written in Stet, whose pages are experimental. It needs Node 22.15 or later
 - **Read the threads.** The red one is the nearest grim reading, and the gold one the nearest harmless reading. A reading needs a step for each door that its subject and its witness must pass, one for each onlooker, one for each omen, and one for the deed. On a day with several prophecies, the scrolls are numbered I, II and III from the top, all day, and each thread has its prophecy's numeral beside its count. So do the prophecies that a phone repeats above the house. Point at a prophecy to see its own threads.
 - **Run errands.** Click someone or something and give an order, or drag them to a room. You can send them anywhere, do a chore such as toasting the bread, or bestow the day's one title. Each costs an errand, and you have only a few. Some of the household won't be sent.
 - **Fate answers** each move with one step. Waiting costs no errand.
+- **A wreath marks what's over and done with.** Once a thing or an animal has had its harmless mishap and played its part, it's cleared away until morning, and a wreath stands where the mishap happened. Clicking a wreath, or dropping someone on it, is the same as doing so to its room.
 - **If you're stuck,** take back an errand, or ask Nanny.
 - **A saved Sunday leads on to the second week,** in which all that you bestowed is still true, and is dated "last Wednesday" and so on. The row of days shows the present week, and the chronicle leads back to either.
 - **The game is saved** in your browser as you go. A browser that's killed can lose the last minute of play.
@@ -84,6 +85,9 @@ Nanny's speed was only measured by hand. In Chromium, her slowest answer took ab
 - Some events leave a description behind. Monday's toast is "one who has fallen" ever after. No event of the second week leaves one.
 - If the first Friday leaves Sir Hugo in mourning, he begins that Sunday in the Kitchen and can be sent that day. He answers "one who mourns" in grim readings and harmless ones alike. Otherwise he stays away.
 - A match is dated from its own day. So the chronicle's first week still says "on Monday" when it's read in the second.
+- A thing or an animal hasn't played its part while a prophecy that's yet to be discharged could have it as its subject, its witness or an onlooker. So the first Wednesday's cat stays after it's carried out, as a master for the crowned head, and the second Thursday's toast stays for its second mishap. Its wreath comes with the harmless mishap that ends the last such prophecy, whoever that befalls.
+- Whoever has had two harmless mishaps in a day gets one wreath, in the room of the later one.
+- A game that was saved before there were wreaths may have spent an errand on something that's now cleared away. That errand still loads and is still spent, and the wreath stays where the mishap happened.
 - Taking back an errand, or returning to an earlier morning, unwinds all that followed, titles included. It's the only way that play can lose one.
 - When Nanny sees no way, she says to take back an errand. If you've run none today, she says to begin the day again, and her button returns to its morning.
 - A verdict, or Nanny's advice, takes the focus on its words and not on a button, so one key press too many does nothing. Tab reaches the buttons.
