@@ -10,6 +10,7 @@ import ./mishaps { Mishap }
 import ./prophecy { Prophecy }
 import ./samples { all_moves, ledgers_before, likely_move }
 import ./week { Morning, morning_of }
+import ./wreaths { places, wreath_for }
 
 const doors: List<(Room, Room)> = [
   (:kitchen, :hall), (:hall, :dining), (:dining, :garden), (:hall, :landing), (:landing, :nursery),
@@ -37,6 +38,7 @@ data Model {
   omens: List<Mishap> = [],
   matched: List<Way> = [],
   errands: List<Move> = [],
+  wreaths: Map<Figure, Room> = Map(),
 }
 
 fn bestowals(ledger: Ledger) -> Set<(Bearer, Mark)> {
@@ -145,7 +147,8 @@ fn Model.play(edit self, move: Move) -> Way {
 
   ways = @ways().sorted_by(way => (@agenda(way).size, not way.mishap.is_grim))
   chosen = ways[0]
-  match @agenda(chosen)[0] {
+  task = @agenda(chosen)[0]
+  match task {
     :walk(figure, room) => @rooms[figure] = room
     :omen => @omens.push(chosen.mishap)
     :deed => for way in ways.filter(other => @agenda(other).size == 1) {
@@ -153,7 +156,22 @@ fn Model.play(edit self, move: Move) -> Way {
     }
   }
 
+  if task == :deed and not chosen.mishap.is_grim { @lay_wreaths() }
   chosen
+}
+
+// A wreath is laid once, and nothing moves it or takes it up.
+fn Model.lay_wreaths(edit self) {
+  for way in reverse copy @matched {
+    figure = way.mishap.subject
+    if @wreaths.has(figure) or @ways().any(other => @has_part(figure, other)) { continue }
+    @wreaths[figure] = way.mishap.room
+  }
+}
+
+fn Model.has_part(self, figure: Figure, way: Way) -> Bool {
+  may_look_on = way.prophecy.unseen is some(mark) and @bears(:figure(figure), mark)
+  way.mishap.subject == figure or way.witness == figure or may_look_on
 }
 
 fn Model.fulfill(edit self, way: Way) {
@@ -177,6 +195,9 @@ fn play_both(weekday: Weekday, ledger: Ledger, seed: u64) -> Int {
     expect day.errands_left == model.morning.errands - model.errands.size
     expect day.matches.map(found => (found.prophecy, found.event.mishap, found.event.witness))
       == model.matched.map(way => (way.prophecy, way.mishap, way.witness))
+    expect Figure.all.filter(figure => wreath_for(figure, day) != model.wreaths.get(figure)) == []
+    expect places(day)
+      == Map.of(model.rooms.keys(), it => (it, model.wreaths.get(it) else model.rooms[it]))
     expect all_moves().filter(move => day.permits(move) != model.permits(move)) == []
     if day.outcome() != :unsettled { return model.matched.count(way => not way.mishap.is_grim) }
 
