@@ -108,3 +108,10 @@ pub fn whereabouts_of(tab: BrowserTab, figure: Str) -> Text? {
 
 // The numbers on the knots of the red thread and the gold one.
 pub fn knots(tab: BrowserTab) -> List<Text> { tab.texts(css(".knot text")) }
+
+pub fn is_drawn_in(tab: BrowserTab, selector: Str, room: Str) -> Bool {
+  inner = tab.bounding_box(css(selector))
+  outer = tab.bounding_box(css(".room[data-room={room}] .wallpaper"))
+  (x, y) = (inner.x + inner.width / 2.0, inner.y + inner.height / 2.0)
+  outer.x < x < outer.x + outer.width and outer.y < y < outer.y + outer.height
+}

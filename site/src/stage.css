@@ -31,7 +31,7 @@
 
 .country { fill: #ffe9a8; }
 
-.figure { transition: translate 0.55s cubic-bezier(0.4, 0, 0.2, 1); }
+.figure, .wreath { transition: translate 0.55s cubic-bezier(0.4, 0, 0.2, 1); }
 
 .figure-name {
   fill: #f3e6c8;

@@ -1,6 +1,7 @@
 // The house, with everyone in it.
 import ./art/scenery { Furniture, Grounds, Tricolor, Walls }
 import ./art/sprite { Sprite, stature }
+import ./art/wreath { Wreath }
 import ./day { Move }
 import ./drag
 import ./floor_plan { Point, Stand, area_of, board_height, stands }
@@ -10,10 +11,14 @@ import ./marks { Ledger }
 import ./thread { thread_of }
 import ./thread_view { Onlookers, ThreadView }
 import ./wording { capitalized, caption, name_of, numeral_of, whereabouts }
+import ./wreaths { is_cleared, places }
 
 pub view Stage() {
   household = game.day.household
-  threads = game.drawn_readings.map(reading => thread_of(reading, household))
+  threads = game.drawn_readings.map(reading => thread_of(reading, game.day))
+  everyone = stands(places(game.day))
+  wreaths = everyone.filter(stand => is_cleared(stand.figure, game.day))
+  figures = everyone.filter(stand => not is_cleared(stand.figure, game.day))
 
   <svg
     id="house"
@@ -22,17 +27,24 @@ pub view Stage() {
     aria-label="The house"
   >
     <Grounds/>
-    for room in Room.all { <RoomView room={room} ledger={household.ledger}/> }
+    for room in Room.all {
+      <RoomView
+        room={room}
+        ledger={household.ledger}
+        wreaths={wreaths.filter(stand => stand.room == room)}
+      />
+    }
     <Walls/>
     for thread in threads {
       <ThreadView thread={thread} numeral={numeral_of(thread.prophecy, game.day)}/>
     }
-    for stand in stands(household.rooms) { <FigureView stand={stand} ledger={household.ledger}/> }
+    for stand in figures { <FigureView stand={stand} ledger={household.ledger}/> }
     for thread in threads { <Onlookers thread={thread}/> }
   </svg>
 }
 
-view RoomView(room: Room, ledger: Ledger) {
+// A wreath is part of its room, so pointing at it or clicking it does just what the room does.
+view RoomView(room: Room, ledger: Ledger, wreaths: [Stand]) {
   area = area_of(room)
   errand = game.held.map(figure => Move.send(figure, room))
 
@@ -69,6 +81,18 @@ view RoomView(room: Room, ledger: Ledger) {
     </text>
     if ledger.date_of(:room(room), :foreign) is not none {
       <g transform="translate({area.width - 48} 12)"><Tricolor/></g>
+    }
+    for stand in wreaths {
+      <g
+        class="wreath"
+        data-wreath={stand.figure.name}
+        role="img"
+        aria-label="A wreath for {name_of(stand.figure, ledger)}, {whereabouts(room)}"
+        style.translate="{stand.feet.x - area.left}px {stand.feet.y - area.top}px"
+      >
+        <Wreath/>
+        <Name stand={stand} ledger={ledger}/>
+      </g>
     }
   </g>
 }
@@ -113,8 +137,12 @@ view FigureView(stand: Stand, ledger: Ledger) {
   >
     <rect class="halo" x={-reach / 2} y={-tall} width={reach} height={tall + board_height} rx="10"/>
     <Sprite figure={figure} ledger={ledger}/>
-    <text class="figure-name" class.crowded={stand.elbow_room < 56} y="16">
-      {caption(:figure(figure), ledger)}
-    </text>
+    <Name stand={stand} ledger={ledger}/>
   </g>
+}
+
+view Name(stand: Stand, ledger: Ledger) {
+  <text class="figure-name" class.crowded={stand.elbow_room < 56} y="16">
+    {caption(:figure(stand.figure), ledger)}
+  </text>
 }

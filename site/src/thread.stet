@@ -1,10 +1,12 @@
 // A reading drawn as a thread. It runs from each figure that it needs to the scene of the mishap,
 // is pinned at every door on the way and marks each onlooker, so that its steps can be counted.
 import ./cast { Figure }
-import ./fate { Household, Reading, is_fates_choice, looks_on, steps_needed }
+import ./day { Day }
+import ./fate { Reading, is_fates_choice, looks_on, steps_needed }
 import ./floor_plan { Point, Stand, area_of, stands }
 import ./house { Room, route }
 import ./prophecy { Prophecy }
+import ./wreaths { places }
 
 pub data Strand { key figure: Figure, is_witness: Bool, start: Point, pins: List<Point> }
 
@@ -20,17 +22,18 @@ pub data Thread {
   steps: Int,
 }
 
-pub fn thread_of(reading: Reading, household: Household) -> Thread {
-  claim result.is_favored == is_fates_choice(reading, household)
+pub fn thread_of(reading: Reading, day: Day) -> Thread {
+  claim result.is_favored == is_fates_choice(reading, day.household)
   claim result.prophecy == reading.prophecy
-  claim result.steps == steps_needed(reading, household)
+  claim result.steps == steps_needed(reading, day.household)
   claim result.room == reading.event.mishap.room and result.is_grim == reading.event.mishap.is_grim
-  claim every stand in result.onlookers { looks_on(stand.figure, reading, household) }
+  claim every stand in result.onlookers { looks_on(stand.figure, reading, day.household) }
 
+  household = day.household
   event = reading.event
   is_grim = reading.is_grim()
   area = area_of(event.mishap.room)
-  everyone = stands(household.rooms)
+  everyone = stands(places(day))
   onlookers = household.onlookers(reading)
   var strands = List<Strand>()
   for stand in everyone {

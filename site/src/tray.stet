@@ -9,6 +9,7 @@ import ./nanny { AskNanny }
 import ./verdict { Onward }
 import ./week { morning_of }
 import ./wording { capitalized, describe_answer, describe_forecast, guidance, name_of }
+import ./wreaths { is_cleared }
 
 pub view Tray() {
   <section class="tray" aria-label="Your orders">
@@ -71,6 +72,7 @@ view EmptyHand() {
   // On a phone the figures in the house are too small to be the only way to pick one up.
   <div class="cast">
     for figure in day.household.rooms.keys() {
+      if is_cleared(figure, day) { continue }
       <button
         class="ghost"
         aria-label="Pick up {name_of(figure, ledger)}"
