@@ -24,6 +24,13 @@ pub live target = if @press is some(start) and game.held == start.figure {
   none
 }
 
+// A figure that's cleared away while it's pressed never hears the pointer let go.
+task release_what_is_gone {
+  run while @press is some(start) and game.is_gone(start.figure)
+
+  cancel()
+}
+
 fn room_under(spot: Point?) -> Room? { room_at(try spot) }
 
 pub fn position_of(figure: Figure) -> Point? {

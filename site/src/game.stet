@@ -9,6 +9,7 @@ import ./mishaps { Mishap }
 import ./prophecy { Prophecy }
 import ./saga { Saga, salvage }
 import ./sound
+import ./wreaths { is_cleared }
 
 // Long enough to see one move finish before the next begins.
 const beat = 700ms
@@ -58,7 +59,11 @@ pub fn trace_prophecy(prophecy: Prophecy?) { @traced = prophecy }
 
 pub fn consider(move: Move?) { @intent = move }
 
+// This goes by fate's answer, so it can be true of a figure that's still drawn in the interlude.
+pub fn is_gone(figure: Figure) -> Bool { is_cleared(figure, @saga.today.day) }
+
 pub fn hold(figure: Figure?) {
+  if figure is some(picked) and is_gone(picked) { return }
   let_fate_run.stop()
   @held = figure
   @intent = none

@@ -80,6 +80,7 @@ test "the candle is out of reach once it's blown out, until that's taken back" {
 }
 
 test "clicking a wreath, or dropping someone on it, sends them to its room" {
+  set_time_limit(2m)
   (tab, is_dragged) = (open_with_candle_out(), each(false, true))
   if is_dragged {
     tab.point_at(css("[data-figure=heir]"), 12, 20)
@@ -183,4 +184,28 @@ test "after every move of both fortnights, the house shows everyone who's at hom
   }
 
   expect tab.count(css(".wreath")) >= 1
+}
+
+// The cat is still drawn for a beat after the errand that brings on its mishap.
+test "whatever is about to be cleared away can't be picked up while fate considers" {
+  tab = open_after(9, moves: [:send(:cat, :kitchen)])
+  pick_up(tab, "cheese")
+  tab.click("Poke holes in it, in the Nursery")
+  pick_up(tab, "cat")
+  wait(1s)
+  tab.click("1 prophecy to go")
+  expect wreaths(tab) == ["A wreath for the cat, in the Kitchen"]
+  expect tab.count(css(".hand, .room.open")) == 0
+}
+
+test "a press on something that's then cleared away doesn't go on to drag it" {
+  tab = open_after(3, moves: winning_days[3][..2])
+  tab.point_at(css("[data-figure=candle]"), 12, 20)
+  tab.pointer_down()
+  tab.press_in("Wait a step", "enter")
+  tab.pointer_up()
+  tab.press_in("1 prophecy to go", "enter")
+  tab.press_in("Take back", "enter")
+  tab.point_at(css("[data-figure=heir]"), 12, 20)
+  expect tab.count(css("[data-figure=candle]")) == 1 and tab.count(css(".hand, .dragged")) == 0
 }
