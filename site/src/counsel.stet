@@ -7,6 +7,7 @@ import ./marks { Bearer, Mark }
 import ./mishaps { Mishap }
 import ./prophecy { Event, Prophecy }
 import ./week { Chore }
+import ./wreaths { is_for_cleared }
 
 // These are rough costs in steps: of a mark that has yet to be bestowed, and of one that can't be.
 const bestowal_cost = 5
@@ -63,7 +64,7 @@ fn most_promising(take scored: List<(Int, Line)>, width: Size) -> List<Line> {
   kept
 }
 
-// Every permitted errand, but for sending someone whom no prophecy could concern.
+// Every errand that the page offers, but for sending someone whom no prophecy could concern.
 fn errands(day: Day) -> List<Move> {
   var moves = Chore.all.map(chore => Move.chore(chore))
   for room in Room.all { moves.push(:honor(:room(room))) }
@@ -72,7 +73,7 @@ fn errands(day: Day) -> List<Move> {
     if is_concerned(day, figure) { moves.append(Room.all.map(room => Move.send(figure, room))) }
   }
 
-  moves.filter(move => day.permits(move))
+  moves.filter(move => day.permits(move) and not is_for_cleared(move, day))
 }
 
 fn is_concerned(day: Day, figure: Figure) -> Bool {

@@ -1,8 +1,11 @@
+import ./helpers { winning_days }
 import ./marks { Ledger, Week, Weekday }
+import ./saga { Saga }
 import ./samples { ledgers_before, like_ledgers_before }
 
 fn saves(take day: Day, plan: [Move]) -> Bool {
-  plan.all(move => day.play(move) is not none) and day.outcome() == :saved
+  plan.all(move => not is_for_cleared(move, day) and day.play(move) is not none)
+    and day.outcome() == :saved
 }
 
 // Titles are for good, so this is what keeps an early choice from making a later day impossible.
@@ -43,4 +46,12 @@ test "there's no plan once the title has gone to the wrong bearer" {
   var day = Day(:tuesday, Ledger())
   _ = day.play(:honor(:figure(:goose)))
   expect find_plan(day) is none
+}
+
+test "Nanny doesn't think of giving the title to a sock that has been cleared away" {
+  saga = Saga.from_stand_in(winning_days[..11] + [[:send(:sock, :bathroom), :wait, :wait]])
+  day = saga?.today.day else panic("these moves are legal")
+  expect day.household.spent == [:sock_vanishes] and day.permits(:honor(:figure(:sock)))
+  expect errands(day).filter(move => move is :honor(_))
+    == [:honor(:figure(:teapot)), :honor(:figure(:jelly))]
 }

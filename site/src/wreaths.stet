@@ -1,7 +1,7 @@
 // Who is over and done with today. This is read off the day, and fate knows nothing of it, so a
 // saved game plays just as it did before there were wreaths.
 import ./cast { Figure }
-import ./day { Day }
+import ./day { Day, Move }
 import ./house { Room }
 import ./mishaps { Mishap }
 import ./prophecy { Prophecy }
@@ -19,6 +19,15 @@ pub fn wreath_for(figure: Figure, day: Day) -> Room? {
 }
 
 pub fn is_cleared(figure: Figure, day: Day) -> Bool { wreath_for(figure, day) is not none }
+
+// The day still permits such an errand, since an older save may have one, but the page offers none.
+pub fn is_for_cleared(move: Move, day: Day) -> Bool {
+  match move {
+    :send(figure, _) | :honor(:figure(figure)) => is_cleared(figure, day)
+    :chore(chore) => is_cleared(chore.figure, day)
+    :honor(:room(_)) | :wait => false
+  }
+}
 
 // A grim match doesn't count, or a doom would clear away those that its prophecy was keeping.
 fn is_discharged(prophecy: Prophecy, day: Day) -> Bool {
