@@ -53,6 +53,11 @@ pub view Primer() {
         <b>"one errand"</b>
         ". Waiting is free."
       </li>
+      <li>
+        "A thing or an animal that has had its harmless mishap is cleared away until morning, and a "
+        <b>"wreath"</b>
+        " marks the spot. It stays for as long as another prophecy could need it as a subject, a witness or an onlooker."
+      </li>
     </ul>
   </details>
 }

@@ -42,6 +42,11 @@ fn stand_side_by_side(tab: BrowserTab, selectors: List<Text>) -> Bool {
   }
 }
 
+test "the help explains wreaths" {
+  expect open_after(0)
+    .has_text(css(".primer"), "cleared away until morning, and a wreath marks the spot.")
+}
+
 test "Monday's toast stays in the verdict's picture, and has a wreath beside Lord Thrupp" {
   tab = open_before_last_move(0)
   expect wreaths(tab) == [] and tab.count(css(".figure")) == 6
