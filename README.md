@@ -58,6 +58,12 @@ What's proved of a turn holds for `Day.play` and `Saga.play`, which the page cal
 - Proved: any game that can be played, of one week or two, loads from its list of moves just as it was. Writing that list as JSON, and keeping it in the browser, are only tested.
 - Only tested: which description an event leaves behind, and that it leaves no other.
 
+**The house shows everyone who's at home exactly once, as a figure or as a wreath.**
+- Proved: everyone at home is given one place, which is their own room or else their wreath's. A wreath's room is one where a harmless mishap befell its figure today, and none of the family has a wreath.
+- Proved: nobody who's cleared away is the subject, the witness or an onlooker of any reading that fate could choose. No errand, no other step of fate's and no grim mishap clears anybody away. Once a day is saved, everyone who had a mishap has a wreath.
+- Wreaths are worked out from the day as it stands, and are neither saved nor known to fate. So saved games play as they did, and what's proved above of loading and taking back covers the wreaths too.
+- Only tested: that a wreath is laid as soon as its figure has played its part, goes by the later of two mishaps, and stays until morning. So are its drawing, and that neither you nor Nanny can run an errand for what's been cleared away.
+
 **A muted game is silent, and a doom never sounds like a discharge.**
 - Proved: no part of the page asks the speaker for a note while the game is muted. That rests on Stet's model of a page's state, which is experimental.
 - Only tested, by listening in the speaker's place: a discharge is four rising notes, and a doom four falling ones. The Mute button, in any tab, mutes the game, and cuts off the notes that are sounding or about to start. No test hears what the browser makes of a note.
@@ -66,7 +72,7 @@ What's proved of a turn holds for `Day.play` and `Saga.play`, which the page cal
 
 Also only tested:
 - Who is where each morning, and which errands you may run. Days are played from every morning that can be reached, beside a plain model that shares none of the rules' code.
-- No choice leaves a later day impossible. The tests list every set of titles and descriptions that a morning of either week could begin with, up to 1,296 of them, and play a winning plan from each.
+- No choice leaves a later day impossible. The tests list every set of titles and descriptions that a morning of either week could begin with, up to 1,296 of them, and play a winning plan from each, with no errand for anything that's been cleared away.
 - Along the two fortnights that the tests win, no day after the second Monday can be won in two errands, and none gives more than five. Your Admiral decides which harmless mishap can win the second Tuesday, your Master the Wednesday, and your French room the Thursday.
 - A saved week that breaks the rules is refused. The page says so, and goes on from just before the first move or morning that no longer plays. If the save isn't a list of moves at all, a page that has just been opened starts at Monday.
 - Whoever was given a title or a description is at home whenever a later prophecy names it, "unseen by" included, on every morning that can be reached. The proofs only say that it's still true of them.
@@ -101,6 +107,7 @@ It's all in site/src.
 | house, cast, mishaps, week | The rooms, who lives there, what can befall them, and the fourteen mornings |
 | marks, prophecy, fate, day, saga | The rules and their claims |
 | turn | All that one turn may do, for the claims |
+| wreaths | Who is over and done with, and where the house shows everyone |
 | counsel | The search behind Nanny's hints |
 | lore, wording, annals | The words |
 | floor_plan, thread, art/ | The drawing |
