@@ -54,9 +54,9 @@ pub view Primer() {
         ". Waiting is free."
       </li>
       <li>
-        "A thing or an animal that has had its harmless mishap is cleared away until morning, and a "
+        "Once a thing or an animal has had its harmless mishap, and no other prophecy could need it as a subject, a witness or an onlooker, it's cleared away until morning, and a "
         <b>"wreath"</b>
-        " marks the spot. It stays for as long as another prophecy could need it as a subject, a witness or an onlooker."
+        " marks the spot."
       </li>
     </ul>
   </details>
