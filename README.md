@@ -33,42 +33,45 @@ In the second week, a prophecy may end with "unseen by" and a description. An *o
 
 ## The rules that it keeps
 
-What's proved of a turn holds for `Day.play` and `Saga.play`, which the page calls.
+The proofs are about the rules, and not about what the page draws or what its buttons do. "Where the proofs stop", below, holds for all of them.
 
 **A prophecy is discharged only when one event matches all of its phrases, and the match is shown.**
-- Proved: each of the morning's prophecies stays pending until it has a match, and gets only one. In a match the deed is the one foretold, and the subject, the room and the witness each bear their description. The one who's picked to stand beside a phrase is the one who answered it.
-- Proved: a new match is of the mishap that has just happened, with its subject and its witness both in the room and its omens seen, and goes by what was true at that moment. A mishap ends every pending prophecy that it matches. The passages that the chronicle is drawn from leave out no match.
-- Proved: a day is saved just when each of its morning's prophecies has a harmless match, and the next day only begins then. No mishap of one of the family counts as harmless.
-- Only tested: the wording of a match, and its showing in a dialog, on its scroll and in the chronicle.
+- Proved: each of the morning's prophecies stays pending until it has a match, and gets only one. In a match the deed is the one foretold, and the subject, the room and the witness each bear their description.
+- Proved: a new match is of the mishap that has just happened, and goes by what was true at that moment. Its subject and its witness were both in the room, and its omens had been seen. A mishap ends every pending prophecy that it matches.
+- Proved: a day is won just when each of its prophecies has a harmless match, and the next day can't begin until then. No mishap of one of the family counts as harmless.
+- Proved: a match pairs each description with whoever answered it, and the chronicle is given every match.
+- Only tested: the wording of a match, and that it's shown in a dialog, on its scroll and in the chronicle.
 
 **A prophecy that says "unseen by" never comes true with an onlooker in the room.**
-- Proved: no match, grim or harmless, had an onlooker, going by where everyone really was at the deed. Its witness doesn't bear the description that mustn't see.
-- Proved: a match keeps those rooms, and the list that's drawn up from them has every bearer at home but the subject, each in their room.
+- Proved: no match, grim or harmless, had an onlooker at the moment of the deed. Its witness doesn't bear the description that mustn't see.
+- Proved: a match lists everyone at home who bears that description, apart from its subject, each with the room that they were in.
 - Only tested: that the page shows that list, counts the onlookers in the scroll's sum, and marks every one of them.
 
 **Fate picks the fitting reading that needs the fewest further steps.**
-- Proved: after each move, fate chooses a fitting reading, no other needs fewer steps, onlookers counted, and a tie is broken as it says below. Until the day is settled there's always a grim reading to choose, so a turn never panics.
-- Proved: fate then takes exactly one step, which is one door for one figure, one omen, or the deed. That leaves one fewer, doors are counted along the shortest walk, and the deed comes last. An onlooker is shown out only once the subject and the witness are there, in the order and by the door given above, and an omen only once no onlooker is left.
-- Proved: the reading that fate follows is one of the two that are picked for the threads, and it's the one marked as favored, with its true room and count. If you wait, fate keeps to it, and that very event becomes the match. The readings that are picked for one prophecy are its own nearest.
-- Only tested: that the subject is brought before the witness, and that the page draws those readings, their pins, strands and numerals, and the forecasts.
+- Proved: after each move, fate chooses a fitting reading, and no other needs fewer steps. Onlookers are counted, and doors are counted along the shortest walk. A tie is broken as "Where the brief was silent" says.
+- Proved: until the day is won or lost there's always a grim reading to choose, and the rules can't crash or hang in a turn.
+- Proved: fate then takes exactly one step, which leaves one fewer. It first brings the subject and the witness, a door at a time. It then shows the onlookers out as "Unseen by" says, then shows the omens, and does the deed last.
+- Proved: the reading that fate follows is the red thread's or the gold thread's, as they stand after your move. That thread is the one marked as favored, and has the true room and count. If you only wait, fate keeps to it, and that very event becomes the match. One prophecy's own threads are its nearest readings.
+- Only tested: that the subject is brought before the witness, and that the scrolls are in the order that breaks a tie. So are the forecasts, and the drawing of the threads, their pins and their numerals.
 
 **Any title or description that you bestow stays true for later prophecies.**
-- Proved: a chore or a title makes its description true, and your move makes nothing else true. No turn and no night's sleep makes anything untrue, and all that was true at the end of a day is true on every later one.
+- Proved: a chore or a title makes its description true, and your move makes nothing else true. No turn and no night's sleep makes anything untrue.
 - Proved: taking back leaves the game just as it was before the last errand, with every earlier title. Returning to a morning keeps the days before it, and all that was true when it began.
-- Proved: any game that can be played, of one week or two, loads from its list of moves just as it was. Writing that list as JSON, and keeping it in the browser, are only tested.
+- Proved: any game that can be played, of one week or two, loads from its list of moves just as it was, so long as the rules and the tables haven't changed since.
+- Only tested: writing that list as JSON, keeping it in the browser, and loading one that an earlier version saved.
 - Only tested: which description an event leaves behind, and that it leaves no other.
 
 **The house shows everyone who's at home exactly once, as a figure or as a wreath.**
-- Proved: everyone at home is given one place, which is their own room or else their wreath's. A wreath's room is one where a harmless mishap befell its figure today, and none of the family has a wreath.
-- Proved: nobody who's cleared away is the subject, the witness or an onlooker of any reading that fate could choose. No errand, no other step of fate's and no grim mishap clears anybody away. Once a day is saved, everyone who had a mishap has a wreath.
-- Wreaths are worked out from the day as it stands, and are neither saved nor known to fate. So saved games play as they did, and what's proved above of loading and taking back covers the wreaths too.
-- Only tested: that a wreath is laid as soon as its figure has played its part, goes by the later of two mishaps, and stays until morning. So are its drawing, and that neither you nor Nanny can run an errand for what's been cleared away.
+- Proved: everyone at home is given one place, which is their own room or else their wreath's. A wreath's room is one where a harmless mishap befell its figure today. None of the family has a wreath.
+- Proved: nobody who's cleared away is the subject, the witness or an onlooker of any reading that fate could choose. Only a harmless mishap clears anybody away. Once a day is won, everyone who had a mishap has a wreath.
+- Wreaths aren't saved, but are worked out from the day as it stands. So what's proved above of loading and taking back covers them too.
+- Only tested: that the house draws each of them just once, in that place. A wreath is laid as soon as its figure has played its part, goes by the later of two mishaps, and stays until morning. Neither you nor Nanny can run an errand for what's been cleared away.
 
 **A muted game is silent, and a doom never sounds like a discharge.**
 - Proved: no part of the page asks the speaker for a note while the game is muted. That rests on Stet's model of a page's state, which is experimental.
 - Only tested, by listening in the speaker's place: a discharge is four rising notes, and a doom four falling ones. The Mute button, in any tab, mutes the game, and cuts off the notes that are sounding or about to start. No test hears what the browser makes of a note.
 
-**Where the proofs stop.** They take the tables as given: the doors, the birthrights, the mishaps, the prophecies and the mornings. They suppose that memory doesn't run out. But for muting, none is about the page's own state or views, so it's only tested that a button makes the move that it names, once.
+**Where the proofs stop.** They take the tables as given: the doors, the birthrights, the mishaps, the prophecies and the mornings. They suppose that memory doesn't run out. What's proved of a turn holds for `Day.play` and `Saga.play`, which the page calls. Apart from muting, nothing is proved of the page itself, so it's only tested that a button makes the move that it names, once.
 
 Also only tested:
 - Who is where each morning, and which errands you may run. Days are played from every morning that can be reached, beside a plain model that shares none of the rules' code.
