@@ -35,3 +35,38 @@ These are gaps that README.md names:
 These two could be wanted as they are:
 - **On a large phone held sideways, the controls are at the very foot of the page.** At 915 by 412 the house stays put while the scrolls go by, and the tray is cut off below it. On the second Sunday, "Wait a step" comes into view after 960 of the page's 997 pixels of scrolling, and by then most of the house has gone.
 - **A forecast that you didn't ask for can hide fate's answer.** At 1,280 by 800 on the first Thursday, pick up Edmund and click "Hall". A button for ceding a room appears under the mouse, so the line below the house says "That would make it grim in 3", and not "Fate draws Lady Thrupp to the Garden", until the mouse moves away.
+
+## 2027-01-09, a second look, of c11165f
+
+Three bugs, none in the rules or the saving. The first can lose a day on a phone, and the other two are small. The code hasn't changed since the review above, so its two bugs still stand.
+
+### What was tried
+
+All of it was on the built page in Chromium, with a phone's touch emulated.
+
+- In 5,334 positions from 1,170 random days, each scroll's sum came to its count, as did each thread's pins, eyes and spectacles. The middle of every figure, and of every wreath, took its own clicks. All 1,652 forecasts agreed with the threads that were then drawn.
+- The sound, by listening to what reaches the browser's output, which no test does. Mute does silence notes that have yet to start.
+- The whole chronicle of `other_days`, 48 of the mishaps' pictures, and the accessibility tree of a won Sunday.
+- Pointing at a scroll by touch, a flicked drag, Tab out of Nanny's advice, and second taps that land on a button that has just appeared.
+- Windows as small as 200% and 400% zoom leave, large type, forced colors, and a browser that blocks storage, where the page says that it can't save. With the processor slowed four times, Nanny answered on both Sunday mornings within a second and a half.
+
+### Bugs
+
+1. **On a phone, one tap on a scroll hides fate's thread through every drag that follows.**
+   - Input: at 390 by 844 with touch, open the second Sunday of the usual fortnight. Swipe down to scroll II, tap it, and swipe back to the top. Drag the cards to the Dining Room, the cat to the Attic, and the toast to the Garden.
+   - Right: once you've gone back to making moves, the house shows red 3, 2 and then 1, for prophecy I, as it does without the tap. SPEC.md says that "a drawn thread shows the grim reading that fate currently favors", and nothing is pointing at scroll II, which is off the screen.
+   - Seen: after each move the house shows prophecy II's red 8 and gold 5, and neither is marked as favored. Below them it says "Fate follows the thread with fewer steps", so the gold seems to be ahead. The only warning is the omens in the line below the house. Drag the teapot to the Hall, along the gold thread, and the cornerstone splits and the day is lost. A tap on the briefing would have brought the true threads back, but nothing says so.
+
+2. **A doom or a discharge sounds after it has been taken back.**
+   - Input: in a new game, wait five times. Send the goose to the Kitchen, and click "Take back" while the page says "Fate considers…".
+   - Right: nothing more is heard, since the errand is undone and nothing befalls Edmund.
+   - Seen: the doom's four falling notes play after the click, with no verdict and the prophecy still pending. Do the same one step short of winning Monday, and the discharge's four rising notes play for a day that isn't won.
+
+3. **Names run into each other in a full room.**
+   - Input: play `other_days` in site/src/helpers.tests as far as the second Sunday's ninth move, which sends the toast to the Garden. That's a winning line, with seven figures in the Garden.
+   - Right: each name can be read beneath its figure.
+   - Seen: at 1,280 by 800, three of them read "Lord T.Edmundstone", with the E printed over the "T.".
+
+### For the owner to decide
+
+- **Two taps in one spot can tear out the whole fortnight, and nothing brings it back.** At 390 by 844 on the second Sunday, scroll the chronicle until "Return to last Monday morning" is about 470 pixels down, and tap it twice. "Tear out the pages" appears under the finger. A second tap 250 ms later is ignored, but one 350 ms later is taken as the answer, and thirteen won days are gone.
