@@ -89,6 +89,16 @@ pub fn open_after(
   tab
 }
 
+// Opens the page on a phone, on the morning after some days have been won.
+pub fn open_on_phone_after(days_won: Int) -> BrowserTab {
+  tab = open_blank_tab()
+  tab.add_touch_screen()
+  tab.resize(390, 844)
+  tab.store(:local, "week", json.encode(winning_days[..days_won] + [[]]))
+  tab.visit("/")
+  tab
+}
+
 pub fn pick_up(tab: BrowserTab, figure: Str) { tab.click(css("[data-figure={figure}]")) }
 
 // Gives a figure an order, and waits for fate's answer to be shown.
