@@ -1,6 +1,8 @@
 // The house shows fate's own threads, except while you're pointing at a prophecy.
+import json
 import test_tabs { BrowserTab, css, wait }
-import ./helpers { knots, open_after, open_on_phone_after }
+import ./helpers { knots, open_after, open_on_phone_after, winning_days }
+import ./saga { Saga }
 
 with test_tabs
 
@@ -17,10 +19,15 @@ fn swipe_to_the_top(tab: BrowserTab) {
   }
 }
 
-fn drag_by_finger(tab: BrowserTab, figure: Str, room: Str) {
+// Drags a figure over a room, and doesn't let go.
+fn lift_by_finger(tab: BrowserTab, figure: Str, room: Str) {
   box = tab.bounding_box(css("[data-figure={figure}]"))
   tab.finger_down(css("[data-figure={figure}]"), box.width / 2.0, box.height / 2.0)
   tab.finger_move(css(".room[data-room={room}] .wallpaper"), 10, 10)
+}
+
+fn drag_by_finger(tab: BrowserTab, figure: Str, room: Str) {
+  lift_by_finger(tab, figure, room)
   tab.finger_up()
   wait(1s)
 }
@@ -50,4 +57,74 @@ test "a mouse that rests on a scroll shows its threads while fate runs" {
   expect knots(tab) == ["8", "5"]
   tab.hover(css(".dateline"))
   expect knots(tab) == ["2", "5"]
+}
+
+test "a swipe that starts on one scroll doesn't undo a tap on another" {
+  tab = open_on_phone_after(13)
+  tab.tap(second_scroll())
+  first = css(".scroll:first-child .pending")
+  bottom = tab.bounding_box(first).height - 10.0
+  tab.finger_down(first, 100, bottom)
+  tab.finger_move(first, 100, bottom + 200.0)
+  tab.finger_up()
+  expect knots(tab) == ["8", "5"]
+}
+
+type Pointing = tap | tab_key | mouse
+type Play = pick_up | lift | drag | drag_to_a_verdict | wait | let_fate_run | take_back
+
+fn point_at_third_scroll(tab: BrowserTab, pointing: Pointing) {
+  scroll = css(".scroll:nth-child(3) .pending")
+  match pointing {
+    :tap => tab.tap(scroll)
+    :tab_key => tab.press_in("How fate works", "shift+tab")
+    :mouse => {
+      tab.point_at(scroll, 20, 20)
+      tab.point_at(scroll, 40, 20)
+    }
+  }
+}
+
+// These leave the mouse where it is.
+fn play(tab: BrowserTab, how: Play) {
+  match how {
+    :pick_up => tab.press_in(css("[data-figure=sock]"), "enter")
+    :lift => lift_by_finger(tab, "sock", "kitchen")
+    :drag | :drag_to_a_verdict => drag_by_finger(tab, "sock", "kitchen")
+    :wait => tab.press_in("Wait a step", "enter")
+    :let_fate_run => tab.press_in("Let fate run", "enter")
+    :take_back => tab.press_in("Take back", "enter")
+  }
+}
+
+fn expect_fates_own_threads(tab: BrowserTab) {
+  household = json.decode<Saga>(tab.stored(:local, "week") else "").today.day.household
+  favored = household.favored() else panic("the day isn't over")
+  expect knots(tab) == household.rivals(none).map(reading => "{household.steps(reading)}")
+  expect tab.texts(css(".thread.favored .knot text")) == ["{household.steps(favored)}"]
+  expect tab.attribute(css(".thread.favored"), "data-room") == favored.event.mishap.room.name
+}
+
+test "however you pointed and however you play, fate's threads are back until you point afresh" {
+  set_time_limit(2m)
+  (pointing, how) = (each(Pointing.all), each(Play.all))
+  tab = open_after(13, moves: winning_days[13][..if how == :drag_to_a_verdict { 2 } else { 1 }])
+  tab.resize(1280, 1200)
+  tab.set_frame_rate(4)
+  point_at_third_scroll(tab, pointing)
+  expect tab.texts(css(".thread .numeral")) == ["III", "III"]
+
+  play(tab, how)
+
+  // A verdict takes the focus and the mouse, and gives them back when it goes. A mouse that then
+  // comes to be on a scroll is pointing at it afresh, so this one is moved away.
+  if how == :drag_to_a_verdict {
+    tab.hover(css(".verdict h2"))
+    tab.press("escape")
+  }
+
+  expect_fates_own_threads(tab)
+  if how == :lift { tab.cancel_touch() }
+  point_at_third_scroll(tab, pointing)
+  expect tab.texts(css(".thread .numeral")) == ["III", "III"]
 }
