@@ -12,7 +12,8 @@ It's written in Stet, whose pages are experimental. It needs Node 22.15 or later
 
 ## How to play
 
-- **Read the threads.** The red one is the nearest grim reading, and the gold one the nearest harmless reading. A reading needs a step for each door that its subject and its witness must pass, one for each onlooker, one for each omen, and one for the deed. On a day with several prophecies, the scrolls are numbered I, II and III from the top, all day, and each thread has its prophecy's numeral beside its count. So do the prophecies that a phone repeats above the house. Point at a prophecy to see its own threads.
+- **Read the threads.** The red one is the nearest grim reading, and the gold one the nearest harmless reading. A reading needs a step for each door that its subject and its witness must pass, one for each onlooker, one for each omen, and one for the deed. On a day with several prophecies, the scrolls are numbered I, II and III from the top, all day, and each thread has its prophecy's numeral beside its count. So do the prophecies that a phone repeats above the house.
+- **Point at a prophecy to see its own threads.** Tap its scroll, tab to it, or rest the mouse on it, even while fate runs. Picking up a figure, dragging one or making any move brings back fate's own threads, until you point at a scroll afresh.
 - **Run errands.** Click someone or something and give an order, or drag them to a room. You can send them anywhere, do a chore such as toasting the bread, or bestow the day's one title. Each costs an errand, and you have only a few. Some of the household won't be sent.
 - **Fate answers** each move with one step. Waiting costs no errand.
 - **A wreath marks what's over and done with.** Once a thing or an animal has had its harmless mishap and played its part, it's cleared away until morning, and a wreath stands where the mishap happened. Clicking a wreath, or dropping someone on it, is the same as doing so to its room.
@@ -53,6 +54,7 @@ The proofs are about the rules, and not about what the page draws or what its bu
 - Proved: fate then takes exactly one step, which leaves one fewer. It first brings the subject and the witness, a door at a time. It then shows the onlookers out as "Unseen by" says, then shows the omens, and does the deed last.
 - Proved: the reading that fate follows is the red thread's or the gold thread's, as they stand after your move. That thread is the one marked as favored, and has the true room and count. If you only wait, fate keeps to it, and that very event becomes the match. One prophecy's own threads are its nearest readings.
 - Only tested: that the subject is brought before the witness, and that the scrolls are in the order that breaks a tie. So are the forecasts, and the drawing of the threads, their pins and their numerals.
+- Only tested: unless you're pointing at a prophecy, the house shows the thread that fate is following, marked as favored, with its true count.
 
 **Any title or description that you bestow stays true for later prophecies.**
 - Proved: a chore or a title makes its description true, and your move makes nothing else true. No turn and no night's sleep makes anything untrue.
@@ -99,6 +101,7 @@ Nanny's speed was only measured by hand. In Chromium, her slowest answer took ab
 - A game that was saved before there were wreaths may have spent an errand on something that's now cleared away. That errand still loads and is still spent, and the wreath stays where the mishap happened.
 - Taking back an errand, or returning to an earlier morning, unwinds all that followed, titles included. It's the only way that play can lose one.
 - When Nanny sees no way, she says to take back an errand. If you've run none today, she says to begin the day again, and her button returns to its morning.
+- A swipe doesn't point at a scroll, or undo a tap on one. Pressing "Let fate run" counts as a move, and the steps that follow don't.
 - A verdict, or Nanny's advice, takes the focus on its words and not on a button, so one key press too many does nothing. Tab reaches the buttons.
 
 ## The code

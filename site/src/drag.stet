@@ -1,4 +1,5 @@
 // Dragging a figure to a room. A press that hardly moves is left to be a click.
+import browser
 import page
 import ./cast { Figure }
 import ./day { Move }
@@ -49,6 +50,7 @@ pub fn follow(event: PointerEvent) {
   if @point is none {
     if (event.client_x - start.x).abs() + (event.client_y - start.y).abs() < slack { return }
     game.hold(start.figure)
+    give_focus_to(start.figure)
   }
 
   house = page.rect("#house") else return
@@ -59,6 +61,14 @@ pub fn follow(event: PointerEvent) {
   }
 
   game.consider(@target.map(room => Move.send(start.figure, room)))
+}
+
+// A mouse's press does this by itself, but a finger's drag doesn't. If the focus stayed on a
+// scroll, a verdict would hand it back there, which counts as pointing at that prophecy again.
+fn give_focus_to(figure: Figure) {
+  if document.query_selector("[data-figure={figure.name}]")?.as<SVGElement>() is some(element) {
+    element.focus(prevent_scroll: true)
+  }
 }
 
 // If the figure can't go where it's dropped, it stays in hand, where the tray says why.

@@ -41,7 +41,7 @@ pub var held: Figure? = none
 var intent: Move? = none
 pub live forecast = if @intent is some(move) { @saga.today.day.arranged(move) } else { none }
 
-// The prophecy that the pointer or the focus is on.
+// The prophecy that's being pointed at. Picking up a figure, or making a move, puts an end to that.
 var traced: Prophecy? = none
 
 // The nearest grim reading and the nearest harmless one: of the traced prophecy, or else of all.
@@ -65,6 +65,7 @@ pub fn is_gone(figure: Figure) -> Bool { is_cleared(figure, @saga.today.day) }
 pub fn hold(figure: Figure?) {
   if figure is some(picked) and is_gone(picked) { return }
   let_fate_run.stop()
+  if figure is not none { @traced = none }
   @held = figure
   @intent = none
 }
@@ -77,6 +78,7 @@ pub fn send_to(room: Room) {
 
 pub fn make(move: Move) {
   let_fate_run.stop()
+  @traced = none
   _ = take_turn(move)
 }
 
@@ -117,6 +119,7 @@ fn end_interlude() {
 pub action let_fate_run() {
   skip if running
 
+  @traced = none
   while take_turn(:wait) { await sleep(beat) }
 }
 

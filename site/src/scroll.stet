@@ -25,8 +25,11 @@ view Pending(prophecy: Prophecy, household: Household) {
   <div
     class="pending"
     tabindex="0"
-    on.pointerenter={game.trace_prophecy(prophecy)}
-    on.pointerleave={game.trace_prophecy(none)}
+    // A finger points by tapping, since it also comes and goes whenever it scrolls the page.
+    on.pointerup={game.trace_prophecy(prophecy)}
+    on.pointerenter={if not event.touch { game.trace_prophecy(prophecy) }}
+    on.pointermove={if not event.touch { game.trace_prophecy(prophecy) }}
+    on.pointerleave={if not event.touch { game.trace_prophecy(none) }}
     on.focus={game.trace_prophecy(prophecy)}
     on.blur={game.trace_prophecy(none)}
   >
