@@ -1,22 +1,26 @@
 // Two taps on one spot never tear out a day, whatever the first has put under the second.
+import json
 import test_tabs { BrowserTab, css, wait }
-import ./helpers { open_on_phone_after }
+import ./helpers { open_on_phone_after, winning_days }
+import ./saga { Saga }
 
 with test_tabs
 
 type Pointer = mouse | finger
 
 // Taps or clicks a point of the window, which has to be on the target.
-fn tap_at(tab: BrowserTab, pointer: Pointer, target: Str, x: F64, y: F64) {
+fn tap_at(tab: BrowserTab, pointer: Pointer, target: Str, x: F64, y: F64, held_for: Duration = 0s) {
   box = tab.bounding_box(target)
   match pointer {
     :mouse => {
       tab.point_at(target, x - box.x, y - box.y)
       tab.pointer_down()
+      wait(held_for)
       tab.pointer_up()
     }
     :finger => {
       tab.finger_down(target, x - box.x, y - box.y)
+      wait(held_for)
       tab.finger_up()
     }
   }
@@ -44,4 +48,69 @@ test "two taps on Return don't tear out the fortnight, but one that comes after 
   tap_at(tab, pointer, agree, 280, 470)
   expect tab.stored(:local, "week") == "[[]]"
   expect tab.texts(css(".week, [aria-current]")) == ["First week", "Mon"]
+}
+
+// Each first button brings up a second with these words, which tears out at least the second
+// Sunday.
+table Way      | first: Str                      | words: Str {
+  to_last_week | "Return to last Monday morning" | "Tear out the pages"
+  to_this_week | "Return to Thursday morning"    | "Tear out the pages"
+  by_a_doom    | "Wait a step"                   | "Begin Sunday again"
+}
+
+fn Way.second(self) -> Text { css("dialog button", text: @words) }
+
+// Leaves the page where it is, with the first button ready to be pressed.
+fn prepare(tab: BrowserTab, way: Way) {
+  tab.store(:local, "week", json.encode(winning_days[..13] + [[:wait, :wait, :wait]]))
+  if way != :by_a_doom and tab.count(css(".book")) == 0 { tab.click("Chronicle") }
+}
+
+// Scrolls the first button to where the second will appear, and returns a point that's on both.
+fn line_up(tab: BrowserTab, way: Way) -> (F64, F64) {
+  prepare(tab, way)
+  tab.press_in(way.first, "enter")
+  second = tab.bounding_box(way.second())
+  tab.press("escape")
+  prepare(tab, way)
+
+  first = tab.bounding_box(way.first)
+  y = second.y + second.height / 2.0
+  tab.scroll_by(way.first, 0, first.y + first.height / 2.0 - y)
+  expect tab.bounding_box(way.first).overlaps(second)
+  ((max(first.x, second.x) + min(first.x + first.width, second.x + second.width)) / 2.0, y)
+}
+
+fn moves_today(tab: BrowserTab) -> Int {
+  json.decode<Saga>(tab.stored(:local, "week") else "").today.turns.size
+}
+
+// A second tap may come late, stray a little or linger.
+table Echo | gap: Duration | stray: F64 | held_for: Duration {
+  quick    | 200ms         | 0.0        | 0s
+  late     | 990ms         | 0.0        | 200ms
+  astray   | 600ms         | 12.0       | 0s
+}
+
+test "no double tap tears out a day, and a single tap or a key still does" {
+  set_time_limit(2m)
+  (way, pointer, echo) = (each(Way.all), each(Pointer.all), each(Echo.all))
+  tab = open_on_phone_after(13)
+  tab.set_frame_rate(4)
+  (x, y) = line_up(tab, way)
+
+  tap_at(tab, pointer, way.first, x, y)
+  saved = tab.stored(:local, "week")
+  wait(echo.gap)
+  tap_at(tab, pointer, way.second(), x + echo.stray, y - echo.stray, held_for: echo.held_for)
+  expect tab.stored(:local, "week") == saved and moves_today(tab) > 0
+
+  if echo == :quick {
+    tab.press_in(way.second(), "enter")
+  } else {
+    wait(1100ms)
+    tap_at(tab, pointer, way.second(), x, y)
+  }
+
+  expect moves_today(tab) == 0
 }
