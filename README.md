@@ -19,6 +19,7 @@ It's written in Stet, whose pages are experimental. It needs Node 22.15 or later
 - **A wreath marks what's over and done with.** Once a thing or an animal has had its harmless mishap and played its part, it's cleared away until morning, and a wreath stands where the mishap happened. Clicking a wreath, or dropping someone on it, is the same as doing so to its room.
 - **If you're stuck,** take back an errand, or ask Nanny.
 - **A saved Sunday leads on to the second week,** in which all that you bestowed is still true, and is dated "last Wednesday" and so on. The row of days shows the present week, and the chronicle leads back to either.
+- **A double tap never tears out a day.** "Tear out the pages", and a lost day's "Begin … again", ignore a tap or a click that comes within a second of another on the same spot. A later one works, and so does the keyboard at any time.
 - **The game is saved** in your browser as you go. A browser that's killed can lose the last minute of play.
 
 ### Unseen by
@@ -81,6 +82,7 @@ Also only tested:
 - Along the two fortnights that the tests win, no day after the second Monday can be won in two errands, and none gives more than five. Your Admiral decides which harmless mishap can win the second Tuesday, your Master the Wednesday, and your French room the Thursday.
 - A saved week that breaks the rules is refused. The page says so, and goes on from just before the first move or morning that no longer plays. If the save isn't a list of moves at all, a page that has just been opened starts at Monday.
 - Whoever was given a title or a description is at home whenever a later prophecy names it, "unseen by" included, on every morning that can be reached. The proofs only say that it's still true of them.
+- A double tap or click tears out no day.
 - The chronicle tells each errand as things stood at the time.
 - Nanny's advice, followed from the first Monday, wins both weeks. Her search can miss a plan, so when she sees no way there may still be one. Wait four times on the first Saturday, and after some weeks she says to begin the day again, though it can still be won.
 - Everything else that the page does.
@@ -102,6 +104,7 @@ Nanny's speed was only measured by hand. In Chromium, her slowest answer took ab
 - Taking back an errand, or returning to an earlier morning, unwinds all that followed, titles included. It's the only way that play can lose one.
 - When Nanny sees no way, she says to take back an errand. If you've run none today, she says to begin the day again, and her button returns to its morning.
 - A swipe doesn't point at a scroll, or undo a tap on one. Pressing "Let fate run" counts as a move, and the steps that follow don't.
+- Two taps are on the same spot if they're within 40 pixels. Nanny's own "Begin … again" takes any tap, since she only offers it when there's no errand to lose.
 - A verdict, or Nanny's advice, takes the focus on its words and not on a button, so one key press too many does nothing. Tab reaches the buttons.
 
 ## The code
@@ -117,7 +120,7 @@ It's all in site/src.
 | counsel | The search behind Nanny's hints |
 | lore, wording, annals | The words |
 | floor_plan, thread, art/ | The drawing |
-| game, drag | The page's state |
+| game, drag, taps | The page's state |
 | sound, speaker | Which notes are played, and the port that plays them |
 | app and the rest | The views |
 | model.tests, samples.tests | The plain model, and the mornings and moves that it's tried on |
@@ -125,6 +128,7 @@ It's all in site/src.
 
 The page uses Stet's look, icons, dialogs and popover. It leaves out these parts:
 - extra/undo keeps copies in memory. Here the saved list of moves is already the history, and taking back has to work after a reload.
+- `dialog.confirm` can't say which click agreed, so the question about turning back is an `AlertDialog` with buttons of its own.
 - extra/sortable orders rows in lists, and figures are dragged within one SVG drawing.
 - extra/zoomable would take the drags that move figures. A phone gets a row of portraits to pick from instead.
 - Tooltips and toasts come and go. Forecasts and fate's answers share one line below the house, where they cover no thread.

@@ -1,4 +1,3 @@
-import widgets/dialog
 import ./chronicle
 import ./game
 import ./lore { briefing, heading }
@@ -8,7 +7,9 @@ import ./scroll { Scroll }
 import ./sound
 import ./speaker { Speaker, WebAudio }
 import ./stage { Stage }
+import ./taps
 import ./tray { Tray }
+import ./turning_back { TurningBack }
 import ./verdict { Spoiled, Verdict }
 import ./wording { numeral_of, recital }
 
@@ -20,7 +21,7 @@ claim never uses Speaker.play except [sound.pluck]
 view Page() {
   weekday = game.day.weekday
 
-  <div class="game dark" on.keydown.escape={game.hold(none)}>
+  <div class="game dark" on.keydown.escape={game.hold(none)} on.pointerdown={taps.note_press(event)} on.pointerup={taps.note_release(event)}>
     <Masthead/>
     <main>
       <header class="dateline">
@@ -48,7 +49,7 @@ view Page() {
       </div>
     </main>
     if chronicle.is_open { <chronicle.Chronicle/> }
-    <dialog.ConfirmDialog/>
+    <TurningBack/>
     if game.verdict is some(mishap) { <Verdict mishap={mishap}/> }
     if game.is_spoiled { <Spoiled/> }
   </div>

@@ -8,6 +8,7 @@ import ./lore { heading }
 import ./marks { Weekday }
 import ./saga { Chapter }
 import ./scroll { Glosses }
+import ./turning_back { turn_back_to }
 import ./wording { day_name }
 
 pub var is_open = false
@@ -18,22 +19,7 @@ pub fn open() {
   @is_open = true
 }
 
-// Asks first, since the days that follow are lost.
-pub action turn_back_to(weekday: Weekday) {
-  skip if running
-
-  game.hold(none)
-  detail = "Everything since that morning will be torn out of the chronicle, titles and all."
-  if await dialog.confirm(
-    "Return to {day_name(weekday, game.day.weekday)} morning?",
-    detail: detail,
-    accept: "Tear out the pages",
-    is_destructive: true,
-  ) {
-    @is_open = false
-    game.return_to(weekday)
-  }
-}
+pub fn close() { @is_open = false }
 
 pub view Chronicle() {
   var notice = ""
@@ -50,7 +36,7 @@ pub view Chronicle() {
 
   chapters = recorded(game.saga)
 
-  <dialog.Dialog aria-label="The chronicle" class="wide" on.close={@is_open = false}>
+  <dialog.Dialog aria-label="The chronicle" class="wide" on.close={close()}>
     <div class="book parchment" tabindex="-1" autofocus>
       <h2>{annals.title}</h2>
       if chapters.is_empty() {
@@ -70,7 +56,7 @@ pub view Chronicle() {
       <button disabled={chapters.is_empty()} on.click={copy_text()}>
         <Icon name={icons.clipboard_copy}/>"Copy the text"
       </button>
-      <button class="primary" on.click={@is_open = false}>"Close"</button>
+      <button class="primary" on.click={close()}>"Close"</button>
     </footer>
   </dialog.Dialog>
 }

@@ -4,6 +4,7 @@ import ./chronicle
 import ./game
 import ./marks { Weekday }
 import ./sound
+import ./turning_back { turn_back_to }
 
 pub view Masthead() {
   week = game.day.weekday.week
@@ -40,7 +41,7 @@ view DayButton(weekday: Weekday) {
     aria-current={if weekday == today { "step" } else { none }}
     aria-label="Replay {weekday.title}"
     disabled={not has_begun}
-    on.click={chronicle.turn_back_to(weekday)}
+    on.click={turn_back_to(weekday)}
   >
     {weekday.title.first_bytes(3)}
   </button>

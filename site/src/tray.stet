@@ -6,7 +6,7 @@ import ./hand { Hand, Order }
 import ./house { Room }
 import ./lore { last_word }
 import ./nanny { AskNanny }
-import ./verdict { Onward }
+import ./verdict { BeginAgain, Onward }
 import ./week { morning_of }
 import ./wording { capitalized, describe_answer, describe_forecast, guidance, name_of }
 import ./wreaths { is_cleared }
@@ -88,9 +88,7 @@ view Evening() {
   <div class="evening">
     if game.day.outcome() == :doomed {
       <p>"Fate found the worse way. Happily, the ink is not yet dry."</p>
-      <button class="primary" on.click={game.return_to(game.day.weekday)}>
-        "Begin {game.day.weekday.title} again"
-      </button>
+      <BeginAgain/>
     } else {
       <p>
         if game.saga.today.completes_week() {

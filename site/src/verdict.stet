@@ -6,6 +6,7 @@ import ./chronicle
 import ./game
 import ./mishaps { Mishap }
 import ./scroll { Glosses }
+import ./taps
 import ./wording { describe_legacy }
 
 pub view Verdict(mishap: Mishap) {
@@ -44,15 +45,21 @@ view Choices() {
       if game.saga.today.has_errand() {
         <button on.click={game.take_back()}>"Take back the last errand"</button>
       }
-      <button class="primary" on.click={game.return_to(day.weekday)}>
-        "Begin {day.weekday.title} again"
-      </button>
+      <BeginAgain/>
     }
     :unsettled => <button class="primary" on.click={game.dismiss_verdict()}>
       "{day.household.pending.size.with_noun("prophecy", "prophecies")} to go"
     </button>
     :saved => <Onward/>
   }
+}
+
+pub view BeginAgain() {
+  weekday = game.day.weekday
+
+  <button class="primary" on.click={if not taps.is_repeat(event) { game.return_to(weekday) }}>
+    "Begin {weekday.title} again"
+  </button>
 }
 
 // The ways on from a day that has been saved.
