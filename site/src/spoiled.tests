@@ -45,11 +45,57 @@ test "wherever a save is damaged, you're told, and all that came before is kept"
   expect tab.count(css("dialog")) == 0
 }
 
-test "a save that isn't a list of moves begins at Monday, once you've been told" {
-  tab = open_saved(each("", "[[", "7", `[["dance"]]`))
+test "a save with nothing usable at its start begins at Monday, once you've been told" {
+  tab = open_saved(each("", "[[", "7", "nonsense", `[["dance"]]`))
   expect tab.texts(css("dialog h2")) == ["Some pages are spoiled"]
   tab.press("escape")
   expect tab.count(css("dialog")) == 0 and knots(tab) == ["6"]
+}
+
+// The usual fortnight, as far as the second Sunday's morning.
+fn fortnight() -> Text { json.encode(winning_days[..13] + [[]]) }
+
+test "a save that has lost its last character costs nothing" {
+  text = fortnight()
+  tab = open_saved(text[..text.size - 1])
+  expect tab.texts(css("dialog h2")) == ["Some pages are spoiled"]
+  tab.click("Go on from there")
+  expect tab.texts(css(".week, [aria-current]")) == ["Second week", "Sun"]
+  expect tab.is_visible("5 errands left") and knots(tab) == ["4", "5"]
+}
+
+test "a kettle in the teapot's place costs only what came after the teapot was first named" {
+  tab = open_saved(fortnight().replace("teapot", "kettle"))
+  tab.click("Go on from there")
+  for _ in 0..2 {
+    expect tab.count(css("dialog")) == 0
+    expect tab.texts(css(".week, [aria-current]")) == ["Second week", "Fri"]
+    expect tab.is_visible("3 errands left") and knots(tab) == ["4", "1"]
+    expect tab.texts(css(".bestowals li")) == [
+      "The toast: Golden · Fallen",
+      "The toy duck: Admiral",
+      "The cat: Master of the House · Departed · In mourning",
+      "The boiled egg: Crowned",
+      "The Nursery: Foreign soil",
+      "The sock: Last of the line",
+      "The plum pudding: The eldest · Master of the House",
+      "The house of cards: House of Thrupp",
+      "The cheese: Holy",
+    ]
+    tab.reload()
+  }
+
+  expect tab.stored(:local, "week")
+    == json.encode(winning_days[..11] + [[:send(:sock, :bathroom), :wait]])
+}
+
+test "a save that's cut off in the middle of a move costs only that move" {
+  text = json.encode([winning_days[0], winning_days[1][..2]])
+  tab = open_saved(text.cut_text("room").0)
+  tab.click("Go on from there")
+  expect tab.texts(css("[aria-current]")) == ["Tue"]
+  expect tab.count(css("[data-figure=duck] [data-mark=admiral]")) == 1
+  expect tab.is_visible("2 errands left") and knots(tab) == ["5", "7"]
 }
 
 test "you can go on from a spoiled save even if nothing can be saved" {
