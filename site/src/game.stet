@@ -1,9 +1,9 @@
 // The page's state. The week itself is one saved Saga, and the rest is how it's being shown.
-import json
 import storage
 import ./cast { Figure }
 import ./day { Day, Move }
 import ./house { Room }
+import ./legible { legible_days }
 import ./marks { Weekday }
 import ./mishaps { Mishap }
 import ./prophecy { Prophecy }
@@ -144,10 +144,8 @@ pub fn go_to_bed() {
 pub fn salvage_week() {
   clear_the_table()
   @is_salvaged = true
-  if Storage.get(:local, save_key) is some(text)
-      and json.try_decode<List<List<Move>>>(text) is some(days) {
-    @saved.set(salvage(days))
-  }
+  days = legible_days(Storage.get(:local, save_key) else return)
+  if not days.is_empty() { @saved.set(salvage(days)) }
 }
 
 fn clear_the_table() {

@@ -65,8 +65,11 @@ test "a save that has lost its last character costs nothing" {
 }
 
 test "a kettle in the teapot's place costs only what came after the teapot was first named" {
-  tab = open_saved(fortnight().replace("teapot", "kettle"))
+  text = fortnight().replace("teapot", "kettle")
+  tab = open_saved(text)
+  expect tab.stored(:local, "week") == text
   tab.click("Go on from there")
+  expect tab.stored(:local, "week.unread") == text
   for _ in 0..2 {
     expect tab.count(css("dialog")) == 0
     expect tab.texts(css(".week, [aria-current]")) == ["Second week", "Fri"]
@@ -124,6 +127,34 @@ test "fate stops when the save is spoiled, and a week that's open outlasts nonse
   tab.click("Go on from there")
   tab.click("Wait a step")
   expect tab.stored(:local, "week") == json.encode(winning_days[..2] + [[:wait, :wait]])
+}
+
+type Opening = no_save | sound_save | salvaged | mended_by_another_tab
+
+test "however a page came by its week, that week outlasts a save that's then cut short" {
+  set_time_limit(2m)
+  opening = each(Opening.all)
+  days_won = if opening == :no_save { 0 } else { 2 }
+  sound = json.encode(winning_days[..days_won] + [[]])
+  tab = open_blank_tab()
+  tab.store(:local, "muted", "true")
+  match opening {
+    :no_save => {}
+    :sound_save => tab.store(:local, "week", sound)
+    :salvaged | :mended_by_another_tab =>
+      tab.store(:local, "week", json.encode(winning_days[..2] + [[:send(:cornerstone, :attic)]]))
+  }
+
+  tab.visit("/")
+  if opening == :salvaged { tab.click("Go on from there") }
+  if opening == :mended_by_another_tab { tab.store(:local, "week", sound) }
+
+  cut_short = fortnight()[..200]
+  tab.store(:local, "week", cut_short)
+  tab.click("Go on from there")
+  expect tab.stored(:local, "week") == cut_short
+  tab.click("Wait a step")
+  expect tab.stored(:local, "week") == json.encode(winning_days[..days_won] + [[:wait]])
 }
 
 test "a verdict doesn't outlast the week that it was part of" {
