@@ -22,6 +22,15 @@ It's written in Stet, whose pages are experimental. It needs Node 22.15 or later
 - **A double tap never tears out a day.** "Tear out the pages", and a lost day's "Begin … again", ignore a tap or a click that comes within a second of another on the same spot. A later one works, and so does the keyboard at any time.
 - **The game is saved** in your browser as you go. A browser that's killed can lose the last minute of play.
 
+### Spoiled saves
+
+A damaged save costs only what lies at or after the damage, whether it's cut short, has a word that can't be read, or breaks the rules.
+
+- The page tells you first. Before anything is saved over the old text, it's set aside in the browser's storage, as `week.unread`.
+- Play goes on from just before the first move or morning that can't be read or played. Half a move counts as unreadable, and a morning counts as read once its list of moves has opened.
+- Only a save with nothing usable at its start begins at the first Monday.
+- If a page is already open when its save stops being a list of moves, it keeps the week that it has, and saves that with your next move. If the save is still such a list, but breaks the rules, the page goes on from just before the break.
+
 ### Unseen by
 
 In the second week, a prophecy may end with "unseen by" and a description. An *onlooker* is anyone or anything in the mishap's room that bears that description, apart from the mishap's own subject.
@@ -80,7 +89,7 @@ Also only tested:
 - Who is where each morning, and which errands you may run. Days are played from every morning that can be reached, beside a plain model that shares none of the rules' code.
 - No choice leaves a later day impossible. The tests list every set of titles and descriptions that a morning of either week could begin with, up to 1,296 of them, and play a winning plan from each, with no errand for anything that's been cleared away.
 - Along the two fortnights that the tests win, no day after the second Monday can be won in two errands, and none gives more than five. Your Admiral decides which harmless mishap can win the second Tuesday, your Master the Wednesday, and your French room the Thursday.
-- A saved week that breaks the rules is refused. The page says so, and goes on from just before the first move or morning that no longer plays. If the save isn't a list of moves at all, a page that has just been opened starts at Monday.
+- All that "Spoiled saves" says. The reading of a damaged text is tried at every character of two fortnights' saves.
 - Whoever was given a title or a description is at home whenever a later prophecy names it, "unseen by" included, on every morning that can be reached. The proofs only say that it's still true of them.
 - A double tap or click tears out no day.
 - The chronicle tells each errand as things stood at the time.
@@ -117,6 +126,7 @@ It's all in site/src.
 | marks, prophecy, fate, day, saga | The rules and their claims |
 | turn | All that one turn may do, for the claims |
 | wreaths | Who is over and done with, and where the house shows everyone |
+| legible | What can be read of a damaged save |
 | counsel | The search behind Nanny's hints |
 | lore, wording, annals | The words |
 | floor_plan, thread, art/ | The drawing |

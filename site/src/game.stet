@@ -1,4 +1,5 @@
 // The page's state. The week itself is one saved Saga, and the rest is how it's being shown.
+import json
 import storage
 import ./cast { Figure }
 import ./day { Day, Move }
@@ -24,6 +25,15 @@ pub live saga = @saved.value
 var is_salvaged = false
 live other_tabs = storage.watch(save_key, on.outside_change: @is_salvaged = false)
 pub live is_spoiled = @saved.is_unreadable and not @is_salvaged
+
+// This is only false while the page has shown nothing but word of a spoiled save.
+var has_had_a_week = false
+
+task notice_a_week {
+  run while not @is_spoiled
+
+  @has_had_a_week = true
+}
 
 // For a beat after an errand, the day is shown as it stood before fate answered. The answer has
 // already been saved, so nothing depends on the beat's running its course.
@@ -144,8 +154,11 @@ pub fn go_to_bed() {
 pub fn salvage_week() {
   clear_the_table()
   @is_salvaged = true
-  days = legible_days(Storage.get(:local, save_key) else return)
-  if not days.is_empty() { @saved.set(salvage(days)) }
+  text = Storage.get(:local, save_key) else return
+
+  // A week that's already open is a better guess than what's left of a garbled text.
+  if @has_had_a_week and json.try_decode<List<List<Move>>>(text) is none { return }
+  @saved.set(salvage(legible_days(text)))
 }
 
 fn clear_the_table() {

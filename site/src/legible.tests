@@ -53,5 +53,6 @@ test "any moves are all read, however they're spaced and whatever follows the sa
 test "nothing is read past a value that isn't a move, or isn't a day" {
   odd = each("7", "null", `"dance"`, `"wa\"it"`, `{"send":["cat"]}`, `{"dance":"]"}`, `[["wait"]]`)
   expect legible_days(`[["wait",` + odd + `,"wait"],["wait"]]`) == [[:wait]]
+  expect legible_days(`[["wait",],["wait"]]`) == [[:wait]]
   expect legible_days(`[["wait"],` + odd + `,["wait"]]`).flat_map(moves => moves) == [:wait]
 }

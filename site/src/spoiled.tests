@@ -46,10 +46,13 @@ test "wherever a save is damaged, you're told, and all that came before is kept"
 }
 
 test "a save with nothing usable at its start begins at Monday, once you've been told" {
-  tab = open_saved(each("", "[[", "7", "nonsense", `[["dance"]]`))
+  text = each("", "[[", "7", "nonsense", `[["dance"]]`)
+  tab = open_saved(text)
   expect tab.texts(css("dialog h2")) == ["Some pages are spoiled"]
   tab.press("escape")
   expect tab.count(css("dialog")) == 0 and knots(tab) == ["6"]
+  tab.click("Wait a step")
+  expect tab.stored(:local, "week.unread") == text
 }
 
 // The usual fortnight, as far as the second Sunday's morning.
