@@ -1,10 +1,10 @@
 // The tray comes up with the house, in any window and beside scrolls of any length.
 import test_tabs { BrowserTab, css }
-import ./helpers { open_after }
+import ./helpers { open_after, pick_up }
 
 with test_tabs
 
-fn scroll_down(tab: BrowserTab, pixels: F64) { tab.scroll_by(css("#house"), 0, pixels) }
+fn scroll_down(tab: BrowserTab, pixels: F64) { tab.scroll_by(css("html"), 0, pixels) }
 
 fn is_wholly_in_view(tab: BrowserTab, target: Str, window_height: Int) -> Bool {
   box = tab.bounding_box(target)
@@ -23,4 +23,40 @@ test "on a laptop, the house and the tray are still in view at the foot of the p
   scroll_down(tab, 5000)
   expect is_wholly_in_view(tab, css(".note:last-child"), 800)
   expect is_wholly_in_view(tab, css("#house"), 800) and is_wholly_in_view(tab, css(".tray"), 800)
+}
+
+// The house and the tray only just fit the windows that are 604 and 520 high.
+const windows: List<(Int, Int)> = [
+  (390, 844), (844, 390), (896, 300), (915, 412), (915, 604), (1024, 500), (1280, 520), (1366, 660),
+  (2560, 1440),
+]
+
+fn bottom_of(tab: BrowserTab, selector: Str) -> F64 {
+  box = tab.bounding_box(css(selector))
+  box.y + box.height
+}
+
+test "in any window the tray follows the house, and where both fit beside the scrolls they stay" {
+  set_time_limit(2m)
+  (days_won, is_holding) = (each(0, 13), each(false, true))
+  tab = open_after(days_won)
+  if is_holding { pick_up(tab, "toast") }
+
+  for (width, height) in windows {
+    tab.resize(width, height)
+    scroll_down(tab, -5000)
+    (house, tray) = (tab.bounding_box(css("#house")), tab.bounding_box(css(".tray")))
+    scroll_down(tab, (max(0.0, bottom_of(tab, "#house") - F64(height)) + tray.height).ceil() + 1.0)
+    expect bottom_of(tab, ".controls") <= F64(height)
+
+    is_beside_scrolls = tab.bounding_box(css(".scrolls")).x > house.x + house.width
+    if is_beside_scrolls and house.height + tray.height <= F64(height) {
+      resting = tab.bounding_box(css("#house"))
+      scroll_down(tab, 5000)
+
+      // The page scrolls by whole pixels, though its own height has a fraction.
+      expect (tab.bounding_box(css("#house")).y - resting.y).abs() < 1.0
+      expect resting.y >= 0.0 and bottom_of(tab, ".controls") <= F64(height)
+    }
+  }
 }
