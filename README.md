@@ -114,6 +114,7 @@ Nanny's speed was only measured by hand. In Chromium, her slowest answer took ab
 - When Nanny sees no way, she says to take back an errand. If you've run none today, she says to begin the day again, and her button returns to its morning.
 - A swipe doesn't point at a scroll, or undo a tap on one. Pressing "Let fate run" counts as a move, and the steps that follow don't.
 - Two taps are on the same spot if they're within 40 pixels. Nanny's own "Begin … again" takes any tap, since she only offers it when there's no errand to lose.
+- Beside the scrolls, the house and the tray stay put if they fit in the window together. If they don't, they scroll with the page until the whole tray is in view, and stay there. A tray that then grows, to show a figure's orders, pushes the house up.
 - A verdict, or Nanny's advice, takes the focus on its words and not on a button, so one key press too many does nothing. Tab reaches the buttons.
 
 ## The code

@@ -6,7 +6,7 @@
   max-width: calc(var(--board-width) + 31rem);
   min-height: 100dvh;
   margin-inline: auto;
-  padding: 0 1.25rem 0.75rem;
+  padding-inline: 1.25rem;
   background: var(--night);
   color: var(--cream);
 }
@@ -18,9 +18,11 @@ main {
   align-items: start;
 }
 
-.board { grid-area: board; position: sticky; top: 0.5rem; }
+/* The board sticks by its foot, so one that's taller than the window scrolls until the whole tray is
+   in. A shorter one is stretched, which keeps the house at the top. */
+.board { grid-area: board; align-self: end; position: sticky; bottom: 0; min-height: min(100%, 100dvh - 0.5rem); }
 .dateline { grid-area: dateline; }
-.scrolls { grid-area: scrolls; display: grid; gap: 0.6rem; }
+.scrolls { grid-area: scrolls; display: grid; gap: 0.6rem; padding-bottom: 0.75rem; }
 
 .dateline h2 { margin: 0 0 0.2rem; font-size: 1.25rem; font-weight: 400; line-height: 1.2; }
 .dateline h2 span { color: var(--gold); }
@@ -35,7 +37,8 @@ main {
 .scene {
   overflow: hidden;
   border-radius: 10px 10px 0 0;
-  background: linear-gradient(#2b2347, #6b4a72 38%, #d98f7c 66%);
+  /* The sky stops short, or a line of it shows below a house that sticks between two pixels. */
+  background: linear-gradient(#2b2347, #6b4a72 38%, #d98f7c 66% 99%, transparent 99%);
 }
 
 @media (width < 56rem) {
