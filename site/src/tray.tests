@@ -122,6 +122,19 @@ test "the bells, the ticker's color and the guidance follow the play" {
   expect tab.has_text(css(".guidance"), "Fate is following your gold thread.")
 }
 
+test "the first Monday's guidance follows the bread from room to room" {
+  tab = open_tab("/")
+  opening =
+    "The red thread is how fate means to do it. Offer it something else: begin by picking up"
+  expect tab.texts(css(".guidance")) == ["{opening} the bread, in the Kitchen."]
+  order(tab, "toast", "Send to the Dining Room")
+  expect tab.texts(css(".guidance")) == ["{opening} the bread, in the Dining Room."]
+  order(tab, "toast", "Send to the Landing")
+  expect tab.texts(css(".guidance")) == ["{opening} the bread, on the Landing."]
+  for _ in 0..2 { tab.click("Take back") }
+  expect tab.texts(css(".guidance")) == ["{opening} the bread, in the Kitchen."]
+}
+
 test "omens are told in order, and each takes an eye off the thread" {
   tab = open_after(4, moves: [:wait])
   expect tab.count(css(".grim .omen")) == 2
