@@ -1,4 +1,8 @@
+import random
 import ./day { Day }
+import ./helpers { winning_days }
+import ./saga { Saga }
+import ./samples { all_moves }
 
 expect recital(:golden_one) == "A golden one shall fall face down before the master of the house."
 expect recital(:pale_one) == "A pale one shall breathe its last on foreign soil."
@@ -28,4 +32,21 @@ test "a match is glossed phrase by phrase" {
     "on foreign soil = the Nursery (you ceded it to France on Thursday)",
     "before the youngest = Edmund (he is six and three quarters)",
   ]
+}
+
+test "whatever has been played, guidance only names a room if someone that it names is there" {
+  (days_won, seed) = (each(0..14), each(0..20))
+  saga = Saga.from_stand_in(winning_days[..days_won] + [[]]) else panic("these moves are legal")
+  var day = saga.today.day, rng = random.new(u64(seed))
+  while day.outcome() == :unsettled {
+    (words, household) = (guidance(day), day.household)
+    for room in Room.all.filter(room => words.contains(room.title)) {
+      expect household.rooms.any(
+        (figure, here) => here == room and words.contains(name_of(figure, household.ledger))
+      )
+    }
+
+    moves = all_moves().filter(move => day.permits(move))
+    _ = day.play(moves[rng.below(moves.size)])
+  }
 }
