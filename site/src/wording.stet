@@ -151,7 +151,7 @@ pub fn describe_forecast(household: Household) -> Text {
 }
 
 // What to try next, for someone with nothing in hand.
-pub fn guidance(day: Day) -> Str {
+pub fn guidance(day: Day) -> Text {
   household = day.household
   if household.favored()?.is_grim() == false {
     "Fate is following your gold thread. Let it run, unless there's more to arrange first."
@@ -160,7 +160,8 @@ pub fn guidance(day: Day) -> Str {
   } else if household.nearest(none, false) is not none {
     "Fate follows the thread with fewer steps, and the red one in a tie. Send someone to another room to make the gold shorter, or the red longer."
   } else if day.weekday == :monday {
-    "The red thread is how fate means to do it. Offer it something else: begin by picking up the bread, in the Kitchen."
+    room = household.rooms.get(:toast) else panic("the bread is at home all Monday")
+    "The red thread is how fate means to do it. Offer it something else: begin by picking up the bread, {whereabouts(room)}."
   } else {
     "Pick up anyone or anything, to see what's true of them and what can be done about it."
   }
