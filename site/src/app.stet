@@ -21,7 +21,12 @@ claim never uses Speaker.play except [sound.pluck]
 view Page() {
   weekday = game.day.weekday
 
-  <div class="game dark" on.keydown.escape={game.hold(none)} on.pointerdown={taps.note_press(event)} on.pointerup={taps.note_release(event)}>
+  <div
+    class="game dark"
+    on.keydown.escape={game.hold(none)}
+    on.pointerdown={taps.note_press(event)}
+    on.pointerup={taps.note_release(event)}
+  >
     <Masthead/>
     <main>
       <header class="dateline">

@@ -59,3 +59,12 @@ test "the chronicle and the question about turning back take spare presses too" 
   expect tab.count(css("dialog")) == 1
   expect_spare_presses_to_change_nothing(tab, key)
 }
+
+test "pages can be torn out by keyboard alone, and the focus then goes back to where it was" {
+  tab = open_after(3)
+  tab.press_in("Chronicle", "enter")
+  tab.press_in("Return to Tuesday morning", "enter")
+  tab.press("tab")
+  tab.press("enter")
+  expect tab.texts(css("[aria-current]")) == ["Tue"] and tab.is_focused("Chronicle")
+}

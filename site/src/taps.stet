@@ -1,5 +1,6 @@
 // Notices a double tap or click. Its first half can put a button under the second, so any button
-// that tears out a day has to ask. Stet only drops one that's quick enough for the browser to count.
+// that tears out a day has to ask. Stet only drops one that's quick enough for the browser to
+// count.
 
 const window_ms = 1000.0
 

@@ -14,8 +14,12 @@ pub fn turn_back_to(weekday: Weekday) {
   @asked = weekday
 }
 
-fn tear_out_since(weekday: Weekday) {
+action tear_out_since(weekday: Weekday) {
+  skip if running
+
+  // The question closes before the chronicle does, so that each can hand the focus back.
   @asked = none
+  await next_draw()
   chronicle.close()
   game.return_to(weekday)
 }
