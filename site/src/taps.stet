@@ -1,6 +1,5 @@
-// Notices a double tap or click. Its first half can put a button under the second, so any button
-// that tears out a day has to ask. Stet only drops one that's quick enough for the browser to
-// count.
+// Notices a double tap or click, whose first half can put a button under the second. A button that
+// tears out a day checks `is_repeat`, since Stet only drops a repeat that's very quick.
 
 const window_ms = 1000.0
 
