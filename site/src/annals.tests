@@ -1,12 +1,11 @@
 import random
-import ./helpers { winning_days }
+import ./fortnights { saga_after }
 import ./marks { Weekday }
 import ./samples { likely_move }
 
 test "nothing that happens later changes the record of an errand" {
   weekday = each(Weekday.all)
-  morning =
-    Saga.from_stand_in(winning_days[..Int(weekday)] + [[]]) else panic("these moves are legal")
+  morning = saga_after(Int(weekday))
   for game in 0..200 {
     var saga = copy morning, rng = random.new(u64(game)), written = ""
     while saga.today.day.outcome() == :unsettled {

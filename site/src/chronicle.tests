@@ -1,5 +1,6 @@
 import test_tabs { css, open_tab, wait }
-import ./helpers { knots, open_after, winning_days }
+import ./fortnights { winning_days }
+import ./helpers { knots, open_after }
 
 with test_tabs
 

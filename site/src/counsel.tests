@@ -1,6 +1,5 @@
-import ./helpers { winning_days }
+import ./fortnights { day_on }
 import ./marks { Ledger, Week, Weekday }
-import ./saga { Saga }
 import ./samples { ledgers_before, like_ledgers_before }
 
 fn saves(take day: Day, plan: [Move]) -> Bool {
@@ -49,8 +48,7 @@ test "there's no plan once the title has gone to the wrong bearer" {
 }
 
 test "Nanny doesn't think of giving the title to a sock that has been cleared away" {
-  saga = Saga.from_stand_in(winning_days[..11] + [[:send(:sock, :bathroom), :wait, :wait]])
-  day = saga?.today.day else panic("these moves are legal")
+  day = day_on(:second_friday, moves: [:send(:sock, :bathroom), :wait, :wait])
   expect day.household.spent == [:sock_vanishes] and day.permits(:honor(:figure(:sock)))
   expect errands(day).filter(move => move is :honor(_))
     == [:honor(:figure(:teapot)), :honor(:figure(:jelly))]

@@ -1,7 +1,8 @@
 // Two taps on one spot never tear out a day, whatever the first has put under the second.
 import json
 import test_tabs { BrowserTab, css, wait }
-import ./helpers { open_on_phone_after, winning_days }
+import ./fortnights { save_after }
+import ./helpers { open_on_phone_after }
 import ./saga { Saga }
 
 with test_tabs
@@ -62,7 +63,7 @@ fn Way.second(self) -> Text { css("dialog button", text: @words) }
 
 // Leaves the page where it is, with the first button ready to be pressed.
 fn prepare(tab: BrowserTab, way: Way) {
-  tab.store(:local, "week", json.encode(winning_days[..13] + [[:wait, :wait, :wait]]))
+  tab.store(:local, "week", save_after(13, moves: [:wait, :wait, :wait]))
   if way != :by_a_doom and tab.count(css(".book")) == 0 { tab.click("Chronicle") }
 }
 

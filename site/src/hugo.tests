@@ -1,11 +1,12 @@
 // Sir Hugo is at home on Sunday if Friday left him in mourning.
 import test_tabs { css }
-import ./helpers { hugos_days, open_after, order, wait_steps, whereabouts_of, winning_days }
+import ./fortnights { hugos_days, winning_days }
+import ./helpers { open_after, order, wait_steps, whereabouts_of }
 
 with test_tabs
 
 test "in mourning, he begins Sunday in the Kitchen, and the Dowager wins their ties" {
-  tab = open_after(6, week: hugos_days)
+  tab = open_after(6, fortnight: hugos_days)
   expect tab.is_visible("Sir Hugo: In mourning")
   expect whereabouts_of(tab, "ghost") == "Sir Hugo, in the Kitchen"
   expect tab.texts(css("[data-prophecy=raised_up] .suspects"))[2] == "Dowager, Sir Hugo"
@@ -17,7 +18,7 @@ test "in mourning, he begins Sunday in the Kitchen, and the Dowager wins their t
 }
 
 test "he can be sent to see the toast raised, and the week is won" {
-  tab = open_after(6, week: hugos_days)
+  tab = open_after(6, fortnight: hugos_days)
   order(tab, "cards", "Name it House of Thrupp")
   wait_steps(tab, 3)
   tab.click("2 prophecies to go")
@@ -39,7 +40,7 @@ test "he can be sent to see the toast raised, and the week is won" {
 }
 
 test "he'll do for a grim reading too" {
-  tab = open_after(6, week: hugos_days)
+  tab = open_after(6, fortnight: hugos_days)
   order(tab, "ghost", "Send to the Bathroom")
   expect tab.texts(css(".ticker")) == ["Fate draws Uncle Horatio to the Bathroom."]
   wait_steps(tab, 3)
@@ -55,7 +56,7 @@ test "if it was the cat who saw the knife, he stays away" {
 }
 
 test "a Sunday that was won without him is still won" {
-  tab = open_after(6, moves: winning_days[6], week: hugos_days)
+  tab = open_after(6, moves: winning_days[6], fortnight: hugos_days)
   expect tab.count(css("dialog")) == 0 and tab.is_visible("Read the chronicle")
   expect tab.texts(css("[data-prophecy=raised_up] dd b"))
     == ["the toast", "is raised, to the family's health", "the Dowager"]

@@ -1,7 +1,8 @@
 // Where the page moves the focus by itself, the next key may have been meant for the last control.
 import test_tabs { BrowserTab, css, wait }
 import ./day { Move }
-import ./helpers { open_after, winning_days }
+import ./fortnights { winning_days }
+import ./helpers { open_after }
 
 with test_tabs
 

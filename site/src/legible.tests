@@ -1,4 +1,4 @@
-import ./helpers { other_days, winning_days }
+import ./fortnights { other_days, winning_days }
 
 // What has been written in full by the time that a save's text is this long.
 data Progress { size: Int, days: List<List<Move>> }

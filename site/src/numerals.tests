@@ -1,6 +1,7 @@
 // The numerals that say which prophecy a thread belongs to.
 import test_tabs { BrowserTab, css, wait }
-import ./helpers { hugos_days, knots, open_after, winning_days }
+import ./fortnights { hugos_days, winning_days }
+import ./helpers { knots, open_after }
 
 with test_tabs
 
@@ -61,8 +62,8 @@ fn expect_numerals_to_hide_nothing(tab: BrowserTab) {
 test "a numeral hides no omen, figure or count, whichever prophecy is pointed at" {
   set_time_limit(2m)
   days_won = each(2, 3, 4, 5, 6, 9, 10, 11, 12, 13)
-  week = if days_won < 7 { hugos_days } else { winning_days }
-  tab = open_after(days_won, moves: week[days_won][..1], week: week)
+  fortnight = if days_won < 7 { hugos_days } else { winning_days }
+  tab = open_after(days_won, moves: fortnight[days_won][..1], fortnight: fortnight)
   tab.set_reduced_motion(true)
   expect_numerals_to_hide_nothing(tab)
   for place in 1..=on_scrolls(tab).size {

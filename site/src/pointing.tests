@@ -1,7 +1,8 @@
 // The house shows fate's own threads, except while you're pointing at a prophecy.
 import json
 import test_tabs { BrowserTab, css, wait }
-import ./helpers { knots, open_after, open_on_phone_after, winning_days }
+import ./fortnights { winning_days }
+import ./helpers { knots, open_after, open_on_phone_after }
 import ./saga { Saga }
 
 with test_tabs

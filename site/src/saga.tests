@@ -1,15 +1,9 @@
 import json
 import random
-import ./helpers { winning_days }
+import ./fortnights { saga_after, saga_of, winning_days }
 import ./samples { likely_move }
 
-const monday: List<Move> = [
-  :chore(:toast_bread), :send(:toast, :dining), :send(:lord, :dining), :wait,
-]
-
-fn saga_of(days: List<List<Move>>) -> Saga {
-  Saga.from_stand_in(days) else panic("these moves are legal")
-}
+const monday: List<Move> = winning_days[0]
 
 test "Tuesday only comes once Monday is saved, and the toast is still golden" {
   var saga = saga_of([monday[..3]])
@@ -50,7 +44,7 @@ test "whatever you do, the week reads back as it was saved" (moves: List<Move>) 
 }
 
 test "taking back an errand keeps the title and the description that came before it" {
-  before = saga_of(winning_days[..2] + [winning_days[2][..4]])
+  before = saga_after(2, moves: winning_days[2][..4])
   var saga = saga_of(winning_days[..3])
   saga.take_back()
   expect saga == before
@@ -73,7 +67,7 @@ test "going back, or reloading, gives the week just as it was" (
   seed: u64,
   actions: List<Action>,
 ) {
-  var mornings = List.filled_by(Int(start) + 1, won => saga_of(winning_days[..won] + [[]]))
+  var mornings = List.filled_by(Int(start) + 1, won => saga_after(won))
   var saga = mornings[Int(start)], before_errands = List<Saga>(), rng = random.new(seed)
   for action in actions {
     match action {
@@ -106,5 +100,5 @@ test "going back, or reloading, gives the week just as it was" (
 // This has each kind of move. The other tests write their saves with the code that reads them.
 test "a save loads from the text that a browser holds" {
   text = `[[{"chore":"toast_bread"},{"send":["toast","dining"]},{"send":["lord","dining"]},"wait"],[{"honor":{"figure":"duck"}},{"send":["heir","bathroom"]},"wait","wait","wait"],[{"honor":{"figure":"cat"}},"wait",{"send":["cat","kitchen"]},{"chore":"crown_egg"},{"send":["egg","dining"]},"wait","wait"],[{"honor":{"room":"nursery"}}]]`
-  expect json.try_decode<Saga>(text) == saga_of(winning_days[..3] + [winning_days[3][..1]])
+  expect json.try_decode<Saga>(text) == saga_after(3, moves: winning_days[3][..1])
 }

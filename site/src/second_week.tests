@@ -1,12 +1,11 @@
 // Going on to the second week, and back from it.
-import json
 import test_tabs { BrowserTab, css, open_blank_tab, wait }
-import ./helpers { open_after, other_days, pick_up, winning_days }
+import ./annals
+import ./fortnights { other_days, saga_of, save_after, winning_days }
+import ./helpers { open_after, pick_up }
 import ./lore { eulogy }
 import ./prophecy { Prophecy }
-import ./saga { Saga }
 import ./wording { recital }
-import ./annals
 
 with test_tabs
 
@@ -76,7 +75,7 @@ test "the chronicle leads back to the first week, and the second is then gone" {
   expect tab.texts(css(".week")) == ["First week"] and tab.texts(css("[aria-current]")) == ["Sat"]
   pick_up(tab, "pudding")
   expect tab.is_visible("Name it Master of the House") and tab.count(css(".facts .mark")) == 0
-  expect tab.stored(:local, "week") == json.encode(winning_days[..5] + [[]])
+  expect tab.stored(:local, "week") == save_after(5)
   tab.click("Chronicle")
   expect tab.texts(css(".book h3 small"))
     == ["Monday", "Tuesday", "Wednesday", "Thursday", "Friday"]
@@ -105,11 +104,11 @@ test "the row of days leads back to a morning of the second week, and not of the
   expect tab.is_disabled("Replay Friday")
   tab.click("Replay Tuesday")
   tab.click("Tear out the pages")
-  expect tab.stored(:local, "week") == json.encode(winning_days[..8] + [[]])
+  expect tab.stored(:local, "week") == save_after(8)
 }
 
 test "what's bestowed in the second week is dated beside the first week's" {
-  tab = open_after(11, week: other_days)
+  tab = open_after(11, fortnight: other_days)
   pick_up(tab, "sock")
   expect tab.texts(css(".facts .mark")) == [
     "Last of the line (you pegged it there last Friday)",
@@ -122,10 +121,9 @@ test "what's bestowed in the second week is dated beside the first week's" {
 
 test "each new harmless mishap has its own scenery in the chronicle, and its solemn account" {
   days = each(winning_days, other_days)
-  tab = open_after(13, moves: days[13], week: days)
+  tab = open_after(13, moves: days[13], fortnight: days)
   tab.click("Read the chronicle")
-  saga = Saga.from_stand_in(days) else panic("these moves are legal")
-  for mishap in saga.chapters()[8..].flat_map(chapter => chapter.day.household.spent) {
+  for mishap in saga_of(days).chapters()[8..].flat_map(chapter => chapter.day.household.spent) {
     expect tab.count(css(".tableau[data-deed={mishap.deed.name}] .props > *")) > 0
     expect tab.has_text(
       css(".passage:has([data-deed={mishap.deed.name}])"),

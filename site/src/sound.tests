@@ -1,5 +1,6 @@
 import test_tabs { BrowserTab, css, open_tab, wait }
-import ./helpers { open_after, order, pick_up, winning_days }
+import ./fortnights { winning_days }
+import ./helpers { open_after, order, pick_up }
 
 port Ear {
   // No note is sounding, or waiting to start.

@@ -1,7 +1,8 @@
 import json
 import test_tabs { BrowserTab, css, open_blank_tab, wait }
 import ./day { Move }
-import ./helpers { knots, open_after, winning_days }
+import ./fortnights { save_after, winning_days }
+import ./helpers { knots, open_after }
 
 with test_tabs
 
@@ -39,7 +40,7 @@ test "wherever a save is damaged, you're told, and all that came before is kept"
 
   tab.click("Go on from there")
   tab.click("Wait a step")
-  expect tab.stored(:local, "week") == json.encode(winning_days[..day] + [sound_moves + [:wait]])
+  expect tab.stored(:local, "week") == save_after(day, moves: sound_moves + [:wait])
   expect tab.stored(:local, "week.unread") == text
   tab.reload()
   expect tab.count(css("dialog")) == 0
@@ -56,7 +57,7 @@ test "a save with nothing usable at its start begins at Monday, once you've been
 }
 
 // The usual fortnight, as far as the second Sunday's morning.
-fn fortnight() -> Text { json.encode(winning_days[..13] + [[]]) }
+fn fortnight() -> Text { save_after(13) }
 
 test "a save that has lost its last character costs nothing" {
   text = fortnight()
@@ -91,8 +92,7 @@ test "a kettle in the teapot's place costs only what came after the teapot was f
     tab.reload()
   }
 
-  expect tab.stored(:local, "week")
-    == json.encode(winning_days[..11] + [[:send(:sock, :bathroom), :wait]])
+  expect tab.stored(:local, "week") == save_after(11, moves: [:send(:sock, :bathroom), :wait])
 }
 
 test "a save that's cut off in the middle of a move costs only that move" {
@@ -115,7 +115,7 @@ test "you can go on from a spoiled save even if nothing can be saved" {
 test "you're told each time that another tab leaves a save that this one can't read" {
   tab = open_after(0)
   for day in [2, 4] {
-    tab.store(:local, "week", json.encode(winning_days[..day] + [[:send(:cornerstone, :attic)]]))
+    tab.store(:local, "week", save_after(day, moves: [:send(:cornerstone, :attic)]))
     tab.click("Go on from there")
     expect tab.count(css(".day.past")) == day
   }
@@ -129,7 +129,7 @@ test "fate stops when the save is spoiled, and a week that's open outlasts nonse
   expect tab.stored(:local, "week") == "nonsense"
   tab.click("Go on from there")
   tab.click("Wait a step")
-  expect tab.stored(:local, "week") == json.encode(winning_days[..2] + [[:wait, :wait]])
+  expect tab.stored(:local, "week") == save_after(2, moves: [:wait, :wait])
 }
 
 type Opening = no_save | sound_save | salvaged | mended_by_another_tab
@@ -138,14 +138,14 @@ test "however a page came by its week, that week outlasts a save that's then cut
   set_time_limit(2m)
   opening = each(Opening.all)
   days_won = if opening == :no_save { 0 } else { 2 }
-  sound = json.encode(winning_days[..days_won] + [[]])
+  sound = save_after(days_won)
   tab = open_blank_tab()
   tab.store(:local, "muted", "true")
   match opening {
     :no_save => {}
     :sound_save => tab.store(:local, "week", sound)
     :salvaged | :mended_by_another_tab =>
-      tab.store(:local, "week", json.encode(winning_days[..2] + [[:send(:cornerstone, :attic)]]))
+      tab.store(:local, "week", save_after(2, moves: [:send(:cornerstone, :attic)]))
   }
 
   tab.visit("/")
@@ -157,7 +157,7 @@ test "however a page came by its week, that week outlasts a save that's then cut
   tab.click("Go on from there")
   expect tab.stored(:local, "week") == cut_short
   tab.click("Wait a step")
-  expect tab.stored(:local, "week") == json.encode(winning_days[..days_won] + [[:wait]])
+  expect tab.stored(:local, "week") == save_after(days_won, moves: [:wait])
 }
 
 test "a verdict doesn't outlast the week that it was part of" {

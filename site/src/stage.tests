@@ -1,7 +1,7 @@
 import random
 import test_tabs { css, open_tab }
-import ./helpers { is_drawn_in, open_after, winning_days }
-import ./saga { Saga }
+import ./fortnights { saga_after }
+import ./helpers { is_drawn_in, open_after }
 import ./samples { likely_move }
 
 test "figures and knots are drawn in the rooms that they're said to be in" with test_tabs {
@@ -17,8 +17,7 @@ test "whatever has been played, the favored thread shows the event that waiting 
     with test_tabs {
   set_time_limit(2m)
   (days_won, seed) = (each(0..14), each(0..3))
-  var saga = Saga.from_stand_in(winning_days[..days_won] + [[]]) else panic("these moves are legal")
-  var rng = random.new(u64(seed))
+  var saga = saga_after(days_won), rng = random.new(u64(seed))
 
   // A day of the second week can be over in three moves.
   for _ in 0..if days_won < 7 { 3 } else { 2 } {

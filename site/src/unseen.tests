@@ -1,10 +1,8 @@
 // Prophecies that must go unseen, beginning with the second Monday's.
-import json
 import test_tabs { BrowserTab, css }
 import ./cast { Figure }
-import ./helpers {
-  knots, open_after, order, other_days, pick_up, wait_steps, whereabouts_of, winning_days,
-}
+import ./fortnights { other_days, save_after, winning_days }
+import ./helpers { knots, open_after, order, pick_up, wait_steps, whereabouts_of }
 
 with test_tabs
 
@@ -49,7 +47,7 @@ test "the morning finds three masters in the Dining Room" {
 }
 
 test "after a week with the goose as Master, it's marked in the cat's place" {
-  tab = open_after(7, week: other_days)
+  tab = open_after(7, fortnight: other_days)
   expect knots(tab) == ["4", "7"] and marked(tab, "") == [:lord, :goose, :pudding]
 }
 
@@ -89,7 +87,7 @@ test "Edmund falls once fate has shown the masters out of the Hall" {
 
   tab.click(css("dialog button", text: "Begin Monday again"))
   expect knots(tab) == ["4", "7"]
-  expect tab.stored(:local, "week") == json.encode(winning_days[..7] + [[]])
+  expect tab.stored(:local, "week") == save_after(7)
 }
 
 test "a master who comes back at the last moment holds up the deed, and the omen stays seen" {
@@ -111,7 +109,7 @@ test "the goose is no master, so it holds up nothing" {
   expect knots(tab) == ["3", "7"] and whereabouts_of(tab, "goose") == "The goose, in the Hall"
   tab.click("Take back")
   expect knots(tab) == ["4", "7"]
-  expect tab.stored(:local, "week") == json.encode(winning_days[..7] + [[]])
+  expect tab.stored(:local, "week") == save_after(7)
 }
 
 test "on a later day, the chronicle still has the masters where they were on Monday" {

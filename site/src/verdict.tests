@@ -1,5 +1,6 @@
 import test_tabs { BrowserTab, css, open_tab, wait }
-import ./helpers { knots, open_after, order, pick_up, winning_days }
+import ./fortnights { winning_days }
+import ./helpers { knots, open_after, order, pick_up }
 
 with test_tabs
 

@@ -1,9 +1,9 @@
 // Wherever the page offers a way out of a lost day, it has to be one that fits what you've done.
-import json
 import test_tabs { BrowserTab, css }
 import ./counsel { find_plan }
 import ./day { Day, Move }
-import ./helpers { open_after, winning_days }
+import ./fortnights { saga_after, save_after }
+import ./helpers { open_after }
 import ./marks { Weekday }
 import ./saga { Saga }
 import ./samples { all_moves }
@@ -20,8 +20,7 @@ fn at_the_brink(weekday: Weekday, errands: Int) -> Saga {
   // The second Thursday can be lost in three moves, which leaves no time to wait before two
   // errands.
   opening: List<Move> = if weekday == :second_thursday and errands == 2 { [] } else { [:wait] }
-  var saga =
-    Saga.from_stand_in(winning_days[..Int(weekday)] + [opening]) else panic("these moves are legal")
+  var saga = saga_after(Int(weekday), moves: opening)
   for _ in 0..errands {
     errand = all_moves().last_where(move => move is :send(_, _) and saga.today.day.permits(move))
     _ = saga.play(errand else panic("someone can be sent"))
@@ -41,7 +40,7 @@ fn expect_it_to_go_back(tab: BrowserTab, button: Str, saga: Saga) {
       == ["{(day.errands_left + 1).with_noun("errand", "errands")} left"]
   } else {
     expect words == "Begin {day.weekday.title} again"
-    expect tab.stored(:local, "week") == json.encode(winning_days[..Int(day.weekday)] + [[]])
+    expect tab.stored(:local, "week") == save_after(Int(day.weekday))
   }
 }
 

@@ -1,17 +1,12 @@
 // What makes the second week's days worth playing.
 import ./day { Day, Move }
-import ./helpers { other_days, winning_days }
+import ./fortnights { day_on, other_days, saga_of, winning_days }
 import ./marks { Week }
 import ./mishaps { Mishap }
-import ./saga { Saga }
 import ./samples { all_moves }
 
 // The second Monday was given, so these are the rest.
 const designed_days: List<Weekday> = Week.second.days()[1..]
-
-fn morning_along(days: [List<Move>], weekday: Weekday) -> Day {
-  Saga.from_stand_in(days[..Int(weekday)] + [[]])?.today.day else panic("these moves are legal")
-}
 
 // Tries every errand at every moment, so unlike Nanny it can't miss a way.
 fn can_be_saved(take day: Day, errands: Int) -> Bool {
@@ -33,7 +28,7 @@ fn can_be_saved(take day: Day, errands: Int) -> Bool {
 
 test "the search finds that three errands will do on the first Sunday, and two won't" {
   set_time_limit(5m)
-  var day = morning_along(winning_days, :sunday)
+  var day = day_on(:sunday)
   expect not can_be_saved(day, 2)
   _ = day.play(:honor(:figure(:cards)))
   expect can_be_saved(day, 2)
@@ -41,13 +36,14 @@ test "the search finds that three errands will do on the first Sunday, and two w
 
 test "each day needs at least three errands, and gives at most two more than it needs" {
   set_time_limit(5m)
-  day = morning_along(each(winning_days, other_days), each(designed_days))
+  fortnight = each(winning_days, other_days)
+  day = day_on(each(designed_days), fortnight: fortnight)
   expect not can_be_saved(day, 2)
   expect day.errands_left <= 5
 }
 
-fn harmless_mishaps(days: [List<Move>], weekday: Weekday) -> List<Mishap> {
-  readings = morning_along(days, weekday).household.readings()
+fn harmless_mishaps(fortnight: [List<Move>], weekday: Weekday) -> List<Mishap> {
+  readings = day_on(weekday, fortnight: fortnight).household.readings()
   Set.of(readings.filter(reading => not reading.is_grim()).map(reading => reading.event.mishap))
     .keys()
 }
@@ -70,7 +66,7 @@ test "the French room decides how the toast can be turned to stone on Thursday" 
 test "the two fortnights that the tests win have every harmless mishap of the second week" {
   var happened = List<Mishap>()
   for days in [winning_days, other_days] {
-    saga = Saga.from_stand_in(days) else panic("these moves are legal")
+    saga = saga_of(days)
     expect saga.today.completes_week() and saga.tomorrow() is none
     happened += saga.chapters().flat_map(chapter => chapter.day.household.spent)
   }

@@ -1,7 +1,6 @@
 import random
 import ./day { Day }
-import ./helpers { winning_days }
-import ./saga { Saga }
+import ./fortnights { day_on }
 import ./samples { all_moves }
 
 expect recital(:golden_one) == "A golden one shall fall face down before the master of the house."
@@ -35,9 +34,8 @@ test "a match is glossed phrase by phrase" {
 }
 
 test "whatever has been played, guidance only names a room if someone that it names is there" {
-  (days_won, seed) = (each(0..14), each(0..20))
-  saga = Saga.from_stand_in(winning_days[..days_won] + [[]]) else panic("these moves are legal")
-  var day = saga.today.day, rng = random.new(u64(seed))
+  (weekday, seed) = (each(Weekday.all), each(0..20))
+  var day = day_on(weekday), rng = random.new(u64(seed))
   while day.outcome() == :unsettled {
     (words, household) = (guidance(day), day.household)
     for room in Room.all.filter(room => words.contains(room.title)) {

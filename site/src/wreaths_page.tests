@@ -1,11 +1,8 @@
 // The wreaths as the page shows them.
-import json
 import test_tabs { BrowserTab, css, role, wait }
 import ./cast { Figure }
-import ./helpers {
-  is_drawn_in, knots, open_after, order, other_days, pick_up, wait_steps, whereabouts_of,
-  winning_days,
-}
+import ./fortnights { other_days, save_after, winning_days }
+import ./helpers { is_drawn_in, knots, open_after, order, pick_up, wait_steps, whereabouts_of }
 
 with test_tabs
 
@@ -178,11 +175,12 @@ test "Wednesday's cat can still be sent to see the egg topped, and then has its 
 
 test "after every move of both fortnights, the house shows everyone who's at home just once" {
   set_time_limit(2m)
-  (week, days_won) = (each(winning_days, other_days), each(0..14))
-  tab = open_after(days_won, week: week)
+  (fortnight, days_won) = (each(winning_days, other_days), each(0..14))
+  tab = open_after(days_won, fortnight: fortnight)
   at_home = tab.texts(css(".figure-name")).size
-  for count in 1..=week[days_won].size {
-    tab.store(:local, "week", json.encode(week[..days_won] + [week[days_won][..count]]))
+  for count in 1..=fortnight[days_won].size {
+    moves = fortnight[days_won][..count]
+    tab.store(:local, "week", save_after(days_won, moves: moves, fortnight: fortnight))
     names = tab.texts(css(".figure .figure-name, .wreath .figure-name"))
     expect names.size == at_home and Set.of(names).size == at_home
     expect tab.count(css(".wreath")) <= tab.count(css(".stamp"))
