@@ -1,5 +1,5 @@
 import test_tabs { css, open_tab }
-import ./helpers { knots, open_after }
+import ./page_steps { knots, open_after }
 
 test "Monday opens with everyone in their rooms" with test_tabs {
   tab = open_tab("/")

@@ -1,6 +1,6 @@
 import test_tabs { css, open_tab, wait }
 import ./fortnights { winning_days }
-import ./helpers { knots, open_after }
+import ./page_steps { knots, open_after }
 
 with test_tabs
 

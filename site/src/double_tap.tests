@@ -1,9 +1,7 @@
 // Two taps on one spot never tear out a day, whatever the first has put under the second.
-import json
 import test_tabs { BrowserTab, css, wait }
 import ./fortnights { save_after }
-import ./helpers { open_on_phone_after }
-import ./saga { Saga }
+import ./page_steps { open_after, overwrite_save, saga_in, save_in }
 
 with test_tabs
 
@@ -31,23 +29,23 @@ test "two taps on Return don't tear out the fortnight, but one that comes after 
   set_time_limit(2m)
   (pointer, gap) = (each(Pointer.all), each(100ms, 350ms, 500ms, 900ms))
   (ask, agree) = ("Return to last Monday morning", "Tear out the pages")
-  tab = open_on_phone_after(13)
+  tab = open_after(13, device: :phone)
   tab.set_frame_rate(4)
-  saved = tab.stored(:local, "week")
+  save = save_in(tab)
   tab.click("Chronicle")
   tab.scroll_by(css("dialog"), 0, tab.bounding_box(ask).y + 10.0 - 470.0)
 
   tap_at(tab, pointer, ask, 280, 470)
   wait(gap)
   tap_at(tab, pointer, agree, 280, 470)
-  expect tab.stored(:local, "week") == saved
+  expect save_in(tab) == save
   expect tab.texts(css(".week, [aria-current]")) == ["Second week", "Sun"]
 
   tab.click("Cancel")
   tap_at(tab, pointer, ask, 280, 470)
   wait(2s)
   tap_at(tab, pointer, agree, 280, 470)
-  expect tab.stored(:local, "week") == "[[]]"
+  expect save_in(tab) == "[[]]"
   expect tab.texts(css(".week, [aria-current]")) == ["First week", "Mon"]
 }
 
@@ -63,7 +61,7 @@ fn Way.second(self) -> Text { css("dialog button", text: @words) }
 
 // Leaves the page where it is, with the first button ready to be pressed.
 fn prepare(tab: BrowserTab, way: Way) {
-  tab.store(:local, "week", save_after(13, moves: [:wait, :wait, :wait]))
+  overwrite_save(tab, save_after(13, moves: [:wait, :wait, :wait]))
   if way != :by_a_doom and tab.count(css(".book")) == 0 { tab.click("Chronicle") }
 }
 
@@ -82,10 +80,6 @@ fn line_up(tab: BrowserTab, way: Way) -> (F64, F64) {
   ((max(first.x, second.x) + min(first.x + first.width, second.x + second.width)) / 2.0, y)
 }
 
-fn moves_today(tab: BrowserTab) -> Int {
-  json.decode<Saga>(tab.stored(:local, "week") else "").today.turns.size
-}
-
 // A second tap may come late, stray a little or linger.
 table Echo | gap: Duration | stray: F64 | held_for: Duration {
   quick    | 200ms         | 0.0        | 0s
@@ -96,15 +90,15 @@ table Echo | gap: Duration | stray: F64 | held_for: Duration {
 test "no double tap tears out a day, and a single tap or a key still does" {
   set_time_limit(2m)
   (way, pointer, echo) = (each(Way.all), each(Pointer.all), each(Echo.all))
-  tab = open_on_phone_after(13)
+  tab = open_after(13, device: :phone)
   tab.set_frame_rate(4)
   (x, y) = line_up(tab, way)
 
   tap_at(tab, pointer, way.first, x, y)
-  saved = tab.stored(:local, "week")
+  save = save_in(tab)
   wait(echo.gap)
   tap_at(tab, pointer, way.second(), x + echo.stray, y - echo.stray, held_for: echo.held_for)
-  expect tab.stored(:local, "week") == saved and moves_today(tab) > 0
+  expect save_in(tab) == save and not saga_in(tab).today.turns.is_empty()
 
   if echo == :quick {
     tab.press_in(way.second(), "enter")
@@ -113,5 +107,5 @@ test "no double tap tears out a day, and a single tap or a key still does" {
     tap_at(tab, pointer, way.second(), x, y)
   }
 
-  expect moves_today(tab) == 0
+  expect saga_in(tab).today.turns.is_empty()
 }

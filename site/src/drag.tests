@@ -1,17 +1,9 @@
-import test_tabs { BrowserTab, css, open_blank_tab, open_tab, wait }
-import ./helpers { knots, pick_up, whereabouts_of }
+import test_tabs { BrowserTab, css, open_tab, wait }
 import ./house { Room }
+import ./page_steps { knots, open_page, overwrite_save, pick_up, whereabouts_of }
 import ./wording { whereabouts }
 
 with test_tabs
-
-fn open_on_phone() -> BrowserTab {
-  tab = open_blank_tab()
-  tab.add_touch_screen()
-  tab.resize(390, 700)
-  tab.visit("/")
-  tab
-}
 
 type Pointer = mouse | finger
 
@@ -83,7 +75,7 @@ test "the keyboard can pick someone up and send them" {
 }
 
 test "a finger can drag someone to a room" {
-  tab = open_on_phone()
+  tab = open_page(device: :short_phone)
   tab.finger_down(css("[data-figure=heir]"), 12, 20)
   tab.finger_move(css(".room[data-room=garden] .wallpaper"), 40, 20)
   tab.finger_up()
@@ -92,7 +84,7 @@ test "a finger can drag someone to a room" {
 
 test "a drag in any direction, by any pointer, sends someone and leaves the page where it was" {
   set_time_limit(2m)
-  (tab, pointer) = (open_on_phone(), each(Pointer.all))
+  (tab, pointer) = (open_page(device: :short_phone), each(Pointer.all))
   house = tab.bounding_box(css("#house"))
   for room in Room.all.filter(room => room != :nursery) {
     press_heir(tab, pointer)
@@ -100,14 +92,14 @@ test "a drag in any direction, by any pointer, sends someone and leaves the page
     let_go(tab, pointer)
     expect whereabouts_of(tab, "heir") == "Edmund, {whereabouts(room)}"
     expect tab.bounding_box(css("#house")) == house
-    tab.store(:local, "week", none)
+    overwrite_save(tab, none)
     wait(1s)
   }
 }
 
 // The house can fill a phone's screen, so it mustn't take every touch.
 test "a tap picks someone up, and a swipe that starts on nobody scrolls the page" {
-  tab = open_on_phone()
+  tab = open_page(device: :short_phone)
   tab.tap(css("[data-figure=heir]"))
   expect tab.texts(css(".hand h3")) == ["Edmund"]
   top = tab.bounding_box(css("#house")).y
@@ -129,13 +121,14 @@ type Interruption = nothing | escape | other_tab
 
 test "however a drag is interrupted, it forecasts an errand just when letting go runs one" {
   set_time_limit(2m)
-  (tab, pointer, interruption) = (open_on_phone(), each(Pointer.all), each(Interruption.all))
+  (tab, pointer, interruption) =
+    (open_page(device: :short_phone), each(Pointer.all), each(Interruption.all))
   press_heir(tab, pointer)
   move_to(tab, pointer, :garden)
   match interruption {
     :nothing => {}
     :escape => tab.press("escape")
-    :other_tab => tab.store(:local, "week", `[["wait"]]`)
+    :other_tab => overwrite_save(tab, `[["wait"]]`)
   }
 
   move_to(tab, pointer, :attic)

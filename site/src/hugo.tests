@@ -1,7 +1,7 @@
 // Sir Hugo is at home on Sunday if Friday left him in mourning.
 import test_tabs { css }
 import ./fortnights { hugos_days, winning_days }
-import ./helpers { open_after, order, wait_steps, whereabouts_of }
+import ./page_steps { open_after, order, wait_steps, whereabouts_of }
 
 with test_tabs
 

@@ -2,15 +2,15 @@
 import test_tabs { BrowserTab, css, wait }
 import ./day { Move }
 import ./fortnights { winning_days }
-import ./helpers { open_after }
+import ./page_steps { open_after, save_in }
 
 with test_tabs
 
 fn expect_spare_presses_to_change_nothing(tab: BrowserTab, key: Str) {
-  week = tab.stored(:local, "week")
+  save = save_in(tab)
   for _ in 0..3 { tab.press(key) }
   wait(1s)
-  expect tab.stored(:local, "week") == week
+  expect save_in(tab) == save
 }
 
 test "a verdict stays until it's answered, and Tab reaches its buttons" {
@@ -33,13 +33,13 @@ test "Nanny's advice is only followed once you go to her button" {
   (admiral, key) =
     (each(Move.honor(:figure(:duck)), :honor(:figure(:goose))), each("enter", "space"))
   tab = open_after(1, moves: [admiral])
-  week = tab.stored(:local, "week")
+  save = save_in(tab)
   tab.press_in("Ask Nanny", key)
   tab.press_in("But what exactly?", key)
   expect_spare_presses_to_change_nothing(tab, key)
   tab.press("tab")
   tab.press(key)
-  expect tab.stored(:local, "week") != week
+  expect save_in(tab) != save
 }
 
 test "once Nanny has had the only errand taken back, a spare press doesn't begin the day again" {

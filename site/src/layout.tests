@@ -1,6 +1,6 @@
 // The tray comes up with the house, in any window and beside scrolls of any length.
 import test_tabs { BrowserTab, css }
-import ./helpers { open_after, pick_up }
+import ./page_steps { open_after, pick_up }
 
 with test_tabs
 

@@ -1,6 +1,6 @@
 import test_tabs { css, open_tab, wait }
 import ./fortnights { save_after }
-import ./helpers { open_after }
+import ./page_steps { open_after, save_in }
 
 with test_tabs
 
@@ -23,7 +23,7 @@ test "when you've only waited, Nanny says to begin the day again" {
     == ["“I can't see a way from here, dear. I should begin the day again.”"]
   tab.click("Begin Thursday again")
   expect tab.is_visible("5 errands left")
-  expect tab.stored(:local, "week") == save_after(3)
+  expect save_in(tab) == save_after(3)
 }
 
 test "doing just as Nanny says saves both weeks" {

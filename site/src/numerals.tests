@@ -1,7 +1,7 @@
 // The numerals that say which prophecy a thread belongs to.
 import test_tabs { BrowserTab, css, wait }
 import ./fortnights { hugos_days, winning_days }
-import ./helpers { knots, open_after }
+import ./page_steps { knots, open_after }
 
 with test_tabs
 

@@ -1,9 +1,7 @@
 // The house shows fate's own threads, except while you're pointing at a prophecy.
-import json
 import test_tabs { BrowserTab, css, wait }
 import ./fortnights { winning_days }
-import ./helpers { knots, open_after, open_on_phone_after }
-import ./saga { Saga }
+import ./page_steps { knots, open_after, saga_in }
 
 with test_tabs
 
@@ -34,7 +32,7 @@ fn drag_by_finger(tab: BrowserTab, figure: Str, room: Str) {
 }
 
 test "after a tap on a scroll, each drag shows fate's threads, until the scroll is tapped again" {
-  tab = open_on_phone_after(13)
+  tab = open_after(13, device: :phone)
   expect knots(tab) == ["4", "5"]
   tab.tap(second_scroll())
   swipe_to_the_top(tab)
@@ -61,7 +59,7 @@ test "a mouse that rests on a scroll shows its threads while fate runs" {
 }
 
 test "a swipe that starts on one scroll doesn't undo a tap on another" {
-  tab = open_on_phone_after(13)
+  tab = open_after(13, device: :phone)
   tab.tap(second_scroll())
   first = css(".scroll:first-child .pending")
   bottom = tab.bounding_box(first).height - 10.0
@@ -99,7 +97,7 @@ fn play(tab: BrowserTab, how: Play) {
 }
 
 fn expect_fates_own_threads(tab: BrowserTab) {
-  household = json.decode<Saga>(tab.stored(:local, "week") else "").today.day.household
+  household = saga_in(tab).today.day.household
   favored = household.favored() else panic("the day isn't over")
   expect knots(tab) == household.rivals(none).map(reading => "{household.steps(reading)}")
   expect tab.texts(css(".thread.favored .knot text")) == ["{household.steps(favored)}"]

@@ -1,9 +1,9 @@
 // Going on to the second week, and back from it.
-import test_tabs { BrowserTab, css, open_blank_tab, wait }
+import test_tabs { BrowserTab, css, wait }
 import ./annals
 import ./fortnights { other_days, saga_of, save_after, winning_days }
-import ./helpers { open_after, pick_up }
 import ./lore { eulogy }
+import ./page_steps { open_after, open_page, pick_up, save_in }
 import ./prophecy { Prophecy }
 import ./wording { recital }
 
@@ -15,9 +15,7 @@ const won_week = `[[{"chore":"toast_bread"},{"send":["toast","dining"]},{"send":
 fn row_of_days(tab: BrowserTab) -> Text { tab.texts(css("nav > *")).join(" ") }
 
 test "a week that was won before there was a second is still won, and leads on to it" {
-  tab = open_blank_tab()
-  tab.store(:local, "week", won_week)
-  tab.visit("/")
+  tab = open_page(save: won_week)
   expect tab.count(css("dialog")) == 0
     and tab.texts(css(".evening p")) == [
       "Thirteen prophecies have come true to the letter, and the Thrupps have had a quiet week.",
@@ -75,7 +73,7 @@ test "the chronicle leads back to the first week, and the second is then gone" {
   expect tab.texts(css(".week")) == ["First week"] and tab.texts(css("[aria-current]")) == ["Sat"]
   pick_up(tab, "pudding")
   expect tab.is_visible("Name it Master of the House") and tab.count(css(".facts .mark")) == 0
-  expect tab.stored(:local, "week") == save_after(5)
+  expect save_in(tab) == save_after(5)
   tab.click("Chronicle")
   expect tab.texts(css(".book h3 small"))
     == ["Monday", "Tuesday", "Wednesday", "Thursday", "Friday"]
@@ -104,7 +102,7 @@ test "the row of days leads back to a morning of the second week, and not of the
   expect tab.is_disabled("Replay Friday")
   tab.click("Replay Tuesday")
   tab.click("Tear out the pages")
-  expect tab.stored(:local, "week") == save_after(8)
+  expect save_in(tab) == save_after(8)
 }
 
 test "what's bestowed in the second week is dated beside the first week's" {

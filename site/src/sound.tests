@@ -1,6 +1,6 @@
 import test_tabs { BrowserTab, css, open_tab, wait }
 import ./fortnights { winning_days }
-import ./helpers { open_after, order, pick_up }
+import ./page_steps { open_after, order, pick_up }
 
 port Ear {
   // No note is sounding, or waiting to start.

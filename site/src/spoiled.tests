@@ -1,8 +1,8 @@
 import json
-import test_tabs { BrowserTab, css, open_blank_tab, wait }
+import test_tabs { css, wait }
 import ./day { Move }
 import ./fortnights { save_after, winning_days }
-import ./helpers { knots, open_after }
+import ./page_steps { knots, open_after, open_page, overwrite_save, save_in }
 
 with test_tabs
 
@@ -11,14 +11,6 @@ test "one move on Sunday that can't be played again doesn't cost the six days be
   expect tab.texts(css("dialog h2")) == ["Some pages are spoiled"]
   tab.click("Go on from there")
   expect tab.texts(css("[aria-current]")) == ["Sun"] and tab.is_visible("5 errands left")
-}
-
-fn open_saved(text: Str) -> BrowserTab {
-  tab = open_blank_tab()
-  tab.store(:local, "week", text)
-  tab.store(:local, "muted", "true")  // Sounds need Chromium, which is slower.
-  tab.visit("/")
-  tab
 }
 
 type Damage = refused_move | day_cut_short
@@ -34,13 +26,13 @@ test "wherever a save is damaged, you're told, and all that came before is kept"
   }
 
   text = json.encode(winning_days[..day] + [sound_moves + rest] + winning_days[day + 1..] + [[]])
-  tab = open_saved(text)
+  tab = open_page(save: text, is_muted: true)
   expect tab.texts(css("dialog h2")) == ["Some pages are spoiled"]
-  expect tab.stored(:local, "week") == text
+  expect save_in(tab) == text
 
   tab.click("Go on from there")
   tab.click("Wait a step")
-  expect tab.stored(:local, "week") == save_after(day, moves: sound_moves + [:wait])
+  expect save_in(tab) == save_after(day, moves: sound_moves + [:wait])
   expect tab.stored(:local, "week.unread") == text
   tab.reload()
   expect tab.count(css("dialog")) == 0
@@ -48,7 +40,7 @@ test "wherever a save is damaged, you're told, and all that came before is kept"
 
 test "a save with nothing usable at its start begins at Monday, once you've been told" {
   text = each("", "[[", "7", "nonsense", `[["dance"]]`)
-  tab = open_saved(text)
+  tab = open_page(save: text, is_muted: true)
   expect tab.texts(css("dialog h2")) == ["Some pages are spoiled"]
   tab.press("escape")
   expect tab.count(css("dialog")) == 0 and knots(tab) == ["6"]
@@ -61,7 +53,7 @@ fn fortnight() -> Text { save_after(13) }
 
 test "a save that has lost its last character costs nothing" {
   text = fortnight()
-  tab = open_saved(text[..text.size - 1])
+  tab = open_page(save: text[..text.size - 1], is_muted: true)
   expect tab.texts(css("dialog h2")) == ["Some pages are spoiled"]
   tab.click("Go on from there")
   expect tab.texts(css(".week, [aria-current]")) == ["Second week", "Sun"]
@@ -70,8 +62,8 @@ test "a save that has lost its last character costs nothing" {
 
 test "a kettle in the teapot's place costs only what came after the teapot was first named" {
   text = fortnight().replace("teapot", "kettle")
-  tab = open_saved(text)
-  expect tab.stored(:local, "week") == text
+  tab = open_page(save: text, is_muted: true)
+  expect save_in(tab) == text
   tab.click("Go on from there")
   expect tab.stored(:local, "week.unread") == text
   for _ in 0..2 {
@@ -92,12 +84,12 @@ test "a kettle in the teapot's place costs only what came after the teapot was f
     tab.reload()
   }
 
-  expect tab.stored(:local, "week") == save_after(11, moves: [:send(:sock, :bathroom), :wait])
+  expect save_in(tab) == save_after(11, moves: [:send(:sock, :bathroom), :wait])
 }
 
 test "a save that's cut off in the middle of a move costs only that move" {
   text = json.encode([winning_days[0], winning_days[1][..2]])
-  tab = open_saved(text.cut_text("room").0)
+  tab = open_page(save: text.cut_text("room").0, is_muted: true)
   tab.click("Go on from there")
   expect tab.texts(css("[aria-current]")) == ["Tue"]
   expect tab.count(css("[data-figure=duck] [data-mark=admiral]")) == 1
@@ -115,7 +107,7 @@ test "you can go on from a spoiled save even if nothing can be saved" {
 test "you're told each time that another tab leaves a save that this one can't read" {
   tab = open_after(0)
   for day in [2, 4] {
-    tab.store(:local, "week", save_after(day, moves: [:send(:cornerstone, :attic)]))
+    overwrite_save(tab, save_after(day, moves: [:send(:cornerstone, :attic)]))
     tab.click("Go on from there")
     expect tab.count(css(".day.past")) == day
   }
@@ -124,12 +116,12 @@ test "you're told each time that another tab leaves a save that this one can't r
 test "fate stops when the save is spoiled, and a week that's open outlasts nonsense" {
   tab = open_after(2)
   tab.click("Let fate run")
-  tab.store(:local, "week", "nonsense")
+  overwrite_save(tab, "nonsense")
   wait(10s)
-  expect tab.stored(:local, "week") == "nonsense"
+  expect save_in(tab) == "nonsense"
   tab.click("Go on from there")
   tab.click("Wait a step")
-  expect tab.stored(:local, "week") == save_after(2, moves: [:wait, :wait])
+  expect save_in(tab) == save_after(2, moves: [:wait, :wait])
 }
 
 type Opening = no_save | sound_save | salvaged | mended_by_another_tab
@@ -139,31 +131,28 @@ test "however a page came by its week, that week outlasts a save that's then cut
   opening = each(Opening.all)
   days_won = if opening == :no_save { 0 } else { 2 }
   sound = save_after(days_won)
-  tab = open_blank_tab()
-  tab.store(:local, "muted", "true")
-  match opening {
-    :no_save => {}
-    :sound_save => tab.store(:local, "week", sound)
-    :salvaged | :mended_by_another_tab =>
-      tab.store(:local, "week", save_after(2, moves: [:send(:cornerstone, :attic)]))
+  save: Text? = match opening {
+    :no_save => none
+    :sound_save => sound
+    :salvaged | :mended_by_another_tab => save_after(2, moves: [:send(:cornerstone, :attic)])
   }
 
-  tab.visit("/")
+  tab = open_page(save: save, is_muted: true)
   if opening == :salvaged { tab.click("Go on from there") }
-  if opening == :mended_by_another_tab { tab.store(:local, "week", sound) }
+  if opening == :mended_by_another_tab { overwrite_save(tab, sound) }
 
   cut_short = fortnight()[..200]
-  tab.store(:local, "week", cut_short)
+  overwrite_save(tab, cut_short)
   tab.click("Go on from there")
-  expect tab.stored(:local, "week") == cut_short
+  expect save_in(tab) == cut_short
   tab.click("Wait a step")
-  expect tab.stored(:local, "week") == save_after(days_won, moves: [:wait])
+  expect save_in(tab) == save_after(days_won, moves: [:wait])
 }
 
 test "a verdict doesn't outlast the week that it was part of" {
   tab = open_after(0, moves: winning_days[0][..3])
   tab.click("Wait a step")
-  tab.store(:local, "week", `[["wait"], []]`)
+  overwrite_save(tab, `[["wait"], []]`)
   tab.click("Go on from there")
   expect tab.count(css("dialog")) == 0 and knots(tab) == ["5"]
 }

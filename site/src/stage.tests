@@ -1,7 +1,7 @@
 import random
 import test_tabs { css, open_tab }
 import ./fortnights { saga_after }
-import ./helpers { is_drawn_in, open_after }
+import ./page_steps { is_drawn_in, open_after }
 import ./samples { likely_move }
 
 test "figures and knots are drawn in the rooms that they're said to be in" with test_tabs {

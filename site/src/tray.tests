@@ -1,5 +1,5 @@
 import test_tabs { css, open_tab, wait }
-import ./helpers { knots, open_after, order, pick_up, whereabouts_of }
+import ./page_steps { knots, open_after, order, pick_up, whereabouts_of }
 
 with test_tabs
 

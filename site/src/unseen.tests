@@ -2,7 +2,7 @@
 import test_tabs { BrowserTab, css }
 import ./cast { Figure }
 import ./fortnights { other_days, save_after, winning_days }
-import ./helpers { knots, open_after, order, pick_up, wait_steps, whereabouts_of }
+import ./page_steps { knots, open_after, order, pick_up, save_in, wait_steps, whereabouts_of }
 
 with test_tabs
 
@@ -87,7 +87,7 @@ test "Edmund falls once fate has shown the masters out of the Hall" {
 
   tab.click(css("dialog button", text: "Begin Monday again"))
   expect knots(tab) == ["4", "7"]
-  expect tab.stored(:local, "week") == save_after(7)
+  expect save_in(tab) == save_after(7)
 }
 
 test "a master who comes back at the last moment holds up the deed, and the omen stays seen" {
@@ -109,7 +109,7 @@ test "the goose is no master, so it holds up nothing" {
   expect knots(tab) == ["3", "7"] and whereabouts_of(tab, "goose") == "The goose, in the Hall"
   tab.click("Take back")
   expect knots(tab) == ["4", "7"]
-  expect tab.stored(:local, "week") == save_after(7)
+  expect save_in(tab) == save_after(7)
 }
 
 test "on a later day, the chronicle still has the masters where they were on Monday" {

@@ -1,6 +1,6 @@
 import test_tabs { BrowserTab, css, open_tab, wait }
 import ./fortnights { winning_days }
-import ./helpers { knots, open_after, order, pick_up }
+import ./page_steps { knots, open_after, order, pick_up }
 
 with test_tabs
 

@@ -3,8 +3,8 @@ import test_tabs { BrowserTab, css }
 import ./counsel { find_plan }
 import ./day { Day, Move }
 import ./fortnights { saga_after, save_after }
-import ./helpers { open_after }
 import ./marks { Weekday }
+import ./page_steps { open_after, save_in }
 import ./saga { Saga }
 import ./samples { all_moves }
 
@@ -40,7 +40,7 @@ fn expect_it_to_go_back(tab: BrowserTab, button: Str, saga: Saga) {
       == ["{(day.errands_left + 1).with_noun("errand", "errands")} left"]
   } else {
     expect words == "Begin {day.weekday.title} again"
-    expect tab.stored(:local, "week") == save_after(Int(day.weekday))
+    expect save_in(tab) == save_after(Int(day.weekday))
   }
 }
 

@@ -2,7 +2,9 @@
 import test_tabs { BrowserTab, css, role, wait }
 import ./cast { Figure }
 import ./fortnights { other_days, save_after, winning_days }
-import ./helpers { is_drawn_in, knots, open_after, order, pick_up, wait_steps, whereabouts_of }
+import ./page_steps {
+  is_drawn_in, knots, open_after, order, overwrite_save, pick_up, wait_steps, whereabouts_of,
+}
 
 with test_tabs
 
@@ -180,7 +182,7 @@ test "after every move of both fortnights, the house shows everyone who's at hom
   at_home = tab.texts(css(".figure-name")).size
   for count in 1..=fortnight[days_won].size {
     moves = fortnight[days_won][..count]
-    tab.store(:local, "week", save_after(days_won, moves: moves, fortnight: fortnight))
+    overwrite_save(tab, save_after(days_won, moves: moves, fortnight: fortnight))
     names = tab.texts(css(".figure .figure-name, .wreath .figure-name"))
     expect names.size == at_home and Set.of(names).size == at_home
     expect tab.count(css(".wreath")) <= tab.count(css(".stamp"))
