@@ -2,27 +2,16 @@
 import test_tabs { BrowserTab, css, wait }
 import ./fortnights { save_after }
 import ./page_steps { open_after, overwrite_save, saga_in, save_in }
+import ./pointer_steps { Pointer, let_go, press_at }
 
 with test_tabs
-
-type Pointer = mouse | finger
 
 // Taps or clicks a point of the window, which has to be on the target.
 fn tap_at(tab: BrowserTab, pointer: Pointer, target: Str, x: F64, y: F64, held_for: Duration = 0s) {
   box = tab.bounding_box(target)
-  match pointer {
-    :mouse => {
-      tab.point_at(target, x - box.x, y - box.y)
-      tab.pointer_down()
-      wait(held_for)
-      tab.pointer_up()
-    }
-    :finger => {
-      tab.finger_down(target, x - box.x, y - box.y)
-      wait(held_for)
-      tab.finger_up()
-    }
-  }
+  press_at(tab, pointer, target, x - box.x, y - box.y)
+  wait(held_for)
+  let_go(tab, pointer)
 }
 
 test "two taps on Return don't tear out the fortnight, but one that comes after reading does" {

@@ -1,47 +1,14 @@
-import test_tabs { BrowserTab, css, open_tab, wait }
+import test_tabs { css, open_tab, wait }
 import ./house { Room }
 import ./page_steps { knots, open_page, overwrite_save, pick_up, whereabouts_of }
+import ./pointer_steps { Pointer, drag_to, let_go, lift, move_over }
 import ./wording { whereabouts }
 
 with test_tabs
 
-type Pointer = mouse | finger
-
-fn press_heir(tab: BrowserTab, pointer: Pointer) {
-  heir = css("[data-figure=heir]")
-  match pointer {
-    :mouse => {
-      tab.point_at(heir, 12, 20)
-      tab.pointer_down()
-    }
-    :finger => tab.finger_down(heir, 12, 20)
-  }
-}
-
-fn move_to(tab: BrowserTab, pointer: Pointer, room: Room) {
-  wallpaper = css(".room[data-room={room.name}] .wallpaper")
-  match pointer {
-    :mouse => tab.point_at(wallpaper, 10, 10)
-    :finger => tab.finger_move(wallpaper, 10, 10)
-  }
-}
-
-fn let_go(tab: BrowserTab, pointer: Pointer) {
-  match pointer {
-    :mouse => tab.pointer_up()
-    :finger => tab.finger_up()
-  }
-}
-
-// Presses on Edmund, and moves to the top of a room without letting go.
-fn lift_heir(tab: BrowserTab, room: Room) {
-  press_heir(tab, :mouse)
-  move_to(tab, :mouse, room)
-}
-
 test "dragging someone to a room forecasts the errand, and dropping sends them" {
   tab = open_tab("/")
-  lift_heir(tab, :garden)
+  lift(tab, :mouse, "heir", :garden)
   expect tab.texts(css(".ticker"))
     == ["That would make it grim in 6. Fate would follow the red thread."]
   tab.pointer_up()
@@ -55,11 +22,11 @@ test "dragging someone to a room forecasts the errand, and dropping sends them" 
 
 test "a drag that ends outside the house, or is escaped, sends nobody" {
   tab = open_tab("/")
-  lift_heir(tab, :garden)
+  lift(tab, :mouse, "heir", :garden)
   tab.point_at(css(".dateline"), 20, 20)
   tab.pointer_up()
   wait(1s)
-  lift_heir(tab, :garden)
+  lift(tab, :mouse, "heir", :garden)
   tab.press("escape")
   tab.pointer_up()
   wait(1s)
@@ -76,9 +43,7 @@ test "the keyboard can pick someone up and send them" {
 
 test "a finger can drag someone to a room" {
   tab = open_page(device: :short_phone)
-  tab.finger_down(css("[data-figure=heir]"), 12, 20)
-  tab.finger_move(css(".room[data-room=garden] .wallpaper"), 40, 20)
-  tab.finger_up()
+  drag_to(tab, :finger, "heir", :garden)
   expect whereabouts_of(tab, "heir") == "Edmund, in the Garden"
 }
 
@@ -87,9 +52,7 @@ test "a drag in any direction, by any pointer, sends someone and leaves the page
   (tab, pointer) = (open_page(device: :short_phone), each(Pointer.all))
   house = tab.bounding_box(css("#house"))
   for room in Room.all.filter(room => room != :nursery) {
-    press_heir(tab, pointer)
-    move_to(tab, pointer, room)
-    let_go(tab, pointer)
+    drag_to(tab, pointer, "heir", room)
     expect whereabouts_of(tab, "heir") == "Edmund, {whereabouts(room)}"
     expect tab.bounding_box(css("#house")) == house
     overwrite_save(tab, none)
@@ -111,9 +74,9 @@ test "a tap picks someone up, and a swipe that starts on nobody scrolls the page
 
 test "a drag that has been escaped forecasts nothing more" {
   tab = open_tab("/")
-  lift_heir(tab, :garden)
+  lift(tab, :mouse, "heir", :garden)
   tab.press("escape")
-  move_to(tab, :mouse, :attic)
+  move_over(tab, :mouse, :attic)
   expect tab.count(css(".forecast")) == 0
 }
 
@@ -123,15 +86,14 @@ test "however a drag is interrupted, it forecasts an errand just when letting go
   set_time_limit(2m)
   (tab, pointer, interruption) =
     (open_page(device: :short_phone), each(Pointer.all), each(Interruption.all))
-  press_heir(tab, pointer)
-  move_to(tab, pointer, :garden)
+  lift(tab, pointer, "heir", :garden)
   match interruption {
     :nothing => {}
     :escape => tab.press("escape")
     :other_tab => overwrite_save(tab, `[["wait"]]`)
   }
 
-  move_to(tab, pointer, :attic)
+  move_over(tab, pointer, :attic)
   is_forecast = tab.count(css(".forecast")) == 1
   let_go(tab, pointer)
   expect is_forecast == (interruption == :nothing)

@@ -1,7 +1,9 @@
 // The house shows fate's own threads, except while you're pointing at a prophecy.
 import test_tabs { BrowserTab, css, wait }
 import ./fortnights { winning_days }
+import ./house { Room }
 import ./page_steps { knots, open_after, saga_in }
+import ./pointer_steps { drag_to, lift }
 
 with test_tabs
 
@@ -18,19 +20,6 @@ fn swipe_to_the_top(tab: BrowserTab) {
   }
 }
 
-// Drags a figure over a room, and doesn't let go.
-fn lift_by_finger(tab: BrowserTab, figure: Str, room: Str) {
-  box = tab.bounding_box(css("[data-figure={figure}]"))
-  tab.finger_down(css("[data-figure={figure}]"), box.width / 2.0, box.height / 2.0)
-  tab.finger_move(css(".room[data-room={room}] .wallpaper"), 10, 10)
-}
-
-fn drag_by_finger(tab: BrowserTab, figure: Str, room: Str) {
-  lift_by_finger(tab, figure, room)
-  tab.finger_up()
-  wait(1s)
-}
-
 test "after a tap on a scroll, each drag shows fate's threads, until the scroll is tapped again" {
   tab = open_after(13, device: :phone)
   expect knots(tab) == ["4", "5"]
@@ -38,8 +27,10 @@ test "after a tap on a scroll, each drag shows fate's threads, until the scroll 
   swipe_to_the_top(tab)
   expect knots(tab) == ["8", "5"]
 
-  for (figure, room, red) in [("cards", "dining", 3), ("cat", "attic", 2), ("toast", "garden", 1)] {
-    drag_by_finger(tab, figure, room)
+  drags = [("cards", Room.dining, 3), ("cat", :attic, 2), ("toast", :garden, 1)]
+  for (figure, room, red) in drags {
+    drag_to(tab, :finger, figure, room)
+    wait(1s)
     expect knots(tab) == ["{red}", "4"]
     expect tab.texts(css(".thread.grim.favored .numeral")) == ["I"]
   }
@@ -88,8 +79,11 @@ fn point_at_third_scroll(tab: BrowserTab, pointing: Pointing) {
 fn play(tab: BrowserTab, how: Play) {
   match how {
     :pick_up => tab.press_in(css("[data-figure=sock]"), "enter")
-    :lift => lift_by_finger(tab, "sock", "kitchen")
-    :drag | :drag_to_a_verdict => drag_by_finger(tab, "sock", "kitchen")
+    :lift => lift(tab, :finger, "sock", :kitchen)
+    :drag | :drag_to_a_verdict => {
+      drag_to(tab, :finger, "sock", :kitchen)
+      wait(1s)
+    }
     :wait => tab.press_in("Wait a step", "enter")
     :let_fate_run => tab.press_in("Let fate run", "enter")
     :take_back => tab.press_in("Take back", "enter")

@@ -5,6 +5,7 @@ import ./fortnights { other_days, save_after, winning_days }
 import ./page_steps {
   is_drawn_in, knots, open_after, order, overwrite_save, pick_up, wait_steps, whereabouts_of,
 }
+import ./pointer_steps { press_figure }
 
 with test_tabs
 
@@ -87,8 +88,7 @@ test "clicking a wreath, or dropping someone on it, sends them to its room" {
   set_time_limit(2m)
   (tab, is_dragged) = (open_with_candle_out(), each(false, true))
   if is_dragged {
-    tab.point_at(css("[data-figure=heir]"), 12, 20)
-    tab.pointer_down()
+    press_figure(tab, :mouse, "heir")
     tab.point_at(css(".wreath"), 20, 8)
   } else {
     pick_up(tab, "heir")
@@ -205,8 +205,7 @@ test "whatever is about to be cleared away can't be picked up while fate conside
 
 test "a press on something that's then cleared away doesn't go on to drag it" {
   tab = open_after(3, moves: winning_days[3][..2])
-  tab.point_at(css("[data-figure=candle]"), 12, 20)
-  tab.pointer_down()
+  press_figure(tab, :mouse, "candle")
   tab.press_in("Wait a step", "enter")
   tab.pointer_up()
   tab.press_in("1 prophecy to go", "enter")
