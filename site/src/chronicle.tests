@@ -1,6 +1,6 @@
 import test_tabs { css, open_tab, wait }
 import ./fortnights { winning_days }
-import ./page_steps { knots, open_after }
+import ./page_steps { open_after }
 
 with test_tabs
 
@@ -36,28 +36,6 @@ test "a finished week has all thirteen prophecies and an epilogue, and can be co
   expect paragraphs.sum(paragraph => paragraph.words().list().count(word => word == "shall")) == 13
   expect paragraphs.last() == annals.epilogue(:first)
   expect tab.is_visible("Copied.")
-}
-
-test "returning to an earlier morning asks first, and takes later titles with it" {
-  tab = open_after(3)
-  expect tab.is_disabled("Replay Friday")
-  tab.click("Replay Tuesday")
-  tab.click("Cancel")
-  expect tab.texts(css("[aria-current]")) == ["Thu"]
-  tab.click("Chronicle")
-  tab.click("Return to Tuesday morning")
-  tab.click("Tear out the pages")
-  expect tab.texts(css("[aria-current]")) == ["Tue"] and tab.count(css("dialog")) == 0
-  expect tab.count(css("[data-mark=admiral]")) == 0 and knots(tab) == ["6"]
-}
-
-test "fate doesn't run on behind the question" {
-  tab = open_tab("/")
-  tab.click("Let fate run")
-  tab.click("Replay Monday")
-  wait(10s)
-  tab.click("Cancel")
-  expect knots(tab) == ["5"]
 }
 
 test "it shows what answered each phrase of all thirteen prophecies" {

@@ -1,4 +1,4 @@
-// The tray comes up with the house, in any window and beside scrolls of any length.
+// The page fits a phone, and the tray comes up with the house in any window.
 import test_tabs { BrowserTab, css }
 import ./page_steps { open_after, pick_up }
 
@@ -9,6 +9,32 @@ fn scroll_down(tab: BrowserTab, pixels: F64) { tab.scroll_by(css("html"), 0, pix
 fn is_wholly_in_view(tab: BrowserTab, target: Str, window_height: Int) -> Bool {
   box = tab.bounding_box(target)
   box.y >= 0.0 and box.y + box.height <= F64(window_height)
+}
+
+test "the busiest day fits a phone" {
+  tab = open_after(6)
+  tab.resize(360, 740)
+  expect not tab.overflows_horizontally(css("html"))
+  tab.click("Pick up the house of cards")
+  expect tab.is_visible("Name it House of Thrupp")
+  expect not tab.overflows_horizontally(css("html"))
+}
+
+test "so does the second week's" {
+  tab = open_after(13)
+  tab.resize(360, 740)
+  expect not tab.overflows_horizontally(css("html"))
+  tab.click("Pick up the cheese")
+  expect tab.is_visible("Send to the Garden")
+  expect not tab.overflows_horizontally(css("html"))
+}
+
+test "the controls are in view on a small laptop" {
+  tab = open_after(2)
+  tab.resize(1366, 660)
+  tab.click(css("[data-figure=egg]"))
+  controls = tab.bounding_box(css(".controls"))
+  expect controls.y + controls.height <= 660.0
 }
 
 test "on a large phone held sideways, a short scroll brings in the controls" {

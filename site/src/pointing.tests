@@ -20,6 +20,15 @@ fn swipe_to_the_top(tab: BrowserTab) {
   }
 }
 
+test "pointing at a prophecy draws its own threads" {
+  tab = open_after(6, moves: [:honor(:figure(:cards))])
+  expect knots(tab) == ["5", "3"]
+  tab.hover(css("[data-prophecy=admiral_buried] .pending"))
+  expect knots(tab) == ["5", "9"]
+  expect tab.attribute(css(".thread.grim"), "data-room") == "kitchen"
+  expect tab.count(css(".thread.favored")) == 0
+}
+
 test "after a tap on a scroll, each drag shows fate's threads, until the scroll is tapped again" {
   tab = open_after(13, device: :phone)
   expect knots(tab) == ["4", "5"]

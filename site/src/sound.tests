@@ -94,6 +94,14 @@ test "a discharge that answers an errand rises too, after the bell" {
   expect contour(notes[2..]) == ["up", "up", "up"] and notes[1].delay < notes[2].delay
 }
 
+test "the sound stays off once it's muted" {
+  tab = open_tab("/")
+  tab.click("Mute")
+  tab.reload()
+  tab.click("Unmute")
+  expect tab.is_visible("Mute")
+}
+
 test "the game stays silent after a reload, and sounds again once it's unmuted" {
   tab = open_tab("/")
   tab.click("Mute")

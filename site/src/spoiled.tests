@@ -38,6 +38,12 @@ test "wherever a save is damaged, you're told, and all that came before is kept"
   expect tab.count(css("dialog")) == 0
 }
 
+test "a saved week that can't be read starts afresh" {
+  tab = open_after(0, moves: [:send(:cat, :attic)])
+  tab.click("Go on from there")
+  expect knots(tab) == ["6"] and tab.is_visible("4 errands left")
+}
+
 test "a save with nothing usable at its start begins at Monday, once you've been told" {
   text = each("", "[[", "7", "nonsense", `[["dance"]]`)
   tab = open_page(save: text, is_muted: true)

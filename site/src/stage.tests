@@ -13,6 +13,22 @@ test "figures and knots are drawn in the rooms that they're said to be in" with 
   expect not is_drawn_in(tab, "[data-figure=heir]", "landing")
 }
 
+test "when Sunday opens with two grim readings at 5, fate follows the one that's drawn"
+    with test_tabs {
+  tab = open_after(6)
+  expect tab.texts(css(".grim .steps")) == ["5", "5", "6"]
+  expect tab.count(css("[data-prophecy=ruin] .favored")) == 1
+  for steps in reverse 1..=5 {
+    expect tab.count(css(".reading.favored")) == 1
+    expect tab.attribute(css(".thread.grim.favored"), "data-room") == "garden"
+    expect tab.texts(css(".grim .knot text")) == ["{steps}"]
+    tab.click("Wait a step")
+  }
+
+  expect tab.texts(css("dialog dd b"))
+    == ["the cornerstone", "gives way, and the house follows", "the Garden", "the plum pudding"]
+}
+
 test "whatever has been played, the favored thread shows the event that waiting brings"
     with test_tabs {
   set_time_limit(2m)
