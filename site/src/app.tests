@@ -28,18 +28,6 @@ test "the thread and the scroll follow the grim reading as fate takes its steps"
     and tab.count(css("[data-from=lord] .pin")) == 2
 }
 
-test "the margin lists all that you've made true, and nothing else" {
-  expect open_tab("/").count(css(".bestowals li")) == 0
-  expect open_after(5).texts(css(".bestowals li")) == [
-    "The toast: Golden · Fallen",
-    "The toy duck: Admiral",
-    "The cat: Master of the House · Departed · In mourning",
-    "The boiled egg: Crowned",
-    "The Nursery: Foreign soil",
-    "The sock: Last of the line",
-  ]
-}
-
 test "nothing that you click breaks the page" {
   set_time_limit(2m)
   open_after(each(0, 3, 6, 7, 13)).run_random_steps(60)

@@ -1,8 +1,22 @@
 import test_tabs { css, open_tab, wait }
-import ./fortnights { save_after }
+import ./fortnights { save_after, winning_days }
 import ./page_steps { open_after, save_in }
 
 with test_tabs
+
+test "Nanny names the very next move, whether it's a chore, a title, a journey or a wait" {
+  (days_won, played, advice) = each(
+    (0, 0, "Take the bread. Have it toasted."),
+    (0, 3, "Sit on your hands, and let fate take a step."),
+    (3, 0, "Cede the Nursery to France."),
+    (12, 0, "Send the tortoise to the Attic."),
+    (13, 0, "Send the teapot to the Hall."),
+  )
+  tab = open_after(days_won, moves: winning_days[days_won][..played])
+  tab.click("Ask Nanny")
+  tab.click("But what exactly?")
+  expect tab.texts(css(".next")) == ["“{advice}”"]
+}
 
 test "Nanny says so when the title has been wasted, and has a move once it's taken back" {
   tab = open_after(1, moves: [:honor(:figure(:goose))])

@@ -102,6 +102,27 @@ test "a save that's cut off in the middle of a move costs only that move" {
   expect tab.is_visible("2 errands left") and knots(tab) == ["5", "7"]
 }
 
+test "a comma that's missing between two days leaves the earlier one won" {
+  wednesday = json.encode(winning_days[2])
+  tab = open_page(save: save_after(3).replace(",{wednesday}", wednesday))
+  tab.click("Go on from there")
+  expect tab.texts(css("[aria-current]")) == ["Tue"] and tab.is_visible("1 errand left")
+  expect tab.texts(css(".wreath")) == ["duck"]
+  expect tab.texts(css(".evening p")) == ["Every word has come true, and nobody noticed."]
+
+  tab.click("On to Wednesday")
+  expect tab.is_visible("5 errands left") and tab.texts(css(".grim .knot text")) == ["5"]
+}
+
+test "a fifteenth day costs none of the fourteen" {
+  tab = open_after(14)
+  expect tab.texts(css("dialog h2")) == ["Some pages are spoiled"]
+  tab.click("Go on from there")
+  expect tab.texts(css(".week, [aria-current]")) == ["Second week", "Sun"]
+  expect tab.is_visible("1 errand left")
+  expect tab.texts(css(".evening button")) == ["Read the chronicle"]
+}
+
 test "you can go on from a spoiled save even if nothing can be saved" {
   tab = open_after(2, moves: [:send(:cornerstone, :attic)])
   tab.set_storage_full(true)

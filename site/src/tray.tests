@@ -62,6 +62,14 @@ test "with no errands left you can only wait, or take one back" {
     and whereabouts_of(tab, "goose") == "The goose, in the Hall"
 }
 
+test "once the errands are spent, the guidance says to take one back or watch" {
+  tab = open_tab("/")
+  for room in ["Hall", "Attic", "Hall", "Attic"] { order(tab, "goose", "Send to the {room}") }
+  expect knots(tab) == ["2"]
+  expect tab.texts(css(".guidance"))
+    == ["Your errands are spent, and fate is on the red thread. Take one back, or watch."]
+}
+
 test "taking a move back while fate is still considering it leaves no trace" {
   tab = open_tab("/")
   pick_up(tab, "toast")
@@ -97,6 +105,20 @@ test "a title from an earlier day is still true, and says where it came from" {
   tab.press("escape")
   tab.click("Cede the Nursery")
   expect tab.texts(css("[data-prophecy=pale_one] .suspects"))[2] == "Garden, Nursery"
+}
+
+test "one room can be ceded, and it's labeled as France until that's taken back" {
+  tab = open_after(3)
+  expect tab.texts(css(".room-name:has(.country)")) == ["Garden · Wales"]
+  expect tab.count(css(".honor button:enabled")) == 7
+
+  tab.click("Cede the Attic")
+  wait(1s)
+  expect tab.texts(css(".room-name:has(.country)")) == ["Garden · Wales", "Attic · France"]
+  expect tab.texts(css(".grim .knot text")) == ["3"] and tab.count(css(".honor button")) == 0
+
+  tab.click("Take back")
+  expect tab.texts(css(".room[data-room=attic] .room-name")) == ["Attic"]
 }
 
 test "two tabs play the same week, and a reload keeps it" {

@@ -24,3 +24,14 @@ test "fate doesn't run on behind the question" {
   tab.click("Cancel")
   expect knots(tab) == ["5"]
 }
+
+test "Escape declines the question, and leaves the chronicle open with the focus where it was" {
+  tab = open_after(8)
+  tab.click("Chronicle")
+  tab.click("Return to last Wednesday morning")
+  expect tab.texts(css("#question")) == ["Return to last Wednesday morning?"]
+  tab.press("escape")
+  expect tab.count(css("#question")) == 0 and tab.count(css(".book")) == 1
+  expect tab.is_focused("Return to last Wednesday morning")
+  expect tab.texts(css(".week, [aria-current]")) == ["Second week", "Tue"]
+}

@@ -1,6 +1,6 @@
 import test_tabs { BrowserTab, css, open_tab, wait }
 import ./fortnights { winning_days }
-import ./page_steps { knots, open_after, order, pick_up }
+import ./page_steps { knots, open_after, order, pick_up, wait_steps }
 
 with test_tabs
 
@@ -36,6 +36,19 @@ test "a grim match is shown too, and the day can be begun again" {
   expect tab.is_visible("Fulfilled, alas") and tab.is_disabled("Wait a step")
   tab.click("Begin Monday again")
   expect knots(tab) == ["6"]
+}
+
+test "a doom by neglect is told in the verdict, the tray and the chronicle" {
+  tab = open_tab("/")
+  wait_steps(tab, 6)
+  expect tab.texts(css("dialog .account"))
+    == ["Edmund pitches down the great stairs. The blinds are drawn at Nether Fretting."]
+  tab.press("escape")
+  expect tab.texts(css(".evening p"))
+    == ["Fate found the worse way. Happily, the ink is not yet dry."]
+  tab.click("Chronicle")
+  expect tab.texts(css(".book h3 small")) == ["Monday"]
+  expect tab.texts(css(".stewardship")) == ["The steward did nothing, and did it gravely."]
 }
 
 test "the match stays on its scroll after a reload" {
