@@ -3,9 +3,9 @@ import ./day { Day, Move }
 import ./lore { eulogy, heading }
 import ./marks { Ledger, Week, Weekday }
 import ./mishaps { Mishap }
+import ./mornings { Chore }
 import ./prophecy { Match }
 import ./saga { Chapter, Saga }
-import ./week { Chore }
 import ./wording { bearer_name, describe_mishap, name_of, recital }
 
 pub const title = "The Chronicle of the House of Thrupp"

@@ -1,12 +1,12 @@
-// Looks for a way to save a day. It plays by Day's own rules, so any plan that it finds works. It
+// Looks for a way to win a day. It plays by Day's own rules, so any plan that it finds works. It
 // only follows the most promising lines, so it can miss one.
 import ./cast { Figure }
 import ./day { Day, Move }
 import ./house { Room }
 import ./marks { Bearer, Mark }
 import ./mishaps { Mishap }
+import ./mornings { Chore }
 import ./prophecy { Event, Prophecy }
-import ./week { Chore }
 import ./wreaths { is_for_cleared }
 
 // These are rough costs in steps: of a mark that has yet to be bestowed, and of one that can't be.
@@ -30,7 +30,7 @@ pub fn find_plan(day: Day, width: Size = 40) -> List<Move>? {
         line.extend(:wait)
       }
 
-      if line.day.outcome() == :saved { return line.moves }
+      if line.day.outcome() == :won { return line.moves }
     }
 
     lines = most_promising(next, width)
@@ -85,7 +85,7 @@ fn is_concerned(day: Day, figure: Figure) -> Bool {
   })
 }
 
-// A guess at how far a day is from being saved.
+// A guess at how far a day is from being won.
 fn trouble(day: Day) -> Int {
   if day.outcome() == :doomed { return hopeless }
   household = day.household

@@ -2,18 +2,18 @@ import ./fortnights { day_on }
 import ./marks { Ledger, Week, Weekday }
 import ./samples { ledgers_before, like_ledgers_before }
 
-fn saves(take day: Day, plan: [Move]) -> Bool {
+fn wins(take day: Day, plan: [Move]) -> Bool {
   plan.all(move => not is_for_cleared(move, day) and day.play(move) is not none)
-    and day.outcome() == :saved
+    and day.outcome() == :won
 }
 
 // Titles are for good, so this is what keeps an early choice from making a later day impossible.
-test "a day of the first week can be saved however the days before it were" {
+test "a day of the first week can be won however the days before it were" {
   set_time_limit(10m)
   weekday = each(Week.first.days())
   for ledger in ledgers_before(weekday) {
     day = Day(weekday, ledger)
-    expect find_plan(day) is some(plan) and saves(day, plan)
+    expect find_plan(day) is some(plan) and wins(day, plan)
   }
 }
 
@@ -34,7 +34,7 @@ test "so can a day of the second, by doing just as Nanny says" {
   weekday = each(Week.second.days())
   for ledgers in like_ledgers_before(weekday) {
     moves = moves_advised(Day(weekday, ledgers[0]))
-    for ledger in ledgers { expect saves(Day(weekday, ledger), moves) }
+    for ledger in ledgers { expect wins(Day(weekday, ledger), moves) }
   }
 }
 

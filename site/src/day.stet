@@ -5,13 +5,13 @@ import ./fate { Household, Reading, Step, is_at_hand, is_fates_choice, is_open, 
 import ./house { Room }
 import ./marks { Bearer, Ledger, Mark, Weekday, keeps_all }
 import ./mishaps { Mishap }
+import ./mornings { Chore, legacy_of, morning_of, standing_threat }
 import ./prophecy { Event, Match, Prophecy }
 import ./turn { comes_to_pass, is_fates_answer, is_of_scene, is_turn, is_your_move }
-import ./week { Chore, legacy_of, morning_of, standing_threat }
 
 pub type Move = send(Figure, Room) | chore(Chore) | honor(Bearer) | wait
 pub Move is Json
-pub type Outcome = unsettled | saved | doomed
+pub type Outcome = unsettled | won | doomed
 
 // What fate did after a move, and the reading that it was following.
 pub data Answer { reading: Reading, step: Step }
@@ -67,16 +67,16 @@ pub fn Day.new(weekday: Weekday, ledger: Ledger) -> Day {
 
 pub fn Day.outcome(self) -> Outcome {
   // The day is only won if every prophecy has its match, and nobody was hurt.
-  claim (result == :saved)
+  claim (result == :won)
     == (@household.pending.is_empty() and @matches.all(found => not found.event.mishap.is_grim))
-  claim (result == :saved) == every prophecy in morning_of(@weekday).prophecies {
+  claim (result == :won) == every prophecy in morning_of(@weekday).prophecies {
     @matches.any(found => found.prophecy == prophecy and not found.event.mishap.is_grim)
   }
 
   claim (result == :doomed) == @household.spent.any(mishap => mishap.is_grim)
 
   if @matches.any(found => found.event.mishap.is_grim) { return :doomed }
-  if @household.pending.is_empty() { :saved } else { :unsettled }
+  if @household.pending.is_empty() { :won } else { :unsettled }
 }
 
 pub fn Day.match_for(self, prophecy: Prophecy) -> Match? {

@@ -16,15 +16,15 @@ test "left alone, the heir falls down the stairs in six steps" {
   expect not day.permits(:wait)
 }
 
-test "toast at the table saves him, and is fallen ever after" {
+test "toast at the table wins Monday, and is fallen ever after" {
   day = monday_after([:chore(:toast_bread), :send(:toast, :dining), :send(:lord, :dining), :wait])
-  expect day.outcome() == :saved
+  expect day.outcome() == :won
   expect day.errands_left == 1
   expect day.match_for(:golden_one)?.event == Event { mishap: :toast_falls, witness: :lord }
   expect day.household.ledger.marks_of(:figure(:toast)) == [:golden, :fallen]
 }
 
-test "bread that was never toasted saves nobody" {
+test "bread that was never toasted doesn't win Monday" {
   day = monday_after([:send(:toast, :dining), :send(:lord, :dining), :wait, :wait, :wait])
   expect day.outcome() == :doomed
 }

@@ -1,4 +1,4 @@
-// The page's state. The week itself is one saved Saga, and the rest is how it's being shown.
+// The page's state. The game itself is one saved Saga, and the rest is how it's being shown.
 import json
 import storage
 import ./cast { Figure }
@@ -27,12 +27,12 @@ live other_tabs = storage.watch(save_key, on.outside_change: @is_salvaged = fals
 pub live is_spoiled = @saved.is_unreadable and not @is_salvaged
 
 // This is only false while the page has shown nothing but word of a spoiled save.
-var has_had_a_week = false
+var has_had_a_game = false
 
-task notice_a_week {
+task notice_a_game {
   run while not @is_spoiled
 
-  @has_had_a_week = true
+  @has_had_a_game = true
 }
 
 // For a beat after an errand, the day is shown as it stood before fate answered. The answer has
@@ -151,13 +151,13 @@ pub fn go_to_bed() {
 }
 
 // Replaces a spoiled save with as much of it as still plays. The slot keeps a copy of the old text.
-pub fn salvage_week() {
+pub fn salvage_game() {
   clear_the_table()
   @is_salvaged = true
   text = Storage.get(:local, save_key) else return
 
-  // A week that's already open is a better guess than what's left of a garbled text.
-  if @has_had_a_week and json.try_decode<List<List<Move>>>(text) is none { return }
+  // A game that's already open is a better guess than what's left of a garbled text.
+  if @has_had_a_game and json.try_decode<List<List<Move>>>(text) is none { return }
   @saved.set(salvage(legible_days(text)))
 }
 

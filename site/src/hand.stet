@@ -6,7 +6,7 @@ import ./day { Move }
 import ./game
 import ./house { Room }
 import ./lore { gist, refusal }
-import ./week { Chore }
+import ./mornings { Chore }
 import ./wording { capitalized, name_of, reason, whereabouts }
 
 pub view Hand(figure: Figure) {

@@ -37,8 +37,8 @@ table distances(from: Room) -> [Int; 8] {
   :attic    => [3, 2, 3, 4, 2, 1, 2, 0]
 }
 
-// No door saves more than one step, so no walk is shorter than `distance` says. `toward` shows
-// that there's a walk that short.
+// No door brings a room more than one step nearer, so no walk is shorter than `distance` says.
+// `toward` shows that there's a walk that short.
 pub proof fn distances_are_shortest(from: Room, next: Room, to: Room) {
   claim if from.adjoins(next) { distance(from, to) <= distance(next, to) + 1 }
 }

@@ -1,5 +1,5 @@
 // A slow, plain day, written from README.md. It reads the game's tables, and must never call its
-// rules. A save is replayed, so if the game stops agreeing with this, saved weeks may change too.
+// rules. A save is replayed, so if the game stops agreeing with this, saved games may change too.
 import random
 import ./cast { Figure }
 import ./day { Day, Move, Outcome }
@@ -7,9 +7,9 @@ import ./fate { Reading }
 import ./house { Room }
 import ./marks { Bearer, Ledger, Mark, Weekday, birthright }
 import ./mishaps { Mishap }
+import ./mornings { Morning, morning_of }
 import ./prophecy { Prophecy }
 import ./samples { all_moves, ledgers_before, likely_move }
-import ./week { Morning, morning_of }
 import ./wreaths { places, wreath_for }
 
 const doors: List<(Room, Room)> = [
@@ -68,7 +68,7 @@ fn Model.is_matched(self, prophecy: Prophecy) -> Bool {
 
 fn Model.outcome(self) -> Outcome {
   if @matched.any(way => way.mishap.is_grim) { return :doomed }
-  if @matched.size == @morning.prophecies.size { :saved } else { :unsettled }
+  if @matched.size == @morning.prophecies.size { :won } else { :unsettled }
 }
 
 fn Model.permits(self, move: Move) -> Bool {

@@ -40,7 +40,7 @@ test "when you've only waited, Nanny says to begin the day again" {
   expect save_in(tab) == save_after(3)
 }
 
-test "doing just as Nanny says saves both weeks" {
+test "doing just as Nanny says wins both weeks" {
   set_time_limit(6m)
   tab = open_tab("/")
   for _ in 0..200 {

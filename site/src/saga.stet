@@ -1,8 +1,8 @@
 // The whole game so far. It's saved as your moves, and loaded by playing them again.
 import ./day { Answer, Day, Move }
 import ./marks { Ledger, Weekday, keeps_all }
+import ./mornings { morning_of }
 import ./turn { is_turn }
-import ./week { morning_of }
 
 pub data Turn { move: Move, answer: Answer }
 
@@ -18,8 +18,8 @@ pub type Saga { pub readonly past: List<Chapter>, pub readonly today: Chapter }
     is_outcome_of(chapter.day, morning_after(@past[..index], chapter.day.weekday), chapter.turns)
   }
   claim is_outcome_of(@today.day, morning_after(@past, @today.day.weekday), @today.turns)
-  // No day begins until the one before has been saved.
-  claim every chapter in @past { chapter.day.outcome() == :saved }
+  // No day begins until the one before has been won.
+  claim every chapter in @past { chapter.day.outcome() == :won }
   // Whatever was true at the end of a day is true on every later one.
   claim every chapter in @past {
     keeps_all(@today.day.household.ledger, chapter.day.household.ledger)
@@ -104,9 +104,9 @@ pub fn Saga.tomorrow(self) -> Weekday? {
   Weekday.all.get(Int(@today.day.weekday) + 1)
 }
 
-// Goes on to the next morning, if today has been saved.
+// Goes on to the next morning, if today has been won.
 pub fn Saga.sleep(edit self) -> Bool {
-  claim result == (old @today.day.outcome() == :saved and old @tomorrow() is not none)
+  claim result == (old @today.day.outcome() == :won and old @tomorrow() is not none)
   claim @today.day.household.ledger == old @today.day.household.ledger
   claim if result {
     identical(@past, old @past + [old @today]) and @today.turns.is_empty()
@@ -115,7 +115,7 @@ pub fn Saga.sleep(edit self) -> Bool {
   }
 
   weekday = @tomorrow() else return false
-  if @today.day.outcome() != :saved { return false }
+  if @today.day.outcome() != :won { return false }
   morning = Chapter { day: Day(weekday, @today.day.household.ledger) }
   @past.push(replace(edit @today, morning))
   true
@@ -203,7 +203,7 @@ pub fn Chapter.moves(self) -> List<Move> { @turns.map(turn => turn.move) }
 pub fn Chapter.has_errand(self) -> Bool { @turns.any(turn => turn.move != :wait) }
 
 pub fn Chapter.completes_week(self) -> Bool {
-  @day.outcome() == :saved and @day.weekday.week.days().last() == @day.weekday
+  @day.outcome() == :won and @day.weekday.week.days().last() == @day.weekday
 }
 
 pub fn Saga.chapters(self) -> List<Chapter> { @past + [@today] }
@@ -216,7 +216,7 @@ pub Saga is StandIn {
   }
 
   fn from_stand_in(take days: List<List<Move>>) -> Saga? {
-    // Any week that can be played loads just as it was saved.
+    // Any game that can be played loads just as it was saved.
     claim every original: Saga {
       if is_saved_as(original, days) { result is some(loaded) and identical(loaded, original) }
     }
@@ -248,7 +248,7 @@ pub Saga is StandIn {
   }
 }
 
-// The week as it stood before the first move or morning that the rules refuse.
+// The game as it stood before the first move or morning that the rules refuse.
 pub fn salvage(days: [List<Move>]) -> Saga {
   var saga = Saga()
   for index, moves in days {

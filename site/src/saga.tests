@@ -5,7 +5,7 @@ import ./samples { likely_move }
 
 const monday: List<Move> = winning_days[0]
 
-test "Tuesday only comes once Monday is saved, and the toast is still golden" {
+test "Tuesday only comes once Monday is won, and the toast is still golden" {
   var saga = saga_of([monday[..3]])
   expect not saga.sleep()
   _ = saga.play(:wait)
@@ -32,12 +32,12 @@ test "you can return to an earlier morning, but not skip to a later one" {
   expect saga == Saga()
 }
 
-test "a saved week that breaks the rules isn't loaded" {
+test "a save that breaks the rules isn't loaded" {
   expect Saga.from_stand_in([[:wait], []]) is none
   expect Saga.from_stand_in([[:send(:cat, :hall)]]) is none
 }
 
-test "whatever you do, the week reads back as it was saved" (moves: List<Move>) {
+test "whatever you do, the game reads back as it was saved" (moves: List<Move>) {
   var saga = saga_of([monday, []])
   for move in moves { _ = saga.play(move) }
   expect json.try_decode<Saga>(json.encode(saga)) == saga
@@ -61,8 +61,8 @@ test "there's no morning after the last" {
 
 type Action = move | sleep | take_back | return_to(Weekday)
 
-// The model keeps a copy of the week from each morning, and from before each of today's errands.
-test "going back, or reloading, gives the week just as it was" (
+// The model keeps a copy of the game from each morning, and from before each of today's errands.
+test "going back, or reloading, gives the game just as it was" (
   start: Weekday,
   seed: u64,
   actions: List<Action>,

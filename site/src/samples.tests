@@ -4,8 +4,8 @@ import ./cast { Figure }
 import ./day { Day, Move, legacy_left_by }
 import ./house { Room }
 import ./marks { Bearer, Ledger, Mark, Weekday }
+import ./mornings { Chore, morning_of }
 import ./prophecy { Match, Prophecy }
-import ./week { Chore, morning_of }
 
 // Each way of spending a morning's title and chores, with no thought for whether there's time.
 fn preparations(day: Day) -> List<Ledger> {

@@ -38,7 +38,7 @@ test "wherever a save is damaged, you're told, and all that came before is kept"
   expect tab.count(css("dialog")) == 0
 }
 
-test "a saved week that can't be read starts afresh" {
+test "a save whose first move breaks the rules begins at Monday" {
   tab = open_after(0, moves: [:send(:cat, :attic)])
   tab.click("Go on from there")
   expect knots(tab) == ["6"] and tab.is_visible("4 errands left")
@@ -140,7 +140,7 @@ test "you're told each time that another tab leaves a save that this one can't r
   }
 }
 
-test "fate stops when the save is spoiled, and a week that's open outlasts nonsense" {
+test "fate stops when the save is spoiled, and a game that's open outlasts nonsense" {
   tab = open_after(2)
   tab.click("Let fate run")
   overwrite_save(tab, "nonsense")
@@ -153,7 +153,7 @@ test "fate stops when the save is spoiled, and a week that's open outlasts nonse
 
 type Opening = no_save | sound_save | salvaged | mended_by_another_tab
 
-test "however a page came by its week, that week outlasts a save that's then cut short" {
+test "however a page came by its game, that game outlasts a save that's then cut short" {
   set_time_limit(2m)
   opening = each(Opening.all)
   days_won = if opening == :no_save { 0 } else { 2 }
@@ -176,7 +176,7 @@ test "however a page came by its week, that week outlasts a save that's then cut
   expect save_in(tab) == save_after(days_won, moves: [:wait])
 }
 
-test "a verdict doesn't outlast the week that it was part of" {
+test "a verdict doesn't outlast the game that it was part of" {
   tab = open_after(0, moves: winning_days[0][..3])
   tab.click("Wait a step")
   overwrite_save(tab, `[["wait"], []]`)

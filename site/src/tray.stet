@@ -5,9 +5,9 @@ import ./game
 import ./hand { Hand, Order }
 import ./house { Room }
 import ./lore { last_word }
+import ./mornings { morning_of }
 import ./nanny { AskNanny }
 import ./verdict { BeginAgain, Onward }
-import ./week { morning_of }
 import ./wording { capitalized, describe_answer, describe_forecast, guidance, name_of }
 import ./wreaths { is_cleared }
 

@@ -121,7 +121,7 @@ test "one room can be ceded, and it's labeled as France until that's taken back"
   expect tab.texts(css(".room[data-room=attic] .room-name")) == ["Attic"]
 }
 
-test "two tabs play the same week, and a reload keeps it" {
+test "two tabs play the same game, and a reload keeps it" {
   (first, second) = (open_tab("/"), open_tab("/"))
   pick_up(second, "toast")
   order(first, "toast", "Have it toasted, in the Kitchen")

@@ -46,7 +46,7 @@ test "the morning finds three masters in the Dining Room" {
   }
 }
 
-test "after a week with the goose as Master, it's marked in the cat's place" {
+test "after a first week with the goose as Master, it's marked in the cat's place" {
   tab = open_after(7, fortnight: other_days)
   expect knots(tab) == ["4", "7"] and marked(tab, "") == [:lord, :goose, :pudding]
 }

@@ -50,7 +50,7 @@ view Choices() {
     :unsettled => <button class="primary" on.click={game.dismiss_verdict()}>
       "{day.household.pending.size.with_noun("prophecy", "prophecies")} to go"
     </button>
-    :saved => <Onward/>
+    :won => <Onward/>
   }
 }
 
@@ -62,7 +62,7 @@ pub view BeginAgain() {
   </button>
 }
 
-// The ways on from a day that has been saved.
+// The ways on from a day that has been won.
 pub view Onward() {
   tomorrow = game.saga.tomorrow()
   is_weeks_end = game.saga.today.completes_week()
@@ -79,18 +79,18 @@ pub view Onward() {
   }
 }
 
-// Says that the saved week can't be loaded. It's modal, so that no move can replace the save first.
+// Says that the saved game can't be loaded. It's modal, so that no move can replace the save first.
 pub view Spoiled() {
   title = "Some pages are spoiled"
 
-  <dialog.AlertDialog aria-label={title} on.close={game.salvage_week()}>
+  <dialog.AlertDialog aria-label={title} on.close={game.salvage_game()}>
     <div class="leaf parchment" tabindex="-1" autofocus>
       <h2>{title}</h2>
       <p class="account">
         "Your saved week can't all be read. Perhaps the game has changed since you played it. Everything before the first spoiled page will be kept."
       </p>
       <footer>
-        <button class="primary" on.click={game.salvage_week()}>"Go on from there"</button>
+        <button class="primary" on.click={game.salvage_game()}>"Go on from there"</button>
       </footer>
     </div>
   </dialog.AlertDialog>

@@ -25,8 +25,8 @@ pub fn wreath_for(figure: Figure, day: Day) -> Room? {
     }
   }
 
-  // By the end of a saved day, everyone has played their part.
-  claim if day.outcome() == :saved {
+  // By the end of a day that's won, everyone has played their part.
+  claim if day.outcome() == :won {
     (result is not none) == day.household.spent.any(mishap => mishap.subject == figure)
   }
 

@@ -12,10 +12,10 @@ test "a witness stays until it has seen what it may, and its wreath goes back to
   expect day.household.spent == [:cat_carried_out] and wreaths(day) == []
 
   egg_topped: List<Move> = [:chore(:crown_egg), :send(:egg, :dining), :send(:cat, :dining), :wait]
-  saved = day_on(:wednesday, moves: cat_carried_out + egg_topped)
-  expect saved.household.rooms.get(:cat) == :dining
-  expect wreaths(saved) == [(:cat, :kitchen), (:egg, :dining)]
-  expect places(saved).get(:cat) == :kitchen
+  won = day_on(:wednesday, moves: cat_carried_out + egg_topped)
+  expect won.household.rooms.get(:cat) == :dining
+  expect wreaths(won) == [(:cat, :kitchen), (:egg, :dining)]
+  expect places(won).get(:cat) == :kitchen
 }
 
 test "a doom doesn't clear away the witness that its prophecy was keeping" {
@@ -42,7 +42,7 @@ test "an old save that ran errands for the spent candle is still won, and the wr
     :wait,
   ]
   day = day_on(:thursday, moves: moves)
-  expect day.outcome() == :saved and day.household.rooms.get(:candle) == :attic
+  expect day.outcome() == :won and day.household.rooms.get(:candle) == :attic
   expect wreaths(day) == [(:duck, :nursery), (:candle, :nursery)]
   expect places(day).get(:candle) == :nursery
 }

@@ -2,7 +2,9 @@
 import test_tabs { BrowserTab, css, role, wait }
 import ./cast { Figure }
 import ./fortnights { other_days, save_after, winning_days }
-import ./page_steps { is_drawn_in, knots, open_after, order, overwrite_save, pick_up, wait_steps, whereabouts_of }
+import ./page_steps {
+  is_drawn_in, knots, open_after, order, overwrite_save, pick_up, wait_steps, whereabouts_of,
+}
 import ./pointer_steps { press_figure }
 
 with test_tabs

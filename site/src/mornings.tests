@@ -9,36 +9,36 @@ import ./samples { all_moves }
 const designed_days: List<Weekday> = Week.second.days()[1..]
 
 // Tries every errand at every moment, so unlike Nanny it can't miss a way.
-fn can_be_saved(take day: Day, errands: Int) -> Bool {
+fn can_be_won(take day: Day, errands: Int) -> Bool {
   while day.outcome() == :unsettled {
     if errands > 0 {
       for move in all_moves() {
         if move == :wait or not day.permits(move) { continue }
         var branch = day
         _ = branch.play(move)
-        if can_be_saved(branch, errands - 1) { return true }
+        if can_be_won(branch, errands - 1) { return true }
       }
     }
 
     _ = day.play(:wait)
   }
 
-  day.outcome() == :saved
+  day.outcome() == :won
 }
 
 test "the search finds that three errands will do on the first Sunday, and two won't" {
   set_time_limit(5m)
   var day = day_on(:sunday)
-  expect not can_be_saved(day, 2)
+  expect not can_be_won(day, 2)
   _ = day.play(:honor(:figure(:cards)))
-  expect can_be_saved(day, 2)
+  expect can_be_won(day, 2)
 }
 
 test "each day needs at least three errands, and gives at most two more than it needs" {
   set_time_limit(5m)
   fortnight = each(winning_days, other_days)
   day = day_on(each(designed_days), fortnight: fortnight)
-  expect not can_be_saved(day, 2)
+  expect not can_be_won(day, 2)
   expect day.errands_left <= 5
 }
 
