@@ -7,7 +7,7 @@ import ./marks { Bearer, Mark }
 import ./mishaps { Mishap }
 import ./mornings { Chore }
 import ./prophecy { Event, Prophecy }
-import ./wreaths { is_for_cleared }
+import ./wreaths { is_cleared }
 
 // These are rough costs in steps: of a mark that has yet to be bestowed, and of one that can't be.
 const bestowal_cost = 5
@@ -66,14 +66,16 @@ fn most_promising(take scored: List<(Int, Line)>, width: Size) -> List<Line> {
 
 // Every errand that the page offers, but for sending someone whom no prophecy could concern.
 fn errands(day: Day) -> List<Move> {
-  var moves = Chore.all.map(chore => Move.chore(chore))
+  chores = Chore.all.filter(chore => not is_cleared(chore.figure, day))
+  var moves = chores.map(chore => Move.chore(chore))
   for room in Room.all { moves.push(:honor(:room(room))) }
   for figure, _ in day.household.rooms {
+    if is_cleared(figure, day) { continue }
     moves.push(:honor(:figure(figure)))
     if is_concerned(day, figure) { moves.append(Room.all.map(room => Move.send(figure, room))) }
   }
 
-  moves.filter(move => day.permits(move) and not is_for_cleared(move, day))
+  moves.filter(move => day.permits(move))
 }
 
 fn is_concerned(day: Day, figure: Figure) -> Bool {

@@ -2,9 +2,22 @@ import ./fortnights { day_on }
 import ./marks { Ledger, Week, Weekday }
 import ./samples { ledgers_before, like_ledgers_before }
 
+fn figure_of(move: Move) -> Figure? {
+  match move {
+    :send(figure, _) | :honor(:figure(figure)) => figure
+    :chore(chore) => chore.figure
+    :honor(:room(_)) | :wait => none
+  }
+}
+
+// The plan may have no errand for anything that's been cleared away, since the page offers none.
 fn wins(take day: Day, plan: [Move]) -> Bool {
-  plan.all(move => not is_for_cleared(move, day) and day.play(move) is not none)
-    and day.outcome() == :won
+  for move in plan {
+    if figure_of(move) is some(figure) and is_cleared(figure, day) { return false }
+    if day.play(move) is none { return false }
+  }
+
+  day.outcome() == :won
 }
 
 // Titles are for good, so this is what keeps an early choice from making a later day impossible.

@@ -6,6 +6,7 @@ import ./day { Move }
 import ./floor_plan { Point, room_at }
 import ./game
 import ./house { Room }
+import ./wreaths { is_cleared }
 
 // In screen pixels.
 const slack = 8.0
@@ -26,8 +27,8 @@ pub live target = if @press is some(start) and game.held == start.figure {
 }
 
 // A figure that's cleared away while it's pressed never hears the pointer let go.
-task release_what_is_gone {
-  run while @press is some(start) and game.is_gone(start.figure)
+task release_what_is_cleared {
+  run while @press is some(start) and is_cleared(start.figure, game.saga.today.day)
 
   cancel()
 }

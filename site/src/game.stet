@@ -69,11 +69,9 @@ pub fn trace_prophecy(prophecy: Prophecy?) { @traced = prophecy }
 
 pub fn consider(move: Move?) { @intent = move }
 
-// This goes by fate's answer, so it can be true of a figure that's still drawn in the interlude.
-pub fn is_gone(figure: Figure) -> Bool { is_cleared(figure, @saga.today.day) }
-
 pub fn hold(figure: Figure?) {
-  if figure is some(picked) and is_gone(picked) { return }
+  // This goes by fate's answer, since the interlude can still show what that has cleared away.
+  if figure is some(picked) and is_cleared(picked, @saga.today.day) { return }
   let_fate_run.stop()
   if figure is not none { @traced = none }
   @held = figure

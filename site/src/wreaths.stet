@@ -1,4 +1,4 @@
-// Who is over and done with today. This is read off the day, and fate knows nothing of it, so a
+// Who has been cleared away today. This is read off the day, and fate knows nothing of it, so a
 // saved game plays just as it did before there were wreaths.
 import ./cast { Figure }
 import ./day { Answer, Day, Move }
@@ -40,16 +40,9 @@ spec fn involves(reading: Reading, figure: Figure, household: Household) -> Bool
     or looks_on(figure, reading, household)
 }
 
+// Neither the page nor Nanny offers an errand for such a figure. `Day.permits` still allows one,
+// since an older save may have it.
 pub fn is_cleared(figure: Figure, day: Day) -> Bool { wreath_for(figure, day) is not none }
-
-// The day still permits such an errand, since an older save may have one, but the page offers none.
-pub fn is_for_cleared(move: Move, day: Day) -> Bool {
-  match move {
-    :send(figure, _) | :honor(:figure(figure)) => is_cleared(figure, day)
-    :chore(chore) => is_cleared(chore.figure, day)
-    :honor(:room(_)) | :wait => false
-  }
-}
 
 fn latest_harmless(figure: Figure, spent: [Mishap]) -> Mishap? {
   claim if result is some(mishap) {

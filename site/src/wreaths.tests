@@ -36,7 +36,7 @@ test "whoever could be an onlooker stays, though it has had its mishap" {
   expect day.household.spent == [:cheese_devoured] and wreaths(day) == []
 }
 
-test "an old save that ran errands for the spent candle is still won, and the wreath hasn't moved" {
+test "an old save that ran errands for the cleared candle is still won, and the wreath hasn't moved" {
   moves: List<Move> = [
     :honor(:room(:nursery)), :wait, :wait, :send(:heir, :nursery), :send(:candle, :attic), :wait,
     :wait,
