@@ -10,7 +10,7 @@ test "the chronicle begins blank" {
   expect tab.count(css(".blank")) == 1 and tab.is_disabled("Copy the text")
 }
 
-test "it records your own errands and what came of them, in order" {
+test "the chronicle records your own errands and what came of them, in order" {
   tab = open_after(3)
   tab.click("Chronicle")
   expect tab.texts(css(".stewardship")) == [
@@ -25,7 +25,7 @@ test "it records your own errands and what came of them, in order" {
   expect tab.count(css(".epilogue")) == 0
 }
 
-test "a finished week has all thirteen prophecies and an epilogue, and can be copied" {
+test "once the first week is won, the chronicle has its prophecies and epilogue, and can be copied" {
   tab = open_after(6, moves: winning_days[6])
   tab.click("Read the chronicle")
   expect tab.count(css(".passage")) == 12
@@ -38,7 +38,7 @@ test "a finished week has all thirteen prophecies and an epilogue, and can be co
   expect tab.is_visible("Copied.")
 }
 
-test "it shows what answered each phrase of all thirteen prophecies" {
+test "the chronicle shows what answered each phrase of the first week's prophecies" {
   tab = open_after(6, moves: winning_days[6])
   tab.click("Read the chronicle")
   for day, mishaps in [1, 1, 2, 2, 2, 1, 3] {

@@ -42,7 +42,7 @@ fn moves_advised(take day: Day) -> List<Move> {
 }
 
 // There are too many mornings to search from each, so a group's moves are played on all of it.
-test "so can a day of the second, by doing just as Nanny says" {
+test "a day of the second week can be won from any morning, by doing just as Nanny says" {
   set_time_limit(10m)
   weekday = each(Week.second.days())
   for ledgers in like_ledgers_before(weekday) {

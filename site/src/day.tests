@@ -107,7 +107,7 @@ fn absentees(prophecy: Prophecy, household: Household) -> List<Bearer> {
   })
 }
 
-test "on every Sunday, Sir Hugo is in the Kitchen and can be sent if he mourns, and is away if not" {
+test "on the first Sunday, Sir Hugo is in the Kitchen and can be sent if he mourns, or else is away" {
   var mourning_sundays = 0
   for ledger in ledgers_before(:sunday) {
     day = Day(:sunday, ledger)

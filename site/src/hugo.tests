@@ -1,11 +1,11 @@
-// Sir Hugo is at home on Sunday if Friday left him in mourning.
+// Sir Hugo is at home on the first Sunday if the first Friday left him in mourning.
 import test_tabs { css }
 import ./fortnights { hugos_days, winning_days }
 import ./page_steps { open_after, order, wait_steps, whereabouts_of }
 
 with test_tabs
 
-test "in mourning, he begins Sunday in the Kitchen, and the Dowager wins their ties" {
+test "in mourning, Sir Hugo begins Sunday in the Kitchen, and the Dowager wins their ties" {
   tab = open_after(6, fortnight: hugos_days)
   expect tab.is_visible("Sir Hugo: In mourning")
   expect whereabouts_of(tab, "ghost") == "Sir Hugo, in the Kitchen"
@@ -17,7 +17,7 @@ test "in mourning, he begins Sunday in the Kitchen, and the Dowager wins their t
   ]
 }
 
-test "he can be sent to see the toast raised, and the week is won" {
+test "Sir Hugo can be sent to see the toast raised, and the first week is won" {
   tab = open_after(6, fortnight: hugos_days)
   order(tab, "cards", "Name it House of Thrupp")
   wait_steps(tab, 3)
@@ -39,7 +39,7 @@ test "he can be sent to see the toast raised, and the week is won" {
   expect tab.texts(css(".errands .count")) == ["1 errand left"]
 }
 
-test "he'll do for a grim reading too" {
+test "Sir Hugo can be the witness of a grim reading" {
   tab = open_after(6, fortnight: hugos_days)
   order(tab, "ghost", "Send to the Bathroom")
   expect tab.texts(css(".ticker")) == ["Fate draws Uncle Horatio to the Bathroom."]
@@ -49,13 +49,13 @@ test "he'll do for a grim reading too" {
     == ["Uncle Horatio", "is in the bath when the boiler bursts", "Sir Hugo"]
 }
 
-test "if it was the cat who saw the knife, he stays away" {
+test "if it was the cat who saw the knife, Sir Hugo stays away" {
   tab = open_after(6)
   expect tab.count(css("[data-figure=ghost]")) == 0
   expect tab.texts(css("[data-prophecy=raised_up] .suspects"))[2] == "Dowager, cat"
 }
 
-test "a Sunday that was won without him is still won" {
+test "a Sunday that was won without Sir Hugo is still won when he's at home" {
   tab = open_after(6, moves: winning_days[6], fortnight: hugos_days)
   expect tab.count(css("dialog")) == 0 and tab.is_visible("Read the chronicle")
   expect tab.texts(css("[data-prophecy=raised_up] dd b"))

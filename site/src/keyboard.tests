@@ -53,7 +53,7 @@ test "once Nanny has had the only errand taken back, a spare press doesn't begin
   expect tab.is_visible("Begin Thursday again")
 }
 
-test "the chronicle and the question about turning back take spare presses too" {
+test "spare key presses do nothing in the chronicle, or in the question about turning back" {
   (button, key) = (each("Chronicle", "Replay Monday"), each("enter", "space"))
   tab = open_after(2, moves: [:wait])
   tab.press_in(button, key)

@@ -11,7 +11,7 @@ fn is_wholly_in_view(tab: BrowserTab, target: Str, window_height: Int) -> Bool {
   box.y >= 0.0 and box.y + box.height <= F64(window_height)
 }
 
-test "the busiest day fits a phone" {
+test "the first Sunday, with a title to bestow, fits a phone" {
   tab = open_after(6)
   tab.resize(360, 740)
   expect not tab.overflows_horizontally(css("html"))
@@ -20,7 +20,7 @@ test "the busiest day fits a phone" {
   expect not tab.overflows_horizontally(css("html"))
 }
 
-test "so does the second week's" {
+test "the second Sunday, with its full house, fits a phone" {
   tab = open_after(13)
   tab.resize(360, 740)
   expect not tab.overflows_horizontally(css("html"))

@@ -5,8 +5,8 @@ import ./marks { Week }
 import ./mishaps { Mishap }
 import ./samples { all_moves }
 
-// The second Monday was given, so these are the rest.
-const designed_days: List<Weekday> = Week.second.days()[1..]
+// The second Monday only introduces "unseen by", and reuses the first Monday's mishaps.
+const later_days: List<Weekday> = Week.second.days()[1..]
 
 // Tries every errand at every moment, so unlike Nanny it can't miss a way.
 fn can_be_won(take day: Day, errands: Int) -> Bool {
@@ -26,7 +26,7 @@ fn can_be_won(take day: Day, errands: Int) -> Bool {
   day.outcome() == :won
 }
 
-test "the search finds that three errands will do on the first Sunday, and two won't" {
+test "a full search finds that three errands will do on the first Sunday, and two won't" {
   set_time_limit(5m)
   var day = day_on(:sunday)
   expect not can_be_won(day, 2)
@@ -34,10 +34,10 @@ test "the search finds that three errands will do on the first Sunday, and two w
   expect can_be_won(day, 2)
 }
 
-test "each day needs at least three errands, and gives at most two more than it needs" {
+test "each day after the second Monday needs at least three errands, and gives at most five" {
   set_time_limit(5m)
   fortnight = each(winning_days, other_days)
-  day = day_on(each(designed_days), fortnight: fortnight)
+  day = day_on(each(later_days), fortnight: fortnight)
   expect not can_be_won(day, 2)
   expect day.errands_left <= 5
 }
@@ -48,22 +48,22 @@ fn harmless_mishaps(fortnight: [List<Move>], weekday: Weekday) -> List<Mishap> {
     .keys()
 }
 
-test "the choice of Admiral decides what can be wrecked on Tuesday" {
+test "the choice of Admiral decides what can be wrecked on the second Tuesday" {
   expect harmless_mishaps(winning_days, :second_tuesday) == [:duck_wrecked]
   expect harmless_mishaps(other_days, :second_tuesday) == [:biscuit_wrecked]
 }
 
-test "the choice of Master decides who can be cast out on Wednesday" {
+test "the choice of Master decides who can be cast out on the second Wednesday" {
   expect harmless_mishaps(winning_days, :second_wednesday) == [:cat_cast_out]
   expect harmless_mishaps(other_days, :second_wednesday) == [:goose_cast_out]
 }
 
-test "the French room decides how the toast can be turned to stone on Thursday" {
+test "the French room decides how the toast can be turned to stone on the second Thursday" {
   expect harmless_mishaps(winning_days, :second_thursday) == [:toast_plastered, :toast_stuck]
   expect harmless_mishaps(other_days, :second_thursday) == [:toast_staled, :toast_stuck]
 }
 
-test "the two fortnights that the tests win have every harmless mishap of the second week" {
+test "the usual fortnight and the other have every harmless mishap after the second Monday" {
   var happened = List<Mishap>()
   for days in [winning_days, other_days] {
     saga = saga_of(days)
@@ -71,7 +71,7 @@ test "the two fortnights that the tests win have every harmless mishap of the se
     happened += saga.chapters().flat_map(chapter => chapter.day.household.spent)
   }
 
-  deeds = designed_days.flat_map(weekday => morning_of(weekday).prophecies.map(it => it.deed))
+  deeds = later_days.flat_map(weekday => morning_of(weekday).prophecies.map(it => it.deed))
   harmless = Mishap.all.filter(mishap => deeds.has(mishap.deed) and not mishap.is_grim)
   expect harmless.filter(mishap => not happened.has(mishap)) == []
 }

@@ -10,7 +10,7 @@ fn on_scrolls(tab: BrowserTab) -> List<Text> { tab.texts(css(".scroll .numeral")
 // The numerals of the red thread and the gold one.
 fn on_threads(tab: BrowserTab) -> List<Text> { tab.texts(css(".thread .numeral")) }
 
-test "on Sunday morning the red 5 is the first prophecy's, and the gold 6 the third's" {
+test "on the first Sunday the red 5 is the first prophecy's, and the gold 6 the third's" {
   tab = open_after(6)
   expect on_scrolls(tab) == ["I", "II", "III"]
   expect knots(tab) == ["5", "6"] and on_threads(tab) == ["I", "III"]

@@ -14,7 +14,7 @@ const won_week = `[[{"chore":"toast_bread"},{"send":["toast","dining"]},{"send":
 
 fn row_of_days(tab: BrowserTab) -> Text { tab.texts(css("nav > *")).join(" ") }
 
-test "a week that was won before there was a second is still won, and leads on to it" {
+test "an old save of a first week that's won leads on to the second" {
   tab = open_page(save: won_week)
   expect tab.count(css("dialog")) == 0
     and tab.texts(css(".evening p")) == [
@@ -32,7 +32,7 @@ test "a week that was won before there was a second is still won, and leads on t
   expect tab.texts(css(".bestowals li")) == bestowals and bestowals.size == 8
 }
 
-test "a Sunday that's unsettled or lost doesn't lead on" {
+test "a first Sunday that's unsettled or doomed doesn't lead on" {
   tab = open_after(6)
   expect not tab.is_visible("On to the second week")
   tab.click("Let fate run")
@@ -117,7 +117,7 @@ test "what's bestowed in the second week is dated beside the first week's" {
     == "On that day, by the steward's hand, the goose was borne unto the Attic; and the sock went among thorns, and came out holy; and the sock was borne unto the Attic."
 }
 
-test "each new harmless mishap has its own scenery in the chronicle, and its solemn account" {
+test "after the second Monday, each harmless mishap has its scenery and account in the chronicle" {
   days = each(winning_days, other_days)
   tab = open_after(13, moves: days[13], fortnight: days)
   tab.click("Read the chronicle")

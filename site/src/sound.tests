@@ -82,19 +82,19 @@ test "a discharge rises and a doom falls, and once the game is muted no note sta
   expect heard_during(() => _ = win_and_lose_monday(tab)) == []
 }
 
-test "on every day, a doom falls" {
+test "on every day of the first week, a doom's notes fall" {
   tab = open_after(each(0..7))
   expect contour(wait_for_verdict(tab)) == ["down", "down", "down"]
   expect tab.texts(css("dialog h2")) == ["Fate has its way"]
 }
 
-test "a discharge that answers an errand rises too, after the bell" {
+test "a discharge that answers an errand rises, after the bell" {
   tab = open_after(5, moves: winning_days[5][..4])
   notes = heard_during(() => order(tab, "egg", "Send to the Dining Room"))
   expect contour(notes[2..]) == ["up", "up", "up"] and notes[1].delay < notes[2].delay
 }
 
-test "the sound stays off once it's muted" {
+test "the button still says Unmute after a reload" {
   tab = open_tab("/")
   tab.click("Mute")
   tab.reload()

@@ -13,7 +13,7 @@ test "figures and knots are drawn in the rooms that they're said to be in" with 
   expect not is_drawn_in(tab, "[data-figure=heir]", "landing")
 }
 
-test "when Sunday opens with two grim readings at 5, fate follows the one that's drawn"
+test "when the first Sunday opens with two grim readings at 5, fate follows the one that's drawn"
     with test_tabs {
   tab = open_after(6)
   expect tab.texts(css(".grim .steps")) == ["5", "5", "6"]

@@ -18,7 +18,7 @@ const all_in_the_hall: List<Text> = [
   "Lord Thrupp", "in the Hall", "the cat", "in the Hall", "the plum pudding", "in the Hall",
 ]
 
-test "the morning finds three masters in the Dining Room" {
+test "the second Monday begins with three masters in the Dining Room" {
   tab = open_after(7)
   expect tab.attribute(css(".scroll"), "aria-label")
     == "A golden one shall fall face down unseen by the master of the house."

@@ -26,7 +26,7 @@ test "a harmless match is shown phrase by phrase, and leads on to Tuesday" {
   expect tab.count(css("dialog")) == 0 and tab.is_visible("3 errands left")
 }
 
-test "a grim match is shown too, and the day can be begun again" {
+test "a grim match is shown, and the day can be begun again" {
   tab = open_tab("/")
   tab.click("Let fate run")
   wait(10s)

@@ -1,4 +1,4 @@
-// Wherever the page offers a way out of a lost day, it has to be one that fits what you've done.
+// Wherever the page offers a way out of a doomed day, it has to be one that fits what you've done.
 import test_tabs { BrowserTab, css }
 import ./counsel { find_plan }
 import ./day { Day, Move }
@@ -10,14 +10,14 @@ import ./samples { all_moves }
 
 with test_tabs
 
-fn is_lost_by_waiting(take day: Day) -> Bool {
+fn is_doomed_by_waiting(take day: Day) -> Bool {
   _ = day.play(:wait)
   day.outcome() == :doomed
 }
 
-// Waits, runs some errands to no purpose, and then waits until the day is one step from lost.
+// Waits, runs some errands to no purpose, and then waits until the day is one step from a doom.
 fn at_the_brink(weekday: Weekday, errands: Int) -> Saga {
-  // The second Thursday can be lost in three moves, which leaves no time to wait before two
+  // The second Thursday can be doomed in three moves, which leaves no time to wait before two
   // errands.
   opening: List<Move> = if weekday == :second_thursday and errands == 2 { [] } else { [:wait] }
   var saga = saga_after(Int(weekday), moves: opening)
@@ -26,7 +26,7 @@ fn at_the_brink(weekday: Weekday, errands: Int) -> Saga {
     _ = saga.play(errand else panic("someone can be sent"))
   }
 
-  while not is_lost_by_waiting(saga.today.day) { expect saga.play(:wait) is not none }
+  while not is_doomed_by_waiting(saga.today.day) { expect saga.play(:wait) is not none }
   saga
 }
 

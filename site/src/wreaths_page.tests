@@ -134,7 +134,7 @@ test "one fire that ends two prophecies lays one wreath" {
   expect wreaths(tab) == ["A wreath for the plum pudding, in the Dining Room"]
 }
 
-test "Sunday's three wreaths are gone by the second Monday" {
+test "the first Sunday's three wreaths are gone by the second Monday" {
   tab = open_after(6, moves: winning_days[6])
   expect wreaths(tab) == [
     "A wreath for the toast, in the Dining Room",
