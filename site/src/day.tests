@@ -1,5 +1,6 @@
 import ./prophecy { Event }
 import ./samples { all_moves, ledgers_before }
+import ./suspects { suspects }
 
 fn played(take day: Day, moves: [Move]) -> Day {
   for move in moves { expect day.play(move) is not none }
@@ -103,7 +104,7 @@ fn absentees(prophecy: Prophecy, household: Household) -> List<Bearer> {
           and entry.mark == mark
       )
       .map(entry => entry.bearer)
-      .filter(bearer => not household.suspects(phrase).has(bearer))
+      .filter(bearer => not suspects(phrase, household).has(bearer))
   })
 }
 

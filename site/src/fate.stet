@@ -1,9 +1,9 @@
 // How fate reads a prophecy, which reading it favors, and the step that it takes next.
 import ./cast { Figure }
 import ./house { Room, distance, toward }
-import ./marks { Bearer, Ledger }
+import ./marks { Ledger }
 import ./mishaps { Mishap }
-import ./prophecy { Event, Phrase, Prophecy, fulfills, is_onlooker }
+import ./prophecy { Event, Prophecy, fulfills, is_onlooker }
 
 // All that fate goes by.
 pub data Household {
@@ -263,29 +263,6 @@ pub fn Household.rivals(self, prophecy: Prophecy?) -> List<Reading> {
   }
 
   [true, false].filter_map(is_grim => @nearest(prophecy, is_grim))
-}
-
-// Everyone and everything in the house that a phrase could mean, taken by itself.
-pub fn Household.suspects(self, phrase: Phrase) -> List<Bearer> {
-  figures = match phrase {
-    :place(mark) =>
-      return Room.all.map(room => Bearer.room(room)).filter(room => @ledger.is_true(room, mark))
-    :subject(mark) | :witness(mark) | :unseen(mark) =>
-      @rooms.keys().filter(figure => @ledger.is_true(:figure(figure), mark))
-    :deed(deed) =>
-      @rooms.keys().filter(figure => @prospects(figure).any(mishap => mishap.deed == deed))
-  }
-
-  figures.map(figure => Bearer.figure(figure))
-}
-
-// What could yet befall a figure, under a prophecy that's pending.
-pub fn Household.prospects(self, figure: Figure) -> List<Mishap> {
-  Mishap.all.filter(mishap => {
-    mishap.subject == figure
-      and not @spent.has(mishap)
-      and @pending.any(prophecy => prophecy.deed == mishap.deed)
-  })
 }
 
 // `number` counts a mishap's omens from 0.

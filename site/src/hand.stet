@@ -7,6 +7,7 @@ import ./game
 import ./house { Room }
 import ./lore { gist, refusal }
 import ./mornings { Chore }
+import ./suspects { prospects }
 import ./wording { capitalized, name_of, reason, whereabouts }
 
 pub view Hand(figure: Figure) {
@@ -22,7 +23,7 @@ pub view Hand(figure: Figure) {
           why = reason(:figure(figure), mark, ledger, game.day.weekday)
           <li class="mark"><b>{mark.label}</b>" ({why})"</li>
         }
-        for mishap in household.prospects(figure) {
+        for mishap in prospects(figure, household) {
           <li class="prospect" class.grim={mishap.is_grim}>
             <b>"May {mishap.deed.words}"</b>
             " ({gist(mishap)}, {whereabouts(mishap.room)})"

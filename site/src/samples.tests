@@ -6,6 +6,7 @@ import ./house { Room }
 import ./marks { Bearer, Ledger, Mark, Weekday }
 import ./mornings { Chore, morning_of }
 import ./prophecy { Match, Prophecy }
+import ./suspects { suspects }
 
 // Each way of spending a morning's title and chores, with no thought for whether there's time.
 fn preparations(day: Day) -> List<Ledger> {
@@ -74,7 +75,7 @@ pub fn like_ledgers_before(weekday: Weekday) -> List<List<Ledger>> {
   for ledger in ledgers_before(weekday) {
     household = Day(weekday, ledger).household
     phrases = household.pending.flat_map(prophecy => prophecy.phrases())
-    outlook = (household.rooms.keys(), phrases.map(phrase => household.suspects(phrase)))
+    outlook = (household.rooms.keys(), phrases.map(phrase => suspects(phrase, household)))
     groups.get_or_insert(outlook, []).push(ledger)
   }
 
@@ -102,7 +103,7 @@ pub fn likely_move(day: Day, edit rng: Rng) -> Move {
     mishap = reading.event.mishap
     if reading.is_grim() {
       mark = reading.prophecy.unseen else continue
-      for bearer in day.household.suspects(:unseen(mark)) {
+      for bearer in suspects(:unseen(mark), day.household) {
         if bearer is :figure(figure) { helpful.push(:send(figure, mishap.room)) }
       }
 

@@ -3,6 +3,7 @@ import ./fate { Household, Reading }
 import ./game
 import ./marks { Weekday }
 import ./prophecy { Match, Prophecy }
+import ./suspects { suspects }
 import ./wording { caption, describe_event, glosses, numeral_of, recital, reckoning, words_of }
 
 pub view Scroll(prophecy: Prophecy) {
@@ -37,7 +38,7 @@ view Pending(prophecy: Prophecy, household: Household) {
       for index, phrase in prophecy.phrases() key index {
         <dt>{words_of(phrase)}</dt>
         <dd class="suspects">
-          {household.suspects(phrase).map(bearer => caption(bearer, household.ledger)).join(", ")}
+          {suspects(phrase, household).map(bearer => caption(bearer, household.ledger)).join(", ")}
         </dd>
       }
     </dl>
