@@ -78,12 +78,12 @@ fn errands(day: Day) -> List<Move> {
   moves.filter(move => day.permits(move))
 }
 
+// This only counts a subject that already bears its description, since Nanny bestows that before
+// she sends it anywhere. `has_part_in`, in wreaths.stet, also counts one that may yet come to.
 fn is_concerned(day: Day, figure: Figure) -> Bool {
   ledger = day.household.ledger
   day.household.pending.any(prophecy => {
-    ledger.is_true(:figure(figure), prophecy.subject)
-      or (prophecy.witness is some(mark) and ledger.is_true(:figure(figure), mark))
-      or (prophecy.unseen is some(mark) and ledger.is_true(:figure(figure), mark))
+    ledger.is_true(:figure(figure), prophecy.subject) or prophecy.is_watcher(figure, ledger)
   })
 }
 
@@ -121,9 +121,11 @@ fn cost_to_mark(day: Day, bearer: Bearer, mark: Mark) -> Int {
   if has_chore or day.honor == mark { bestowal_cost } else { hopeless }
 }
 
+// The doors that the nearest witness must pass. One of the family will always do, as
+// `standing_threat` shows, so a witness never costs a bestowal.
 fn cost_to_witness(day: Day, prophecy: Prophecy, mishap: Mishap) -> Int {
   ledger = day.household.ledger
-  var least = bestowal_cost
+  var least = hopeless
   for figure, _ in day.household.rooms {
     event = Event { mishap, witness: figure }
     if prophecy.witness is some(mark) and not event.answers(:witness(mark), ledger) { continue }

@@ -54,6 +54,12 @@ pub fn Prophecy.phrases(self) -> List<Phrase> {
   phrases
 }
 
+// A watcher bears the description of the prophecy's witness, or of whoever mustn't see it.
+pub fn Prophecy.is_watcher(self, figure: Figure, ledger: Ledger) -> Bool {
+  (@witness is some(mark) and ledger.is_true(:figure(figure), mark))
+    or (@unseen is some(mark) and ledger.is_true(:figure(figure), mark))
+}
+
 // One mishap, and whoever is counted as seeing it.
 pub data Event { mishap: Mishap, witness: Figure? }
 

@@ -77,9 +77,9 @@ fn has_part_in(prophecy: Prophecy, figure: Figure, day: Day) -> Bool {
     }
   }
 
-  ledger = day.household.ledger
-  if prophecy.witness is some(mark) and ledger.is_true(:figure(figure), mark) { return true }
-  if prophecy.unseen is some(mark) and ledger.is_true(:figure(figure), mark) { return true }
+  if prophecy.is_watcher(figure, day.household.ledger) { return true }
+
+  // A subject goes by its mishaps and not by its description, which you may have yet to bestow.
   Mishap.all.any(mishap => {
     mishap.subject == figure
       and mishap.deed == prophecy.deed
