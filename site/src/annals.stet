@@ -1,7 +1,7 @@
 // The chronicle's text, written from the turns that were really played.
 import ./day { Day, Move }
 import ./lore { eulogy, heading }
-import ./marks { Ledger, Week, Weekday }
+import ./marks { Week, Weekday }
 import ./mishaps { Mishap }
 import ./mornings { Chore }
 import ./prophecy { Match }
@@ -73,18 +73,9 @@ fn record_of(move: Move, day: Day) -> Text? {
   }
 }
 
-fn at_dawn(day: Day) -> Day {
-  var ledger = Ledger()
-  for entry in day.household.ledger.entries {
-    if entry.weekday != day.weekday { ledger.bestow(entry.bearer, entry.mark, entry.weekday) }
-  }
-
-  Day(day.weekday, ledger)
-}
-
-// The day's errands, in order.
-pub fn stewardship(chapter: Chapter) -> Text {
-  var day = at_dawn(chapter.day), records = List<Text>()
+// The errands of one of the saga's days, in order.
+pub fn stewardship(chapter: Chapter, saga: Saga) -> Text {
+  var day = saga.at_dawn(chapter.day.weekday), records = List<Text>()
   for move in chapter.moves() {
     if record_of(move, day) is some(record) { records.push(record) }
     _ = day.play(move) else panic("the move has been played before")
@@ -107,7 +98,7 @@ pub fn as_plain_text(saga: Saga) -> Text {
   var paragraphs: List<Text> = [title]
   for chapter in recorded(saga) {
     paragraphs.push("{dateline(chapter.day.weekday)}: {heading(chapter.day.weekday)}")
-    paragraphs.push(stewardship(chapter))
+    paragraphs.push(stewardship(chapter, saga))
     for passage in passages(chapter) {
       paragraphs.push("{passage.foretelling()} {passage.account()}")
     }

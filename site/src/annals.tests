@@ -11,7 +11,7 @@ test "nothing that happens later changes the record of an errand" {
     while saga.today.day.outcome() == :unsettled {
       move = likely_move(saga.today.day, edit rng)
       _ = saga.play(move)
-      record = stewardship(saga.today)
+      record = stewardship(saga.today, saga)
       expect record.starts_with(written)
       if move != :wait {
         written = record.strip_suffix(".") else panic("it's a sentence")

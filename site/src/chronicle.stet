@@ -66,7 +66,7 @@ view ChapterView(chapter: Chapter) {
 
   <section>
     <h3><small>{dateline(weekday)}</small>" "{heading(weekday)}</h3>
-    <p class="stewardship">{stewardship(chapter)}</p>
+    <p class="stewardship">{stewardship(chapter, game.saga)}</p>
     for passage in passages(chapter) { <PassageView passage={passage} weekday={weekday}/> }
     <button class="plain return" on.click={turn_back_to(weekday)}>
       "Return to {day_name(weekday, game.day.weekday)} morning"

@@ -1,6 +1,6 @@
 import test_tabs { css, open_tab, wait }
-import ./fortnights { winning_days }
-import ./page_steps { open_after }
+import ./fortnights { save_after, winning_days }
+import ./page_steps { open_after, overwrite_save }
 
 with test_tabs
 
@@ -76,4 +76,12 @@ test "bread that's carried before it's toasted is recorded as bread" {
   expect tab.texts(css(".stewardship")) == [
     "On that day, by the steward's hand, the bread was borne unto the Dining Room; and the bread was put to the fire, and came forth golden.",
   ]
+}
+
+test "an open chronicle follows another tab back to an earlier morning" {
+  tab = open_after(9)
+  tab.click("Chronicle")
+  records = tab.texts(css(".stewardship"))
+  overwrite_save(tab, save_after(2))
+  expect records.size == 9 and tab.texts(css(".stewardship")) == records[..2]
 }

@@ -121,6 +121,14 @@ pub fn Saga.sleep(edit self) -> Bool {
   true
 }
 
+// Today or an earlier day, as it stood before its first move.
+pub fn Saga.at_dawn(self, weekday: Weekday) -> Day {
+  require Int(weekday) <= @past.size
+  claim identical(result, morning_after(@past[..Int(weekday)], weekday))
+
+  Day(weekday, @past[..Int(weekday)].last()?.day.household.ledger else Ledger())
+}
+
 // Goes back to the morning of today or an earlier day, as if nothing since had happened.
 pub fn Saga.return_to(edit self, weekday: Weekday) {
   claim if Int(weekday) > Int(old @today.day.weekday) {
@@ -132,9 +140,8 @@ pub fn Saga.return_to(edit self, weekday: Weekday) {
   }
 
   if Int(weekday) > @past.size { return }
+  @today = Chapter { day: @at_dawn(weekday) }
   @past.truncate(Int(weekday))
-  ledger = @past.last()?.day.household.ledger else Ledger()
-  @today = Chapter { day: Day(weekday, ledger) }
 }
 
 // Takes back today's last errand, with all that fate has done since. If there was none, the day
