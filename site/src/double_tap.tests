@@ -1,4 +1,4 @@
-// Two taps on one spot never tear out a day, whatever the first has put under the second.
+// Two taps on one spot never cost an errand, whatever the first has put under the second.
 import test_tabs { BrowserTab, css, wait }
 import ./fortnights { save_after }
 import ./page_steps { open_after, overwrite_save, saga_in, save_in }
@@ -97,4 +97,19 @@ test "no double tap tears out a day, and a single tap or a key still does" {
   }
 
   expect saga_in(tab).today.turns.is_empty()
+}
+
+test "Nanny's own Begin again takes a second tap, since there's no errand to lose" {
+  (ask, begin) = ("But what exactly?", "Begin Thursday again")
+  tab = open_after(3, moves: [:wait], device: :phone)
+  tab.click("Ask Nanny")
+  wait(2s)
+  box = tab.bounding_box(ask)
+  (x, y) = (box.x + box.width / 2.0, box.y + box.height / 2.0)
+
+  pointer = each(Pointer.all)
+  tap_at(tab, pointer, ask, x, y)
+  wait(600ms)
+  tap_at(tab, pointer, begin, x, y)
+  expect save_in(tab) == save_after(3)
 }

@@ -5,6 +5,7 @@ import widgets/menus
 import ./counsel { find_plan }
 import ./game
 import ./lore { nudge }
+import ./ways { BeginAgain }
 import ./wording { describe_advice }
 
 pub view AskNanny() {
@@ -57,8 +58,8 @@ view NextMove() {
     <p class="next" tabindex="-1" autofocus>
       "“I can't see a way from here, dear. I should begin the day again.”"
     </p>
-    <button class="primary" on.click={game.return_to(day.weekday)}>
-      "Begin {day.weekday.title} again"
-    </button>
+
+    // You've only waited today, so a double tap here can't cost you an errand.
+    <BeginAgain takes_any_tap={true}/>
   }
 }

@@ -7,7 +7,7 @@ import ./house { Room }
 import ./lore { last_word }
 import ./mornings { morning_of }
 import ./nanny { AskNanny }
-import ./verdict { BeginAgain, Onward }
+import ./ways { BeginAgain, Onward }
 import ./wording { capitalized, describe_answer, describe_forecast, guidance, name_of }
 import ./wreaths { is_cleared }
 

@@ -2,11 +2,10 @@
 import widgets/dialog
 import ./annals { passage_of }
 import ./art/tableau { Tableau }
-import ./chronicle
 import ./game
 import ./mishaps { Mishap }
 import ./scroll { Glosses }
-import ./taps
+import ./ways { BeginAgain, Onward }
 import ./wording { describe_legacy }
 
 pub view Verdict(mishap: Mishap) {
@@ -51,31 +50,6 @@ view Choices() {
       "{day.household.pending.size.with_noun("prophecy", "prophecies")} to go"
     </button>
     :won => <Onward/>
-  }
-}
-
-pub view BeginAgain() {
-  weekday = game.day.weekday
-
-  <button class="primary" on.click={if not taps.is_repeat(event) { game.return_to(weekday) }}>
-    "Begin {weekday.title} again"
-  </button>
-}
-
-// The ways on from a day that has been won.
-pub view Onward() {
-  tomorrow = game.saga.tomorrow()
-  is_weeks_end = game.saga.today.completes_week()
-
-  if is_weeks_end {
-    <button class.primary={tomorrow is none} on.click={chronicle.open()}>
-      "Read the chronicle"
-    </button>
-  }
-  if tomorrow is some(weekday) {
-    <button class="primary" on.click={game.go_to_bed()}>
-      if is_weeks_end { "On to the second week" } else { "On to {weekday.title}" }
-    </button>
   }
 }
 
