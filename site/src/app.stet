@@ -9,7 +9,7 @@ import ./speaker { Speaker, WebAudio }
 import ./stage { Stage }
 import ./taps
 import ./tray { Tray }
-import ./turning_back { TurningBack }
+import ./turning_back { TurningBack, turn_back_to }
 import ./verdict { Spoiled, Verdict }
 import ./wording { numeral_of, recital }
 
@@ -53,7 +53,7 @@ view Page() {
         <Primer/>
       </div>
     </main>
-    if chronicle.is_open { <chronicle.Chronicle/> }
+    if chronicle.is_open { <chronicle.Chronicle on.turn_back={turn_back_to(value)}/> }
     <TurningBack/>
     if game.verdict is some(mishap) { <Verdict mishap={mishap}/> }
     if game.is_spoiled { <Spoiled/> }

@@ -8,7 +8,6 @@ import ./lore { heading }
 import ./marks { Weekday }
 import ./saga { Chapter }
 import ./scroll { Glosses }
-import ./turning_back { turn_back_to }
 import ./wording { day_name }
 
 pub var is_open = false
@@ -21,7 +20,7 @@ pub fn open() {
 
 pub fn close() { @is_open = false }
 
-pub view Chronicle() {
+pub view Chronicle(on.turn_back: Weekday) {
   var notice = ""
 
   action copy_text() {
@@ -45,7 +44,7 @@ pub view Chronicle() {
         </p>
       }
       for chapter in chapters key chapter.day.weekday {
-        <ChapterView chapter={chapter}/>
+        <ChapterView chapter={chapter} on.turn_back={on.turn_back(chapter.day.weekday)}/>
         if chapter.completes_week() {
           <p class="epilogue">{epilogue(chapter.day.weekday.week)}</p>
         }
@@ -61,14 +60,14 @@ pub view Chronicle() {
   </dialog.Dialog>
 }
 
-view ChapterView(chapter: Chapter) {
+view ChapterView(chapter: Chapter, on.turn_back) {
   weekday = chapter.day.weekday
 
   <section>
     <h3><small>{dateline(weekday)}</small>" "{heading(weekday)}</h3>
     <p class="stewardship">{stewardship(chapter, game.saga)}</p>
     for passage in passages(chapter) { <PassageView passage={passage} weekday={weekday}/> }
-    <button class="plain return" on.click={turn_back_to(weekday)}>
+    <button class="plain return" on.click={on.turn_back()}>
       "Return to {day_name(weekday, game.day.weekday)} morning"
     </button>
   </section>
