@@ -3,6 +3,7 @@ import ./game
 import ./lore { briefing, heading }
 import ./margin { Bestowals, Primer }
 import ./masthead { Masthead }
+import ./save { Spoiled }
 import ./scroll { Scroll }
 import ./sound
 import ./speaker { Speaker, WebAudio }
@@ -10,7 +11,7 @@ import ./stage { Stage }
 import ./taps
 import ./tray { Tray }
 import ./turning_back { TurningBack, turn_back_to }
-import ./verdict { Spoiled, Verdict }
+import ./verdict { Verdict }
 import ./wording { numeral_of, recital }
 
 with Speaker = WebAudio {}
@@ -56,6 +57,6 @@ view Page() {
     if chronicle.is_open { <chronicle.Chronicle on.turn_back={turn_back_to(value)}/> }
     <TurningBack/>
     if game.verdict is some(mishap) { <Verdict mishap={mishap}/> }
-    if game.is_spoiled { <Spoiled/> }
+    if game.is_spoiled { <Spoiled on.dismiss={game.recover()}/> }
   </div>
 }

@@ -1,39 +1,20 @@
 // The page's state. The game itself is one saved Saga, and the rest is how it's being shown.
-import json
-import storage
 import ./cast { Figure }
 import ./day { Day, Move }
 import ./house { Room }
-import ./legible { legible_days }
 import ./marks { Weekday }
 import ./mishaps { Mishap }
 import ./prophecy { Prophecy }
-import ./saga { Saga, salvage }
+import ./save { saved_game }
 import ./sound
 import ./wreaths { is_cleared }
 
 // Long enough to see one move finish before the next begins.
 const beat = 700ms
 
-const save_key = "week"
-
-live saved = storage.slot(save_key, Saga(), on.outside_change: clear_the_table())
-
-pub live saga = @saved.value
-
-// The slot stays unreadable until something is written, which a full disk can put off for good.
-var is_salvaged = false
-live other_tabs = storage.watch(save_key, on.outside_change: @is_salvaged = false)
-pub live is_spoiled = @saved.is_unreadable and not @is_salvaged
-
-// This is only false while the page has shown nothing but word of a spoiled save.
-var has_had_a_game = false
-
-task notice_a_game {
-  run while not @is_spoiled
-
-  @has_had_a_game = true
-}
+live save = saved_game(on.outside_change: clear_the_table())
+pub live saga = @save.saga
+pub live is_spoiled = @save.is_spoiled
 
 // For a beat after an errand, the day is shown as it stood before fate answered. The answer has
 // already been saved, so nothing depends on the beat's running its course.
@@ -94,7 +75,7 @@ pub fn make(move: Move) {
 fn take_turn(move: Move) -> Bool {
   if @unacknowledged is not none or @is_spoiled { return false }
   arranged = @saga.today.day.arranged(move)
-  answer = @saved.change(it => it.play(move)) else return false
+  answer = @save.change(it => it.play(move)) else return false
   @held = none
   @intent = none
   if move == :wait {
@@ -135,28 +116,22 @@ pub fn dismiss_verdict() { @unacknowledged = none }
 
 pub fn take_back() {
   clear_the_table()
-  @saved.change(it => it.take_back())
+  @save.change(it => it.take_back())
 }
 
 pub fn return_to(weekday: Weekday) {
   clear_the_table()
-  @saved.change(it => it.return_to(weekday))
+  @save.change(it => it.return_to(weekday))
 }
 
 pub fn go_to_bed() {
   clear_the_table()
-  _ = @saved.change(it => it.sleep())
+  _ = @save.change(it => it.sleep())
 }
 
-// Replaces a spoiled save with as much of it as still plays. The slot keeps a copy of the old text.
-pub fn salvage_game() {
+pub fn recover() {
   clear_the_table()
-  @is_salvaged = true
-  text = Storage.get(:local, save_key) else return
-
-  // A game that's already open is a better guess than what's left of a garbled text.
-  if @has_had_a_game and json.try_decode<List<List<Move>>>(text) is none { return }
-  @saved.set(salvage(legible_days(text)))
+  @save.recover()
 }
 
 fn clear_the_table() {

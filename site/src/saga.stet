@@ -255,17 +255,6 @@ pub Saga is StandIn {
   }
 }
 
-// The game as it stood before the first move or morning that the rules refuse.
-pub fn salvage(days: [List<Move>]) -> Saga {
-  var saga = Saga()
-  for index, moves in days {
-    if index > 0 and not saga.sleep() { break }
-    if not saga.replay(moves) { break }
-  }
-
-  saga
-}
-
 spec fn chapter_at(saga: Saga, index: Int) -> Chapter { saga.past.get(index) else saga.today }
 
 spec fn is_saved_as(saga: Saga, days: [List<Move>]) -> Bool {

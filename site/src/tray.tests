@@ -121,18 +121,6 @@ test "one room can be ceded, and it's labeled as France until that's taken back"
   expect tab.texts(css(".room[data-room=attic] .room-name")) == ["Attic"]
 }
 
-test "two tabs play the same game, and a reload keeps it" {
-  (first, second) = (open_tab("/"), open_tab("/"))
-  pick_up(second, "toast")
-  order(first, "toast", "Have it toasted, in the Kitchen")
-  expect knots(second) == ["5", "7"] and second.count(css(".hand")) == 0
-  second.click("Let fate run")
-  first.click("Take back")
-  wait(5s)
-  first.reload()
-  expect knots(first) == ["6"] and knots(second) == ["6"]
-}
-
 test "the bells, the ticker's color and the guidance follow the play" {
   tab = open_after(0, moves: [:chore(:toast_bread)])
   expect tab.count(css(".rung")) == 1 and tab.count(css(".answer.grim")) == 1

@@ -1,10 +1,22 @@
 import json
-import test_tabs { css, wait }
+import test_tabs { css, open_tab, wait }
 import ./day { Move }
 import ./fortnights { save_after, winning_days }
-import ./page_steps { knots, open_after, open_page, overwrite_save, save_in }
+import ./page_steps { knots, open_after, open_page, order, overwrite_save, pick_up, save_in }
 
 with test_tabs
+
+test "two tabs play the same game, and a reload keeps it" {
+  (first, second) = (open_tab("/"), open_tab("/"))
+  pick_up(second, "toast")
+  order(first, "toast", "Have it toasted, in the Kitchen")
+  expect knots(second) == ["5", "7"] and second.count(css(".hand")) == 0
+  second.click("Let fate run")
+  first.click("Take back")
+  wait(5s)
+  first.reload()
+  expect knots(first) == ["6"] and knots(second) == ["6"]
+}
 
 test "one move on Sunday that can't be played again doesn't cost the six days before it" {
   tab = open_after(6, moves: [:honor(:figure(:cards)), :send(:uncle, :attic)])

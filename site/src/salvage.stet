@@ -1,10 +1,24 @@
-// Reads what it can of a save whose text is damaged.
+// What can be kept of a spoiled save.
 import json
 import scan { Scanner }
 import ./day { Move }
+import ./saga { Saga }
+
+// The game as it stood before the first move or morning that can't be read or played.
+pub fn salvage(text: Str) -> Saga {
+  var saga = Saga()
+  for index, moves in legible_days(text) {
+    if index > 0 and not saga.sleep() { return saga }
+    for move in moves {
+      if saga.play(move) is none { return saga }
+    }
+  }
+
+  saga
+}
 
 // Each day's moves, up to the first move or morning that can't be read.
-pub fn legible_days(text: Str) -> List<List<Move>> {
+fn legible_days(text: Str) -> List<List<Move>> {
   var days = List<List<Move>>(), save = scan.new(text)
   if not save.eat_token("[") { return days }
   while save.eat_token("[") {
