@@ -3,6 +3,7 @@ import ./game
 import ./lore { briefing, heading }
 import ./margin { Bestowals, Primer }
 import ./masthead { Masthead }
+import ./pace
 import ./save { Spoiled }
 import ./scroll { Scroll }
 import ./sound
@@ -56,7 +57,7 @@ view Page() {
     </main>
     if chronicle.is_open { <chronicle.Chronicle on.turn_back={turn_back_to(value)}/> }
     <TurningBack/>
-    if game.verdict is some(mishap) { <Verdict mishap={mishap}/> }
+    if pace.verdict is some(mishap) { <Verdict mishap={mishap}/> }
     if game.is_spoiled { <Spoiled on.dismiss={game.recover()}/> }
   </div>
 }

@@ -6,6 +6,7 @@ import ./art/tableau { Tableau }
 import ./game
 import ./lore { heading }
 import ./marks { Weekday }
+import ./pace
 import ./saga { Chapter }
 import ./scroll { Glosses }
 import ./wording { day_name }
@@ -14,7 +15,7 @@ pub var is_open = false
 
 pub fn open() {
   game.hold(none)
-  game.dismiss_verdict()
+  pace.dismiss_verdict()
   @is_open = true
 }
 

@@ -1,29 +1,18 @@
 // The page's state. The game itself is one saved Saga, and the rest is how it's being shown.
 import ./cast { Figure }
-import ./day { Day, Move }
+import ./day { Move }
 import ./house { Room }
 import ./marks { Weekday }
-import ./mishaps { Mishap }
+import ./pace
 import ./prophecy { Prophecy }
 import ./save { saved_game }
-import ./sound
 import ./wreaths { is_cleared }
-
-// Long enough to see one move finish before the next begins.
-const beat = 700ms
 
 live save = saved_game(on.outside_change: clear_the_table())
 pub live saga = @save.saga
 pub live is_spoiled = @save.is_spoiled
 
-// For a beat after an errand, the day is shown as it stood before fate answered. The answer has
-// already been saved, so nothing depends on the beat's running its course.
-pub var interlude: Day? = none
-pub live day = @interlude else @saga.today.day
-
-// What has just come to pass. No move can be made until it has been shown and dismissed.
-var unacknowledged: Mishap? = none
-pub live verdict = if @interlude is none { @unacknowledged } else { none }
+pub live day = pace.interlude else @saga.today.day
 
 // The figure that has been picked up.
 pub var held: Figure? = none
@@ -73,35 +62,13 @@ pub fn make(move: Move) {
 
 // Returns true if the move was made and nothing came to pass.
 fn take_turn(move: Move) -> Bool {
-  if @unacknowledged is not none or @is_spoiled { return false }
+  if pace.is_verdict_due or @is_spoiled { return false }
   arranged = @saga.today.day.arranged(move)
   answer = @save.change(it => it.play(move)) else return false
   @held = none
   @intent = none
-  if move == :wait {
-    end_interlude()
-    sound.announce(answer, 0s)
-  } else {
-    linger_on(arranged)
-    sound.ring_bell()
-    sound.announce(answer, beat)
-  }
-
-  if answer.step == :strike { @unacknowledged = answer.reading.event.mishap }
-  @unacknowledged is none
-}
-
-action linger_on(arranged: Day?) {
-  restart if running
-
-  @interlude = arranged
-  await sleep(beat)
-  @interlude = none
-}
-
-fn end_interlude() {
-  linger_on.stop()
-  @interlude = none
+  pace.show_turn(move, arranged, answer)
+  not pace.is_verdict_due
 }
 
 // Waits, step after step, until something comes to pass or you step in.
@@ -109,10 +76,8 @@ pub action let_fate_run() {
   skip if running
 
   @traced = none
-  while take_turn(:wait) { await sleep(beat) }
+  while take_turn(:wait) { await sleep(pace.beat) }
 }
-
-pub fn dismiss_verdict() { @unacknowledged = none }
 
 pub fn take_back() {
   clear_the_table()
@@ -135,8 +100,8 @@ pub fn recover() {
 }
 
 fn clear_the_table() {
-  end_interlude()
+  pace.end_interlude()
   hold(none)
-  dismiss_verdict()
+  pace.dismiss_verdict()
   @traced = none
 }

@@ -7,6 +7,7 @@ import ./house { Room }
 import ./lore { last_word }
 import ./mornings { morning_of }
 import ./nanny { AskNanny }
+import ./pace
 import ./ways { BeginAgain, Onward }
 import ./wording { capitalized, describe_answer, describe_forecast, guidance, name_of }
 import ./wreaths { is_cleared }
@@ -33,7 +34,7 @@ view Ticker() {
   <p class="ticker" role="status">
     if game.forecast is some(day) {
       <span class="forecast">{describe_forecast(day.household)}</span>
-    } else if game.interlude is not none {
+    } else if pace.interlude is not none {
       "Fate considers…"
     } else if last_turn is some(turn) {
       <span class="answer" class.grim={turn.answer.reading.is_grim()}>

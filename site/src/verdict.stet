@@ -5,6 +5,7 @@ import ./art/tableau { Tableau }
 import ./game
 import ./leaf { Account, Leaf }
 import ./mishaps { Mishap }
+import ./pace
 import ./scroll { Glosses }
 import ./ways { BeginAgain, Onward }
 import ./wording { describe_legacy }
@@ -20,7 +21,7 @@ pub view Verdict(mishap: Mishap) {
     "The prophecy is discharged"
   }
 
-  <dialog.AlertDialog aria-label={title} class="verdict" on.close={game.dismiss_verdict()}>
+  <dialog.AlertDialog aria-label={title} class="verdict" on.close={pace.dismiss_verdict()}>
     <Leaf title={title} is_grim={mishap.is_grim}>
       view choices() { <Choices/> }
       <Tableau matches={matches}/>
@@ -45,7 +46,7 @@ view Choices() {
       }
       <BeginAgain/>
     }
-    :unsettled => <button class="primary" on.click={game.dismiss_verdict()}>
+    :unsettled => <button class="primary" on.click={pace.dismiss_verdict()}>
       "{day.household.pending.size.with_noun("prophecy", "prophecies")} to go"
     </button>
     :won => <Onward/>
