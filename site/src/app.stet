@@ -25,7 +25,7 @@ view Page() {
 
   <div
     class="game dark"
-    on.keydown.escape={game.hold(none)}
+    on.keydown.escape={game.put_down()}
     on.pointerdown={taps.note_press(event)}
     on.pointerup={taps.note_release(event)}
   >

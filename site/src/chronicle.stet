@@ -14,7 +14,7 @@ import ./wording { day_name }
 pub var is_open = false
 
 pub fn open() {
-  game.hold(none)
+  game.put_down()
   pace.dismiss_verdict()
   @is_open = true
 }

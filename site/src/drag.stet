@@ -1,6 +1,7 @@
 // Dragging a figure to a room. A press that hardly moves is left to be a click.
 import browser
 import page
+import ./attention
 import ./cast { Figure }
 import ./day { Move }
 import ./floor_plan { Point, room_at }
@@ -20,7 +21,7 @@ var press: Press? = none
 var point: Point? = none
 
 // Where letting go would send the pressed figure. Escape can put it down while it's still pressed.
-pub live target = if @press is some(start) and game.held == start.figure {
+pub live target = if @press is some(start) and attention.held == start.figure {
   room_under(@point)
 } else {
   none
@@ -50,7 +51,7 @@ pub fn follow(event: PointerEvent) {
   if start.pointer != event.id { return }
   if @point is none {
     if (event.client_x - start.x).abs() + (event.client_y - start.y).abs() < slack { return }
-    game.hold(start.figure)
+    game.pick_up(start.figure)
     give_focus_to(start.figure)
   }
 
@@ -61,7 +62,7 @@ pub fn follow(event: PointerEvent) {
     y: ((event.client_y - house.y) * scale).to_int_clamped(-1, floor_plan.height),
   }
 
-  game.consider(@target.map(room => Move.send(start.figure, room)))
+  attention.consider(@target.map(room => Move.send(start.figure, room)))
 }
 
 // A mouse's press does this by itself, but a finger's drag doesn't. If the focus stayed on a
@@ -82,7 +83,7 @@ pub fn drop(event: PointerEvent) {
 
 pub fn cancel() {
   @press = none
-  game.consider(none)
+  attention.consider(none)
 }
 
 // Whether the click that has just come is only the end of a drag.

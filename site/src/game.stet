@@ -1,10 +1,11 @@
-// The page's state. The game itself is one saved Saga, and the rest is how it's being shown.
+// The game as the page shows it, and all that you can do to it. save.stet keeps it, pace.stet shows
+// each turn, and attention.stet knows what you're holding and pointing at.
+import ./attention
 import ./cast { Figure }
 import ./day { Move }
 import ./house { Room }
 import ./marks { Weekday }
 import ./pace
-import ./prophecy { Prophecy }
 import ./save { saved_game }
 import ./wreaths { is_cleared }
 
@@ -12,52 +13,77 @@ live save = saved_game(on.outside_change: clear_the_table())
 pub live saga = @save.saga
 pub live is_spoiled = @save.is_spoiled
 
+// Today as it's drawn, which can be a beat behind the saga.
 pub live day = pace.interlude else @saga.today.day
 
-// The figure that has been picked up.
-pub var held: Figure? = none
+// What would come of the move that you're considering.
+pub live forecast = if attention.intent is some(move) {
+  @saga.today.day.arranged(move)
+} else {
+  none
+}
 
-// The move that the pointer or the focus is on, and what would come of it.
-var intent: Move? = none
-pub live forecast = if @intent is some(move) { @saga.today.day.arranged(move) } else { none }
-
-// The prophecy that's being pointed at. Picking up a figure, or making a move, puts an end to that.
-var traced: Prophecy? = none
-
-// The nearest grim reading and the nearest harmless one: of the traced prophecy, or else of all.
+// The nearest grim reading and the nearest harmless one: of the prophecy that you're pointing at,
+// or else of all.
 pub live drawn_readings = if @day.outcome() == :unsettled {
   @day.household.rivals(
-    if @traced is some(prophecy) and @day.household.pending.has(prophecy) { @traced } else { none }
+    if attention.pointed_at is some(prophecy) and @day.household.pending.has(prophecy) {
+      prophecy
+    } else {
+      none
+    }
   )
 } else {
   []
 }
 
+pub live is_fate_running = keep_waiting.running
+
 pub fn permits(move: Move) -> Bool { @saga.today.day.permits(move) }
 
-pub fn trace_prophecy(prophecy: Prophecy?) { @traced = prophecy }
+// Every way of playing begins here. It stops fate's run and ends pointing, so that the house shows
+// fate's own threads.
+fn step_in() {
+  stop_fate()
+  attention.point_at(none)
+}
 
-pub fn consider(move: Move?) { @intent = move }
-
-pub fn hold(figure: Figure?) {
+pub fn pick_up(figure: Figure) {
   // This goes by fate's answer, since the interlude can still show what that has cleared away.
-  if figure is some(picked) and is_cleared(picked, @saga.today.day) { return }
-  let_fate_run.stop()
-  if figure is not none { @traced = none }
-  @held = figure
-  @intent = none
+  if is_cleared(figure, @saga.today.day) { return }
+  step_in()
+  attention.hold(figure)
+}
+
+// This isn't playing, so you go on pointing.
+pub fn put_down() {
+  stop_fate()
+  attention.hold(none)
 }
 
 // Sends whoever is held to a room, or just puts them down if they can't go.
 pub fn send_to(room: Room) {
-  if @held is some(figure) { make(:send(figure, room)) }
-  hold(none)
+  if attention.held is some(figure) { make(:send(figure, room)) }
+  put_down()
 }
 
 pub fn make(move: Move) {
-  let_fate_run.stop()
-  @traced = none
+  step_in()
   _ = take_turn(move)
+}
+
+// Waits, step after step, until something comes to pass or you step in.
+pub fn let_fate_run() {
+  step_in()
+  keep_waiting()
+}
+
+pub fn stop_fate() { keep_waiting.stop() }
+
+action keep_waiting() {
+  skip if running
+
+  while take_turn(:wait) { await sleep(pace.beat) }
 }
 
 // Returns true if the move was made and nothing came to pass.
@@ -65,18 +91,9 @@ fn take_turn(move: Move) -> Bool {
   if pace.is_verdict_due or @is_spoiled { return false }
   arranged = @saga.today.day.arranged(move)
   answer = @save.change(it => it.play(move)) else return false
-  @held = none
-  @intent = none
+  attention.hold(none)
   pace.show_turn(move, arranged, answer)
   not pace.is_verdict_due
-}
-
-// Waits, step after step, until something comes to pass or you step in.
-pub action let_fate_run() {
-  skip if running
-
-  @traced = none
-  while take_turn(:wait) { await sleep(pace.beat) }
 }
 
 pub fn take_back() {
@@ -99,9 +116,10 @@ pub fn recover() {
   @save.recover()
 }
 
+// Nothing that was being held or shown outlasts a jump to another point in the game.
 fn clear_the_table() {
+  step_in()
+  attention.hold(none)
   pace.end_interlude()
-  hold(none)
   pace.dismiss_verdict()
-  @traced = none
 }

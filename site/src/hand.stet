@@ -1,6 +1,7 @@
 // The figure that you've picked up: what's true of it, what could befall it, and what you can do.
 import icons { Icon }
 import ./art/sprite { Portrait }
+import ./attention
 import ./cast { Figure }
 import ./day { Move }
 import ./game
@@ -31,7 +32,7 @@ pub view Hand(figure: Figure) {
         }
       </ul>
     </div>
-    <button class="ghost icon small" aria-label="Put down" on.click={game.hold(none)}>
+    <button class="ghost icon small" aria-label="Put down" on.click={game.put_down()}>
       <Icon name={icons.x}/>
     </button>
     <div class="orders"><Orders figure={figure}/></div>
@@ -70,10 +71,10 @@ pub view Order(move: Move, children: view(), ...button) {
     class="small"
     disabled={not game.permits(move)}
     on.click={game.make(move)}
-    on.pointerenter={game.consider(move)}
-    on.pointerleave={game.consider(none)}
-    on.focus={game.consider(move)}
-    on.blur={game.consider(none)}
+    on.pointerenter={attention.consider(move)}
+    on.pointerleave={attention.consider(none)}
+    on.focus={attention.consider(move)}
+    on.blur={attention.consider(none)}
     ...
   >
     children()

@@ -14,7 +14,7 @@ pub view AskNanny() {
     popup_label="Nanny's advice"
     placement={floating.Placement { side: :top }}
     disabled={not game.permits(:wait)}
-    on.click={game.hold(none)}
+    on.click={game.put_down()}
   >
     view label() { <Icon name={icons.lightbulb}/>"Ask Nanny" }
     <Advice/>

@@ -1,4 +1,5 @@
 // A prophecy on its parchment: who might answer each phrase, and how fate is reading it.
+import ./attention
 import ./fate { Household, Reading }
 import ./game
 import ./marks { Weekday }
@@ -27,12 +28,12 @@ view Pending(prophecy: Prophecy, household: Household) {
     class="pending"
     tabindex="0"
     // A finger points by tapping, since it also comes and goes whenever it scrolls the page.
-    on.pointerup={game.trace_prophecy(prophecy)}
-    on.pointerenter={if not event.touch { game.trace_prophecy(prophecy) }}
-    on.pointermove={if not event.touch { game.trace_prophecy(prophecy) }}
-    on.pointerleave={if not event.touch { game.trace_prophecy(none) }}
-    on.focus={game.trace_prophecy(prophecy)}
-    on.blur={game.trace_prophecy(none)}
+    on.pointerup={attention.point_at(prophecy)}
+    on.pointerenter={if not event.touch { attention.point_at(prophecy) }}
+    on.pointermove={if not event.touch { attention.point_at(prophecy) }}
+    on.pointerleave={if not event.touch { attention.point_at(none) }}
+    on.focus={attention.point_at(prophecy)}
+    on.blur={attention.point_at(none)}
   >
     <dl class="phrases">
       for index, phrase in prophecy.phrases() key index {

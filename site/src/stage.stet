@@ -2,6 +2,7 @@
 import ./art/scenery { Furniture, Grounds, Tricolor, Walls }
 import ./art/sprite { Sprite, stature }
 import ./art/wreath { Wreath }
+import ./attention
 import ./day { Move }
 import ./drag
 import ./floor_plan { Point, Stand, area_of, board_height, stands }
@@ -46,7 +47,7 @@ pub view Stage() {
 // A wreath is part of its room, so pointing at it or clicking it does just what the room does.
 view RoomView(room: Room, ledger: Ledger, wreaths: [Stand]) {
   area = area_of(room)
-  errand = game.held.map(figure => Move.send(figure, room))
+  errand = attention.held.map(figure => Move.send(figure, room))
 
   <g
     class="room"
@@ -56,8 +57,8 @@ view RoomView(room: Room, ledger: Ledger, wreaths: [Stand]) {
     data-room={room.name}
     transform="translate({area.left} {area.top})"
     on.click={game.send_to(room)}
-    on.pointerenter={game.consider(errand)}
-    on.pointerleave={game.consider(none)}
+    on.pointerenter={attention.consider(errand)}
+    on.pointerleave={attention.consider(none)}
   >
     <rect class="wallpaper" width={area.width} height={area.height}/>
     <rect class="stripes" width={area.width} height={area.height} fill="url(#stripes)"/>
@@ -99,7 +100,7 @@ view RoomView(room: Room, ledger: Ledger, wreaths: [Stand]) {
 
 view FigureView(stand: Stand, ledger: Ledger) {
   figure = stand.figure
-  is_held = game.held == figure
+  is_held = attention.held == figure
   dragged_to = if is_held and not game.day.is_stubborn(figure) {
     drag.position_of(figure)
   } else {
@@ -112,7 +113,7 @@ view FigureView(stand: Stand, ledger: Ledger) {
   tall = stature(figure) + 20
 
   fn toggle() {
-    game.hold(if game.held == stand.figure { none } else { stand.figure })
+    if attention.held == stand.figure { game.put_down() } else { game.pick_up(stand.figure) }
   }
 
   <g

@@ -1,6 +1,7 @@
 // Below the house: what fate just did, what's in your hand, and the controls for time.
 import icons { Icon }
 import ./art/sprite { Portrait }
+import ./attention
 import ./game
 import ./hand { Hand, Order }
 import ./house { Room }
@@ -18,7 +19,7 @@ pub view Tray() {
     <div class="middle" tabindex="-1">
       if game.day.outcome() != :unsettled {
         <Evening/>
-      } else if game.held is some(figure) {
+      } else if attention.held is some(figure) {
         <Hand figure={figure} key={figure}/>
       } else {
         <EmptyHand/>
@@ -77,7 +78,7 @@ view EmptyHand() {
       <button
         class="ghost"
         aria-label="Pick up {name_of(figure, ledger)}"
-        on.click={game.hold(figure)}
+        on.click={game.pick_up(figure)}
       >
         <Portrait figure={figure} ledger={ledger}/>
       </button>
@@ -125,11 +126,9 @@ view Controls() {
     </button>
     <button
       disabled={is_over}
-      on.click={
-        if game.let_fate_run.running { game.let_fate_run.stop() } else { game.let_fate_run() }
-      }
+      on.click={if game.is_fate_running { game.stop_fate() } else { game.let_fate_run() }}
     >
-      if game.let_fate_run.running {
+      if game.is_fate_running {
         <Icon name={icons.pause}/>"Hold on"
       } else {
         <Icon name={icons.fast_forward}/>"Let fate run"

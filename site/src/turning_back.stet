@@ -10,7 +10,7 @@ import ./wording { day_name }
 var asked: Weekday? = none
 
 pub fn turn_back_to(weekday: Weekday) {
-  game.hold(none)
+  game.put_down()
   @asked = weekday
 }
 
