@@ -1,6 +1,6 @@
 // The page as a whole. A rule that has a file of its own is tested there.
 import test_tabs { css, open_tab }
-import ./page_steps { open_after }
+import ./page_steps { knots, open_after, order }
 
 with test_tabs
 
@@ -26,6 +26,22 @@ test "the thread and the scroll follow the grim reading as fate takes its steps"
   expect tab.texts(css(".knot text")) == ["5"] and tab.texts(css(".grim .steps")) == ["5"]
   expect tab.count(css("[data-from=heir] .pin")) == 1
     and tab.count(css("[data-from=lord] .pin")) == 2
+}
+
+test "README.md's example wins the first Monday" {
+  tab = open_tab("/")
+  dining_room = css(".rooms button", text: "Dining Room")
+  expect knots(tab) == ["6"]
+  order(tab, "toast", "Have it toasted, in the Kitchen")
+  expect knots(tab) == ["5", "7"]
+  order(tab, "toast", dining_room)
+  expect knots(tab) == ["4", "5"]
+  order(tab, "lord", dining_room)
+  expect knots(tab) == ["3", "1"]
+  tab.click("Wait a step")
+  expect tab.texts(css("dialog h2")) == ["The prophecy is discharged"]
+  tab.click(css("dialog button", text: "On to Tuesday"))
+  expect tab.texts(css("[aria-current]")) == ["Tue"]
 }
 
 test "nothing that you click breaks the page" {
