@@ -78,8 +78,8 @@ fn errands(day: Day) -> List<Move> {
   moves.filter(move => day.permits(move))
 }
 
-// This only counts a subject that already bears its description, since Nanny bestows that before
-// she sends it anywhere. `has_part_in`, in wreaths.stet, also counts one that may yet come to.
+// To keep the search small, a subject isn't sent anywhere until it bears its description.
+// `has_part_in`, in wreaths.stet, has to count one that you may yet bestow it on.
 fn is_concerned(day: Day, figure: Figure) -> Bool {
   ledger = day.household.ledger
   day.household.pending.any(prophecy => {
